@@ -1,0 +1,91 @@
+// Plans one spiral: what comes out, what goes in, and the order in which it all ends up.
+import json { Json }
+import time
+
+pub const coils = 6
+
+// A calendar day, counted from the start of 1970.
+pub type Day = time.DayNumber
+
+// The use-by days of the packs in a spiral, from the front, which sells first, to the back.
+pub type Row = List<Day> where it.size <= coils
+
+// `from` is the coil that the pack was found in, counted from 0. New stock has none.
+pub data Pack is Json { use_by: Day, from: Int? = none }
+
+pub fn Pack.is_new(self) -> Bool { @from is none }
+
+pub type Refill {
+  pub readonly found: Row,
+  pub readonly return_day: Day,
+  pub readonly packs: List<Pack>,
+}
+  claim @packs.size <= coils
+  // No later date is ahead of an earlier one.
+  // allow(slow-guard): A spiral has six coils.
+  claim every behind in 0..@packs.size {
+    every ahead in 0..behind { @packs[ahead].use_by <= @packs[behind].use_by }
+  }
+  // Nothing expires before the driver is back.
+  claim every pack in @packs { pack.use_by >= @return_day }
+
+pub Refill is Json
+
+// Food may be sold on its use-by day, so a pack that's dated the day of her return can stay.
+pub fn lasts(use_by: Day, return_day: Day) -> Bool { use_by >= return_day }
+
+// Keeps all that lasts, and fills the other coils with the earliest of the stock that lasts.
+// Neither list has to be in order.
+pub fn Refill.new(found: Row, stock: [Day], return_day: Day) -> Refill {
+  spec good_found = found.count(day => day >= return_day)
+  spec good_stock = stock.count(day => day >= return_day)
+  claim result.found == found and result.return_day == return_day
+
+  // No good food is thrown away, and no coil stays empty while there's good stock for it.
+  claim result.packs.count(pack => pack.from is not none) == good_found
+  claim result.packs.size == min(coils, good_found + good_stock)
+
+  // Every date in the plan is the date of a real pack.
+  claim every pack in result.packs {
+    if pack.from is some(coil) { found.get(coil) == pack.use_by } else { stock.has(pack.use_by) }
+  }
+
+  var packs = List<Pack>()
+  for coil, use_by in found {
+    if lasts(use_by, return_day) { packs.push(Pack { use_by, from: coil }) }
+  }
+
+  var usable = stock.filter(use_by => lasts(use_by, return_day)).sorted()
+  usable.truncate(coils - packs.size)
+  packs.append(usable.map(use_by => Pack { use_by }))
+
+  // The sort is stable, so an old pack stays ahead of a new one with the same date.
+  packs.sort_by(pack => pack.use_by)
+  Refill { found, return_day, packs }
+}
+
+pub fn Refill.pulled(self) -> List<Pack> {
+  claim result.size == @found.count(day => day < @return_day)
+
+  var pulled = List<Pack>()
+  for coil, use_by in @found {
+    if not lasts(use_by, @return_day) { pulled.push(Pack { use_by, from: coil }) }
+  }
+
+  pulled
+}
+
+pub fn Refill.kept(self) -> List<Pack> { @packs.filter(pack => not pack.is_new()) }
+
+pub fn Refill.loaded(self) -> List<Pack> { @packs.filter(pack => pack.is_new()) }
+
+pub data Totals { pulled: Int, kept: Int, loaded: Int, empty: Int }
+
+pub fn totals(refills: [Refill]) -> Totals {
+  Totals {
+    pulled: refills.sum(refill => refill.pulled().size),
+    kept: refills.sum(refill => refill.kept().size),
+    loaded: refills.sum(refill => refill.loaded().size),
+    empty: refills.sum(refill => coils - refill.packs.size),
+  }
+}
