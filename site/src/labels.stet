@@ -1,0 +1,31 @@
+// How days, times and temperatures are written.
+import time
+import ./limits { Degrees }
+import ./refill { Day }
+
+const weekdays: [Str; 7] = ["Mon", "Tue", "Wed", "Thu", "Fri", "Sat", "Sun"]
+
+pub fn date_of(day: Day) -> time.Date { time.Date.from_day_number(day) }
+
+pub fn weekday(day: Day) -> Str { weekdays[date_of(day).weekday() - 1] }
+
+pub fn day_and_month(day: Day) -> Text {
+  date = date_of(day)
+  "{date.day} {time.month_names[date.month - 1].first_bytes(3)}"
+}
+
+pub fn full_day(day: Day) -> Text { "{weekday(day)} {day_and_month(day)}" }
+
+pub fn minutes(seconds: Int) -> Text { "{seconds / 60}:{(seconds % 60).zero_pad(2)}" }
+
+pub fn stopwatch(ms: Int) -> Text { minutes(ms / 1000) }
+
+// A countdown rounds up, so that it shows 0:00 only when it's over.
+pub fn countdown(ms: Int) -> Text { minutes(ms.ceil_div(1000)) }
+
+pub fn celsius(degrees: Degrees) -> Text { "{degrees} °C" }
+
+expect full_day(20_826) == "Fri 8 Jan"
+expect stopwatch(59_999) == "0:59" and stopwatch(605_000) == "10:05"
+expect countdown(1) == "0:01" and countdown(0) == "0:00"
+expect celsius(-0.5) == "-0.5 °C" and celsius(5.0) == "5.0 °C"
