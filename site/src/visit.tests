@@ -1,0 +1,66 @@
+import json
+import ./machine { spiral_count }
+
+fn at(seconds: Int) -> Moment { Moment.from_seconds(seconds) }
+
+// It has three steps: clear A1, load A1 and load A2.
+fn short_visit() -> Visit {
+  var plan = List.filled(spiral_count, Refill([], [], 10))
+  plan[0] = Refill([9, 10], [11], 10)
+  plan[1] = Refill([], [12], 10)
+  Visit(8, 10, plan, Limits { allowance: 30, wait: 20, warmest: 5.0 }, at(0))
+}
+
+fn after(moves: [Move]) -> Visit {
+  var visit = short_visit()
+  for second, move in moves { visit.apply(move, at(second)) }
+  visit
+}
+
+const all_steps: List<Move> = [:open_door, :finish_step, :finish_step, :finish_step, :shut_door]
+
+test "going back and forward again neither resets the timer nor undoes a step" {
+  visit = after([:open_door, :finish_step, :back, :back, :forward, :forward])
+  expect (visit.done, visit.showing, visit.door.total_open) == (1, 1, 5000)
+}
+
+test "reading ahead does no steps, and opening the door returns to the first that's to do" {
+  expect after([:forward, :forward, :forward, :finish_step]).showing == 2
+  visit = after([:forward, :forward, :finish_step, :open_door])
+  expect (visit.done, visit.showing) == (0, 0)
+}
+
+test "signing off takes every step and then a cold reading" {
+  sign = Move.sign_off("Ada")
+  expect after(all_steps + [:record(5.0), sign]).ending == :signed("Ada")
+  expect after(all_steps + [sign]).ending is none
+  expect after(all_steps + [:record(5.1), sign]).ending is none
+  expect after(all_steps + [:record(4.0), :record(9.0), sign]).ending is none
+  expect after(all_steps + [:record(4.0), :open_door, :shut_door, sign]).ending is none
+  expect after([:open_door, :finish_step, :shut_door, :record(4.0), sign]).ending is none
+}
+
+test "a visit that's abandoned records only what was done" {
+  expect after([:open_door, :abandon("Jammed")]).ending is none
+  expect short_visit().outcomes()[0] == Outcome { row: [9, 10] }
+  visit = after([:open_door, :finish_step, :shut_door, :abandon("Jammed")])
+  expect visit.ending == :abandoned("Jammed")
+  expect visit.outcomes()[0] == Outcome { row: [10], pulled: 1 }
+  expect after(all_steps).outcomes()[0] == Outcome { row: [10, 11], pulled: 1, loaded: 1 }
+}
+
+type Pause = Int where 0 <= it <= 25
+
+test "the timer agrees with a stopwatch, and the visit can be saved, whatever she does" (
+  moves: List<(Pause, Move)>,
+) {
+  var visit = short_visit(), now = 0, stopwatch = 0
+  for (pause, move) in moves {
+    now += pause
+    if visit.door.is_open { stopwatch += pause }
+    visit.apply(move, at(now))
+    expect visit.door.total_open == stopwatch * 1000
+  }
+
+  expect json.try_decode<Visit>(json.encode(visit)) == visit
+}
