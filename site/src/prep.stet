@@ -1,0 +1,118 @@
+// All that she settles while the door is still shut. Changing something takes back each
+// confirmation that depended on it.
+import json { Json }
+import ./machine { Shelf, Spiral, spiral_count }
+import ./refill { Day, Refill, Row }
+import ./sample { Batch }
+import ./steps { Plan }
+
+// What's known about one spiral, and the van's stock of its food.
+pub data Stock is Json { last_load: Row, left: Int, van: List<Batch> }
+  where 0 <= left <= last_load.size
+
+// A spiral sells from the front, so what's left is the back of its last load.
+pub fn Stock.found(self) -> Row { @last_load[@sold()..] }
+
+pub fn Stock.sold(self) -> Int { @last_load.size - @left }
+
+pub type Prep {
+  pub readonly day: Day,
+  pub readonly stocks: List<Stock>,
+  pub readonly counted: List<Shelf> = [],
+  pub readonly return_day: Day? = none,
+  pub readonly is_van_checked: Bool = false,
+  pub readonly laid_out: List<Shelf> = [],
+}
+  claim @stocks.size == spiral_count
+  claim if @return_day is some(return_day) { return_day > @day }
+
+pub Prep is Json
+
+pub fn Prep.new(today: Day, load_of: fn(Spiral) -> Row) -> Prep {
+  stocks = Spiral.all.map(spiral => {
+    last_load = load_of(spiral)
+    Stock { left: last_load.size, last_load, van: sample.delivery(spiral, today) }
+  })
+
+  Prep { day: today, stocks }
+}
+
+pub fn Prep.of_sample(today: Day) -> Prep {
+  var prep = Prep(today, spiral => sample.last_load(spiral, today))
+  for spiral in Spiral.all { prep.set_left(spiral, sample.left(spiral)) }
+  prep
+}
+
+pub fn Prep.stock(self, spiral: Spiral) -> read Stock { @stocks[Int(spiral)] }
+
+pub fn Prep.set_left(edit self, spiral: Spiral, left: Int) {
+  if not (0 <= left <= @stock(spiral).last_load.size) { return }
+  @stocks[Int(spiral)].left = left
+  @recount(spiral.shelf)
+}
+
+// This is for a spiral that doesn't hold what its record says.
+pub fn Prep.correct(edit self, spiral: Spiral, found: Row) {
+  @stocks[Int(spiral)] = Stock { ..@stock(spiral), last_load: found, left: found.size }
+  @recount(spiral.shelf)
+}
+
+fn Prep.recount(edit self, shelf: Shelf) {
+  @counted.retain(other => other != shelf)
+  @laid_out.retain(other => other != shelf)
+}
+
+pub fn Prep.confirm_count(edit self, shelf: Shelf) {
+  if not @counted.has(shelf) { @counted.push(shelf) }
+}
+
+// A day that isn't after today leaves her with no return day.
+pub fn Prep.set_return_day(edit self, wanted: Day?) {
+  return_day = if wanted is some(day) and day > @day { wanted } else { none }
+  if return_day != @return_day { @laid_out.clear() }
+  @return_day = return_day
+}
+
+pub fn Prep.set_van(edit self, spiral: Spiral, take van: List<Batch>) {
+  if van == @stock(spiral).van { return }
+  @stocks[Int(spiral)].van = van
+  @laid_out.retain(shelf => shelf != spiral.shelf)
+}
+
+pub fn Prep.confirm_van(edit self) { @is_van_checked = true }
+
+pub fn Prep.confirm_tray(edit self, shelf: Shelf) {
+  if not @laid_out.has(shelf) { @laid_out.push(shelf) }
+}
+
+// On another day, more may have been sold. So her entries are kept, but have to be confirmed again.
+pub fn Prep.move_to(edit self, today: Day) {
+  claim @day == today
+
+  var stocks = copy @stocks
+  for spiral in Spiral.all {
+    edit van = stocks[Int(spiral)].van
+    if van == sample.delivery(spiral, @day) { van = sample.delivery(spiral, today) }
+  }
+
+  return_day = @return_day
+  self = Prep { day: today, stocks }
+  @set_return_day(return_day)
+}
+
+pub fn Prep.is_counted(self) -> Bool { Shelf.all.all(shelf => @counted.has(shelf)) }
+
+pub fn Prep.is_laid_out(self) -> Bool { Shelf.all.all(shelf => @laid_out.has(shelf)) }
+
+pub fn Prep.is_ready(self) -> Bool {
+  @is_counted() and @return_day is not none and @is_van_checked and @is_laid_out()
+}
+
+pub fn Prep.plan_for(self, return_day: Day) -> Plan {
+  claim every refill in result { refill.return_day == return_day }
+
+  @stocks.map(stock => {
+    packs = stock.van.flat_map(batch => List.filled(batch.count, batch.use_by))
+    Refill(stock.found(), packs, return_day)
+  })
+}

@@ -1,0 +1,55 @@
+import ./refill { Totals, totals }
+
+pub fn ready_prep() -> Prep {
+  var prep = Prep.of_sample(100)
+  prep.set_return_day(103)
+  prep.confirm_van()
+  for shelf in Shelf.all {
+    prep.confirm_count(shelf)
+    prep.confirm_tray(shelf)
+  }
+
+  prep
+}
+
+test "what's left is the back of the last load, and can't be more than was loaded" {
+  var prep = Prep.of_sample(100)
+  prep.set_left(:a1, 3)
+  prep.set_left(:a1, 7)
+  prep.set_left(:a1, -1)
+  expect prep.stock(:a1).found() == [101, 103, 103]
+}
+
+test "the sample's plan for three days adds up as it does by hand" {
+  expect totals(Prep.of_sample(100).plan_for(103))
+    == Totals { pulled: 10, kept: 29, loaded: 41, empty: 2 }
+}
+
+test "a change takes back just the confirmations that depended on it" {
+  var prep = ready_prep()
+  prep.set_return_day(103)
+  expect prep.is_ready()
+  prep.set_left(:a1, 1)
+  prep.correct(:b2, [105])
+  prep.set_van(:c1, [])
+  expect prep.counted == [:c, :d] and prep.laid_out == [:d]
+  prep.set_return_day(104)
+  expect prep.counted == [:c, :d] and prep.laid_out.is_empty()
+}
+
+test "the return has to be after today" {
+  var prep = ready_prep()
+  prep.set_return_day(100)
+  expect prep.return_day is none
+}
+
+test "on a later day her own entries stay, but not her confirmations or a return that has come" {
+  var prep = ready_prep()
+  prep.set_van(:a2, [Batch { count: 1, use_by: 120 }])
+  prep.move_to(102)
+  expect prep.return_day == 103 and prep.counted.is_empty() and not prep.is_van_checked
+  expect prep.stock(:a1).van == [Batch { count: 6, use_by: 106 }]
+  expect prep.stock(:a2).van == [Batch { count: 1, use_by: 120 }]
+  prep.move_to(103)
+  expect prep.return_day is none
+}
