@@ -1,16 +1,5 @@
+import ./fixtures { ready_prep }
 import ./refill { Totals, totals }
-
-pub fn ready_prep() -> Prep {
-  var prep = Prep.of_sample(100)
-  prep.set_return_day(103)
-  prep.confirm_van()
-  for shelf in Shelf.all {
-    prep.confirm_count(shelf)
-    prep.confirm_tray(shelf)
-  }
-
-  prep
-}
 
 test "what's left is the back of the last load, and can't be more than was loaded" {
   var prep = Prep.of_sample(100)

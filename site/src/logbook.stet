@@ -1,0 +1,90 @@
+// Everything that the page remembers, and how one visit leads to the next.
+import json { Json }
+import ./limits { Limits }
+import ./prep { Prep }
+import ./refill { Day }
+import ./visit { Move, Visit }
+
+pub const visits_kept = 50
+
+pub type Logbook {
+  pub readonly limits: Limits = Limits {},
+  pub readonly prep: Prep,
+  pub readonly visit: Visit? = none,
+  // The visits that have ended, newest first.
+  pub readonly history: List<Visit> = [],
+}
+
+pub Logbook is Json
+
+pub fn Logbook.new(today: Day) -> Logbook { Logbook { prep: Prep.of_sample(today) } }
+
+pub fn Logbook.is_under_way(self) -> Bool {
+  @visit is some(visit) and visit.has_begun() and visit.ending is none
+}
+
+pub fn Logbook.prepare(edit self, change: fn(edit Prep)) {
+  if @visit is none { change(edit @prep) }
+}
+
+pub fn Logbook.start_visit(edit self, now: Moment) {
+  claim if old @visit is not none { identical(self, old self) }
+
+  return_day = @prep.return_day else return
+  if @visit is not none or not @prep.is_ready() { return }
+  @visit = Visit(@prep.day, return_day, @prep.plan_for(return_day), @limits, now)
+}
+
+// Going back to the plan mustn't be a way to lose the door timer.
+pub fn Logbook.replan(edit self) {
+  claim if old @is_under_way() { identical(self, old self) }
+
+  if @visit is some(visit) and not visit.has_begun() and visit.ending is none { @visit = none }
+}
+
+// A limit can't be raised to suit a reading that has already been taken.
+pub fn Logbook.set_limits(edit self, limits: Limits, now: Moment) {
+  claim if old @is_under_way() { identical(self, old self) } else { @limits == limits }
+
+  if @is_under_way() { return }
+  @limits = limits
+  if @visit is not none {
+    @replan()
+    @start_visit(now)
+  }
+}
+
+// A plan that was made on another day, and never begun, has to be confirmed again.
+pub fn Logbook.catch_up(edit self, today: Day) {
+  claim if old @is_under_way() { identical(self, old self) }
+
+  if today == @prep.day or @is_under_way() { return }
+  @replan()
+  @prep.move_to(today)
+}
+
+pub fn Logbook.apply(edit self, move: Move, now: Moment) {
+  edit visit = @visit else return
+  if visit.ending is not none { return }
+  visit.apply(move, now)
+  if visit.ending is none { return }
+
+  outcomes = visit.outcomes()
+  @prep = Prep(visit.day, spiral => outcomes[Int(spiral)].row)
+  @history.insert(0, visit)
+  @history.truncate(visits_kept)
+}
+
+pub fn Logbook.next_visit(edit self) {
+  claim if old @is_under_way() { identical(self, old self) }
+
+  if @visit is some(visit) and visit.ending is not none { @visit = none }
+}
+
+pub fn Logbook.reset_sample(edit self) {
+  claim if old @is_under_way() { identical(self, old self) }
+
+  if @is_under_way() { return }
+  @visit = none
+  @prep = Prep.of_sample(@prep.day)
+}

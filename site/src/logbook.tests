@@ -1,0 +1,51 @@
+import ./fixtures { ready_prep }
+
+const now = Moment.epoch()
+
+fn started() -> Logbook {
+  var book = Logbook { prep: ready_prep() }
+  book.start_visit(now)
+  book
+}
+
+test "a visit can't start until everything is confirmed" {
+  var book = Logbook(100)
+  book.prepare(prep => prep.set_return_day(103))
+  book.start_visit(now)
+  expect book.visit is none and started().visit is not none
+}
+
+test "the plan and the limits can change until the door opens, and not after" {
+  var book = started()
+  book.set_limits(Limits { warmest: 3.0 }, now)
+  expect book.visit?.door.limits == Limits { warmest: 3.0 }
+
+  book.apply(:open_door, now)
+  before = book
+  book.set_limits(Limits { warmest: 9.0 }, now)
+  book.replan()
+  book.reset_sample()
+  book.next_visit()
+  book.catch_up(101)
+  book.prepare(prep => prep.set_left(:a1, 0))
+  expect book == before
+}
+
+test "yesterday's plan is dropped if the door was never opened" {
+  var book = started()
+  book.catch_up(101)
+  expect book.visit is none and not book.prep.is_ready()
+}
+
+test "the next visit starts from what this one left, and signing twice makes one record" {
+  var book = started()
+  book.apply(:open_door, now)
+  for _ in 0..24 { book.apply(:finish_step, now) }
+  for move in [Move.shut_door, :record(4.0), :sign_off("Ada"), :sign_off("Bo")] {
+    book.apply(move, now)
+  }
+
+  book.next_visit()
+  expect book.visit is none and book.history.size == 1
+  expect book.prep.stock(:a2).found() == [103, 103, 104, 104, 105, 105]
+}
