@@ -1,0 +1,28 @@
+.top {
+  display: flex;
+  align-items: center;
+  gap: 1rem;
+  min-height: 3.25rem;
+  padding-inline: max(1rem, 50% - 37rem);
+  background: var(--cabinet);
+  color: var(--frost);
+}
+.top h1 { display: flex; align-items: center; gap: 0.5rem; font-size: 1.2rem; color: var(--ice) }
+.top p { color: var(--steel) }
+
+.workspace {
+  display: grid;
+  grid-template: "machine work" / 19rem minmax(0, 1fr);
+  gap: 2.5rem;
+  align-items: start;
+  max-width: 76rem;
+  margin-inline: auto;
+  padding: 1rem;
+}
+main { grid-area: work; display: flex; flex-direction: column; gap: 0.75rem }
+aside { grid-area: machine; position: sticky; top: 1rem }
+
+@media (max-width: 62rem), print {
+  .workspace { grid-template: "work" "machine" / minmax(0, 1fr); padding: 0.75rem 0.5rem }
+  aside { position: static; width: min(100%, 18rem); margin-inline: auto }
+}
