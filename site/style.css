@@ -5,6 +5,7 @@
 :root {
   --radius: 10px;
   --font-size: 16px;
+  --page: light-dark(#eef4f7, #08161e);
 
   /* The drawings show the inside of the machine, which is dark in either theme. */
   --cabinet: #0d2b3a;
@@ -17,7 +18,9 @@
   --load: #6fe3ad;
 }
 
-body { background: light-dark(#eef4f7, #08161e) }
+body { background: var(--page) }
 h2 { font-size: clamp(1.35rem, 4vw, 1.8rem); line-height: 1.15; letter-spacing: -0.01em }
 h2:focus { outline: none }
 :root:has(:modal) { overflow: hidden }
+
+.panel { padding: 1rem; border: 1px solid var(--border); border-radius: 14px; background: var(--card) }

@@ -7,7 +7,7 @@
   background: var(--cabinet);
   color: var(--frost);
 }
-.top h1 { display: flex; align-items: center; gap: 0.5rem; font-size: 1.2rem; color: var(--ice) }
+.top h1 { display: flex; align-items: center; gap: 0.5rem; margin: 0; font-size: 1.2rem; color: var(--ice) }
 .top p { color: var(--steel) }
 
 .workspace {

@@ -1,4 +1,5 @@
 import icons { Icon }
+import ./count_screen { CountScreen }
 import ./machine_front { MachineFront }
 import ./store
 
@@ -9,7 +10,7 @@ view Page() {
       <p class="wide-only">"Do the thinking with the door shut."</p>
     </header>
     <div class="workspace">
-      <main></main>
+      <main><CountScreen/></main>
       <aside aria-label="The machine">
         <MachineFront rows={store.book.prep.stocks.map(stock => stock.found())}/>
       </aside>

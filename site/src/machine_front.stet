@@ -1,6 +1,6 @@
 // The whole machine from the front, with a dot for each pack in the color of its day.
 import ./machine { Shelf, Spiral, spirals_per_shelf }
-import ./pack_art { Food, day_color }
+import ./pack_art { DateLabel, Food, day_color }
 import ./refill { Row, coils }
 
 // `rows` has a row for each spiral, and `lit` has the spirals that she's working on.
@@ -49,10 +49,10 @@ view Slot(spiral: Spiral, row: Row, is_lit: Bool) {
 
   <g class="slot" class.lit={is_lit} transform="translate({@x} {@y})">
     <rect class="glow" x="-36" y="-64" width="72" height="95" rx="6"/>
-    if not row.is_empty() {
-      <g transform="scale(0.6)"><Food spiral={spiral}/></g>
+    <path class="ring" d="M4 -1 a25 25 0 1 1 18 -14"/>
+    if row.first() is some(use_by) {
+      <g transform="scale(0.62)"><Food spiral={spiral}/><DateLabel use_by={use_by}/></g>
     }
-    <path class="ring" d="M4 -1 a17 17 0 1 1 12 -11"/>
     <rect x="-34" width="68" height="29" rx="3" fill="#0a212d"/>
     <text y="13">{spiral.label}</text>
     for coil in 0..coils {

@@ -3,6 +3,7 @@ import locale
 import storage
 import time
 import ./logbook { Logbook }
+import ./prep { Prep }
 import ./refill { Day }
 
 var now = Clock.now()
@@ -14,6 +15,19 @@ pub live book = caught_up(@saved.value, @today)
 fn caught_up(take logbook: Logbook, day: Day) -> Logbook {
   logbook.catch_up(day)
   logbook
+}
+
+pub fn change(make_change: pure fn(edit Logbook)) {
+  @now = Clock.now()
+  day = @today
+  @saved.change(logbook => {
+    logbook.catch_up(day)
+    make_change(edit logbook)
+  })
+}
+
+pub fn prepare(make_change: pure fn(edit Prep)) {
+  change(logbook => logbook.prepare(prep => make_change(edit prep)))
 }
 
 task keep_time {

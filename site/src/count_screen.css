@@ -1,0 +1,19 @@
+.spiral {
+  display: grid;
+  grid-template: "about drawing" "counter drawing" / 1fr minmax(0, 32rem);
+  gap: 0.5rem 1rem;
+  align-items: center;
+  padding: 0.5rem 0.5rem 0.5rem 1rem;
+}
+.about { grid-area: about; display: flex; flex-wrap: wrap; align-items: baseline; gap: 0.25rem 0.75rem }
+.about > :global(h3) { width: 100% }
+.drawing { grid-area: drawing }
+
+.counter { grid-area: counter; display: flex; align-items: center }
+.counter button { width: 2.75rem; height: 2.75rem; padding: 0; touch-action: manipulation }
+output { width: 4rem; text-align: center }
+output b { font-size: 1.5rem }
+
+@media (max-width: 48rem) {
+  .spiral { grid-template: "about counter" "drawing drawing" / 1fr auto; gap: 0.5rem; padding: 0.5rem }
+}

@@ -1,0 +1,65 @@
+import icons { Icon }
+import ./cutaway { Cutaway }
+import ./guide
+import ./machine { Spiral }
+import ./parts { Actions, Heading, ShelfTabs, SpiralName }
+import ./scenes
+import ./store
+
+pub view CountScreen() {
+  fn confirm() {
+    shelf = guide.shelf
+    store.prepare(prep => prep.confirm_count(shelf))
+    guide.show_first_unticked(store.book.prep.counted)
+  }
+
+  <Heading title="Count what's left, through the glass">
+    "Keep the door shut. Spirals sell from the front, so a count tells us which dates remain."
+  </Heading>
+  <ShelfTabs
+    shelf={guide.shelf}
+    ticked={store.book.prep.counted}
+    on.select={guide.show_shelf(value)}
+  >
+    for spiral in guide.shelf.spirals() {
+      <SpiralCount spiral={spiral}/>
+    }
+  </ShelfTabs>
+  <Actions>
+    <button class="primary" on.click={confirm()}>"Shelf {guide.shelf.label} is right"</button>
+  </Actions>
+}
+
+view SpiralCount(spiral: Spiral) {
+  live stock = store.book.prep.stock(spiral)
+
+  fn add(packs: Int) {
+    counted = spiral
+    store.prepare(prep => prep.set_left(counted, prep.stock(counted).left + packs))
+  }
+
+  <article class="panel spiral">
+    <div class="about">
+      <SpiralName spiral={spiral}/>
+      <p class="muted sold">"{@stock.sold()} of {@stock.last_load.size} sold"</p>
+    </div>
+    <div class="counter">
+      <button
+        aria-label="One fewer in {spiral.label}"
+        disabled={@stock.left == 0}
+        on.click={add(-1)}
+      >
+        <Icon name={icons.minus}/>
+      </button>
+      <output><b>{@stock.left}</b>" left"</output>
+      <button
+        aria-label="One more in {spiral.label}"
+        disabled={@stock.sold() == 0}
+        on.click={add(1)}
+      >
+        <Icon name={icons.plus}/>
+      </button>
+    </div>
+    <div class="drawing"><Cutaway spiral={spiral} packs={scenes.counted(@stock)}/></div>
+  </article>
+}

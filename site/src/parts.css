@@ -1,0 +1,20 @@
+h3 { display: flex; align-items: center; gap: 0.5rem; font-size: 1rem }
+.code { padding: 0.15rem 0.45rem; border-radius: 6px; background: var(--interior); color: var(--frost) }
+
+.shelves { gap: 0 }
+.shelves :global([role="tab"]) { flex: 1; justify-content: center; min-height: 2.75rem; padding-inline: 0 }
+.shelf { display: grid; gap: 0.5rem; margin: 0; padding: 0 }
+
+.actions {
+  position: sticky;
+  bottom: 0;
+  z-index: 5;
+  display: flex;
+  gap: 0.5rem;
+  padding-block: 0.6rem;
+  background: var(--page);
+}
+.actions :global(button) { min-height: 3.25rem; font-size: 1.05rem }
+.actions :global(.primary) { flex: 1; font-weight: 700 }
+
+@media print { .actions { display: none } }

@@ -1,0 +1,39 @@
+// Small views that several screens share.
+import icons { Icon }
+import widgets/tabs
+import ./machine { Shelf, Spiral }
+
+pub view Heading(title: Str, children: view()) {
+  <hgroup>
+    <h2 id="heading" tabindex="-1">{title}</h2>
+    <p>children()</p>
+  </hgroup>
+}
+
+pub view SpiralName(spiral: Spiral) {
+  <h3><span class="code">{spiral.label}</span>" "{spiral.food}</h3>
+}
+
+pub view ShelfTabs(shelf: Shelf, ticked: List<Shelf>, on.select: Shelf, children: view()) {
+  <tabs.Tabs
+    id="shelves"
+    class="shelves"
+    aria-label="Shelves"
+    items={Shelf.all}
+    selected={shelf}
+    on.select={on.select(value)}
+  >
+    view label(tab) {
+      "Shelf {tab.label}"
+      if ticked.has(tab) {
+        <span class="success" role="img" aria-label="confirmed"><Icon name={icons.check}/></span>
+      }
+    }
+  </tabs.Tabs>
+  <tabs.Panel id="shelves" class="shelf">children()</tabs.Panel>
+}
+
+// The screen's main buttons, which stay in reach of her thumb.
+pub view Actions(children: view()) {
+  <footer class="actions">children()</footer>
+}
