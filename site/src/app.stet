@@ -1,16 +1,22 @@
 import icons { Icon }
 import ./count_screen { CountScreen }
+import ./date_screen { DateScreen }
+import ./guide
 import ./machine_front { MachineFront }
+import ./stage_list { StageList }
 import ./store
 
 view Page() {
   <div>
-    <header class="top dark">
+    <header id="top" class="top dark">
       <h1><Icon name={icons.snowflake}/>"Coldstep"</h1>
       <p class="wide-only">"Do the thinking with the door shut."</p>
     </header>
     <div class="workspace">
-      <main><CountScreen/></main>
+      <main>
+        <StageList/>
+        if guide.current == :count { <CountScreen/> } else { <DateScreen/> }
+      </main>
       <aside aria-label="The machine">
         <MachineFront rows={store.book.prep.stocks.map(stock => stock.found())}/>
       </aside>

@@ -10,7 +10,7 @@ pub view CountScreen() {
   fn confirm() {
     shelf = guide.shelf
     store.prepare(prep => prep.confirm_count(shelf))
-    guide.show_first_unticked(store.book.prep.counted)
+    guide.go_to(:date)
   }
 
   <Heading title="Count what's left, through the glass">

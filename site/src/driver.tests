@@ -4,3 +4,12 @@ import test_tabs { BrowserTab, css }
 pub fn heading(tab: BrowserTab) -> Text { tab.texts(css("#heading")).join("") }
 
 pub fn dates_in(tab: BrowserTab, selector: Str) -> List<Text> { tab.texts(css("{selector} .date")) }
+
+pub fn figures(tab: BrowserTab) -> List<Text> {
+  (names, values) = (tab.texts(css(".figures dt")), tab.texts(css(".figures dd")))
+  List.filled_by(names.size, i => "{names[i]} {values[i]}")
+}
+
+pub fn confirm_counts(tab: BrowserTab) {
+  for shelf in ["A", "B", "C", "D"] { tab.click("Shelf {shelf} is right") }
+}

@@ -1,10 +1,24 @@
-// Where she is in the guide. None of this is saved.
+// Where she is in the guide. This isn't saved, since a reload goes to the first thing left to do.
 import ./machine { Shelf }
+import ./stage { Stage, nearest_allowed }
+import ./store
 
-pub var shelf = Shelf.a
+var wanted = nearest_allowed(:lay_out, store.book)
+pub live current = nearest_allowed(@wanted, store.book)
+pub var shelf = first_shelf_to_do(nearest_allowed(:lay_out, store.book))
+
+fn first_shelf_to_do(at: Stage) -> Shelf {
+  prep = store.book.prep
+  ticked = if at == :count { prep.counted } else { prep.laid_out }
+  Shelf.all.first_where(other => not ticked.has(other)) else Shelf.a
+}
 
 pub fn show_shelf(chosen: Shelf) { @shelf = chosen }
 
-pub fn show_first_unticked(ticked: [Shelf]) {
-  @shelf = Shelf.all.first_where(other => not ticked.has(other)) else Shelf.a
+// If she can't go that far yet, this goes to the next shelf that she has to confirm.
+pub fn go_to(next: Stage) {
+  @wanted = nearest_allowed(next, store.book)
+  @shelf = first_shelf_to_do(@wanted)
+  Window.focus("heading")
+  Window.scroll_to("top")
 }

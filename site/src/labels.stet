@@ -16,6 +16,10 @@ pub fn day_and_month(day: Day) -> Text {
 
 pub fn full_day(day: Day) -> Text { "{weekday(day)} {day_and_month(day)}" }
 
+pub fn days_ahead(days: Int) -> Text {
+  if days == 1 { "tomorrow" } else { "in {days} days" }
+}
+
 pub fn minutes(seconds: Int) -> Text { "{seconds / 60}:{(seconds % 60).zero_pad(2)}" }
 
 pub fn stopwatch(ms: Int) -> Text { minutes(ms / 1000) }

@@ -5,6 +5,10 @@ h3 { display: flex; align-items: center; gap: 0.5rem; font-size: 1rem }
 .shelves :global([role="tab"]) { flex: 1; justify-content: center; min-height: 2.75rem; padding-inline: 0 }
 .shelf { display: grid; gap: 0.5rem; margin: 0; padding: 0 }
 
+.figures { display: grid; grid-template-columns: repeat(auto-fit, minmax(7.5rem, 1fr)); gap: 0.75rem; margin: 0 }
+dt { color: var(--muted-foreground); font-size: 0.9rem }
+dd { margin: 0; font-size: 1.7rem; font-weight: 700; line-height: 1.2 }
+
 .actions {
   position: sticky;
   bottom: 0;

@@ -33,6 +33,14 @@ pub view ShelfTabs(shelf: Shelf, ticked: List<Shelf>, on.select: Shelf, children
   <tabs.Panel id="shelves" class="shelf">children()</tabs.Panel>
 }
 
+pub view Figures(children: view()) {
+  <dl class="panel figures">children()</dl>
+}
+
+pub view Figure(label: Str, value: Str) {
+  <div><dt>{label}</dt><dd>{value}</dd></div>
+}
+
 // The screen's main buttons, which stay in reach of her thumb.
 pub view Actions(children: view()) {
   <footer class="actions">children()</footer>

@@ -1,0 +1,40 @@
+import test_tabs { css, open_tab, role }
+import ./driver { confirm_counts, figures, heading }
+
+with test_tabs
+
+test "each day shows what it would cost, and picking one shows its plan" {
+  tab = open_tab("/")
+  confirm_counts(tab)
+  expect tab.is_disabled("Check the van")
+  expect tab.texts(css(".loss"))
+    == [1, 5, 10, 18, 27, 32, 34, 37].map(count => "Pull {count} of 39")
+  tab.click(css(".day", showing: "Thu 4 Mar"))
+  expect tab.value("Next visit date") == "2027-03-04"
+  expect tab.is_visible("Back on Thu 4 Mar, in 3 days")
+  expect figures(tab) == ["To pull 10", "To keep 29", "To load 41", "Empty coils 2"]
+}
+
+test "today, the past and a blank date are refused, even after a good one" {
+  tab = open_tab("/")
+  confirm_counts(tab)
+  for date in ["", "2026-03-04", "2027-03-01"] {
+    tab.type("Next visit date", "2027-03-02")
+    expect tab.is_enabled("Check the van")
+    tab.type("Next visit date", date)
+    expect tab.is_disabled("Check the van") and tab.is_disabled("Van stock")
+  }
+
+  expect tab.texts(role(:alert)).has("Choose a day after today, Mon 1 Mar.")
+}
+
+test "a shelf whose count changes has to be confirmed again" {
+  tab = open_tab("/")
+  confirm_counts(tab)
+  tab.click("Back")
+  expect tab.is_enabled("Next visit")
+  tab.click("One fewer in A2")
+  expect tab.is_disabled("Next visit")
+  tab.click("Shelf A is right")
+  expect heading(tab) == "When will you be back?"
+}
