@@ -5,6 +5,7 @@ import ./guide
 import ./machine_front { MachineFront }
 import ./stage_list { StageList }
 import ./store
+import ./van_screen { VanScreen }
 
 view Page() {
   <div>
@@ -15,11 +16,21 @@ view Page() {
     <div class="workspace">
       <main>
         <StageList/>
-        if guide.current == :count { <CountScreen/> } else { <DateScreen/> }
+        <PrepScreen/>
       </main>
       <aside aria-label="The machine">
         <MachineFront rows={store.book.prep.stocks.map(stock => stock.found())}/>
       </aside>
     </div>
   </div>
+}
+
+view PrepScreen() {
+  live plan = store.book.prep.return_day.map(day => store.book.prep.plan_for(day))
+
+  match (guide.current, @plan) {
+    (:count, _) => <CountScreen/>
+    (:van, some(refills)) => <VanScreen plan={refills}/>
+    else => <DateScreen/>
+  }
 }

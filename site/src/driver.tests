@@ -1,5 +1,5 @@
 // What a driver does and sees, for the page tests. Their clock starts on Monday 1 March 2027.
-import test_tabs { BrowserTab, css }
+import test_tabs { BrowserTab, css, open_tab }
 
 pub fn heading(tab: BrowserTab) -> Text { tab.texts(css("#heading")).join("") }
 
@@ -12,4 +12,13 @@ pub fn figures(tab: BrowserTab) -> List<Text> {
 
 pub fn confirm_counts(tab: BrowserTab) {
   for shelf in ["A", "B", "C", "D"] { tab.click("Shelf {shelf} is right") }
+}
+
+// She'll be back on Thursday 4 March.
+pub fn at_van() -> BrowserTab {
+  tab = open_tab("/")
+  confirm_counts(tab)
+  tab.type("Next visit date", "2027-03-04")
+  tab.click("Check the van")
+  tab
 }

@@ -2,7 +2,7 @@
 // confirmation that depended on it.
 import json { Json }
 import ./machine { Shelf, Spiral, spiral_count }
-import ./refill { Day, Refill, Row }
+import ./refill { Day, Refill, Row, lasts }
 import ./sample { Batch }
 import ./steps { Plan }
 
@@ -14,6 +14,10 @@ pub data Stock is Json { last_load: Row, left: Int, van: List<Batch> }
 pub fn Stock.found(self) -> Row { @last_load[@sold()..] }
 
 pub fn Stock.sold(self) -> Int { @last_load.size - @left }
+
+pub fn Stock.van_expiring_before(self, day: Day) -> Int {
+  @van.filter(batch => not lasts(batch.use_by, day)).sum(batch => Int(batch.count))
+}
 
 pub type Prep {
   pub readonly day: Day,

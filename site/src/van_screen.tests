@@ -1,0 +1,41 @@
+import test_tabs { BrowserTab, css }
+import ./driver { at_van }
+
+with test_tabs
+
+fn enter(tab: BrowserTab, field: Str, text: Str) {
+  tab.type(field, text)
+  tab.press("enter")
+}
+
+fn verdict(tab: BrowserTab) -> List<Text> { tab.texts(css(".crate-b1 .badge")) }
+
+test "stock that won't last stays in the van, until its date is corrected" {
+  tab = at_van()
+  expect verdict(tab) == ["Take 4", "2 won't last"]
+  enter(tab, "Use-by date of B1 batch 1", "2027-03-04")
+  expect verdict(tab) == ["Take 4", "2 spare"]
+  enter(tab, "Packs in B1 batch 2", "1")
+  expect verdict(tab) == ["Take 3"]
+}
+
+test "batches can be removed and added" {
+  tab = at_van()
+  tab.click("Remove B1 batch 2")
+  expect verdict(tab) == ["Take 0", "2 won't last"]
+  tab.click("Add a batch for B1")
+  enter(tab, "Packs in B1 batch 2", "3")
+  tab.click("Remove B1 batch 1")
+  expect verdict(tab) == ["Take 3"] and tab.value("Packs in B1 batch 1") == "3"
+}
+
+test "a count that makes no sense changes nothing, and an unlikely date is questioned" {
+  tab = at_van()
+  for count in ["-1", "100", "two", ""] {
+    enter(tab, "Packs in B1 batch 2", count)
+    expect verdict(tab) == ["Take 4", "2 won't last"]
+  }
+
+  enter(tab, "Use-by date of A1 batch 1", "2027-04-05")
+  expect tab.is_visible("That's 35 days away. Is it right?")
+}
