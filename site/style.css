@@ -5,7 +5,7 @@
 :root {
   --radius: 10px;
   --font-size: 16px;
-  --page: light-dark(#eef4f7, #08161e);
+  --page: #eef4f7;
 
   /* The drawings show the inside of the machine, which is dark in either theme. */
   --cabinet: #0d2b3a;
@@ -17,6 +17,8 @@
   --move: #ffd166;
   --load: #6fe3ad;
 }
+
+@media (prefers-color-scheme: dark) { :root { --page: #08161e } }
 
 body { background: var(--page) }
 h2 { font-size: clamp(1.35rem, 4vw, 1.8rem); line-height: 1.15; letter-spacing: -0.01em }

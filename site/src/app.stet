@@ -2,6 +2,7 @@ import icons { Icon }
 import ./count_screen { CountScreen }
 import ./date_screen { DateScreen }
 import ./guide
+import ./layout_screen { LayoutScreen }
 import ./machine_front { MachineFront }
 import ./stage_list { StageList }
 import ./store
@@ -31,6 +32,7 @@ view PrepScreen() {
   match (guide.current, @plan) {
     (:count, _) => <CountScreen/>
     (:van, some(refills)) => <VanScreen plan={refills}/>
+    (:lay_out, some(refills)) => <LayoutScreen plan={refills}/>
     else => <DateScreen/>
   }
 }

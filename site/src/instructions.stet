@@ -29,6 +29,12 @@ fn Run.coils_from(self, first: Int) -> Text {
   if @count == 1 { "coil {first + 1}" } else { "coils {first + 1}–{first + @count}" }
 }
 
+pub fn tray_lines(refill: Refill) -> List<Text> {
+  new_runs = runs(refill.packs).filter(run => run.from is none)
+  if new_runs.is_empty() { return ["Nothing to load"] }
+  new_runs.map(run => "{run.packs()}, for {run.coils_from(run.to)}")
+}
+
 pub fn title(step: Step, refill: Refill) -> Text {
   spiral = step.spiral.label
   if step.task == :load { return "Load {refill.loaded().size} into {spiral}" }

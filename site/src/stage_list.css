@@ -4,7 +4,7 @@ li { flex: 1 1 auto; margin: 0 }
 button {
   width: 100%;
   padding: 0.35rem 0 0.6rem;
-  border-top: 5px solid light-dark(#cbd9e0, #27404d);
+  border-top: 5px solid #7d9aa855;
   border-radius: 0;
   color: var(--muted-foreground);
   font-size: clamp(0.72rem, 2.5vw, 0.9rem);

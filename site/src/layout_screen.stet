@@ -1,0 +1,38 @@
+import ./guide
+import ./instructions
+import ./parts { Actions, Heading, ShelfTabs, SpiralName }
+import ./steps { Plan }
+import ./store
+import ./tray_lane { TrayLane }
+
+pub view LayoutScreen(plan: Plan) {
+  fn confirm() {
+    shelf = guide.shelf
+    store.prepare(prep => prep.confirm_tray(shelf))
+    guide.go_to(:lay_out)
+  }
+
+  <Heading title="Lay out a tray for each shelf">
+    "Give each spiral a lane, and leave the gaps as shown. Old packs will take those places."
+  </Heading>
+  <ShelfTabs
+    shelf={guide.shelf}
+    ticked={store.book.prep.laid_out}
+    on.select={guide.show_shelf(value)}
+  >
+    for spiral in guide.shelf.spirals() {
+      refill = plan[Int(spiral)]
+      <article class="panel lane-{spiral.name}">
+        <div>
+          <SpiralName spiral={spiral}/>
+          for line in instructions.tray_lines(refill) { <p>{line}</p> }
+        </div>
+        <TrayLane spiral={spiral} refill={refill}/>
+      </article>
+    }
+  </ShelfTabs>
+  <Actions>
+    <button on.click={guide.go_to(:van)}>"Back"</button>
+    <button class="primary" on.click={confirm()}>"Tray {guide.shelf.label} is laid out"</button>
+  </Actions>
+}
