@@ -2,7 +2,7 @@ import icons { Icon }
 import ./cutaway { Cutaway }
 import ./guide
 import ./machine { Spiral }
-import ./parts { Actions, Heading, ShelfTabs, SpiralName }
+import ./parts { Actions, Heading, MainButton, ShelfTabs, SpiralName }
 import ./scenes
 import ./store
 
@@ -26,7 +26,7 @@ pub view CountScreen() {
     }
   </ShelfTabs>
   <Actions>
-    <button class="primary" on.click={confirm()}>"Shelf {guide.shelf.label} is right"</button>
+    <MainButton on.press={confirm()}>"Shelf {guide.shelf.label} is right"</MainButton>
   </Actions>
 }
 

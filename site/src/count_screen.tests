@@ -21,3 +21,9 @@ test "a count stays between nothing and the last load" {
   tab.click("One more in A1")
   expect tab.is_disabled("One more in A1")
 }
+
+test "a double tap confirms only one shelf" {
+  tab = open_tab("/")
+  tab.double_click("Shelf A is right")
+  expect tab.is_visible("Shelf B is right")
+}

@@ -1,7 +1,7 @@
 import time
 import ./guide
 import ./labels
-import ./parts { Actions, Figure, Figures, Heading }
+import ./parts { Actions, Figure, Figures, Heading, MainButton }
 import ./refill { Day, totals }
 import ./store
 
@@ -39,9 +39,9 @@ pub view DateScreen() {
   }
   <Actions>
     <button on.click={guide.go_to(:count)}>"Back"</button>
-    <button class="primary" disabled={@prep.return_day is none} on.click={guide.go_to(:van)}>
+    <MainButton disabled={@prep.return_day is none} on.press={guide.go_to(:van)}>
       "Check the van"
-    </button>
+    </MainButton>
   </Actions>
 }
 

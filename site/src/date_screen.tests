@@ -1,5 +1,5 @@
 import test_tabs { css, open_tab, role }
-import ./driver { confirm_counts, figures, heading }
+import ./driver { confirm_counts, figures, heading, press }
 
 with test_tabs
 
@@ -35,6 +35,6 @@ test "a shelf whose count changes has to be confirmed again" {
   expect tab.is_enabled("Next visit")
   tab.click("One fewer in A2")
   expect tab.is_disabled("Next visit")
-  tab.click("Shelf A is right")
+  press(tab, "Shelf A is right")
   expect heading(tab) == "When will you be back?"
 }

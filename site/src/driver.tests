@@ -1,5 +1,5 @@
 // What a driver does and sees, for the page tests. Their clock starts on Monday 1 March 2027.
-import test_tabs { BrowserTab, css, open_tab }
+import test_tabs { BrowserTab, css, open_tab, wait }
 
 pub fn heading(tab: BrowserTab) -> Text { tab.texts(css("#heading")).join("") }
 
@@ -10,8 +10,14 @@ pub fn figures(tab: BrowserTab) -> List<Text> {
   List.filled_by(names.size, i => "{names[i]} {values[i]}")
 }
 
+// Each press takes her a second, so none is taken for a double tap.
+pub fn press(tab: BrowserTab, button: Str) {
+  wait(1s)
+  tab.click(button)
+}
+
 pub fn confirm_counts(tab: BrowserTab) {
-  for shelf in ["A", "B", "C", "D"] { tab.click("Shelf {shelf} is right") }
+  for shelf in ["A", "B", "C", "D"] { press(tab, "Shelf {shelf} is right") }
 }
 
 // She'll be back on Thursday 4 March.
@@ -19,6 +25,6 @@ pub fn at_van() -> BrowserTab {
   tab = open_tab("/")
   confirm_counts(tab)
   tab.type("Next visit date", "2027-03-04")
-  tab.click("Check the van")
+  press(tab, "Check the van")
   tab
 }

@@ -1,6 +1,6 @@
 import ./guide
 import ./instructions
-import ./parts { Actions, Heading, ShelfTabs, SpiralName }
+import ./parts { Actions, Heading, MainButton, ShelfTabs, SpiralName }
 import ./steps { Plan }
 import ./store
 import ./tray_lane { TrayLane }
@@ -33,6 +33,6 @@ pub view LayoutScreen(plan: Plan) {
   </ShelfTabs>
   <Actions>
     <button on.click={guide.go_to(:van)}>"Back"</button>
-    <button class="primary" on.click={confirm()}>"Tray {guide.shelf.label} is laid out"</button>
+    <MainButton on.press={confirm()}>"Tray {guide.shelf.label} is laid out"</MainButton>
   </Actions>
 }

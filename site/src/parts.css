@@ -18,7 +18,7 @@ dd { margin: 0; font-size: 1.7rem; font-weight: 700; line-height: 1.2 }
   padding-block: 0.6rem;
   background: var(--page);
 }
-.actions :global(button) { min-height: 3.25rem; font-size: 1.05rem }
+.actions :global(button) { min-height: 3.25rem; font-size: 1.05rem; touch-action: manipulation }
 .actions :global(.primary) { flex: 1; font-weight: 700 }
 
 @media print { .actions { display: none } }

@@ -45,3 +45,20 @@ pub view Figure(label: Str, value: Str) {
 pub view Actions(children: view()) {
   <footer class="actions">children()</footer>
 }
+
+const double_tap = 350ms
+
+var last_press: MonotonicTime? = none
+
+// One screen's main button is where the last one's was, so a double tap would otherwise confirm
+// something that she hasn't seen.
+pub view MainButton(on.press, children: view(), disabled: Bool = false) {
+  fn press() {
+    now = Clock.monotonic()
+    if @last_press is some(before) and now - before < double_tap { return }
+    @last_press = now
+    on.press()
+  }
+
+  <button class="primary" disabled={disabled} on.click={press()}>children()</button>
+}

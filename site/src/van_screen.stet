@@ -2,7 +2,7 @@ import icons { Icon }
 import ./guide
 import ./labels
 import ./machine { Spiral }
-import ./parts { Actions, Heading, SpiralName }
+import ./parts { Actions, Heading, MainButton, SpiralName }
 import ./refill { Refill }
 import ./sample { Batch }
 import ./steps { Plan }
@@ -27,7 +27,7 @@ pub view VanScreen(plan: Plan) {
   </div>
   <Actions>
     <button on.click={guide.go_to(:date)}>"Back"</button>
-    <button class="primary" on.click={confirm()}>"The van matches"</button>
+    <MainButton on.press={confirm()}>"The van matches"</MainButton>
   </Actions>
 }
 
