@@ -22,7 +22,7 @@
 
 body { background: var(--page) }
 h2 { font-size: clamp(1.35rem, 4vw, 1.8rem); line-height: 1.15; letter-spacing: -0.01em }
-h2:focus { outline: none }
+#heading:focus { outline: none }
 :root:has(:modal) { overflow: hidden }
 
 .panel { padding: 1rem; border: 1px solid var(--border); border-radius: 14px; background: var(--card) }

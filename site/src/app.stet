@@ -3,10 +3,12 @@ import ./count_screen { CountScreen }
 import ./date_screen { DateScreen }
 import ./guide
 import ./layout_screen { LayoutScreen }
+import ./machine { Spiral }
 import ./machine_front { MachineFront }
 import ./stage_list { StageList }
 import ./store
 import ./van_screen { VanScreen }
+import ./visit_screen { VisitScreen }
 
 view Page() {
   <div>
@@ -17,10 +19,14 @@ view Page() {
     <div class="workspace">
       <main>
         <StageList/>
-        <PrepScreen/>
+        if store.current_visit is some(visit) {
+          <VisitScreen visit={visit}/>
+        } else {
+          <PrepScreen/>
+        }
       </main>
       <aside aria-label="The machine">
-        <MachineFront rows={store.book.prep.stocks.map(stock => stock.found())}/>
+        <Machine/>
       </aside>
     </div>
   </div>
@@ -34,5 +40,23 @@ view PrepScreen() {
     (:van, some(refills)) => <VanScreen plan={refills}/>
     (:lay_out, some(refills)) => <LayoutScreen plan={refills}/>
     else => <DateScreen/>
+  }
+}
+
+view Machine() {
+  if store.book.visit is some(visit) {
+    lit: List<Spiral> = if visit.steps().get(visit.showing) is some(step) {
+      [step.spiral]
+    } else {
+      []
+    }
+    <MachineFront
+      rows={visit.outcomes().map(outcome => outcome.row)}
+      lit={lit}
+      is_open={visit.door.is_open}
+    />
+  } else {
+    lit: List<Spiral> = if guide.current is :count | :lay_out { guide.shelf.spirals() } else { [] }
+    <MachineFront rows={store.book.prep.stocks.map(stock => stock.found())} lit={lit}/>
   }
 }

@@ -2,7 +2,7 @@
   display: block;
   width: 100%;
   border-radius: 8px;
-  background: linear-gradient(var(--cabinet), #1a4a61);
+  background: var(--interior);
   print-color-adjust: exact;
 }
 
@@ -15,11 +15,10 @@ text { text-anchor: middle; font-weight: 700 }
 .wire.far { stroke: #628697; stroke-width: 2.5 }
 
 .pack { --tone: transparent; transition: translate 0.3s }
-.is-expired, .is-pulling { --tone: var(--pull) }
-.is-fresh, .is-loading { --tone: var(--load) }
+.is-pulling { --tone: var(--pull) }
+.is-loading { --tone: var(--load) }
 .is-moving { --tone: var(--move) }
 .halo { fill: var(--tone); fill-opacity: 0.18; stroke: var(--tone); stroke-width: 2 }
-.is-expired .halo { stroke-dasharray: 6 4 }
 .arrow { fill: none; stroke: var(--tone); stroke-width: 5; stroke-linecap: round; stroke-linejoin: round }
 .is-moving .arrow { stroke-width: 3 }
 

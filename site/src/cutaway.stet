@@ -10,11 +10,10 @@ const pitch = 74
 fn center_of(coil: Int) -> Int { 76 + coil * pitch }
 
 table remark(look: Look) -> Str {
-  :plain               => ""
-  :expired or :pulling => " to pull"
-  :fresh               => " new"
-  :moving              => " to move"
-  :loading             => " to load"
+  :plain   => ""
+  :pulling => " to pull"
+  :moving  => " to move"
+  :loading => " to load"
 }
 
 fn in_words(packs: [Drawn]) -> Text {

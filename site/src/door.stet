@@ -56,6 +56,11 @@ pub fn Door.phase(self) -> Phase {
   if @needs_check { :check_due } else { :ready }
 }
 
+// This gives her the last sixth of the allowance to finish what's in her hands.
+pub fn Door.is_running_low(self) -> Bool {
+  @phase() == :open and @allowance_left() <= @allowance() / 6
+}
+
 pub fn Door.openings(self) -> Int { @log.count(entry => entry.what == :opened) }
 
 // A clock that has been set back takes nothing off the timer, which goes on from there.

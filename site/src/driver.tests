@@ -28,3 +28,18 @@ pub fn at_van() -> BrowserTab {
   press(tab, "Check the van")
   tab
 }
+
+pub fn at_door() -> BrowserTab {
+  tab = at_van()
+  press(tab, "The van matches")
+  for shelf in ["A", "B", "C", "D"] { press(tab, "Tray {shelf} is laid out") }
+  tab
+}
+
+pub fn do_steps(tab: BrowserTab, count: Int) {
+  for _ in 0..count { press(tab, "Done") }
+}
+
+pub fn step_number(tab: BrowserTab) -> Text { tab.texts(css(".step-number")).join("") }
+
+pub fn door_bar(tab: BrowserTab) -> List<Text> { tab.texts(css(".timer, .door-state, .time-left")) }

@@ -1,8 +1,9 @@
 // Says what each cutaway drawing shows.
 import ./prep { Stock }
-import ./refill { Day }
+import ./refill { Day, Pack, Refill }
+import ./steps { Task }
 
-pub type Look = plain | expired | fresh | pulling | moving | loading
+pub type Look = plain | pulling | moving | loading
 
 // `to` is the coil that a moving pack is headed for.
 pub data Drawn { key id: Int, coil: Int, use_by: Day, look: Look = :plain, to: Int? = none }
@@ -11,4 +12,34 @@ pub data Drawn { key id: Int, coil: Int, use_by: Day, look: Look = :plain, to: I
 pub fn counted(stock: Stock) -> List<Drawn> {
   found = stock.found()
   List.filled_by(found.size, coil => Drawn { id: stock.sold() + coil, coil, use_by: found[coil] })
+}
+
+pub fn during(task: Task, refill: Refill) -> List<Drawn> {
+  match task {
+    :clear => clearing(refill)
+    :load => planned(refill, pack => if pack.is_new() { :loading } else { :plain })
+  }
+}
+
+pub fn after(task: Task, refill: Refill) -> List<Drawn> {
+  planned(refill, _ => :plain)
+    .filter(drawn => task == :load or not refill.packs[drawn.coil].is_new())
+}
+
+fn planned(refill: Refill, look_of: fn(Pack) -> Look) -> List<Drawn> {
+  List.filled_by(refill.packs.size, coil => {
+    pack = refill.packs[coil]
+    Drawn { id: coil, coil, use_by: pack.use_by, look: look_of(pack) }
+  })
+}
+
+fn clearing(refill: Refill) -> List<Drawn> {
+  List.filled_by(refill.found.size, coil => {
+    drawn = Drawn { id: coil, coil, use_by: refill.found[coil] }
+    match refill.packs.find_where(pack => pack.from == coil) {
+      none => Drawn { ..drawn, look: :pulling }
+      some(to) if to != coil => Drawn { ..drawn, look: :moving, to }
+      else => drawn
+    }
+  })
 }

@@ -1,0 +1,77 @@
+import test_tabs { BrowserTab, css, open_tab, wait }
+import ./driver { at_door, do_steps, door_bar, press, step_number }
+
+with test_tabs
+
+fn drawing(tab: BrowserTab, part: Str) -> Text { tab.name_of(css("{part} .cutaway")) }
+
+test "the first spiral is cleared and then loaded, in words and in drawings" {
+  tab = at_door()
+  press(tab, "Open the door")
+  expect tab.texts(css(".step-title, .lines li")) == [
+    "Pull 2 from A1, and move 2",
+    "Slide shelf A out.",
+    "Pull 2 dated Tue 2 Mar from coils 1–2.",
+    "Move 2 dated Thu 4 Mar forward, from coils 3–4 to coils 1–2.",
+  ]
+  expect drawing(tab, ".action")
+    == "A1: coil 1 2 Mar to pull, coil 2 2 Mar to pull, coil 3 4 Mar to move, coil 4 4 Mar to move"
+  expect drawing(tab, ".result") == "A1: coil 1 4 Mar, coil 2 4 Mar"
+
+  do_steps(tab, 1)
+  expect tab.name_of(css(".machine")) == "The machine holds 37 packs, and its door is open"
+  expect tab.texts(css(".lines li"))
+    == ["Load 4 dated Fri 5 Mar into coils 3–6, behind the Thu 4 Mar pack."]
+  expect tab.texts(css(".action .is-loading .date")) == ["5 Mar", "5 Mar", "5 Mar", "5 Mar"]
+}
+
+test "old packs move back, and leave gaps for earlier stock" {
+  tab = at_door()
+  for _ in 0..2 { tab.click("Read on") }
+  expect drawing(tab, ".result") == "A2: coil 3 5 Mar, coil 4 5 Mar"
+  for _ in 0..2 { tab.click("Read on") }
+  expect tab.texts(css(".lines li"))
+    == ["Load 6 dated Fri 5 Mar into coils 1–6, at the front.", "Slide shelf A back in."]
+}
+
+test "reading ahead costs no door time, and the plan can change until the door opens" {
+  tab = at_door()
+
+  // That is two seconds for each of 19 steps, 10 packs pulled, 15 moved and 41 loaded.
+  expect tab.has_text(css(".briefing"), "about 2:50 of door time, and 1 wait with")
+  tab.click("Replan")
+  press(tab, "Tray A is laid out")
+  tab.click("Read on")
+  wait(30s)
+  expect door_bar(tab) == ["0:00", "Shut", "1:30 left"]
+  press(tab, "Open the door")
+  expect step_number(tab) == "1 of 19" and not tab.is_visible("Replan")
+}
+
+test "going back a step doesn't reset the timer, and nor does a reload" {
+  tab = at_door()
+  press(tab, "Open the door")
+  do_steps(tab, 2)
+  wait(20_500ms)
+  tab.click("Back")
+  expect step_number(tab) == "2 of 19" and tab.is_visible("Already done")
+  expect door_bar(tab) == ["0:22", "Open", "1:08 left"]
+  tab.close()
+  wait(10s)
+  again = open_tab("/")
+  expect door_bar(again) == ["0:32", "Open", "0:58 left"]
+  press(again, "Next")
+  expect step_number(again) == "3 of 19"
+}
+
+test "shutting the door early holds the timer, in every tab" {
+  tab = at_door()
+  other = open_tab("/")
+  press(tab, "Open the door")
+  do_steps(other, 1)
+  do_steps(tab, 1)
+  other.click("Shut it early")
+  wait(40s)
+  expect door_bar(tab) == ["0:02", "Shut", "1:28 left"]
+  expect step_number(tab) == "3 of 19" and step_number(other) == "3 of 19"
+}
