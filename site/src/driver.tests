@@ -43,3 +43,8 @@ pub fn do_steps(tab: BrowserTab, count: Int) {
 pub fn step_number(tab: BrowserTab) -> Text { tab.texts(css(".step-number")).join("") }
 
 pub fn door_bar(tab: BrowserTab) -> List<Text> { tab.texts(css(".timer, .door-state, .time-left")) }
+
+pub fn record(tab: BrowserTab, celsius: Str) {
+  tab.type("Temperature in °C", celsius)
+  tab.click("Record it")
+}

@@ -1,14 +1,34 @@
 // Chooses what she sees during a visit. The door comes first, whichever step she's on.
 import ./door_bar { DoorBar }
+import ./door_screens { CheckScreen, ShutScreen, WaitScreen }
 import ./labels
-import ./step_screen { StepScreen }
+import ./step_screen { StepCard, StepScreen }
 import ./steps { estimated_seconds }
 import ./visit { Visit }
 
 pub view VisitScreen(visit: Visit) {
-  <DoorBar door={visit.door} offers_pause={visit.door.is_open}/>
-  if not visit.has_begun() { <Briefing visit={visit}/> }
-  <StepScreen visit={visit}/>
+  live phase = visit.door.phase()
+  live is_on_a_step = visit.showing < visit.steps().size
+
+  <DoorBar door={visit.door} offers_pause={@phase == :open and @is_on_a_step}/>
+  match @phase {
+    :ready | :open if @is_on_a_step => {
+      if not visit.has_begun() { <Briefing visit={visit}/> }
+      <StepScreen visit={visit}/>
+    }
+    :open | :overdue => <ShutScreen is_all_done={visit.is_all_done()}/>
+    :waiting => {
+      <WaitScreen door={visit.door}/>
+      if not visit.is_all_done() {
+        <p class="muted">"While you wait, here's the step that you'll do next."</p>
+        <StepCard visit={visit} index={visit.done}/>
+      }
+    }
+    :check_due | :ready => <CheckScreen
+      limit={visit.door.limits.warmest}
+      is_closing={visit.is_all_done()}
+    />
+  }
 }
 
 view Briefing(visit: Visit) {
