@@ -6,6 +6,7 @@
   --radius: 10px;
   --font-size: 16px;
   --page: #eef4f7;
+  --panel: #fff;
 
   /* The drawings show the inside of the machine, which is dark in either theme. */
   --cabinet: #0d2b3a;
@@ -18,11 +19,11 @@
   --load: #6fe3ad;
 }
 
-@media (prefers-color-scheme: dark) { :root { --page: #08161e } }
+@media (prefers-color-scheme: dark) { :root { --page: #08161e; --panel: #10222c } }
 
-body { background: var(--page) }
+html, body { background: var(--page) }
 h2 { font-size: clamp(1.35rem, 4vw, 1.8rem); line-height: 1.15; letter-spacing: -0.01em }
 #heading:focus { outline: none }
 :root:has(:modal) { overflow: hidden }
 
-.panel { padding: 1rem; border: 1px solid var(--border); border-radius: 14px; background: var(--card) }
+.panel { padding: 1rem; border: 1px solid var(--border); border-radius: 14px; background: var(--panel) }

@@ -20,9 +20,11 @@
   padding: 1rem;
 }
 main { grid-area: work; display: flex; flex-direction: column; gap: 0.75rem }
+main > :global(p) { margin: 0 }
 aside { grid-area: machine; position: sticky; top: 1rem }
 
 @media (max-width: 62rem), print {
   .workspace { grid-template: "work" "machine" / minmax(0, 1fr); padding: 0.75rem 0.5rem }
+  main { min-height: calc(100svh - 4rem) }
   aside { position: static; width: min(100%, 18rem); margin-inline: auto }
 }

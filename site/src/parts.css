@@ -15,10 +15,12 @@ dd { margin: 0; font-size: 1.7rem; font-weight: 700; line-height: 1.2 }
   z-index: 5;
   display: flex;
   gap: 0.5rem;
+  margin-top: auto;
   padding-block: 0.6rem;
   background: var(--page);
 }
 .actions :global(button) { min-height: 3.25rem; font-size: 1.05rem; touch-action: manipulation }
+.actions :global(button:not(.primary)) { border: 1px solid #7d9aa888; background: var(--panel) }
 .actions :global(.primary) { flex: 1; font-weight: 700 }
 
 @media print { .actions { display: none } }

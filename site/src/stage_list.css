@@ -1,9 +1,11 @@
+nav { margin: 0 }
 ol { display: flex; gap: 4px; margin: 0; padding: 0; list-style: none }
 li { flex: 1 1 auto; margin: 0 }
+li::before { content: none }
 
 button {
   width: 100%;
-  padding: 0.35rem 0 0.6rem;
+  padding: 0.35rem 0;
   border-top: 5px solid #7d9aa855;
   border-radius: 0;
   color: var(--muted-foreground);

@@ -29,6 +29,7 @@ figcaption { margin: 0 0 0.25rem }
 li { display: flex; gap: 0.5rem; margin: 0; line-height: 1.35 }
 li:not(.muted) { font-weight: 600 }
 li :global(svg) { flex: none; width: 1.4rem; height: 1.4rem; padding: 0.2rem; border-radius: 50%; background: var(--tone, #cfdfe6); color: var(--cabinet) }
+.word { white-space: nowrap }
 .to-pull { --tone: var(--pull) }
 .to-move { --tone: var(--move) }
 .to-load { --tone: var(--load) }

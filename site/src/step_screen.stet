@@ -66,7 +66,7 @@ pub view StepCard(visit: Visit, index: Int) {
         </li>
       }
       for position, line in instructions.lines(step.task, refill) key position {
-        <li class="to-{line.verb.name}"><VerbIcon verb={line.verb}/>{line.text}</li>
+        <li class="to-{line.verb.name}"><VerbIcon verb={line.verb}/><Words text={line.text}/></li>
       }
       if @steps.get(index + 1)?.spiral.shelf != shelf {
         <li class="muted">
@@ -87,4 +87,13 @@ view VerbIcon(verb: Verb) {
     :move => <Icon name={icons.arrow_left_right}/>
     :load => <Icon name={icons.arrow_down}/>
   }
+}
+
+// A browser would otherwise break a line in the middle of a range of coils, such as 1–2.
+view Words(text: Str) {
+  <span>
+    for position, word in text.split(' ').list() key position {
+      <span class="word">{word}</span>" "
+    }
+  </span>
 }
