@@ -28,3 +28,5 @@ aside { grid-area: machine; position: sticky; top: 1rem }
   main { min-height: calc(100svh - 4rem) }
   aside { position: static; width: min(100%, 18rem); margin-inline: auto }
 }
+
+@media print { .top, aside { display: none } }

@@ -48,3 +48,17 @@ pub fn record(tab: BrowserTab, celsius: Str) {
   tab.type("Temperature in °C", celsius)
   tab.click("Record it")
 }
+
+// The door was open for twenty seconds.
+pub fn at_closing() -> BrowserTab {
+  tab = at_door()
+  press(tab, "Open the door")
+  do_steps(tab, 19)
+  press(tab, "The door is shut")
+  tab
+}
+
+pub fn sign(tab: BrowserTab) {
+  tab.type("Your name", "Ada")
+  tab.click("Sign the record")
+}

@@ -16,6 +16,8 @@ pub fn day_and_month(day: Day) -> Text {
 
 pub fn full_day(day: Day) -> Text { "{weekday(day)} {day_and_month(day)}" }
 
+pub fn day_with_year(day: Day) -> Text { "{full_day(day)} {date_of(day).year}" }
+
 pub fn days_ahead(days: Int) -> Text {
   if days == 1 { "tomorrow" } else { "in {days} days" }
 }

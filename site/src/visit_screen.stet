@@ -1,12 +1,21 @@
 // Chooses what she sees during a visit. The door comes first, whichever step she's on.
 import ./door_bar { DoorBar }
 import ./door_screens { CheckScreen, ShutScreen, WaitScreen }
+import ./guide
 import ./labels
+import ./parts { Actions, MainButton }
+import ./record { Record }
+import ./sign_off_screen { AbandonButton, SignOffScreen }
 import ./step_screen { StepCard, StepScreen }
 import ./steps { estimated_seconds }
+import ./store
 import ./visit { Visit }
 
 pub view VisitScreen(visit: Visit) {
+  if visit.ending is none { <UnderWay visit={visit}/> } else { <Ended visit={visit}/> }
+}
+
+view UnderWay(visit: Visit) {
   live phase = visit.door.phase()
   live is_on_a_step = visit.showing < visit.steps().size
 
@@ -24,11 +33,31 @@ pub view VisitScreen(visit: Visit) {
         <StepCard visit={visit} index={visit.done}/>
       }
     }
+    :ready if visit.door.reading is some(reading) => {
+      <SignOffScreen key={visit.door.log.size} reading={reading} limit={visit.door.limits.warmest}/>
+    }
     :check_due | :ready => <CheckScreen
       limit={visit.door.limits.warmest}
       is_closing={visit.is_all_done()}
     />
   }
+  if visit.showing > 0 and not @is_on_a_step and @phase is :ready | :open {
+    <Actions><button on.click={store.apply(:back)}>"Back"</button></Actions>
+  }
+  if visit.has_begun() and not visit.door.is_open { <AbandonButton/> }
+}
+
+view Ended(visit: Visit) {
+  fn start_next() {
+    store.change(book => book.next_visit())
+    guide.go_to(:count)
+  }
+
+  <Record visit={visit}/>
+  <Actions>
+    <button on.click={Window.print()}>"Print"</button>
+    <MainButton on.press={start_next()}>"Start the next visit"</MainButton>
+  </Actions>
 }
 
 view Briefing(visit: Visit) {

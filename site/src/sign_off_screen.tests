@@ -1,0 +1,57 @@
+import test_tabs { css, wait }
+import ./driver { at_closing, at_door, do_steps, figures, heading, press, record, sign }
+
+with test_tabs
+
+test "a whole visit is signed off, and the next starts from its load" {
+  tab = at_closing()
+  expect heading(tab) == "Take the closing temperature" and not tab.is_visible("Sign the record")
+  record(tab, "4.2")
+  tab.type("Your name", "  ")
+  expect tab.is_disabled("Sign the record")
+  sign(tab)
+  expect tab.texts(css(".verdict > *"))
+    == ["Signed off by Ada", "Visited Mon 1 Mar 2027. Due back Thu 4 Mar 2027."]
+  expect figures(tab)
+    == ["Door time 0:20", "Openings 1", "Closed at 4.2 °C", "Pulled 10", "Loaded 41"]
+  press(tab, "Start the next visit")
+  expect tab.is_visible("Shelf A is right")
+  expect tab.name_of(css(".machine")) == "The machine holds 70 packs, and its door is shut"
+}
+
+test "a warm closing reading blocks the signature, even after a cold one" {
+  tab = at_closing()
+  record(tab, "0.8")
+  tab.click("Take it again")
+  record(tab, "0.8")
+  tab.click("Take it again")
+  record(tab, "8")
+  expect heading(tab) == "Keep the door shut" and not tab.is_visible("Sign the record")
+  wait(61s)
+  record(tab, "5.0")
+  expect tab.is_visible("Sign the record")
+}
+
+test "opening the door again voids the closing reading" {
+  tab = at_closing()
+  record(tab, "4")
+  tab.click("Back")
+  for button in ["Open the door", "Next", "The door is shut"] { press(tab, button) }
+  expect heading(tab) == "Take the closing temperature"
+}
+
+test "a visit that she can't finish is recorded as not signed off" {
+  tab = at_door()
+  press(tab, "Open the door")
+  do_steps(tab, 1)
+  expect not tab.is_visible("Can't finish this visit?")
+  tab.click("Shut it early")
+  tab.click("Can't finish this visit?")
+  expect tab.is_disabled("End the visit")
+  tab.type("What went wrong?", "Shelf jammed")
+  tab.click("End the visit")
+  expect tab.is_visible("Not signed off")
+    and tab.is_visible("Ended after 1 of 19 steps: Shelf jammed")
+  expect figures(tab)
+    == ["Door time 0:01", "Openings 1", "Closed at Not read", "Pulled 2", "Loaded 0"]
+}
