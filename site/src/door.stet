@@ -2,7 +2,8 @@
 import json { Json }
 import ./limits { Celsius, Limits }
 
-pub type Happening = opened | shut | reading(Celsius)
+// `late` is how far past its allowance the door was.
+pub type Happening = opened | shut(late: Int) | reading(Celsius)
 
 // `at` is how long after the visit began, in milliseconds.
 pub data Entry is Json { at: Int, what: Happening }
@@ -100,7 +101,7 @@ pub fn Door.shut(edit self) {
   if not @is_open { return }
   if @allowance_left() <= 0 { (@wait_left, @needs_check) = (@wait(), true) }
   @is_open = false
-  @note(:shut)
+  @note(:shut(max(-@allowance_left(), 0)))
 }
 
 // A cold reading after a wait earns a new allowance, and a warm one starts another wait.

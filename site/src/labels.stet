@@ -22,6 +22,18 @@ pub fn days_ahead(days: Int) -> Text {
   if days == 1 { "tomorrow" } else { "in {days} days" }
 }
 
+pub fn contents(row: [Day]) -> Text {
+  var parts = List<Text>(), count = 0
+  for coil, day in row {
+    count += 1
+    if row.get(coil + 1) == day { continue }
+    parts.push("{count} × {day_and_month(day)}")
+    count = 0
+  }
+
+  if parts.is_empty() { "Empty" } else { parts.join(", ") }
+}
+
 pub fn minutes(seconds: Int) -> Text { "{seconds / 60}:{(seconds % 60).zero_pad(2)}" }
 
 pub fn stopwatch(ms: Int) -> Text { minutes(ms / 1000) }
@@ -35,3 +47,4 @@ expect full_day(20_826) == "Fri 8 Jan"
 expect stopwatch(59_999) == "0:59" and stopwatch(605_000) == "10:05"
 expect countdown(1) == "0:01" and countdown(0) == "0:00"
 expect celsius(-0.5) == "-0.5 °C" and celsius(5.0) == "5.0 °C"
+expect contents([0, 0, 1]) == "2 × 1 Jan, 1 × 2 Jan" and contents([]) == "Empty"

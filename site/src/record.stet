@@ -1,8 +1,13 @@
 // The record of a visit that has ended.
+import fields
 import icons { Icon }
+import extra/data_table
+import ./door { Door }
+import ./door_log { State }
 import ./labels
+import ./machine { Spiral }
 import ./parts { Figure, Figures }
-import ./visit { Visit }
+import ./visit { Outcome, Visit }
 
 pub view Record(visit: Visit) {
   live outcomes = visit.outcomes()
@@ -19,6 +24,8 @@ pub view Record(visit: Visit) {
     <Figure label="Pulled" value="{@outcomes.sum(outcome => outcome.pulled)}"/>
     <Figure label="Loaded" value="{@outcomes.sum(outcome => outcome.loaded)}"/>
   </Figures>
+  <DoorLog door={@door}/>
+  <SpiralTable outcomes={@outcomes}/>
 }
 
 view Verdict(visit: Visit) {
@@ -33,4 +40,54 @@ view Verdict(visit: Visit) {
       "Visited {labels.day_with_year(visit.day)}. Due back {labels.day_with_year(visit.return_day)}."
     </p>
   </div>
+}
+
+view DoorLog(door: Door) {
+  live limits = door.limits
+
+  <article class="panel door-log">
+    <h3>"The door"</h3>
+    <div class="timeline" aria-hidden="true">
+      for index, span in door_log.spans(door) key index {
+        <span class="is-{span.state.name}" style.flex-grow={span.length}></span>
+      }
+    </div>
+    <p class="legend" aria-hidden="true">
+      for state in State.all { <span><i class="is-{state.name}"></i>{state.label}</span> }
+    </p>
+    <ol class="log">
+      for index, line in door_log.lines(door) key index {
+        <li><b>{line.time}</b>" {line.text}"</li>
+      }
+    </ol>
+    <small class="muted limits">
+      "Limits: {labels.minutes(@limits.allowance)} open, then {labels.minutes(@limits.wait)} shut, "
+      "and {labels.celsius(@limits.warmest)} or colder."
+    </small>
+  </article>
+}
+
+data SpiralRow { spiral: Text, pulled: Int, loaded: Int, holds: Text }
+SpiralRow is fields.Fields
+
+fn spiral_row(spiral: Spiral, outcome: Outcome) -> SpiralRow {
+  SpiralRow {
+    spiral: "{spiral.label} {spiral.food}",
+    pulled: outcome.pulled,
+    loaded: outcome.loaded,
+    holds: labels.contents(outcome.row),
+  }
+}
+
+view SpiralTable(outcomes: List<Outcome>) {
+  live rows = Spiral.all.map(spiral => spiral_row(spiral, outcomes[Int(spiral)]))
+  live columns = [
+    data_table.column("spiral", "Spiral"),
+    data_table.column("pulled", "Pulled", numeric: true),
+    data_table.column("loaded", "Loaded", numeric: true),
+    data_table.column("holds", "Front to back", sortable: false),
+  ]
+  live table = data_table.table(@rows, row => row.spiral, @columns)
+
+  <div class="panel"><data_table.Table table={@table} label="Spirals"/></div>
 }

@@ -1,0 +1,44 @@
+import test_tabs { css, wait }
+import ./driver { at_door, do_steps, figures, press, record, sign }
+
+with test_tabs
+
+test "the record has the overrun, every reading, and what each spiral now holds" {
+  tab = at_door()
+  press(tab, "Open the door")
+  wait(99s)
+  press(tab, "The door is shut")
+  for reading in ["6.5", "4.5"] {
+    wait(65s)
+    record(tab, reading)
+  }
+
+  press(tab, "Open the door")
+  do_steps(tab, 19)
+  press(tab, "The door is shut")
+  wait(9s)
+  record(tab, "4.9")
+  sign(tab)
+
+  expect figures(tab)[..3] == ["Door time 2:00", "Openings 2", "Closed at 4.9 °C"]
+  expect tab.texts(css(".log li")) == [
+    "0:00 Door opened",
+    "1:40 Door shut, 0:10 late",
+    "2:45 6.5 °C, above the limit",
+    "3:50 4.5 °C, within the limit",
+    "3:51 Door opened",
+    "4:11 Door shut",
+    "4:20 4.9 °C, within the limit",
+  ]
+
+  // The timeline is 260 seconds long.
+  whole = tab.bounding_box(css(".timeline")).width
+  for (state, seconds) in [("open", 110.0), ("over", 10.0), ("shut", 140.0)] {
+    width = tab.bounding_boxes(css(".timeline .is-{state}")).sum(box => box.width)
+    expect (width / whole * 260.0).round() == seconds
+  }
+
+  expect tab.texts(css("tbody tr:nth-child(4) :is(th, td)"))
+    == ["B1 Chicken Caesar wrap", "3", "4", "2 × 5 Mar, 4 × 6 Mar"]
+  expect tab.count(css("tbody tr")) == 12
+}
