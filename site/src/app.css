@@ -1,7 +1,7 @@
 .top {
   display: flex;
   align-items: center;
-  gap: 1rem;
+  gap: clamp(0rem, 4vw - 1rem, 1rem);
   min-height: 3.25rem;
   padding-inline: max(1rem, 50% - 37rem);
   background: var(--cabinet);
@@ -22,6 +22,11 @@
 main { grid-area: work; display: flex; flex-direction: column; gap: 0.75rem }
 main > :global(p) { margin: 0 }
 aside { grid-area: machine; position: sticky; top: 1rem }
+
+dl { display: flex; justify-content: space-around; margin: 0.75rem 0 0 1.25rem; text-align: center }
+dl div { display: block }
+dt { color: var(--muted-foreground); font-size: 0.85rem }
+dd { margin: 0; font-size: 1.15rem; font-weight: 700 }
 
 @media (max-width: 62rem), print {
   .workspace { grid-template: "work" "machine" / minmax(0, 1fr); padding: 0.75rem 0.5rem }

@@ -2,7 +2,9 @@ import icons { Icon }
 import ./count_screen { CountScreen }
 import ./date_screen { DateScreen }
 import ./guide
+import ./labels
 import ./layout_screen { LayoutScreen }
+import ./limits_dialog { LimitsDialog }
 import ./machine { Spiral }
 import ./machine_front { MachineFront }
 import ./stage_list { StageList }
@@ -11,10 +13,15 @@ import ./van_screen { VanScreen }
 import ./visit_screen { VisitScreen }
 
 view Page() {
+  var shows_limits = false
+
   <div>
     <header id="top" class="top dark">
       <h1><Icon name={icons.snowflake}/>"Coldstep"</h1>
       <p class="wide-only">"Do the thinking with the door shut."</p>
+      <button class="ghost end" on.click={@shows_limits = true}>
+        <Icon name={icons.sliders_horizontal}/>"Limits"
+      </button>
     </header>
     <div class="workspace">
       <main>
@@ -27,8 +34,10 @@ view Page() {
       </main>
       <aside aria-label="The machine">
         <Machine/>
+        <LimitsSummary/>
       </aside>
     </div>
+    if @shows_limits { <LimitsDialog on.close={@shows_limits = false}/> }
   </div>
 }
 
@@ -59,4 +68,14 @@ view Machine() {
     lit: List<Spiral> = if guide.current is :count | :lay_out { guide.shelf.spirals() } else { [] }
     <MachineFront rows={store.book.prep.stocks.map(stock => stock.found())} lit={lit}/>
   }
+}
+
+view LimitsSummary() {
+  live limits = store.book.limits
+
+  <dl>
+    <div><dt>"Allowance"</dt><dd>{labels.minutes(@limits.allowance)}</dd></div>
+    <div><dt>"Wait"</dt><dd>{labels.minutes(@limits.wait)}</dd></div>
+    <div><dt>"Limit"</dt><dd>{labels.celsius(@limits.warmest)}</dd></div>
+  </dl>
 }

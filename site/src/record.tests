@@ -4,6 +4,7 @@ import ./driver { at_door, do_steps, figures, press, record, sign }
 with test_tabs
 
 test "the record has the overrun, every reading, and what each spiral now holds" {
+  set_time_limit(120s)
   tab = at_door()
   press(tab, "Open the door")
   wait(99s)
