@@ -1,4 +1,5 @@
 import icons { Icon }
+import ./correction_dialog { CorrectionDialog }
 import ./cutaway { Cutaway }
 import ./guide
 import ./machine { Spiral }
@@ -31,6 +32,7 @@ pub view CountScreen() {
 }
 
 view SpiralCount(spiral: Spiral) {
+  var is_correcting = false
   live stock = store.book.prep.stock(spiral)
 
   fn add(packs: Int) {
@@ -42,6 +44,13 @@ view SpiralCount(spiral: Spiral) {
     <div class="about">
       <SpiralName spiral={spiral}/>
       <p class="muted sold">"{@stock.sold()} of {@stock.last_load.size} sold"</p>
+      <button
+        class="link"
+        aria-label="Edit dates in {spiral.label}"
+        on.click={@is_correcting = true}
+      >
+        "Edit dates"
+      </button>
     </div>
     <div class="counter">
       <button
@@ -60,6 +69,11 @@ view SpiralCount(spiral: Spiral) {
         <Icon name={icons.plus}/>
       </button>
     </div>
-    <div class="drawing"><Cutaway spiral={spiral} packs={scenes.counted(@stock)}/></div>
+    <div class="drawing">
+      <Cutaway spiral={spiral} packs={scenes.standing(@stock.found(), sold: @stock.sold())}/>
+    </div>
+    if @is_correcting {
+      <CorrectionDialog spiral={spiral} found={@stock.found()} on.close={@is_correcting = false}/>
+    }
   </article>
 }

@@ -21,18 +21,31 @@ pub fn confirm_counts(tab: BrowserTab) {
 }
 
 // She'll be back on Thursday 4 March.
-pub fn at_van() -> BrowserTab {
-  tab = open_tab("/")
+fn go_to_van(tab: BrowserTab) {
   confirm_counts(tab)
   tab.type("Next visit date", "2027-03-04")
   press(tab, "Check the van")
+}
+
+pub fn lay_out(tab: BrowserTab) {
+  press(tab, "The van matches")
+  for shelf in ["A", "B", "C", "D"] { press(tab, "Tray {shelf} is laid out") }
+}
+
+pub fn prepare(tab: BrowserTab) {
+  go_to_van(tab)
+  lay_out(tab)
+}
+
+pub fn at_van() -> BrowserTab {
+  tab = open_tab("/")
+  go_to_van(tab)
   tab
 }
 
 pub fn at_door() -> BrowserTab {
-  tab = at_van()
-  press(tab, "The van matches")
-  for shelf in ["A", "B", "C", "D"] { press(tab, "Tray {shelf} is laid out") }
+  tab = open_tab("/")
+  prepare(tab)
   tab
 }
 

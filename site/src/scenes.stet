@@ -1,5 +1,4 @@
 // Says what each cutaway drawing shows.
-import ./prep { Stock }
 import ./refill { Day, Pack, Refill }
 import ./steps { Task }
 
@@ -9,9 +8,8 @@ pub type Look = plain | pulling | moving | loading
 pub data Drawn { key id: Int, coil: Int, use_by: Day, look: Look = :plain, to: Int? = none }
 
 // A pack keeps its id as the ones ahead of it are sold, so that it's seen to slide forward.
-pub fn counted(stock: Stock) -> List<Drawn> {
-  found = stock.found()
-  List.filled_by(found.size, coil => Drawn { id: stock.sold() + coil, coil, use_by: found[coil] })
+pub fn standing(found: [Day], sold: Int = 0) -> List<Drawn> {
+  List.filled_by(found.size, coil => Drawn { id: sold + coil, coil, use_by: found[coil] })
 }
 
 pub fn during(task: Task, refill: Refill) -> List<Drawn> {
