@@ -1,7 +1,9 @@
 import icons { Icon }
+import widgets/dialog
 import ./count_screen { CountScreen }
 import ./date_screen { DateScreen }
 import ./guide
+import ./history_dialog { HistoryDialog }
 import ./labels
 import ./layout_screen { LayoutScreen }
 import ./limits_dialog { LimitsDialog }
@@ -14,6 +16,7 @@ import ./visit_screen { VisitScreen }
 
 view Page() {
   var shows_limits = false
+  var shows_history = false
 
   <div>
     <header id="top" class="top dark">
@@ -21,6 +24,9 @@ view Page() {
       <p class="wide-only">"Do the thinking with the door shut."</p>
       <button class="ghost end" on.click={@shows_limits = true}>
         <Icon name={icons.sliders_horizontal}/>"Limits"
+      </button>
+      <button class="ghost" on.click={@shows_history = true}>
+        <Icon name={icons.clipboard_list}/>"Records"
       </button>
     </header>
     <div class="workspace">
@@ -38,6 +44,8 @@ view Page() {
       </aside>
     </div>
     if @shows_limits { <LimitsDialog on.close={@shows_limits = false}/> }
+    if @shows_history { <HistoryDialog on.close={@shows_history = false}/> }
+    <dialog.ConfirmDialog/>
   </div>
 }
 
