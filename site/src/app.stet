@@ -1,5 +1,6 @@
 import icons { Icon }
 import widgets/dialog
+import ./alarm
 import ./count_screen { CountScreen }
 import ./date_screen { DateScreen }
 import ./guide
@@ -17,8 +18,17 @@ import ./visit_screen { VisitScreen }
 view Page() {
   var shows_limits = false
   var shows_history = false
+  live is_overdue = store.current_visit?.door.phase() == :overdue
 
-  <div>
+  // Nothing may cover the order to shut the door.
+  task close_dialogs {
+    run while @is_overdue
+
+    (@shows_limits, @shows_history) = (false, false)
+    Window.scroll_to("top")
+  }
+
+  <div on.click={if store.book.is_under_way() { alarm.allow_sound() }}>
     <header id="top" class="top dark">
       <h1><Icon name={icons.snowflake}/>"Coldstep"</h1>
       <p class="wide-only">"Do the thinking with the door shut."</p>

@@ -56,3 +56,12 @@ test "a reading that makes no sense isn't recorded" {
     expect heading(tab) == "Check the temperature"
   }
 }
+
+test "a dialog closes when the allowance runs out" {
+  tab = at_door()
+  press(tab, "Open the door")
+  tab.click("Records")
+  expect tab.count(css("dialog")) == 1
+  wait(91s)
+  expect tab.count(css("dialog")) == 0
+}

@@ -1,4 +1,5 @@
 // Chooses what she sees during a visit. The door comes first, whichever step she's on.
+import ./alarm { Alarm }
 import ./door_bar { DoorBar }
 import ./door_screens { CheckScreen, ShutScreen, WaitScreen }
 import ./guide
@@ -19,6 +20,7 @@ view UnderWay(visit: Visit) {
   live phase = visit.door.phase()
   live is_on_a_step = visit.showing < visit.steps().size
 
+  <Alarm door={visit.door}/>
   <DoorBar door={visit.door} offers_pause={@phase == :open and @is_on_a_step}/>
   match @phase {
     :ready | :open if @is_on_a_step => {
