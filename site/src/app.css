@@ -8,7 +8,7 @@
   color: var(--frost);
 }
 .top h1 { display: flex; align-items: center; gap: 0.5rem; margin: 0; font-size: 1.2rem; color: var(--ice) }
-.top p { color: var(--steel) }
+.top p { margin: 0; color: var(--steel) }
 
 .workspace {
   display: grid;

@@ -31,7 +31,7 @@ view Page() {
   <div on.click={if store.book.is_under_way() { alarm.allow_sound() }}>
     <header id="top" class="top dark">
       <h1><Icon name={icons.snowflake}/>"Coldstep"</h1>
-      <p class="wide-only">"Do the thinking with the door shut."</p>
+      <p class="wide-only">"Restock a chilled machine, and do the thinking with its door shut."</p>
       <button class="ghost end" on.click={@shows_limits = true}>
         <Icon name={icons.sliders_horizontal}/>"Limits"
       </button>
@@ -42,6 +42,11 @@ view Page() {
     <div class="workspace">
       <main>
         <StageList/>
+        if store.is_unreadable {
+          <p class="alert warning">
+            "What was saved couldn't be read, so this is the sample machine again."
+          </p>
+        }
         if store.current_visit is some(visit) {
           <VisitScreen visit={visit}/>
         } else {

@@ -1,9 +1,67 @@
-import test_tabs { css, open_tab }
+import test_tabs { css, open_blank_tab, open_tab, wait }
+import ./driver { at_closing, at_door, at_van, confirm_counts, lay_out, press, record, sign }
 
 with test_tabs
 
 test "the page opens on the sample machine" {
   tab = open_tab("/")
   expect tab.name_of(css(".machine")) == "The machine holds 39 packs, and its door is shut"
+  expect tab.count(css(".slot")) == 12
+}
+
+// The test's clock starts at 09:00 UTC on 1 March, which is still 28 February in Honolulu.
+test "today is the driver's own day" {
+  tab = open_blank_tab()
+  tab.set_time_zone("Pacific/Honolulu")
+  tab.visit("/")
+  confirm_counts(tab)
+  expect tab.texts(css(".day b"))[0] == "Mon 1 Mar"
+}
+
+test "a plan that was left overnight has to be confirmed again" {
+  at_door().close()
+  wait(24h)
+  expect open_tab("/").is_visible("Shelf A is right")
+}
+
+test "a visit that was left until its return day says that it's out of date" {
+  tab = at_door()
+  press(tab, "Open the door")
+  expect tab.count(css(".stale")) == 0
+  tab.close()
+  wait(72h)
+  expect open_tab("/").count(css(".stale")) == 1
+}
+
+test "a saved record whose signature breaks the limit isn't believed" {
+  tab = at_closing()
+  record(tab, "4.2")
+  sign(tab)
+  saved = tab.stored(:unsent, "logbook") else panic("nothing was saved")
+  tab.store(:unsent, "logbook", saved.replace(`"reading":4.2`, `"reading":9.2`))
+  tab.reload()
+  expect tab.is_visible("What was saved couldn't be read, so this is the sample machine again.")
+}
+
+test "the page fits a small phone" {
+  set_time_limit(120s)
+  tab = at_van()
+  tab.resize(340, 640)
+  expect not tab.overflows_horizontally(css("html"))
+  lay_out(tab)
+  expect not tab.overflows_horizontally(css("html"))
+  press(tab, "Open the door")
+  expect not tab.overflows_horizontally(css("html"))
+}
+
+test "no run of random presses breaks the page" {
+  set_time_limit(120s)
+  tab = match each(0..3) {
+    0 => open_tab("/")
+    1 => at_door()
+    else => at_closing()
+  }
+
+  tab.run_random_steps(80)
   expect tab.count(css(".slot")) == 12
 }

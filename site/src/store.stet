@@ -11,6 +11,7 @@ var now = Clock.now()
 pub live today: Day = (locale.local_date(@now) else time.date(@now)).day_number()
 
 live saved = storage.slot("logbook", Logbook(@today), area: :unsent)
+pub live is_unreadable = @saved.is_unreadable
 pub live book = caught_up(@saved.value, @today)
 
 // The saved timer only moves when she does something, so this one is brought up to the present.

@@ -22,6 +22,12 @@ view UnderWay(visit: Visit) {
 
   <Alarm door={visit.door}/>
   <DoorBar door={visit.door} offers_pause={@phase == :open and @is_on_a_step}/>
+  if store.today >= visit.return_day {
+    <p class="alert danger stale" role="alert">
+      "This plan was made for a return on {labels.full_day(visit.return_day)}, so it's out of date. "
+      "With the door shut, end this visit and start a new one."
+    </p>
+  }
   match @phase {
     :ready | :open if @is_on_a_step => {
       if not visit.has_begun() { <Briefing visit={visit}/> }
