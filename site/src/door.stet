@@ -69,7 +69,7 @@ pub fn Door.tick(edit self, now: Moment) {
   spec passed = max((now - old @clock).ms(), 0)
   claim @total_open == old @total_open + (if @is_open { passed } else { 0 })
   claim @allowance_used - old @allowance_used == @total_open - old @total_open
-  claim @wait_left == max(old @wait_left - passed, 0)
+  claim @wait_left == max(old @wait_left - passed, 0) and @reading == old @reading
 
   gap = max((now - @clock).ms(), 0)
   @clock = now
@@ -93,7 +93,7 @@ pub fn Door.open(edit self) {
 
 // Shutting the door early stops the timer, but earns no new allowance.
 pub fn Door.shut(edit self) {
-  claim not @is_open and @allowance_used == old @allowance_used
+  claim not @is_open and @allowance_used == old @allowance_used and @reading == old @reading
   claim if old @is_open and @allowance_used >= @limits.allowance * 1000 {
     @wait_left == @limits.wait * 1000
   }

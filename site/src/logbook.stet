@@ -29,6 +29,9 @@ pub fn Logbook.prepare(edit self, change: fn(edit Prep)) {
 
 pub fn Logbook.start_visit(edit self, now: Moment) {
   claim if old @visit is not none { identical(self, old self) }
+  claim if old @visit is none and @visit is some(visit) {
+    @prep.return_day == visit.return_day and visit.door.limits == @limits
+  }
 
   return_day = @prep.return_day else return
   if @visit is not none or not @prep.is_ready() { return }
@@ -64,6 +67,10 @@ pub fn Logbook.catch_up(edit self, today: Day) {
 }
 
 pub fn Logbook.apply(edit self, move: Move, now: Moment) {
+  claim if old @visit is some(before) {
+    @visit is some(after) and after.door.total_open >= before.door.total_open
+  }
+
   edit visit = @visit else return
   if visit.ending is not none { return }
   visit.apply(move, now)

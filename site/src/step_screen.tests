@@ -75,3 +75,17 @@ test "shutting the door early holds the timer, in every tab" {
   expect door_bar(tab) == ["0:02", "Shut", "1:28 left"]
   expect step_number(tab) == "3 of 19" and step_number(other) == "3 of 19"
 }
+
+test "packs are drawn over their coils' numbers, and an arrow joins the two coils of a move" {
+  tab = at_door()
+  numbers = tab.bounding_boxes(css(".action .coil")).map(box => box.x + box.width / 2.0)
+  packs = tab.bounding_boxes(css(".action .date")).map(box => box.x + box.width / 2.0)
+  expect packs.map(x => nearest(numbers, x)) == [1, 2, 3, 4]
+  arrows = tab.bounding_boxes(css(".action .is-moving .arrow"))
+  expect arrows.map(box => (nearest(numbers, box.x), nearest(numbers, box.x + box.width)))
+    == [(1, 3), (2, 4)]
+}
+
+fn nearest(numbers: [F64], x: F64) -> Int {
+  ((x - numbers[0]) / (numbers[1] - numbers[0])).round().to_int_clamped(-9, 9) + 1
+}
