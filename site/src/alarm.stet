@@ -1,15 +1,20 @@
-// Her eyes and hands are in the machine, so the door's warnings are sounded too.
+// Her eyes and hands are in the machine, so the door's warnings can be sounded too.
 import browser
 import ./door { Door }
 
 var audio: AudioContext? = none
 
-// A browser allows sound only after a press, so this has to be called from a handler.
-pub fn allow_sound() {
+// A browser allows sound only after a press, so the switch starts out off whenever the page loads.
+var is_on = false
+
+fn switch_sound(wanted: Bool) {
+  @is_on = wanted
   if @audio is none and window.supports("AudioContext") { @audio = AudioContext() }
+  beep(660.0, 1)
 }
 
 fn beep(frequency: F64, times: Int) {
+  if not @is_on { return }
   context = @audio else return
   for count in 0..times {
     start = context.current_time + F64(count) * 0.3
@@ -34,5 +39,12 @@ pub view Alarm(door: Door) {
     if @is_running_low { beep(660.0, 2) }
     if @phase == :overdue { beep(990.0, 8) }
     if @phase == :check_due { beep(520.0, 3) }
+  }
+
+  if not door.is_open {
+    <label>
+      <input type="checkbox" role="switch" checked={@is_on} on.change={switch_sound(checked)}/>
+      "Beep when time is running out"
+    </label>
   }
 }

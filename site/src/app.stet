@@ -1,6 +1,5 @@
 import icons { Icon }
 import widgets/dialog
-import ./alarm
 import ./count_screen { CountScreen }
 import ./date_screen { DateScreen }
 import ./guide
@@ -28,7 +27,7 @@ view Page() {
     Window.scroll_to("top")
   }
 
-  <div on.click={if store.book.is_under_way() { alarm.allow_sound() }}>
+  <div>
     <header id="top" class="top dark">
       <h1><Icon name={icons.snowflake}/>"Coldstep"</h1>
       <p class="wide-only">"Restock a chilled machine, and do the thinking with its door shut."</p>

@@ -57,8 +57,10 @@ test "a reading that makes no sense isn't recorded" {
   }
 }
 
-test "a dialog closes when the allowance runs out" {
+test "a dialog closes when the allowance runs out, with the beeps on" {
+  set_time_limit(120s)
   tab = at_door()
+  tab.click("Beep when time is running out")
   press(tab, "Open the door")
   tab.click("Records")
   expect tab.count(css("dialog")) == 1

@@ -20,8 +20,8 @@ view UnderWay(visit: Visit) {
   live phase = visit.door.phase()
   live is_on_a_step = visit.showing < visit.steps().size
 
-  <Alarm door={visit.door}/>
   <DoorBar door={visit.door} offers_pause={@phase == :open and @is_on_a_step}/>
+  <Alarm door={visit.door}/>
   if store.today >= visit.return_day {
     <p class="alert danger stale" role="alert">
       "This plan was made for a return on {labels.full_day(visit.return_day)}, so it's out of date. "
