@@ -7,6 +7,9 @@ test "the page opens on the sample machine" {
   tab = open_tab("/")
   expect tab.name_of(css(".machine")) == "The machine holds 39 packs, and its door is shut"
   expect tab.count(css(".slot")) == 12
+
+  // These are the front packs of A1, A2 and B1, since A3 is empty.
+  expect tab.texts(css(".slot .date"))[..3] == ["2 Mar", "5 Mar", "28 Feb"]
 }
 
 // The test's clock starts at 09:00 UTC on 1 March, which is still 28 February in Honolulu.

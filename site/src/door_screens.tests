@@ -27,7 +27,7 @@ test "a wait and a cold reading lead back to the same step, with the timer as it
   tab.click("The door is shut")
   wait(20_500ms)
   tab.reload()
-  expect tab.name_of(css("svg[role=timer]")) == "0:40 to wait"
+  expect tab.name_of(css("svg[role=timer]")) == "0:40 to wait" and step_number(tab) == "3 of 19"
   expect not tab.is_visible("Open the door") and not tab.is_visible("Record it")
   wait(40s)
   expect heading(tab) == "Check the temperature"

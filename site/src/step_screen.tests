@@ -56,10 +56,12 @@ test "going back a step doesn't reset the timer, and nor does a reload" {
   tab.click("Back")
   expect step_number(tab) == "2 of 19" and tab.is_visible("Already done")
   expect door_bar(tab) == ["0:22", "Open", "1:08 left"]
+  expect tab.texts(css(".slot.lit > text")) == ["A1"]
   tab.close()
   wait(10s)
   again = open_tab("/")
   expect door_bar(again) == ["0:32", "Open", "0:58 left"]
+  expect again.count(css(`.gauge [style*="63%"]`)) == 1
   press(again, "Next")
   expect step_number(again) == "3 of 19"
 }
