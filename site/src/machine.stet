@@ -6,11 +6,11 @@ pub const spiral_count = 12
 
 pub type Shape = wedge | wrap | bowl | pot
 
-pub table Shelf | label: Str | holds: Str {
-  a             | "A"        | "Sandwiches"
-  b             | "B"        | "Wraps"
-  c             | "C"        | "Salads"
-  d             | "D"        | "Pots"
+pub table Shelf | label: Str {
+  a             | "A"
+  b             | "B"
+  c             | "C"
+  d             | "D"
 }
 
 pub table Spiral | label: Str | shelf: Shelf | food: Str             | shape: Shape | color: Literal {
