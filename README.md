@@ -42,7 +42,7 @@ No test listens to the beeps or looks at a printout. The timer's handling of a c
 - A reading exactly at the limit passes. There's no lower limit, but one outside -10 to 50 °C is refused as a slip.
 - The timer runs until you say that the door is shut, even with the page closed. Shutting it early holds the timer, but earns no new allowance.
 - A visit that can't be finished can be ended with a reason. It's recorded as *not* signed off, and only the steps marked done count toward the machine's load.
-- The steps take it that the packs in a spiral start at its front coil, with no gaps.
+- Such a visit can leave gaps in a spiral. They're recorded coil by coil, and come forward as packs are sold. A count can't show a turn that sold nothing, so you're asked to check that spiral's coils, and *Edit dates* can correct them.
 - After midnight, a plan that wasn't begun keeps its entries, but has to be confirmed again. A visit that's still under way on its return day shows a warning.
 
 ## The code

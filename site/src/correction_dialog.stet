@@ -10,11 +10,8 @@ import ./store
 
 pub view CorrectionDialog(spiral: Spiral, found: Row, on.close) {
   var dates: List<time.Date?> =
-    List.filled_by(coils, coil => found.get(coil).map(day => labels.date_of(day)))
-  live row: Row = @dates.filter_map(date => date?.day_number())
-
-  // The steps go by coil numbers, and take it that the packs start at the front.
-  live has_gap = @dates[..@row.size].any(date => date is none)
+    List.filled_by(coils, coil => (found.get(coil) else none).map(day => labels.date_of(day)))
+  live row: Row = @dates.map(date => date?.day_number())
 
   fn save() {
     (corrected, packs) = (spiral, @row)
@@ -26,7 +23,7 @@ pub view CorrectionDialog(spiral: Spiral, found: Row, on.close) {
     <form on.submit={save()}>
       <h2>"What's really in {spiral.label}?"</h2>
       <p class="muted">
-        "Enter the use-by dates from front to back, even if they're out of order."
+        "Enter each coil's use-by date, even if they're out of order. Leave an empty coil blank."
       </p>
       <Cutaway spiral={spiral} packs={scenes.standing(@row)}/>
       <div class="coils">
@@ -34,12 +31,9 @@ pub view CorrectionDialog(spiral: Spiral, found: Row, on.close) {
           <label>"Coil {coil + 1}" <input type="date" value={edit @dates[coil]}/></label>
         }
       </div>
-      if @has_gap {
-        <p class="alert warning" role="alert">"Leave only the coils at the back blank."</p>
-      }
       <footer>
         <button type="button" on.click={on.close()}>"Cancel"</button>
-        <button class="primary" disabled={@has_gap}>"Save"</button>
+        <button class="primary">"Save"</button>
       </footer>
     </form>
   </dialog.Dialog>

@@ -15,11 +15,23 @@ test "a spiral that was found out of order is put right by the steps" {
   expect dates_in(tab, ".result") == ["4 Mar", "5 Mar", "5 Mar", "5 Mar", "5 Mar", "9 Mar"]
 }
 
-test "a blank between two packs can't be saved, and canceling changes nothing" {
+test "a blank between two packs is an empty coil, and the steps go by the real coils" {
   tab = open_tab("/")
   tab.click("Edit dates in A1")
   tab.type("Coil 2", "")
-  expect tab.is_disabled("Save")
+  tab.click("Save")
+  expect tab.texts(css("output"))[0] == "3 left"
+  prepare(tab)
+  expect tab.texts(css(".to-pull, .to-move")) == [
+    "Pull 1 dated Tue 2 Mar from coil 1.",
+    "Move 2 dated Thu 4 Mar forward, from coils 3–4 to coils 1–2.",
+  ]
+}
+
+test "canceling changes nothing" {
+  tab = open_tab("/")
+  tab.click("Edit dates in A1")
+  tab.type("Coil 2", "")
   tab.click("Cancel")
   tab.click("Edit dates in A1")
   expect tab.value("Coil 2") == "2027-03-02"

@@ -4,6 +4,7 @@ import ./cutaway { Cutaway }
 import ./guide
 import ./machine { Spiral }
 import ./parts { Actions, Heading, MainButton, ShelfTabs, SpiralName }
+import ./refill { pack_count }
 import ./scenes
 import ./store
 
@@ -34,6 +35,7 @@ pub view CountScreen() {
 view SpiralCount(spiral: Spiral) {
   var is_correcting = false
   live stock = store.book.prep.stock(spiral)
+  live has_gap = @stock.found()[..@stock.left].has(none)
 
   fn add(packs: Int) {
     counted = spiral
@@ -43,7 +45,11 @@ view SpiralCount(spiral: Spiral) {
   <article class="panel spiral">
     <div class="about">
       <SpiralName spiral={spiral}/>
-      <p class="muted sold">"{@stock.sold()} of {@stock.last_load.size} sold"</p>
+      <p class="muted sold">"{@stock.sold()} of {pack_count(@stock.last_load)} sold"</p>
+      // A spiral can turn an empty coil past the front and sell nothing, which no count shows.
+      if @has_gap {
+        <p class="warning gaps">"It was left with gaps. Is each pack in the coil shown?"</p>
+      }
       <button
         class="link"
         aria-label="Edit dates in {spiral.label}"
@@ -70,7 +76,7 @@ view SpiralCount(spiral: Spiral) {
       </button>
     </div>
     <div class="drawing">
-      <Cutaway spiral={spiral} packs={scenes.standing(@stock.found(), sold: @stock.sold())}/>
+      <Cutaway spiral={spiral} packs={scenes.standing(@stock.found(), turns: @stock.turns())}/>
     </div>
     if @is_correcting {
       <CorrectionDialog spiral={spiral} found={@stock.found()} on.close={@is_correcting = false}/>

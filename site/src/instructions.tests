@@ -81,12 +81,13 @@ fn obey(edit spiral: List<Text>, said: [Line]) {
 type Offset = Int where -2 <= it <= 3
 
 test "doing just what the steps say leaves the spiral as it was planned" (
-  left: List<Offset>,
+  left: List<Offset?>,
   van: List<Offset>,
 ) {
-  found: List<Day> = left[..min(left.size, coils)].map(days => Day(monday + days))
+  found = left[..min(left.size, coils)].map(held => held.map(days => Day(monday + days)))
   refill = Refill(found, van.map(days => Day(monday + days)), monday)
-  var spiral = List.filled_by(coils, coil => found.get(coil).map(day => full_day(day)) else "")
+  var spiral =
+    List.filled_by(coils, coil => (found.get(coil) else none).map(day => full_day(day)) else "")
   for step in steps_for(List.filled(spiral_count, refill)) {
     if step.spiral == :b2 { obey(edit spiral, lines(step.task, refill)) }
   }

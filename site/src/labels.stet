@@ -22,12 +22,18 @@ pub fn days_ahead(days: Int) -> Text {
   if days == 1 { "tomorrow" } else { "in {days} days" }
 }
 
-pub fn contents(row: [Day]) -> Text {
+pub fn contents(row: [Day?]) -> Text {
   var parts = List<Text>(), count = 0
-  for coil, day in row {
+  for coil, held in row {
     count += 1
-    if row.get(coil + 1) == day { continue }
-    parts.push("{count} × {day_and_month(day)}")
+    is_last = coil + 1 == row.size
+    if not is_last and row[coil + 1] == held { continue }
+    if held is some(day) {
+      parts.push("{count} × {day_and_month(day)}")
+    } else if not is_last {
+      parts.push("{count} empty")
+    }
+
     count = 0
   }
 
@@ -48,3 +54,4 @@ expect stopwatch(59_999) == "0:59" and stopwatch(605_000) == "10:05"
 expect countdown(1) == "0:01" and countdown(0) == "0:00"
 expect celsius(-0.5) == "-0.5 °C" and celsius(5.0) == "5.0 °C"
 expect contents([0, 0, 1]) == "2 × 1 Jan, 1 × 2 Jan" and contents([]) == "Empty"
+expect contents([none, none, 0, none]) == "2 empty, 1 × 1 Jan" and contents([none, none]) == "Empty"

@@ -1,3 +1,4 @@
+import json
 import ./fixtures { ready_prep }
 
 const now = Moment.epoch()
@@ -48,4 +49,14 @@ test "the next visit starts from what this one left, and signing twice makes one
   book.next_visit()
   expect book.visit is none and book.history.size == 1
   expect book.prep.stock(:a2).found() == [103, 103, 104, 104, 105, 105]
+}
+
+// The first release saved this after step 3, when a row couldn't have an empty coil.
+const first_release: Str = embed "golden/first_release.json"
+
+test "a visit that the first release left under way is read as it was" {
+  var book = started()
+  book.apply(:open_door, now)
+  for second in 1..=3 { book.apply(:finish_step, Moment.from_seconds(second)) }
+  expect json.decode_saved<Logbook>(first_release) == book
 }

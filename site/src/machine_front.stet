@@ -1,11 +1,11 @@
 // The whole machine from the front, with a dot for each pack in the color of its day.
 import ./machine { Shelf, Spiral, spirals_per_shelf }
 import ./pack_art { DateLabel, Food, day_color }
-import ./refill { Row, coils }
+import ./refill { Row, coils, pack_count }
 
 // `rows` has a row for each spiral, and `lit` has the spirals that she's working on.
 pub view MachineFront(rows: List<Row>, lit: List<Spiral> = [], is_open: Bool = false) {
-  live packs = rows.sum(row => row.size).with_noun("pack", "packs")
+  live packs = rows.sum(row => pack_count(row)).with_noun("pack", "packs")
   live door = if is_open { "open" } else { "shut" }
 
   <svg
@@ -50,7 +50,7 @@ view Slot(spiral: Spiral, row: Row, is_lit: Bool) {
   <g class="slot" class.lit={is_lit} transform="translate({@x} {@y})">
     <rect class="glow" x="-36" y="-64" width="72" height="95" rx="6"/>
     <path class="ring" d="M4 -1 a25 25 0 1 1 18 -14"/>
-    if row.first() is some(use_by) {
+    if row.filter_map(held => held).first() is some(use_by) {
       <g transform="scale(0.62)"><Food spiral={spiral}/><DateLabel use_by={use_by}/></g>
     }
     <rect x="-34" width="68" height="29" rx="3" fill="#0a212d"/>
@@ -60,7 +60,7 @@ view Slot(spiral: Spiral, row: Row, is_lit: Bool) {
         cx={coil * 10 - 25}
         cy="21"
         r="3.6"
-        fill={if row.get(coil) is some(day) { day_color(day) } else { "#27495a" }}
+        fill={if row.get(coil) is some(some(day)) { day_color(day) } else { "#27495a" }}
       />
     }
   </g>

@@ -2,18 +2,26 @@
 // confirmation that depended on it.
 import json { Json }
 import ./machine { Shelf, Spiral, spiral_count }
-import ./refill { Day, Refill, Row, lasts }
+import ./refill { Day, Refill, Row, lasts, pack_count }
 import ./sample { Batch }
 import ./steps { Plan }
 
 // What's known about one spiral, and the van's stock of its food.
 pub data Stock is Json { last_load: Row, left: Int, van: List<Batch> }
-  where 0 <= left <= last_load.size
+  where 0 <= left <= pack_count(last_load)
 
 // A spiral sells from the front, so what's left is the back of its last load.
-pub fn Stock.found(self) -> Row { @last_load[@sold()..] }
+pub fn Stock.found(self) -> Row { @last_load[@turns()..] }
 
-pub fn Stock.sold(self) -> Int { @last_load.size - @left }
+// Each turn brings everything forward by a coil, gaps and all, until the last pack sold has
+// dropped.
+pub fn Stock.turns(self) -> Int {
+  var turns = 0
+  while pack_count(@last_load[turns..]) > @left { turns += 1 }
+  turns
+}
+
+pub fn Stock.sold(self) -> Int { pack_count(@last_load) - @left }
 
 pub fn Stock.van_expiring_before(self, day: Day) -> Int {
   @van.filter(batch => not lasts(batch.use_by, day)).sum(batch => Int(batch.count))
@@ -35,7 +43,7 @@ pub Prep is Json
 pub fn Prep.new(today: Day, load_of: fn(Spiral) -> Row) -> Prep {
   stocks = Spiral.all.map(spiral => {
     last_load = load_of(spiral)
-    Stock { left: last_load.size, last_load, van: sample.delivery(spiral, today) }
+    Stock { left: pack_count(last_load), last_load, van: sample.delivery(spiral, today) }
   })
 
   Prep { day: today, stocks }
@@ -50,14 +58,14 @@ pub fn Prep.of_sample(today: Day) -> Prep {
 pub fn Prep.stock(self, spiral: Spiral) -> read Stock { @stocks[Int(spiral)] }
 
 pub fn Prep.set_left(edit self, spiral: Spiral, left: Int) {
-  if not (0 <= left <= @stock(spiral).last_load.size) { return }
+  if not (0 <= left <= pack_count(@stock(spiral).last_load)) { return }
   @stocks[Int(spiral)].left = left
   @recount(spiral.shelf)
 }
 
 // This is for a spiral that doesn't hold what its record says.
 pub fn Prep.correct(edit self, spiral: Spiral, found: Row) {
-  @stocks[Int(spiral)] = Stock { ..@stock(spiral), last_load: found, left: found.size }
+  @stocks[Int(spiral)] = Stock { ..@stock(spiral), last_load: found, left: pack_count(found) }
   @recount(spiral.shelf)
 }
 

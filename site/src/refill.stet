@@ -7,8 +7,11 @@ pub const coils = 6
 // A calendar day, counted from the start of 1970.
 pub type Day = time.DayNumber
 
-// The use-by days of the packs in a spiral, from the front, which sells first, to the back.
-pub type Row = List<Day> where it.size <= coils
+// The use-by day in each coil of a spiral, from the front, which sells first, to the back. A coil
+// is empty if it has none, or if it's past the end of the list.
+pub type Row = List<Day?> where it.size <= coils
+
+pub fn pack_count(row: [Day?]) -> Int { row.count(held => held is not none) }
 
 // `from` is the coil that the pack was found in, counted from 0. New stock has none.
 pub data Pack is Json { use_by: Day, from: Int? = none }
@@ -37,7 +40,7 @@ pub fn lasts(use_by: Day, return_day: Day) -> Bool { use_by >= return_day }
 // Keeps all that lasts, and fills the other coils with the earliest of the stock that lasts.
 // Neither list has to be in order.
 pub fn Refill.new(found: Row, stock: [Day], return_day: Day) -> Refill {
-  spec good_found = found.count(day => day >= return_day)
+  spec good_found = found.count(held => held is some(day) and day >= return_day)
   spec good_stock = stock.count(day => day >= return_day)
   claim result.found == found and result.return_day == return_day
 
@@ -47,11 +50,16 @@ pub fn Refill.new(found: Row, stock: [Day], return_day: Day) -> Refill {
 
   // Every date in the plan is the date of a real pack.
   claim every pack in result.packs {
-    if pack.from is some(coil) { found.get(coil) == pack.use_by } else { stock.has(pack.use_by) }
+    if pack.from is some(coil) {
+      0 <= coil < found.size and found[coil] == pack.use_by
+    } else {
+      stock.has(pack.use_by)
+    }
   }
 
   var packs = List<Pack>()
-  for coil, use_by in found {
+  for coil, held in found {
+    use_by = held else continue
     if lasts(use_by, return_day) { packs.push(Pack { use_by, from: coil }) }
   }
 
@@ -65,10 +73,11 @@ pub fn Refill.new(found: Row, stock: [Day], return_day: Day) -> Refill {
 }
 
 pub fn Refill.pulled(self) -> List<Pack> {
-  claim result.size == @found.count(day => day < @return_day)
+  claim result.size == @found.count(held => held is some(day) and day < @return_day)
 
   var pulled = List<Pack>()
-  for coil, use_by in @found {
+  for coil, held in @found {
+    use_by = held else continue
     if not lasts(use_by, @return_day) { pulled.push(Pack { use_by, from: coil }) }
   }
 

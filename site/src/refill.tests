@@ -30,14 +30,15 @@ test "a return far in the future empties the spiral" {
 type NearDay = Int where 0 <= it <= 6
 
 test "each pack found is pulled or kept just once, and each new one is from the stock" (
-  days: List<NearDay>,
+  days: List<NearDay?>,
   stock: List<NearDay>,
   return_day: NearDay,
 ) {
-  found: List<Day> = days[..min(days.size, coils)].map(day => Day(day))
+  found: Row = days[..min(days.size, coils)].map(held => held.map(day => Day(day)))
   refill = Refill(found, stock.map(day => Day(day)), return_day)
   old_packs = (refill.pulled() + refill.kept()).sorted_by(pack => pack.from else -1)
-  expect old_packs == List.filled_by(found.size, coil => kept(found[coil], coil))
+  in_coils = List.filled_by(found.size, coil => found[coil].map(day => kept(day, coil)))
+  expect old_packs == in_coils.filter_map(held => held)
 
   loaded = refill.loaded().map(pack => Int(pack.use_by))
   usable = stock.filter(day => day >= return_day).map(day => Int(day)).sorted()

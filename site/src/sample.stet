@@ -25,7 +25,7 @@ table sample(spiral: Spiral) -> Sample {
 }
 
 pub fn last_load(spiral: Spiral, today: Day) -> Row {
-  sample(spiral).load.map(days => Day(today + days))
+  sample(spiral).load.map(days => some(Day(today + days)))
 }
 
 pub fn left(spiral: Spiral) -> Int { sample(spiral).left }

@@ -8,8 +8,13 @@ pub type Look = plain | pulling | moving | loading
 pub data Drawn { key id: Int, coil: Int, use_by: Day, look: Look = :plain, to: Int? = none }
 
 // A pack keeps its id as the ones ahead of it are sold, so that it's seen to slide forward.
-pub fn standing(found: [Day], sold: Int = 0) -> List<Drawn> {
-  List.filled_by(found.size, coil => Drawn { id: sold + coil, coil, use_by: found[coil] })
+pub fn standing(found: [Day?], turns: Int = 0) -> List<Drawn> {
+  var packs = List<Drawn>()
+  for coil, held in found {
+    if held is some(use_by) { packs.push(Drawn { id: turns + coil, coil, use_by }) }
+  }
+
+  packs
 }
 
 pub fn during(task: Task, refill: Refill) -> List<Drawn> {
@@ -32,11 +37,10 @@ fn planned(refill: Refill, look_of: fn(Pack) -> Look) -> List<Drawn> {
 }
 
 fn clearing(refill: Refill) -> List<Drawn> {
-  List.filled_by(refill.found.size, coil => {
-    drawn = Drawn { id: coil, coil, use_by: refill.found[coil] }
-    match refill.packs.find_where(pack => pack.from == coil) {
+  standing(refill.found).map(drawn => {
+    match refill.packs.find_where(pack => pack.from == drawn.coil) {
       none => Drawn { ..drawn, look: :pulling }
-      some(to) if to != coil => Drawn { ..drawn, look: :moving, to }
+      some(to) if to != drawn.coil => Drawn { ..drawn, look: :moving, to }
       else => drawn
     }
   })

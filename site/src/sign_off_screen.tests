@@ -1,5 +1,5 @@
 import test_tabs { css, wait }
-import ./driver { at_closing, at_door, do_steps, figures, heading, press, record, sign }
+import ./driver { prepare, at_closing, at_door, do_steps, figures, heading, press, record, sign }
 
 with test_tabs
 
@@ -54,4 +54,29 @@ test "a visit that she can't finish is recorded as not signed off" {
     and tab.is_visible("Ended after 1 of 19 steps: Shelf jammed")
   expect figures(tab)
     == ["Door time 0:01", "Openings 1", "Closed at Not read", "Pulled 2", "Loaded 0"]
+}
+
+// Step 3 moves A2's two packs back, to make room for earlier stock that's then never loaded.
+test "after a visit that ended part way, the next finds each pack in the coil where it was left" {
+  tab = at_door()
+  press(tab, "Open the door")
+  do_steps(tab, 3)
+  for button in ["Shut it early", "Can't finish this visit?"] { tab.click(button) }
+  tab.type("What went wrong?", "Shelf jammed")
+  tab.click("End the visit")
+  expect tab.texts(css("tbody tr:nth-child(2) :is(th, td)"))
+    == ["A2 Ham and cheddar", "0", "0", "2 empty, 2 × 5 Mar"]
+
+  press(tab, "Start the next visit")
+  expect tab.texts(css(".sold")) == ["0 of 6 sold", "0 of 2 sold", "0 of 0 sold"]
+  expect tab.count(css(".gaps")) == 1 and tab.count(css(".spiral:nth-child(2) .gaps")) == 1
+  expect tab.name_of(css(".spiral:nth-child(2) .cutaway")) == "A2: coil 3 5 Mar, coil 4 5 Mar"
+
+  // The packs are where they have to be already, so there's nothing to move.
+  prepare(tab)
+  expect tab.texts(css(".step-title, .to-load")) == [
+    "Load 4 into A2",
+    "Load 2 dated Thu 4 Mar into coils 1–2, at the front and ahead of the Fri 5 Mar pack.",
+    "Load 2 dated Sat 6 Mar into coils 5–6, behind the Fri 5 Mar pack.",
+  ]
 }

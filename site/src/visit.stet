@@ -129,8 +129,10 @@ fn outcome(spiral: Spiral, refill: Refill, to_do: [Step]) -> Outcome {
   if to_do.has(Step { spiral, task: :clear }) { return Outcome { row: refill.found } }
   pulled = refill.pulled().size
   if to_do.has(Step { spiral, task: :load }) {
-    return Outcome { row: refill.kept().map(pack => pack.use_by), pulled }
+    // The old packs are in their final coils already, with gaps where the new ones were to go.
+    row = refill.packs.map(pack => if pack.is_new() { none } else { some(pack.use_by) })
+    return Outcome { row, pulled }
   }
 
-  Outcome { row: refill.packs.map(pack => pack.use_by), pulled, loaded: refill.loaded().size }
+  Outcome { row: refill.packs.map(pack => some(pack.use_by)), pulled, loaded: refill.loaded().size }
 }

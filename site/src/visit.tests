@@ -45,7 +45,7 @@ test "a visit that's abandoned records only what was done" {
   expect short_visit().outcomes()[0] == Outcome { row: [9, 10] }
   visit = after([:open_door, :finish_step, :shut_door, :abandon("Jammed")])
   expect visit.ending == :abandoned("Jammed")
-  expect visit.outcomes()[0] == Outcome { row: [10], pulled: 1 }
+  expect visit.outcomes()[0] == Outcome { row: [10, none], pulled: 1 }
   expect after(all_steps).outcomes()[0] == Outcome { row: [10, 11], pulled: 1, loaded: 1 }
 }
 
