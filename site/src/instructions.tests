@@ -1,4 +1,5 @@
 import ./machine { spiral_count }
+import ./obedient { obey }
 import ./refill { coils }
 import ./steps { steps_for }
 
@@ -41,41 +42,6 @@ test "packs that change places are lifted out first, and packs that lie apart ar
       "Move 2 dated Mon 11 Jan forward, from coils 4–5 to coils 1–2.",
       "Move 1 dated Tue 12 Jan back, from coil 2 to coil 3.",
     ]
-}
-
-// Reads the coils that a line names, such as "from coils 3–4 to coils 1–2", counted from 0.
-fn coils_named(text: Str) -> List<List<Int>> {
-  parts = text.replace(",", "").replace(".", "").split(' ').list()
-  var ranges = List<List<Int>>()
-  for index, part in parts {
-    if not part.starts_with("coil") { continue }
-    (first, last) = parts[index + 1].cut_text("–")
-    (low, high) = (number(first), number(last else first))
-    ranges.push(List.filled_by(high - low + 1, offset => low - 1 + offset))
-  }
-
-  ranges
-}
-
-fn number(text: Str) -> Int { text.to_int() else panic("that isn't a coil") }
-
-fn date_named(text: Str) -> Text { text.split(' ').list()[3..6].join(" ") }
-
-// A driver who does just what the words say. A spiral is its labels, and "" is an empty coil.
-fn obey(edit spiral: List<Text>, said: [Line]) {
-  for line in said.filter(line => line.verb != :load) {
-    for coil in coils_named(line.text).first() else continue {
-      expect spiral[coil] == date_named(line.text)
-      spiral[coil] = ""
-    }
-  }
-
-  for line in said.filter(line => line.verb != :pull) {
-    for coil in coils_named(line.text).last() else continue {
-      expect spiral[coil] == ""
-      spiral[coil] = date_named(line.text)
-    }
-  }
 }
 
 type Offset = Int where -2 <= it <= 3
