@@ -32,9 +32,10 @@ These are **only tested**:
 - That the counts and the van's batches reach the planner rightly, that it takes the earliest stock that lasts, and that each old pack is pulled or kept just once.
 - That doing what the steps say gives the planned spiral. A model driver reads their words and obeys them, on generated spirals.
 - That a visit which meets the rules can be signed off, and becomes the next one's last load.
+- That the page notices a clock that's set back, with one tab or two, and open, suspended or closed.
 - All that the page draws and its buttons do, including reloads, two tabs at once, double taps and bad entries.
 
-No test listens to the beeps or looks at a printout. The timer's handling of a clock that's set back is proved, but the page's noticing it isn't tested. The page has no sensors, so it believes what it's told about the door, the labels and the temperature, and it believes the device's clock.
+No test listens to the beeps or looks at a printout. The page has no sensors, so it believes what it's told about the door, the labels and the temperature, and it believes the device's clock.
 
 ## Where the brief was silent
 

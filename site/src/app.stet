@@ -2,6 +2,7 @@ import icons { Icon }
 import widgets/dialog
 import ./count_screen { CountScreen }
 import ./date_screen { DateScreen }
+import ./device_clock { DeviceClock, BrowserClock }
 import ./guide
 import ./history_dialog { HistoryDialog }
 import ./labels
@@ -13,6 +14,8 @@ import ./stage_list { StageList }
 import ./store
 import ./van_screen { VanScreen }
 import ./visit_screen { VisitScreen }
+
+with DeviceClock = BrowserClock {}
 
 view Page() {
   var shows_limits = false

@@ -19,7 +19,7 @@ pub view HistoryDialog(on.close) {
       accept: "Reset",
       is_destructive: true,
     ) {
-      store.change(book => book.reset_sample())
+      store.reset_sample()
       guide.go_to(:count)
       await on.close()
     }

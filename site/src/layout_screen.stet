@@ -9,8 +9,7 @@ pub view LayoutScreen(plan: Plan) {
   fn confirm() {
     shelf = guide.shelf
     store.prepare(prep => prep.confirm_tray(shelf))
-    now = Clock.now()
-    store.change(book => book.start_visit(now))  // This waits for the last tray.
+    store.start_visit()  // This waits for the last tray.
     guide.go_to(:lay_out)
   }
 

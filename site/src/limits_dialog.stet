@@ -14,8 +14,7 @@ pub view LimitsDialog(on.close) {
 
   fn save() {
     chosen = entered() else return
-    now = Clock.now()
-    store.change(book => book.set_limits(chosen, now))
+    store.set_limits(chosen)
     on.close()
   }
 

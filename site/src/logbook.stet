@@ -82,6 +82,19 @@ pub fn Logbook.apply(edit self, move: Move, now: Moment) {
   @history.truncate(visits_kept)
 }
 
+// Brings the timer up to a time that one tab saw, when the door's clock stood at `door_clock`. If
+// that has moved, another tab has saved since, perhaps after the device's clock was set back. Going
+// by `seen` would then count the whole jump as time that had passed.
+pub fn Logbook.keep_time_seen(edit self, door_clock: Moment, seen: Moment) {
+  if @visit?.door.clock == door_clock { @apply(:tick, seen) }
+}
+
+// The device's clock says `new_time`, and would say `old_time` if it hadn't been set back.
+pub fn Logbook.set_clock_back(edit self, door_clock: Moment, old_time: Moment, new_time: Moment) {
+  @keep_time_seen(door_clock, old_time)
+  @apply(:tick, new_time)
+}
+
 pub fn Logbook.next_visit(edit self) {
   claim if old @is_under_way() { identical(self, old self) }
 

@@ -12,7 +12,7 @@ pub view StepScreen(visit: Visit) {
   live is_shut = not visit.door.is_open
 
   fn replan() {
-    store.change(book => book.replan())
+    store.replan()
     guide.go_to(:lay_out)
   }
 

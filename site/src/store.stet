@@ -2,15 +2,21 @@
 import locale
 import storage
 import time
+import ./device_clock { DeviceClock }
+import ./limits { Limits }
 import ./logbook { Logbook }
 import ./prep { Prep }
 import ./refill { Day }
 import ./visit { Move, Visit }
 
-var now = Clock.now()
+var now = DeviceClock.now()
+var steady_ms = DeviceClock.steady_ms()
 pub live today: Day = (locale.local_date(@now) else time.date(@now)).day_number()
 
-live saved = storage.slot("logbook", Logbook(@today), area: :unsent)
+// A tab that saves has dealt with any change to the clock, so the others only have to read it.
+live saved =
+  storage.slot("logbook", Logbook(@today), area: :unsent, on.outside_change: read_clock())
+
 pub live is_unreadable = @saved.is_unreadable
 pub live book = caught_up(@saved.value, @today)
 
@@ -27,40 +33,71 @@ fn caught_up(take logbook: Logbook, day: Day) -> Logbook {
   logbook
 }
 
-pub fn change(make_change: pure fn(edit Logbook)) {
-  read_clock()
-  day = @today
+// This is private, so that a screen can only change the logbook through its proved methods.
+fn change(make_change: pure fn(edit Logbook, Moment)) {
+  follow_clock()
+  (day, moment) = (@today, @now)
   @saved.change(logbook => {
     logbook.catch_up(day)
-    make_change(edit logbook)
+    make_change(edit logbook, moment)
   })
 }
 
 pub fn prepare(make_change: pure fn(edit Prep)) {
-  change(logbook => logbook.prepare(prep => make_change(edit prep)))
+  change((logbook, _) => logbook.prepare(prep => make_change(edit prep)))
 }
 
-pub fn apply(move: Move) {
-  moment = Clock.now()
-  change(logbook => logbook.apply(move, moment))
+pub fn apply(move: Move) { change((logbook, moment) => logbook.apply(move, moment)) }
+
+pub fn start_visit() { change((logbook, moment) => logbook.start_visit(moment)) }
+
+pub fn set_limits(limits: Limits) {
+  change((logbook, moment) => logbook.set_limits(limits, moment))
 }
+
+pub fn replan() { change((logbook, _) => logbook.replan()) }
+
+pub fn next_visit() { change((logbook, _) => logbook.next_visit()) }
+
+pub fn reset_sample() { change((logbook, _) => logbook.reset_sample()) }
+
+fn read_clock() {
+  (@now, @steady_ms) = (DeviceClock.now(), DeviceClock.steady_ms())
+}
+
+// A browser rounds its two clocks, so they can differ by a little when neither has been set.
+const clock_slack = 250ms
 
 // If the device's clock has been set back, the door time up to then is saved, so that it isn't
 // lost.
-fn read_clock() {
-  (before, latest) = (@now, Clock.now())
-  @now = latest
-  if latest < before and @book.is_under_way() {
-    @saved.change(logbook => {
-      logbook.apply(:tick, before)
-      logbook.apply(:tick, latest)
-    })
+fn follow_clock() {
+  (before, steady_before) = (@now, @steady_ms)
+  read_clock()
+  door_clock = @book.visit?.door.clock else return
+  (old_time, new_time) = (before + Duration.from_ms(@steady_ms - steady_before), @now)
+
+  // The door's clock shows up a change that was made while the page was closed.
+  was_set_back = new_time < before or new_time < old_time - clock_slack or new_time < door_clock
+  if was_set_back and @book.is_under_way() {
+    @saved.change(logbook => logbook.set_clock_back(door_clock, old_time, new_time))
   }
 }
 
 task keep_time {
   loop {
+    follow_clock()
     await sleep(250ms)
-    read_clock()
+  }
+}
+
+// Otherwise a clock that's set back while the page is closed would take off time that she has seen.
+task save_timer_on_leaving {
+  run while @book.is_under_way()
+
+  loop {
+    await Window.wait_for(["visibilitychange", "pagehide"])
+    door_clock = @book.visit?.door.clock else continue
+    seen = @now
+    @saved.change(logbook => logbook.keep_time_seen(door_clock, seen))
   }
 }

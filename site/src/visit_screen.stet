@@ -57,7 +57,7 @@ view UnderWay(visit: Visit) {
 
 view Ended(visit: Visit) {
   fn start_next() {
-    store.change(book => book.next_visit())
+    store.next_visit()
     guide.go_to(:count)
   }
 

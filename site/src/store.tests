@@ -1,0 +1,102 @@
+import test_tabs { BrowserTab, css, open_tab, wait }
+import ./device_clock { DeviceClock }
+import ./driver { at_door, door_bar, press, step_number }
+
+with test_tabs, DeviceClock = HandClock {}
+
+// It starts at 09:00 on 1 March 2027, and only moves when the test moves it.
+shared type HandClock { wall: Moment = Moment.from_seconds(1_803_891_600), running: Duration = 0s }
+
+HandClock is DeviceClock {
+  fn now(self) -> Moment { @wall + @running }
+
+  fn steady_ms(self) -> Int { @running.ms() }
+}
+
+fn HandClock.run(edit self, length: Duration) { @running += length }
+
+fn HandClock.set_back(edit self, length: Duration) { @wall -= length }
+
+// Time passes, and the page then gets to look at the clock.
+fn pass(length: Duration) {
+  DeviceClock.run(length)
+  wait(1s)
+}
+
+fn open_for_40_seconds() -> BrowserTab {
+  tab = at_door()
+  press(tab, "Open the door")
+  pass(40s)
+  tab
+}
+
+// Twelve hours back is yesterday.
+test "the timer runs on when the clock is set back under the page" {
+  tab = open_for_40_seconds()
+  DeviceClock.set_back(each(500ms, 30s, 12h))
+  pass(0s)
+  expect door_bar(tab) == ["0:40", "Open", "0:50 left"]
+  pass(5s)
+  tab.reload()
+  expect door_bar(tab) == ["0:45", "Open", "0:45 left"]
+  pass(45s)
+  expect tab.is_visible("Shut the door now")
+}
+
+test "a press that comes before the page has seen the new time loses nothing" {
+  tab = open_for_40_seconds()
+  DeviceClock.set_back(1h)
+  tab.click("Done")
+  pass(5s)
+  expect door_bar(tab) == ["0:45", "Open", "0:45 left"] and step_number(tab) == "2 of 19"
+}
+
+// A phone suspends the page while she's in its settings.
+test "the time that she spends setting the clock is door time too" {
+  tab = open_for_40_seconds()
+  DeviceClock.set_back(each(10s, 1h))
+  pass(20s)
+  expect door_bar(tab) == ["1:00", "Open", "0:30 left"]
+}
+
+test "the timer keeps what it showed, and runs on, if the clock is set back with the page closed" {
+  open_for_40_seconds().close()
+  DeviceClock.set_back(each(30s, 1h))
+  tab = open_tab("/")
+  expect door_bar(tab) == ["0:40", "Open", "0:50 left"]
+  pass(5s)
+  expect door_bar(tab) == ["0:45", "Open", "0:45 left"]
+}
+
+test "two tabs that both see the clock set back don't add the jump to the timer" {
+  tab = open_for_40_seconds()
+  other = open_tab("/")
+  DeviceClock.set_back(1h)
+  pass(0s)
+  pass(5s)
+  expect door_bar(tab) == ["0:45", "Open", "0:45 left"] and door_bar(other) == door_bar(tab)
+}
+
+// The other tab has a browser of its own here, so that the test can pass on its save unheard.
+test "a frozen tab doesn't add a jump that another tab has already dealt with" {
+  frozen = open_for_40_seconds()
+  other = open_tab("/", browser: "other")
+  other.store(:unsent, "logbook", frozen.stored(:unsent, "logbook"))
+  DeviceClock.set_back(1h)
+  other.click("Done")
+  frozen.store(:unsent, "logbook", other.stored(:unsent, "logbook"), is_heard: false)
+  pass(5s)
+  expect door_bar(frozen) == ["0:45", "Open", "0:45 left"] and step_number(frozen) == "2 of 19"
+}
+
+test "setting the clock back under two tabs doesn't cut a wait short" {
+  tab = open_for_40_seconds()
+  other = open_tab("/")
+  pass(50s)
+  press(tab, "The door is shut")
+  pass(10s)
+  DeviceClock.set_back(1h)
+  pass(0s)
+  pass(5s)
+  for each_tab in [tab, other] { expect each_tab.texts(css(".ring text")) == ["0:45"] }
+}
