@@ -31,11 +31,24 @@ pub type Refill {
   }
   // Nothing expires before the driver is back.
   claim every pack in @packs { pack.use_by >= @return_day }
+  // Each old pack in the plan was really found in the coil that it names.
+  claim every pack in @packs {
+    if pack.from is some(coil) { 0 <= coil < @found.size and @found[coil] == pack.use_by }
+  }
+  // Each pack that was found, and will last, is kept just once.
+  // allow(slow-guard): A spiral has six coils.
+  claim every coil, held in @found {
+    if held is some(day) and day >= @return_day { @packs.count(pack => pack.from == coil) == 1 }
+  }
 
 pub Refill is Json
 
 // Food may be sold on its use-by day, so a pack that's dated the day of her return can stay.
 pub fn lasts(use_by: Day, return_day: Day) -> Bool { use_by >= return_day }
+
+pub spec fn count_new(packs: [Pack], day: Day) -> Int {
+  packs.count(pack => pack.from is none and pack.use_by == day)
+}
 
 // Keeps all that lasts, and fills the other coils with the earliest of the stock that lasts.
 // Neither list has to be in order.
@@ -48,12 +61,21 @@ pub fn Refill.new(found: Row, stock: [Day], return_day: Day) -> Refill {
   claim result.packs.count(pack => pack.from is not none) == good_found
   claim result.packs.size == min(coils, good_found + good_stock)
 
-  // Every date in the plan is the date of a real pack.
+  // Each new pack is from the stock, and no pack of the stock is loaded twice.
   claim every pack in result.packs {
-    if pack.from is some(coil) {
-      0 <= coil < found.size and found[coil] == pack.use_by
-    } else {
-      stock.has(pack.use_by)
+    if pack.from is none { stock.has(pack.use_by) }
+  }
+
+  claim every day: Day {
+    count_new(result.packs, day) <= stock.count(other => other == day)
+  }
+
+  // No good stock is left behind for a later date.
+  claim every pack in result.packs {
+    every day: Day {
+      if pack.from is none and return_day <= day < pack.use_by {
+        count_new(result.packs, day) == stock.count(other => other == day)
+      }
     }
   }
 
@@ -63,17 +85,73 @@ pub fn Refill.new(found: Row, stock: [Day], return_day: Day) -> Refill {
     if lasts(use_by, return_day) { packs.push(Pack { use_by, from: coil }) }
   }
 
-  var usable = stock.filter(use_by => lasts(use_by, return_day)).sorted()
-  usable.truncate(coils - packs.size)
-  packs.append(usable.map(use_by => Pack { use_by }))
+  taken = earliest_that_last(stock, return_day, coils - packs.size)
+  new_packs = taken.map(use_by => Pack { use_by })
+  prove every pack in packs { pack.from is not none }
+  prove every day: Day { count_new(packs, day) == 0 }
+  prove every day: Day {
+    count_new(new_packs, day) == taken.count(other => other == day)
+  }
+
+  packs.append(new_packs)
+  prove every day: Day { count_new(packs, day) == taken.count(other => other == day) }
 
   // The sort is stable, so an old pack stays ahead of a new one with the same date.
   packs.sort_by(pack => pack.use_by)
+  prove every day: Day { count_new(packs, day) == taken.count(other => other == day) }
+  prove every pack in packs {
+    if pack.from is none { taken.has(pack.use_by) }
+  }
+
   Refill { found, return_day, packs }
+}
+
+fn earliest_that_last(stock: [Day], return_day: Day, room: Size) -> List<Day> {
+  claim result.size == min(room, stock.count(day => day >= return_day))
+  claim every day in result { day >= return_day and stock.has(day) }
+  claim every day: Day {
+    result.count(other => other == day) <= stock.count(other => other == day)
+  }
+
+  claim every later in result {
+    every day: Day {
+      if return_day <= day < later {
+        result.count(other => other == day) == stock.count(other => other == day)
+      }
+    }
+  }
+
+  usable = stock.filter(use_by => lasts(use_by, return_day)).sorted()
+  size = min(room, usable.size)
+  prove every day: Day {
+    usable.count(other => other == day)
+      == usable[..size].count(other => other == day) + usable[size..].count(other => other == day)
+  }
+
+  prove every day: Day {
+    if day >= return_day {
+      usable.count(other => other == day) == stock.count(other => other == day)
+    }
+  }
+
+  prove every day: Day {
+    if size > 0 and day < usable[size - 1] { usable[size..].count(other => other == day) == 0 }
+  }
+
+  usable[..size]
 }
 
 pub fn Refill.pulled(self) -> List<Pack> {
   claim result.size == @found.count(held => held is some(day) and day < @return_day)
+
+  // Each pack that won't last is pulled just once, from its own coil, and no other is.
+  claim every coil, held in @found {
+    result.count(pack => pack.from == coil) == Int(held is some(day) and day < @return_day)
+  }
+
+  claim every pack in result {
+    pack.from is some(coil) and 0 <= coil < @found.size and @found[coil] == pack.use_by
+  }
 
   var pulled = List<Pack>()
   for coil, held in @found {
