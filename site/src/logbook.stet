@@ -1,7 +1,7 @@
 // Everything that the page remembers, and how one visit leads to the next.
 import json { Json }
 import ./limits { Limits }
-import ./prep { Prep }
+import ./prep { Prep, is_planned_from }
 import ./refill { Day }
 import ./visit { Move, Visit }
 
@@ -13,6 +13,22 @@ pub type Logbook {
   pub readonly visit: Visit? = none,
   // The visits that have ended, newest first.
   pub readonly history: List<Visit> = [],
+}
+  claim every pub method {
+    if follows_prep(old self) { follows_prep(self) }
+  }
+
+// Until a visit ends, its plan is the one for the counts, van stock and return day that she
+// confirmed.
+pub spec fn follows_prep(book: Logbook) -> Bool {
+  visit = book.visit else return true
+  if visit.ending is not none { return true }
+  book.prep.is_ready()
+    and visit.day == book.prep.day
+    and visit.return_day == book.prep.return_day
+    and every place, refill in visit.plan {
+      is_planned_from(refill, book.prep.stocks[place], visit.return_day)
+    }
 }
 
 pub Logbook is Json
@@ -31,6 +47,11 @@ pub fn Logbook.start_visit(edit self, now: Moment) {
   claim if old @visit is not none { identical(self, old self) }
   claim if old @visit is none and @visit is some(visit) {
     @prep.return_day == visit.return_day and visit.door.limits == @limits
+  }
+
+  claim identical(@prep, old @prep)
+  claim if old @visit is none {
+    (@visit is not none) == @prep.is_ready() and follows_prep(self)
   }
 
   return_day = @prep.return_day else return

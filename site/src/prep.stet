@@ -2,7 +2,7 @@
 // confirmation that depended on it.
 import json { Json }
 import ./machine { Shelf, Spiral, spiral_count }
-import ./refill { Day, Refill, Row, lasts, pack_count }
+import ./refill { Day, Refill, Row, coils, count_new, lasts, pack_count }
 import ./sample { Batch }
 import ./steps { Plan }
 
@@ -11,7 +11,14 @@ pub data Stock is Json { last_load: Row, left: Int, van: List<Batch> }
   where 0 <= left <= pack_count(last_load)
 
 // A spiral sells from the front, so what's left is the back of its last load.
-pub fn Stock.found(self) -> Row { @last_load[@turns()..] }
+pub fn Stock.found(self) -> Row {
+  spec gone = @last_load.size - result.size
+  claim result.count(held => held is not none) == @left
+  claim gone >= 0 and result == @last_load[gone..]
+  claim gone == 0 or @last_load[gone - 1] is not none
+
+  @last_load[@turns()..]
+}
 
 // Each turn brings everything forward by a coil, gaps and all, until the last pack sold has
 // dropped.
@@ -27,6 +34,40 @@ pub fn Stock.van_expiring_before(self, day: Day) -> Int {
   @van.filter(batch => not lasts(batch.use_by, day)).sum(batch => Int(batch.count))
 }
 
+pub spec fn Stock.in_van(self, day: Day) -> Int {
+  @van.sum(batch => if batch.use_by == day { Int(batch.count) } else { 0 })
+}
+
+pub spec fn Stock.good_in_van(self, return_day: Day) -> Int {
+  @van.sum(batch => if batch.use_by >= return_day { Int(batch.count) } else { 0 })
+}
+
+// The refill starts from what she counted. It loads no more of a date than the van's batches have,
+// takes the earliest that last, and leaves a coil empty only when those have run out.
+pub spec fn is_planned_from(refill: Refill, stock: Stock, return_day: Day) -> Bool {
+  good_found = refill.found.count(held => held is some(day) and day >= return_day)
+  refill.found == stock.found()
+    and refill.return_day == return_day
+    and refill.packs.size == min(coils, good_found + stock.good_in_van(return_day))
+    and (every day: Day { count_new(refill.packs, day) <= stock.in_van(day) })
+    and every pack in refill.packs {
+      every day: Day {
+        if pack.from is none and return_day <= day < pack.use_by {
+          count_new(refill.packs, day) == stock.in_van(day)
+        }
+      }
+    }
+}
+
+fn Stock.plan_for(self, return_day: Day) -> Refill {
+  claim is_planned_from(result, self, return_day)
+
+  packs = @van.flat_map(batch => List.filled(batch.count, batch.use_by))
+  prove every day: Day { packs.count(other => other == day) == @in_van(day) }
+  prove packs.count(day => day >= return_day) == @good_in_van(return_day)
+  Refill(@found(), packs, return_day)
+}
+
 pub type Prep {
   pub readonly day: Day,
   pub readonly stocks: List<Stock>,
@@ -37,6 +78,20 @@ pub type Prep {
 }
   claim @stocks.size == spiral_count
   claim if @return_day is some(return_day) { return_day > @day }
+  // A confirmation never outlasts a change to what it confirmed.
+  claim every pub method {
+    every spiral: Spiral { is_as_confirmed(old self, self, spiral) }
+  }
+
+pub spec fn is_as_confirmed(before: Prep, after: Prep, spiral: Spiral) -> Bool {
+  (was, now) = (before.stocks[Int(spiral)], after.stocks[Int(spiral)])
+  same_count = after.day == before.day and now.last_load == was.last_load and now.left == was.left
+  same_van = after.day == before.day and now.van == was.van
+  same_plan = same_count and same_van and after.return_day == before.return_day
+  (same_count or not after.counted.has(spiral.shelf))
+    and (same_van or not after.is_van_checked)
+    and (same_plan or not after.laid_out.has(spiral.shelf))
+}
 
 pub Prep is Json
 
@@ -58,6 +113,13 @@ pub fn Prep.of_sample(today: Day) -> Prep {
 pub fn Prep.stock(self, spiral: Spiral) -> read Stock { @stocks[Int(spiral)] }
 
 pub fn Prep.set_left(edit self, spiral: Spiral, left: Int) {
+  spec was = old @stocks[Int(spiral)]
+  claim if 0 <= left <= was.last_load.count(held => held is not none) {
+    @stocks == (old @stocks).with_item_at(Int(spiral), Stock { ..was, left })
+  } else {
+    identical(self, old self)
+  }
+
   if not (0 <= left <= pack_count(@stock(spiral).last_load)) { return }
   @stocks[Int(spiral)].left = left
   @recount(spiral.shelf)
@@ -65,6 +127,8 @@ pub fn Prep.set_left(edit self, spiral: Spiral, left: Int) {
 
 // This is for a spiral that doesn't hold what its record says.
 pub fn Prep.correct(edit self, spiral: Spiral, found: Row) {
+  claim @stocks[Int(spiral)].found() == found
+
   @stocks[Int(spiral)] = Stock { ..@stock(spiral), last_load: found, left: pack_count(found) }
   @recount(spiral.shelf)
 }
@@ -86,8 +150,12 @@ pub fn Prep.set_return_day(edit self, wanted: Day?) {
 }
 
 pub fn Prep.set_van(edit self, spiral: Spiral, take van: List<Batch>) {
+  spec was = old @stocks[Int(spiral)]
+  claim @stocks == (old @stocks).with_item_at(Int(spiral), Stock { ..was, van: old van })
+
   if van == @stock(spiral).van { return }
   @stocks[Int(spiral)].van = van
+  @is_van_checked = false
   @laid_out.retain(shelf => shelf != spiral.shelf)
 }
 
@@ -117,14 +185,17 @@ pub fn Prep.is_counted(self) -> Bool { Shelf.all.all(shelf => @counted.has(shelf
 pub fn Prep.is_laid_out(self) -> Bool { Shelf.all.all(shelf => @laid_out.has(shelf)) }
 
 pub fn Prep.is_ready(self) -> Bool {
+  claim result
+    == (@return_day is not none
+      and @is_van_checked
+      and every shelf: Shelf { @counted.has(shelf) and @laid_out.has(shelf) })
+
   @is_counted() and @return_day is not none and @is_van_checked and @is_laid_out()
 }
 
 pub fn Prep.plan_for(self, return_day: Day) -> Plan {
   claim every refill in result { refill.return_day == return_day }
+  claim every place, refill in result { is_planned_from(refill, @stocks[place], return_day) }
 
-  @stocks.map(stock => {
-    packs = stock.van.flat_map(batch => List.filled(batch.count, batch.use_by))
-    Refill(stock.found(), packs, return_day)
-  })
+  @stocks.map(stock => stock.plan_for(return_day))
 }

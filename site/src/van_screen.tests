@@ -1,5 +1,5 @@
 import test_tabs { BrowserTab, css }
-import ./driver { at_van }
+import ./driver { at_van, press }
 
 with test_tabs
 
@@ -17,6 +17,15 @@ test "stock that won't last stays in the van, until its date is corrected" {
   expect verdict(tab) == ["Take 4", "2 spare"]
   enter(tab, "Packs in B1 batch 2", "1")
   expect verdict(tab) == ["Take 3"]
+}
+
+test "a van that's edited after it was confirmed has to be confirmed again" {
+  tab = at_van()
+  press(tab, "The van matches")
+  tab.click("Back")
+  expect tab.is_enabled("Lay out")
+  enter(tab, "Packs in B1 batch 2", "1")
+  expect tab.is_disabled("Lay out")
 }
 
 test "batches can be removed and added" {
