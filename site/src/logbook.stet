@@ -1,8 +1,9 @@
 // Everything that the page remembers, and how one visit leads to the next.
 import json { Json }
 import ./limits { Limits }
+import ./machine { Spiral }
 import ./prep { Prep, is_planned_from }
-import ./refill { Day }
+import ./refill { Day, Row, coils, held_in }
 import ./visit { Move, Visit }
 
 pub const visits_kept = 50
@@ -80,6 +81,10 @@ pub fn Logbook.set_limits(edit self, limits: Limits, now: Moment) {
 
 // A plan that was made on another day, and never begun, has to be confirmed again.
 pub fn Logbook.catch_up(edit self, today: Day) {
+  claim every place, stock in @prep.stocks {
+    stock.last_load == (old @prep).stocks[place].last_load
+  }
+
   claim if old @is_under_way() { identical(self, old self) }
 
   if today == @prep.day or @is_under_way() { return }
@@ -87,9 +92,35 @@ pub fn Logbook.catch_up(edit self, today: Day) {
   @prep.move_to(today)
 }
 
+spec fn is_safe_until(row: Row, return_day: Day) -> Bool {
+  every coil, held in row {
+    held is some(day)
+      and day >= return_day
+      and every ahead in 0..coil { row[ahead] is some(sold_first) and sold_first <= day }
+  }
+}
+
 pub fn Logbook.apply(edit self, move: Move, now: Moment) {
   claim if old @visit is some(before) {
     @visit is some(after) and after.door.total_open >= before.door.total_open
+  }
+
+  // When a visit ends, the next one's last load is what it left, coil by coil, and has to be
+  // counted.
+  spec was_running = old @visit is some(before) and before.ending is none
+  claim if was_running and @visit is some(ended) and ended.ending is not none {
+    @prep.counted.is_empty() and @history.first() == ended and every spiral: Spiral {
+      every coil in 0..coils {
+        held_in(@prep.stocks[Int(spiral)].last_load, coil) == ended.left_in(spiral, coil)
+      }
+    }
+  } else {
+    identical(@prep, old @prep) and identical(@history, old @history)
+  }
+
+  // She never signs for a machine that would sell food out of order or out of date.
+  claim if was_running and @visit is some(ended) and ended.ending is some(:signed(_)) {
+    every stock in @prep.stocks { is_safe_until(stock.last_load, ended.return_day) }
   }
 
   edit visit = @visit else return
@@ -117,6 +148,7 @@ pub fn Logbook.set_clock_back(edit self, door_clock: Moment, old_time: Moment, n
 }
 
 pub fn Logbook.next_visit(edit self) {
+  claim identical(@prep, old @prep)
   claim if old @is_under_way() { identical(self, old self) }
 
   if @visit is some(visit) and visit.ending is not none { @visit = none }

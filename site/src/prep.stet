@@ -96,6 +96,9 @@ pub spec fn is_as_confirmed(before: Prep, after: Prep, spiral: Spiral) -> Bool {
 pub Prep is Json
 
 pub fn Prep.new(today: Day, load_of: fn(Spiral) -> Row) -> Prep {
+  claim every spiral: Spiral { result.stocks[Int(spiral)].last_load == load_of(spiral) }
+  claim result.day == today and result.counted.is_empty() and not result.is_van_checked
+
   stocks = Spiral.all.map(spiral => {
     last_load = load_of(spiral)
     Stock { left: pack_count(last_load), last_load, van: sample.delivery(spiral, today) }
@@ -168,6 +171,7 @@ pub fn Prep.confirm_tray(edit self, shelf: Shelf) {
 // On another day, more may have been sold. So her entries are kept, but have to be confirmed again.
 pub fn Prep.move_to(edit self, today: Day) {
   claim @day == today
+  claim every place, stock in @stocks { stock.last_load == (old @stocks)[place].last_load }
 
   var stocks = copy @stocks
   for spiral in Spiral.all {

@@ -11,6 +11,8 @@ pub type Day = time.DayNumber
 // is empty if it has none, or if it's past the end of the list.
 pub type Row = List<Day?> where it.size <= coils
 
+pub spec fn held_in(row: [Day?], coil: Int) -> Day? { row.get(coil) else none }
+
 pub fn pack_count(row: [Day?]) -> Int { row.count(held => held is not none) }
 
 // `from` is the coil that the pack was found in, counted from 0. New stock has none.

@@ -2,9 +2,9 @@
 import json { Json }
 import ./door { Door }
 import ./limits { Celsius, Limits }
-import ./machine { Spiral }
-import ./refill { Day, Refill, Row }
-import ./steps { Plan, Step, steps_for }
+import ./machine { Spiral, spiral_count }
+import ./refill { Day, Refill, Row, coils, held_in }
+import ./steps { Plan, Step, Task, is_needed, rank, steps_for }
 
 pub type Ending = signed(driver: Text) | abandoned(reason: Text)
 pub Ending is Json
@@ -120,12 +120,80 @@ fn Visit.open_door(edit self) {
 // What has really happened to a spiral, going by the steps that are done.
 pub data Outcome { row: Row, pulled: Int = 0, loaded: Int = 0 }
 
-pub fn Visit.outcomes(self) -> List<Outcome> {
-  steps = @steps()
-  Spiral.all.map(spiral => outcome(spiral, @plan[Int(spiral)], steps[@done..]))
+// What's in a coil. Only a step that she has done changes that: clearing leaves the old packs in
+// their planned coils and the rest empty, and loading puts the new packs in theirs.
+pub spec fn Visit.left_in(self, spiral: Spiral, coil: Int) -> Day? {
+  refill = @plan[Int(spiral)]
+  steps_done = steps_for(@plan)[..@done]
+  if refill.packs.get(coil) is some(pack) {
+    task: Task = if pack.from is none { :load } else { :clear }
+    if steps_done.has(Step { spiral, task }) { return pack.use_by }
+  }
+
+  if steps_done.has(Step { spiral, task: :clear }) { none } else { held_in(refill.found, coil) }
 }
 
-fn outcome(spiral: Spiral, refill: Refill, to_do: [Step]) -> Outcome {
+pub fn Visit.outcomes(self) -> List<Outcome> {
+  claim result.size == spiral_count
+  claim every spiral: Spiral {
+    every coil in 0..coils {
+      held_in(result[Int(spiral)].row, coil) == @left_in(spiral, coil)
+    }
+  }
+
+  claim if @done == steps_for(@plan).size {
+    every place, refill in @plan {
+      result[place].row == refill.packs.map(pack => some(pack.use_by))
+    }
+  }
+
+  steps = @steps()
+  Spiral.all.map(spiral => @outcome(spiral, steps))
+}
+
+proof fn stands_as_planned(refill: Refill, coil: Int) {
+  require not is_needed(refill, :clear) and 0 <= coil < coils
+  claim held_in(refill.found, coil)
+    == (if refill.packs.get(coil) is some(pack) and pack.from is not none {
+      some(pack.use_by)
+    } else {
+      none
+    })
+
+  if held_in(refill.found, coil) is some(day) {
+    prove day >= refill.return_day
+    prove refill.packs.count(pack => pack.from == coil) == 1
+    prove any pack in refill.packs { pack.from == coil }
+  }
+}
+
+fn Visit.outcome(self, spiral: Spiral, steps: [Step]) -> Outcome {
+  proved require steps == steps_for(@plan)
+  claim every coil in 0..coils { held_in(result.row, coil) == @left_in(spiral, coil) }
+  claim if @done == steps.size {
+    result.row == @plan[Int(spiral)].packs.map(pack => some(pack.use_by))
+  }
+
+  refill = @plan[Int(spiral)]
+  to_do = steps[@done..]
+  spec clear = Step { spiral, task: :clear }
+  spec load = Step { spiral, task: :load }
+  prove steps[..@done].has(clear) == (is_needed(refill, :clear) and not to_do.has(clear))
+  prove steps[..@done].has(load) == (is_needed(refill, :load) and not to_do.has(load))
+  prove if to_do.has(clear) { not steps[..@done].has(load) }
+  prove every coil in 0..coils {
+    if not is_needed(refill, :clear) {
+      held_in(refill.found, coil)
+        == (if refill.packs.get(coil) is some(pack) and pack.from is not none {
+          some(pack.use_by)
+        } else {
+          none
+        })
+    }
+  } by {
+    if not is_needed(refill, :clear) { stands_as_planned(refill, coil) }
+  }
+
   if to_do.has(Step { spiral, task: :clear }) { return Outcome { row: refill.found } }
   pulled = refill.pulled().size
   if to_do.has(Step { spiral, task: :load }) {
