@@ -36,6 +36,8 @@ pub type Door {
   claim if not @is_open and @allowance_used >= @limits.allowance * 1000 { @needs_check }
   claim if @wait_left > 0 { @needs_check }
   claim if @reading is some(celsius) { @needs_check == (celsius > @limits.warmest) }
+  // A visit with an empty log can be replanned, so it must have no time or reading to lose.
+  claim if @log.is_empty() { not @is_open and @total_open == 0 and @reading is none }
 
 pub Door is Json
 
@@ -88,7 +90,7 @@ pub fn Door.open(edit self) {
   if @phase() != :ready { return }
   @is_open = true
   @reading = none
-  @note(:opened)
+  @log.push(Entry { at: @elapsed, what: :opened })
 }
 
 // Shutting the door early stops the timer, but earns no new allowance.
@@ -101,7 +103,7 @@ pub fn Door.shut(edit self) {
   if not @is_open { return }
   if @allowance_left() <= 0 { (@wait_left, @needs_check) = (@wait(), true) }
   @is_open = false
-  @note(:shut(max(-@allowance_left(), 0)))
+  @log.push(Entry { at: @elapsed, what: :shut(max(-@allowance_left(), 0)) })
 }
 
 // A cold reading after a wait earns a new allowance, and a warm one starts another wait.
@@ -117,7 +119,5 @@ pub fn Door.record(edit self, celsius: Celsius) {
   if is_too_warm { @wait_left = @wait() } else if @needs_check { @allowance_used = 0 }
   @needs_check = is_too_warm
   @reading = celsius
-  @note(:reading(celsius))
+  @log.push(Entry { at: @elapsed, what: :reading(celsius) })
 }
-
-fn Door.note(edit self, what: Happening) { @log.push(Entry { at: @elapsed, what }) }

@@ -4,7 +4,7 @@ import ./limits { Limits }
 import ./machine { Spiral }
 import ./prep { Prep, is_planned_from }
 import ./refill { Day, Row, coils, held_in }
-import ./visit { Move, Visit }
+import ./visit { Move, Visit, ms_between, times_the_door }
 
 pub const visits_kept = 50
 
@@ -17,6 +17,18 @@ pub type Logbook {
 }
   claim every pub method {
     if follows_prep(old self) { follows_prep(self) }
+  }
+  // Once the door has been opened, nothing drops the visit, winds its timer back or changes its
+  // terms.
+  claim every pub method {
+    if old @visit is some(before)
+        and before.ending is none
+        and (before.door.is_open or before.door.total_open > 0) {
+      @visit is some(after)
+        and after.door.total_open >= before.door.total_open
+        and after.door.limits == before.door.limits
+        and identical(after.plan, before.plan)
+    }
   }
 
 // Until a visit ends, its plan is the one for the counts, van stock and return day that she
@@ -105,6 +117,13 @@ pub fn Logbook.apply(edit self, move: Move, now: Moment) {
     @visit is some(after) and after.door.total_open >= before.door.total_open
   }
 
+  claim if old @visit is some(before) and before.ending is none {
+    @visit is some(after) and times_the_door(before.door, move, now, after.door)
+  }
+
+  // The move is passed on as it is, so all that Visit.apply claims is true here too.
+  claim if old @visit is some(before) { @visit == before.after(move, now) }
+
   // When a visit ends, the next one's last load is what it left, coil by coil, and has to be
   // counted.
   spec was_running = old @visit is some(before) and before.ending is none
@@ -143,6 +162,14 @@ pub fn Logbook.keep_time_seen(edit self, door_clock: Moment, seen: Moment) {
 
 // The device's clock says `new_time`, and would say `old_time` if it hadn't been set back.
 pub fn Logbook.set_clock_back(edit self, door_clock: Moment, old_time: Moment, new_time: Moment) {
+  // The timer gains the time up to the change, never the jump, and goes on from the new time.
+  claim if old @visit is some(before) and before.door.is_open and new_time <= old_time {
+    until = if before.door.clock == door_clock { old_time } else { new_time }
+    @visit is some(after)
+      and after.door.clock == new_time
+      and after.door.total_open == before.door.total_open + ms_between(before.door.clock, until)
+  }
+
   @keep_time_seen(door_clock, old_time)
   @apply(:tick, new_time)
 }

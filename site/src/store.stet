@@ -21,12 +21,7 @@ pub live is_unreadable = @saved.is_unreadable
 pub live book = caught_up(@saved.value, @today)
 
 // The saved timer only moves when she does something, so this one is brought up to the present.
-pub live current_visit = @book.visit.map(saved_visit => ticked(saved_visit, @now))
-
-fn ticked(take saved_visit: Visit, moment: Moment) -> Visit {
-  saved_visit.apply(:tick, moment)
-  saved_visit
-}
+pub live current_visit = @book.visit.map(saved_visit => saved_visit.after(:tick, @now))
 
 fn caught_up(take logbook: Logbook, day: Day) -> Logbook {
   logbook.catch_up(day)

@@ -33,6 +33,8 @@ pub type Visit {
 }
   claim every refill in @plan { refill.return_day == @return_day }
   claim 0 <= @done <= steps_for(@plan).size and 0 <= @showing <= steps_for(@plan).size
+  // The timer stops when a visit ends, so it can't end with the door open.
+  claim if @ending is not none { not @door.is_open }
   // A signed visit has every step done, and a cold enough reading from after the door last shut.
   claim if @ending is some(:signed(_)) {
     @done == steps_for(@plan).size
@@ -65,12 +67,58 @@ pub fn Visit.can_sign_off(self) -> Bool {
   @is_all_done() and @door.reading is not none and not @door.needs_check
 }
 
+// A clock that has gone back counts as no time.
+pub spec fn ms_between(from: Moment, to: Moment) -> Int { max((to - from).ms(), 0) }
+
+// The timer gains just the time for which the door has stood open since the last move, and the next
+// move counts from this one. Only she opens or shuts the door.
+pub spec fn times_the_door(before: Door, move: Move, now: Moment, after: Door) -> Bool {
+  stood_open = if before.is_open { ms_between(before.clock, now) } else { 0 }
+  is_open = match move {
+    :open_door => not before.needs_check
+    :shut_door => false
+    else => before.is_open
+  }
+
+  after.total_open == before.total_open + stood_open
+    and after.clock == now
+    and after.is_open == is_open
+}
+
 // The only way to change a visit. A move that isn't allowed just now only brings the timer up to
 // date.
 pub fn Visit.apply(edit self, move: Move, now: Moment) {
   // Nothing winds the timer back, or changes the limits or the plan.
   claim @door.total_open >= old @door.total_open
   claim @door.limits == old @door.limits and identical(@plan, old @plan)
+
+  spec was = old @door
+  spec is_running = old @ending is none
+  claim if is_running { times_the_door(was, move, now, @door) }
+
+  // All of that time comes off the allowance. Only a cold reading after a whole wait renews it.
+  spec has_waited = ms_between(was.clock, now) >= was.wait_left
+  spec has_recovered = is_running
+    and was.needs_check
+    and has_waited
+    and move is :record(celsius)
+    and celsius <= was.limits.warmest
+  claim if has_recovered {
+    @door.allowance_used == 0 and not @door.needs_check
+  } else {
+    @door.allowance_used - was.allowance_used == @door.total_open - was.total_open
+      and (@door.needs_check or not was.needs_check)
+  }
+
+  claim if @door.needs_check and not was.needs_check { @door.wait_left == was.limits.wait * 1000 }
+  claim @door.wait_left >= was.wait_left - ms_between(was.clock, now)
+
+  // The reading is the latest that she entered with the door shut and no wait left.
+  claim if is_running and not was.is_open and has_waited and move is :record(celsius) {
+    @door.reading == celsius
+  } else {
+    @door.reading == (if @door.is_open { none } else { was.reading })
+  }
 
   // Going back leaves the timer running, and gives back none of the allowance.
   claim if move == :back {
@@ -85,6 +133,23 @@ pub fn Visit.apply(edit self, move: Move, now: Moment) {
     @done == old @done + 1
       and @door.is_open
       and @door.allowance_used < @door.limits.allowance * 1000
+  }
+
+  claim if move == :finish_step
+      and @door.is_open
+      and @door.allowance_used < was.limits.allowance * 1000
+      and old @showing == old @done {
+    @done == min(old @done + 1, steps_for(@plan).size)
+  } else {
+    @done == old @done
+  }
+
+  // Only she signs, and a visit that meets the rules is never refused.
+  spec is_fit_to_sign = old @done == steps_for(old @plan).size
+    and was.reading is some(celsius)
+    and celsius <= was.limits.warmest
+  claim if is_running {
+    (@ending is some(:signed(_))) == (move is :sign_off(_) and is_fit_to_sign)
   }
 
   claim if old @ending is not none { identical(self, old self) }
@@ -102,6 +167,11 @@ pub fn Visit.apply(edit self, move: Move, now: Moment) {
     :sign_off(driver) => if @can_sign_off() { @ending = :signed(driver) }
     :abandon(reason) => if not @door.is_open { @ending = :abandoned(reason) }
   }
+}
+
+pub fn Visit.after(take self, move: Move, now: Moment) -> Visit {
+  @apply(move, now)
+  self
 }
 
 fn Visit.finish_step(edit self) {
