@@ -89,6 +89,8 @@ pub fn Refill.new(found: Row, stock: [Day], return_day: Day) -> Refill {
 
   taken = earliest_that_last(stock, return_day, coils - packs.size)
   new_packs = taken.map(use_by => Pack { use_by })
+
+  // The new packs in the plan are just those taken, before the sort and after it.
   prove every pack in packs { pack.from is not none }
   prove every day: Day { count_new(packs, day) == 0 }
   prove every day: Day {
@@ -128,16 +130,6 @@ fn earliest_that_last(stock: [Day], return_day: Day, room: Size) -> List<Day> {
   prove every day: Day {
     usable.count(other => other == day)
       == usable[..size].count(other => other == day) + usable[size..].count(other => other == day)
-  }
-
-  prove every day: Day {
-    if day >= return_day {
-      usable.count(other => other == day) == stock.count(other => other == day)
-    }
-  }
-
-  prove every day: Day {
-    if size > 0 and day < usable[size - 1] { usable[size..].count(other => other == day) == 0 }
   }
 
   usable[..size]

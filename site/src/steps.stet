@@ -61,8 +61,6 @@ pub fn steps_for(plan: Plan) -> List<Step> {
 
   var steps = List<Step>()
   for place, spiral in Spiral.all {
-    invariant are_listed_below(2 * place, steps, plan)
-
     for turn, task in Task.all {
       invariant are_listed_below(2 * place + turn, steps, plan)
 

@@ -221,22 +221,6 @@ pub fn Visit.outcomes(self) -> List<Outcome> {
   Spiral.all.map(spiral => @outcome(spiral, steps))
 }
 
-proof fn stands_as_planned(refill: Refill, coil: Int) {
-  require not is_needed(refill, :clear) and 0 <= coil < coils
-  claim held_in(refill.found, coil)
-    == (if refill.packs.get(coil) is some(pack) and pack.from is not none {
-      some(pack.use_by)
-    } else {
-      none
-    })
-
-  if held_in(refill.found, coil) is some(day) {
-    prove day >= refill.return_day
-    prove refill.packs.count(pack => pack.from == coil) == 1
-    prove any pack in refill.packs { pack.from == coil }
-  }
-}
-
 fn Visit.outcome(self, spiral: Spiral, steps: [Step]) -> Outcome {
   proved require steps == steps_for(@plan)
   claim every coil in 0..coils { held_in(result.row, coil) == @left_in(spiral, coil) }
@@ -246,23 +230,12 @@ fn Visit.outcome(self, spiral: Spiral, steps: [Step]) -> Outcome {
 
   refill = @plan[Int(spiral)]
   to_do = steps[@done..]
+
+  // No step is listed twice, so one that's needed is either done or still to do.
   spec clear = Step { spiral, task: :clear }
   spec load = Step { spiral, task: :load }
   prove steps[..@done].has(clear) == (is_needed(refill, :clear) and not to_do.has(clear))
   prove steps[..@done].has(load) == (is_needed(refill, :load) and not to_do.has(load))
-  prove if to_do.has(clear) { not steps[..@done].has(load) }
-  prove every coil in 0..coils {
-    if not is_needed(refill, :clear) {
-      held_in(refill.found, coil)
-        == (if refill.packs.get(coil) is some(pack) and pack.from is not none {
-          some(pack.use_by)
-        } else {
-          none
-        })
-    }
-  } by {
-    if not is_needed(refill, :clear) { stands_as_planned(refill, coil) }
-  }
 
   if to_do.has(Step { spiral, task: :clear }) { return Outcome { row: refill.found } }
   pulled = refill.pulled().size
