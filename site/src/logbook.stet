@@ -18,12 +18,12 @@ pub type Logbook {
   claim every pub method {
     if follows_prep(old self) { follows_prep(self) }
   }
-  // Once the door has been opened, nothing drops the visit, winds its timer back or changes its
-  // terms.
+  // Once the door has been opened or a reading taken, nothing drops the visit, winds its timer back
+  // or changes its terms.
   claim every pub method {
     if old @visit is some(before)
         and before.ending is none
-        and (before.door.is_open or before.door.total_open > 0) {
+        and (before.door.is_open or before.door.total_open > 0 or before.door.reading is not none) {
       @visit is some(after)
         and after.door.total_open >= before.door.total_open
         and after.door.limits == before.door.limits

@@ -51,6 +51,20 @@ test "the next visit starts from what this one left, and signing twice makes one
   expect book.prep.stock(:a2).found() == [103, 103, 104, 104, 105, 105]
 }
 
+test "only the latest 50 visits are kept" {
+  var book = Logbook(100)
+  for number in 1..=51 {
+    book.prepare(prep => prep = ready_prep())
+    book.start_visit(now)
+    book.apply(:abandon("Visit {number}"), now)
+    book.next_visit()
+  }
+
+  expect book.history.size == 50
+  expect book.history[0].ending == :abandoned("Visit 51")
+  expect book.history[49].ending == :abandoned("Visit 2")
+}
+
 // The first release saved this after step 3, when a row couldn't have an empty coil.
 const first_release: Str = embed "golden/first_release.json"
 

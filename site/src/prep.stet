@@ -82,6 +82,14 @@ pub type Prep {
   claim every pub method {
     every spiral: Spiral { is_as_confirmed(old self, self, spiral) }
   }
+  // Nothing is confirmed for her.
+  claim every pub method except [confirm_count] {
+    every shelf in @counted { (old @counted).has(shelf) }
+  }
+  claim every pub method except [confirm_van] { old @is_van_checked or not @is_van_checked }
+  claim every pub method except [confirm_tray] {
+    every shelf in @laid_out { (old @laid_out).has(shelf) }
+  }
 
 pub spec fn is_as_confirmed(before: Prep, after: Prep, spiral: Spiral) -> Bool {
   (was, now) = (before.stocks[Int(spiral)], after.stocks[Int(spiral)])
@@ -142,11 +150,18 @@ fn Prep.recount(edit self, shelf: Shelf) {
 }
 
 pub fn Prep.confirm_count(edit self, shelf: Shelf) {
+  claim every other: Shelf {
+    @counted.has(other) == (other == shelf or (old @counted).has(other))
+  }
+
   if not @counted.has(shelf) { @counted.push(shelf) }
 }
 
 // A day that isn't after today leaves her with no return day.
 pub fn Prep.set_return_day(edit self, wanted: Day?) {
+  claim if wanted is some(day) and day > @day { @return_day == day } else { @return_day is none }
+  claim identical(@stocks, old @stocks)
+
   return_day = if wanted is some(day) and day > @day { wanted } else { none }
   if return_day != @return_day { @laid_out.clear() }
   @return_day = return_day
@@ -165,6 +180,10 @@ pub fn Prep.set_van(edit self, spiral: Spiral, take van: List<Batch>) {
 pub fn Prep.confirm_van(edit self) { @is_van_checked = true }
 
 pub fn Prep.confirm_tray(edit self, shelf: Shelf) {
+  claim every other: Shelf {
+    @laid_out.has(other) == (other == shelf or (old @laid_out).has(other))
+  }
+
   if not @laid_out.has(shelf) { @laid_out.push(shelf) }
 }
 

@@ -116,6 +116,7 @@ pub fn Visit.apply(edit self, move: Move, now: Moment) {
   // The reading is the latest that she entered with the door shut and no wait left.
   claim if is_running and not was.is_open and has_waited and move is :record(celsius) {
     @door.reading == celsius
+      and (celsius <= was.limits.warmest or @door.wait_left == was.limits.wait * 1000)
   } else {
     @door.reading == (if @door.is_open { none } else { was.reading })
   }
