@@ -22,20 +22,27 @@ A timed, step-by-step guide to refilling a chilled vending machine in date order
 
 These are **proved**, for every input:
 
-- No planned spiral has a later date ahead of an earlier one, a pack dated before the return day, or more than six packs. It keeps as many old packs as will last, and has an empty coil only if the stock that it's given has nothing more that will last. (`refill.stet`)
-- Nothing done during a visit winds the door timer back. Going back a step also leaves it running, and gives back no allowance. Once a visit has begun, replanning, changing the limits and resetting the sample do nothing. (`visit.stet`, `logbook.stet`)
+- No planned spiral has a later date ahead of an earlier one, a pack dated before the return day, or more than six packs. Each old pack is kept just once if it will last, and pulled just once if it won't. (`refill.stet`)
+- A visit starts if and only if its counts, return day, van stock and trays are all confirmed, and its plan is for those. It takes what's left to be the back of the last load. It loads no more packs of a date than the van's batches have, takes the earliest that last, and leaves a coil empty only when those have run out. Changing an entry takes back the confirmations that depended on it. (`prep.stet`, `logbook.stet`)
+- Each spiral that has packs to pull or move gets one step for that, and then one to load it if it has new packs. (`steps.stet`)
+- At each move, the door timer gains exactly the time for which the door has stood open since the last, and all of that comes off the allowance. Only opening or shutting the door starts or stops it, so going back a step doesn't, and a visit can't end with the door open. (`visit.stet`, `logbook.stet`)
+- From when the door is first opened or a reading is taken until the visit ends, no method of the logbook drops the visit, winds its timer back, or changes its plan or limits. (`logbook.stet`)
 - A step can be marked done only with the door open and some allowance left. A door that's shut with its allowance spent can't be opened until a whole wait has passed and a reading is within the limit. A warm reading starts another wait. (`visit.stet`, `door.stet`)
-- A signed visit has every step done, its door shut, and a latest reading that's within the limit and was taken since the door was last open. (`visit.stet`, `door.stet`)
+- A visit can be signed off if and only if every step is done, the door is shut, and the latest reading is within the limit and was taken since the door was last open. (`visit.stet`, `door.stet`)
+- When a visit ends, even part way, the next one's last load is what the steps marked done have left, coil by coil. After a signed visit, that's in date order, has no gaps, and lasts until the return day. (`visit.stet`, `logbook.stet`)
+
+**The proofs stop** at the logbook, and are about calls that return. They take the times, moves and entries that they're given, and don't cover the screens, or `store.stet`, which passes those on. Time that the clock has gone back counts as none.
 
 These are **only tested**:
 
-- That the counts and the van's batches reach the planner rightly, that it takes the earliest stock that lasts, and that each old pack is pulled or kept just once.
-- That doing what the steps say gives the planned spiral. A model driver reads their words and obeys them, on generated spirals.
-- That a visit which meets the rules can be signed off, and becomes the next one's last load.
-- That the page notices a clock that's set back, with one tab or two, and open, suspended or closed.
+- That doing what the steps' words say gives the planned spiral. A model driver reads them and obeys. She also works a model machine through sales and several visits that end at any step, and its coils are compared with the logbook's. (`instructions.tests`, `rounds.tests`)
+- That the page tells the logbook the right time, and notices a clock that's set back, whether it's open, suspended, closed or in two tabs. (`store.tests`)
+- That a logbook saved by the first release is read as it was, and that the last 50 visits are kept.
 - All that the page draws and its buttons do, including reloads, two tabs at once, double taps and bad entries.
 
-No test listens to the beeps or looks at a printout. The page has no sensors, so it believes what it's told about the door, the labels and the temperature, and it believes the device's clock.
+A saved logbook is **checked as it's read** against the claims on its types, such as a plan's order and a signature's reading. That doesn't check again that its plan is the one for its counts and van stock.
+
+No test listens to the beeps or looks at a printout. The page has no sensors, so it believes what it's told about the door, the labels and the temperature. It takes a clock that's set forward for time that has passed. If the clock is set back while the page is closed or the device is asleep, the timer goes on from what it showed when the page was left, and may miss the time in between.
 
 ## Where the brief was silent
 
@@ -48,6 +55,6 @@ No test listens to the beeps or looks at a printout. The page has no sensors, so
 
 ## The code
 
-In site/src, the rules have no vars or views: `refill`, `steps`, `instructions`, `door`, `visit`, `prep` and `logbook`. `store` saves the logbook and tells it the time, and each screen has a file of its own.
+In site/src, the rules have no vars or views: `refill`, `steps`, `instructions`, `door`, `visit`, `prep` and `logbook`. `store` saves the logbook and tells it the time, which it gets from the port in `device_clock`. Each screen has a file of its own.
 
 It uses Stet's look, icons, dialogs, tabs and data table. It leaves out extra/sortable, since the order of packs is never the driver's choice, and extra/zoomable, since each drawing fits a phone. It has no toasts, because a warning has to stay until it's dealt with, and no tooltips or shortcuts, because it's worked with one thumb.
