@@ -1,5 +1,5 @@
-import test_tabs { BrowserTab, css }
-import ./driver { at_van, press }
+import test_tabs { BrowserTab, css, open_tab, wait }
+import ./driver { at_van, confirm_counts, press }
 
 with test_tabs
 
@@ -47,4 +47,16 @@ test "a count that makes no sense changes nothing, and an unlikely date is quest
 
   enter(tab, "Use-by date of A1 batch 1", "2027-04-05")
   expect tab.is_visible("That's 35 days away. Is it right?")
+}
+
+test "a use-by date that she has matched to its label is the same the next morning" {
+  tab = at_van()
+  expect tab.value("Use-by date of A2 batch 1") == "2027-03-04"
+  press(tab, "The van matches")
+  tab.close()
+  wait(24h)
+  again = open_tab("/")
+  confirm_counts(again)
+  press(again, "Check the van")
+  expect again.value("Use-by date of A2 batch 1") == "2027-03-04"
 }
