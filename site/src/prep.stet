@@ -90,6 +90,18 @@ pub type Prep {
   claim every pub method except [confirm_tray] {
     every shelf in @laid_out { (old @laid_out).has(shelf) }
   }
+  // A van that she has confirmed or edited stands for real labels, so only she changes it.
+  claim every pub method except [set_van] {
+    if old @is_van_checked or not old @has_sample_van() {
+      every place, stock in @stocks { stock.van == (old @stocks)[place].van }
+    }
+  }
+  // Only she changes what's known to be in the machine.
+  claim every pub method except [set_left, correct] {
+    every place, stock in @stocks {
+      stock.last_load == (old @stocks)[place].last_load and stock.left == (old @stocks)[place].left
+    }
+  }
 
 pub spec fn is_as_confirmed(before: Prep, after: Prep, spiral: Spiral) -> Bool {
   (was, now) = (before.stocks[Int(spiral)], after.stocks[Int(spiral)])
@@ -122,6 +134,10 @@ pub fn Prep.of_sample(today: Day) -> Prep {
 }
 
 pub fn Prep.stock(self, spiral: Spiral) -> read Stock { @stocks[Int(spiral)] }
+
+fn Prep.has_sample_van(self) -> Bool {
+  Spiral.all.all(spiral => @stock(spiral).van == sample.delivery(spiral, @day))
+}
 
 pub fn Prep.set_left(edit self, spiral: Spiral, left: Int) {
   spec was = old @stocks[Int(spiral)]
@@ -190,7 +206,6 @@ pub fn Prep.confirm_tray(edit self, shelf: Shelf) {
 // On another day, more may have been sold. So her entries are kept, but have to be confirmed again.
 pub fn Prep.move_to(edit self, today: Day) {
   claim @day == today
-  claim every place, stock in @stocks { stock.last_load == (old @stocks)[place].last_load }
 
   var stocks = copy @stocks
   for spiral in Spiral.all {
