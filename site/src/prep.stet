@@ -92,9 +92,8 @@ pub type Prep {
   }
   // A van that she has confirmed or edited stands for real labels, so only she changes it.
   claim every pub method except [set_van] {
-    if old @is_van_checked or not old @has_sample_van() {
-      every place, stock in @stocks { stock.van == (old @stocks)[place].van }
-    }
+    (every place, stock in @stocks { stock.van == (old @stocks)[place].van })
+      or (not old @is_van_checked and (old self).has_sample_van())
   }
   // Only she changes what's known to be in the machine.
   claim every pub method except [set_left, correct] {
@@ -208,9 +207,10 @@ pub fn Prep.move_to(edit self, today: Day) {
   claim @day == today
 
   var stocks = copy @stocks
-  for spiral in Spiral.all {
-    edit van = stocks[Int(spiral)].van
-    if van == sample.delivery(spiral, @day) { van = sample.delivery(spiral, today) }
+
+  // A sample delivery that she has neither confirmed nor edited stays fresh.
+  if not @is_van_checked and @has_sample_van() {
+    for spiral in Spiral.all { stocks[Int(spiral)].van = sample.delivery(spiral, today) }
   }
 
   return_day = @return_day

@@ -48,8 +48,17 @@ test "on a later day her own entries stay, but not her confirmations or a return
   prep.set_van(:a2, [Batch { count: 1, use_by: 120 }])
   prep.move_to(102)
   expect prep.return_day == 103 and prep.counted.is_empty() and not prep.is_van_checked
-  expect prep.stock(:a1).van == [Batch { count: 6, use_by: 106 }]
+  expect prep.stock(:a1).van == [Batch { count: 6, use_by: 104 }]
   expect prep.stock(:a2).van == [Batch { count: 1, use_by: 120 }]
   prep.move_to(103)
   expect prep.return_day is none
+}
+
+test "the van's dates move on with the day only while it's an untouched sample" {
+  var prep = Prep.of_sample(100)
+  prep.move_to(101)
+  expect prep.stock(:a1).van == [Batch { count: 6, use_by: 105 }]
+  if each(true, false) { prep.confirm_van() } else { prep.set_van(:d3, []) }
+  for day in [102, 103] { prep.move_to(day) }
+  expect prep.stock(:a1).van == [Batch { count: 6, use_by: 105 }]
 }
