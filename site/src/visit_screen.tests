@@ -1,0 +1,39 @@
+import test_tabs { BrowserTab, css, open_tab, wait }
+import ./driver { at_closing, at_door, press, record, sign }
+
+with test_tabs
+
+fn days_later(tab: BrowserTab, days: Int) -> BrowserTab {
+  tab.close()
+  wait(24h * days)
+  open_tab("/")
+}
+
+// Some of the packs in her plan are dated Thursday, which is three days on.
+test "a visit can still be signed on its return day" {
+  tab = days_later(at_closing(), 3)
+  record(tab, "4")
+  sign(tab)
+  expect tab.is_visible("Signed off by Ada")
+}
+
+test "after its return day, a visit can only be ended as not signed off" {
+  monday = at_closing()
+  record(monday, "4")
+  expect monday.is_visible("Sign the record")
+  tab = days_later(monday, 4)
+  expect tab.count(css(".stale")) == 1 and not tab.is_visible("Sign the record")
+  tab.click("Can't finish this visit?")
+  tab.type("What went wrong?", "Called away")
+  tab.click("End the visit")
+  expect tab.is_visible("Not signed off")
+}
+
+test "after its return day, no step has her load expired food, and the door can still be shut" {
+  monday = at_door()
+  press(monday, "Open the door")
+  expect monday.count(css(".step")) == 1
+  tab = days_later(monday, 4)
+  press(tab, "The door is shut")
+  expect tab.count(css(".step")) == 0 and tab.is_visible("Can't finish this visit?")
+}
