@@ -112,7 +112,7 @@ spec fn is_safe_until(row: Row, return_day: Day) -> Bool {
   }
 }
 
-pub fn Logbook.apply(edit self, move: Move, now: Moment) {
+pub fn Logbook.apply(edit self, move: Move, now: Moment, today: Day) {
   claim if old @visit is some(before) {
     @visit is some(after) and after.door.total_open >= before.door.total_open
   }
@@ -139,7 +139,14 @@ pub fn Logbook.apply(edit self, move: Move, now: Moment) {
 
   // She never signs for a machine that would sell food out of order or out of date.
   claim if was_running and @visit is some(ended) and ended.ending is some(:signed(_)) {
-    every stock in @prep.stocks { is_safe_until(stock.last_load, ended.return_day) }
+    every stock in @prep.stocks { is_safe_until(stock.last_load, max(ended.return_day, today)) }
+  }
+
+  // Nor does she do a step of a plan that keeps or loads food that has already expired.
+  claim if old @visit is some(before) and @visit is some(after) and after.done != before.done {
+    every refill in after.plan {
+      every pack in refill.packs { pack.use_by >= today }
+    }
   }
 
   edit visit = @visit else return
@@ -153,11 +160,15 @@ pub fn Logbook.apply(edit self, move: Move, now: Moment) {
   @history.truncate(visits_kept)
 }
 
+fn Logbook.tick(edit self, now: Moment) {
+  if edit @visit is some(visit) { visit.apply(:tick, now) }
+}
+
 // Brings the timer up to a time that one tab saw, when the door's clock stood at `door_clock`. If
 // that has moved, another tab has saved since, perhaps after the device's clock was set back. Going
 // by `seen` would then count the whole jump as time that had passed.
 pub fn Logbook.keep_time_seen(edit self, door_clock: Moment, seen: Moment) {
-  if @visit?.door.clock == door_clock { @apply(:tick, seen) }
+  if @visit?.door.clock == door_clock { @tick(seen) }
 }
 
 // The device's clock says `new_time`, and would say `old_time` if it hadn't been set back.
@@ -171,7 +182,7 @@ pub fn Logbook.set_clock_back(edit self, door_clock: Moment, old_time: Moment, n
   }
 
   @keep_time_seen(door_clock, old_time)
-  @apply(:tick, new_time)
+  @tick(new_time)
 }
 
 pub fn Logbook.next_visit(edit self) {

@@ -21,7 +21,7 @@ test "the plan and the limits can change until the door opens, and not after" {
   book.set_limits(Limits { warmest: 3.0 }, now)
   expect book.visit?.door.limits == Limits { warmest: 3.0 }
 
-  book.apply(:open_door, now)
+  book.apply(:open_door, now, 100)
   before = book
   book.set_limits(Limits { warmest: 9.0 }, now)
   book.replan()
@@ -40,10 +40,10 @@ test "yesterday's plan is dropped if the door was never opened" {
 
 test "the next visit starts from what this one left, and signing twice makes one record" {
   var book = started()
-  book.apply(:open_door, now)
-  for _ in 0..24 { book.apply(:finish_step, now) }
+  book.apply(:open_door, now, 100)
+  for _ in 0..24 { book.apply(:finish_step, now, 100) }
   for move in [Move.shut_door, :record(4.0), :sign_off("Ada"), :sign_off("Bo")] {
-    book.apply(move, now)
+    book.apply(move, now, 100)
   }
 
   book.next_visit()
@@ -56,7 +56,7 @@ test "only the latest 50 visits are kept" {
   for number in 1..=51 {
     book.prepare(prep => prep = ready_prep())
     book.start_visit(now)
-    book.apply(:abandon("Visit {number}"), now)
+    book.apply(:abandon("Visit {number}"), now, 100)
     book.next_visit()
   }
 
@@ -70,7 +70,7 @@ const first_release: Str = embed "golden/first_release.json"
 
 test "a visit that the first release left under way is read as it was" {
   var book = started()
-  book.apply(:open_door, now)
-  for second in 1..=3 { book.apply(:finish_step, Moment.from_seconds(second)) }
+  book.apply(:open_door, now, 100)
+  for second in 1..=3 { book.apply(:finish_step, Moment.from_seconds(second), 100) }
   expect json.decode_saved<Logbook>(first_release) == book
 }

@@ -80,16 +80,16 @@ fn World.prepare(edit self, round: Round) {
 fn World.visit(edit self, ends_after: StepCount?) {
   @book.start_visit(now)
   visit = copy @book.visit else panic("the visit didn't start")
-  @book.apply(:open_door, now)
+  @book.apply(:open_door, now, visit.day)
   for done, step in visit.steps() {
     if ends_after == done { break }
     place = Int(step.spiral)
     obey(edit @spirals[place], instructions.lines(step.task, visit.plan[place]))
-    @book.apply(:finish_step, now)
+    @book.apply(:finish_step, now, visit.day)
   }
 
   ending: Move = if ends_after is none { :sign_off("Ada") } else { :abandon("Jammed") }
-  for move in [Move.shut_door, :record(4.0), ending] { @book.apply(move, now) }
+  for move in [Move.shut_door, :record(4.0), ending] { @book.apply(move, now, visit.day) }
   @book.next_visit()
   expect @book.visit is none
   expect @book.prep.stocks.map(stock => coils_of(stock.last_load)) == @spirals

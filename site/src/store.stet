@@ -29,32 +29,34 @@ fn caught_up(take logbook: Logbook, day: Day) -> Logbook {
 }
 
 // This is private, so that a screen can only change the logbook through its proved methods.
-fn change(make_change: pure fn(edit Logbook, Moment)) {
+fn change(make_change: pure fn(edit Logbook, Moment, Day)) {
   follow_clock()
   (day, moment) = (@today, @now)
   @saved.change(logbook => {
     logbook.catch_up(day)
-    make_change(edit logbook, moment)
+    make_change(edit logbook, moment, day)
   })
 }
 
 pub fn prepare(make_change: pure fn(edit Prep)) {
-  change((logbook, _) => logbook.prepare(prep => make_change(edit prep)))
+  change((logbook, _, _) => logbook.prepare(prep => make_change(edit prep)))
 }
 
-pub fn apply(move: Move) { change((logbook, moment) => logbook.apply(move, moment)) }
+pub fn apply(move: Move) {
+  change((logbook, moment, day) => logbook.apply(move, moment, day))
+}
 
-pub fn start_visit() { change((logbook, moment) => logbook.start_visit(moment)) }
+pub fn start_visit() { change((logbook, moment, _) => logbook.start_visit(moment)) }
 
 pub fn set_limits(limits: Limits) {
-  change((logbook, moment) => logbook.set_limits(limits, moment))
+  change((logbook, moment, _) => logbook.set_limits(limits, moment))
 }
 
-pub fn replan() { change((logbook, _) => logbook.replan()) }
+pub fn replan() { change((logbook, _, _) => logbook.replan()) }
 
-pub fn next_visit() { change((logbook, _) => logbook.next_visit()) }
+pub fn next_visit() { change((logbook, _, _) => logbook.next_visit()) }
 
-pub fn reset_sample() { change((logbook, _) => logbook.reset_sample()) }
+pub fn reset_sample() { change((logbook, _, _) => logbook.reset_sample()) }
 
 fn read_clock() {
   (@now, @steady_ms) = (DeviceClock.now(), DeviceClock.steady_ms())
