@@ -121,8 +121,12 @@ pub fn Logbook.apply(edit self, move: Move, now: Moment, today: Day) {
     @visit is some(after) and times_the_door(before.door, move, now, after.door)
   }
 
-  // The move is passed on as it is, so all that Visit.apply claims is true here too.
-  claim if old @visit is some(before) { @visit == before.after(move, now) }
+  // The move is passed on as it is, so all that Visit.apply claims is true here too. But after the
+  // return day, a step or a signature only brings the timer up to date.
+  claim if old @visit is some(before) {
+    is_refused = today > before.return_day and move is :finish_step | :sign_off(_)
+    @visit == before.after(if is_refused { :tick } else { move }, now)
+  }
 
   // When a visit ends, the next one's last load is what it left, coil by coil, and has to be
   // counted.
@@ -151,6 +155,11 @@ pub fn Logbook.apply(edit self, move: Move, now: Moment, today: Day) {
 
   edit visit = @visit else return
   if visit.ending is not none { return }
+  if visit.has_lapsed(today) and move is :finish_step | :sign_off(_) {
+    visit.apply(:tick, now)
+    return
+  }
+
   visit.apply(move, now)
   if visit.ending is none { return }
 

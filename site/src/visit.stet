@@ -58,6 +58,9 @@ pub fn Visit.is_all_done(self) -> Bool { @done == @steps().size }
 // Until the door has been opened or a reading taken, there's nothing to lose by planning again.
 pub fn Visit.has_begun(self) -> Bool { not @door.log.is_empty() }
 
+// The plan only makes sure that food lasts until the return day.
+pub fn Visit.has_lapsed(self, today: Day) -> Bool { today > @return_day }
+
 // She may read ahead while the door is shut. While it's open, only doing a step gets her past it.
 pub fn Visit.can_go_forward(self) -> Bool {
   @showing < @done or (not @door.is_open and @showing + 1 < @steps().size)

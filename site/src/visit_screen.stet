@@ -13,7 +13,13 @@ import ./store
 import ./visit { Visit }
 
 pub view VisitScreen(visit: Visit) {
-  if visit.ending is none { <UnderWay visit={visit}/> } else { <Ended visit={visit}/> }
+  if visit.ending is not none {
+    <Ended visit={visit}/>
+  } else if visit.has_lapsed(store.today) {
+    <Lapsed visit={visit}/>
+  } else {
+    <UnderWay visit={visit}/>
+  }
 }
 
 view UnderWay(visit: Visit) {
@@ -22,12 +28,7 @@ view UnderWay(visit: Visit) {
 
   <DoorBar door={visit.door} offers_pause={@phase == :open and @is_on_a_step}/>
   <Alarm door={visit.door}/>
-  if store.today >= visit.return_day {
-    <p class="alert danger stale" role="alert">
-      "This plan was made for a return on {labels.full_day(visit.return_day)}, so it's out of date. "
-      "With the door shut, end this visit and start a new one."
-    </p>
-  }
+  if store.today >= visit.return_day { <StaleWarning visit={visit}/> }
   match @phase {
     :ready | :open if @is_on_a_step => {
       if not visit.has_begun() { <Briefing visit={visit}/> }
@@ -53,6 +54,23 @@ view UnderWay(visit: Visit) {
     <Actions><button on.click={store.apply(:back)}>"Back"</button></Actions>
   }
   if visit.has_begun() and not visit.door.is_open { <AbandonButton/> }
+}
+
+view Lapsed(visit: Visit) {
+  <DoorBar door={visit.door} offers_pause={false}/>
+  <StaleWarning visit={visit}/>
+  if visit.door.is_open {
+    <MainButton on.press={store.apply(:shut_door)}>"The door is shut"</MainButton>
+  } else {
+    <AbandonButton/>
+  }
+}
+
+view StaleWarning(visit: Visit) {
+  <p class="alert danger stale" role="alert">
+    "This plan was made for a return on {labels.full_day(visit.return_day)}, so it's out of date. "
+    "With the door shut, end this visit and start a new one."
+  </p>
 }
 
 view Ended(visit: Visit) {
