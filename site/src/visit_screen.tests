@@ -1,5 +1,5 @@
 import test_tabs { BrowserTab, css, open_tab, wait }
-import ./driver { at_closing, at_door, press, record, sign }
+import ./driver { at_closing, at_door, heading, prepare, press, record, sign }
 
 with test_tabs
 
@@ -36,4 +36,19 @@ test "after its return day, no step has her load expired food, and the door can 
   tab = days_later(monday, 4)
   press(tab, "The door is shut")
   expect tab.count(css(".step")) == 0 and tab.is_visible("Can't finish this visit?")
+}
+
+// Counts start at nothing sold, so this is what confirming them without looking leads to.
+test "she can go back and recount when the plan has no steps" {
+  tab = at_closing()
+  record(tab, "4")
+  sign(tab)
+  press(tab, "Start the next visit")
+  for button in ["Shelf C", "Edit dates in C1"] { tab.click(button) }
+  for coil in [5, 6] { tab.type("Coil {coil}", "2027-03-05") }
+  for button in ["Save", "Shelf A"] { tab.click(button) }
+  prepare(tab)
+  expect heading(tab) == "Take the closing temperature"
+  for button in ["Replan", "Count"] { tab.click(button) }
+  expect tab.is_visible("Shelf A is right")
 }
