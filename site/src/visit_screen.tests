@@ -1,5 +1,8 @@
+import json
 import test_tabs { BrowserTab, css, open_tab, wait }
 import ./driver { at_closing, at_door, heading, prepare, press, record, sign }
+import ./logbook { Logbook }
+import ./machine { Spiral }
 
 with test_tabs
 
@@ -51,4 +54,36 @@ test "she can go back and recount when the plan has no steps" {
   expect heading(tab) == "Take the closing temperature"
   for button in ["Replan", "Count"] { tab.click(button) }
   expect tab.is_visible("Shelf A is right")
+}
+
+const first_of_march = 20_878
+
+// Each spiral that has sold out takes one step, and the rest are full of food that lasts.
+fn with_sold_out(spirals: Int) -> BrowserTab {
+  var book = Logbook(first_of_march)
+  book.prepare(prep => {
+    for place, spiral in Spiral.all {
+      prep.correct(spiral, List.filled(6, first_of_march + 9))
+      if place < spirals { prep.set_left(spiral, 0) }
+    }
+  })
+
+  tab = open_tab("/")
+  tab.store(:unsent, "logbook", json.encode(book))
+  tab.reload()
+  tab
+}
+
+test "until the door opens, she can get back to her counts from anywhere in any plan" {
+  (step_count, steps_read) = (each(0..=3), each(0..=2))
+  tab = with_sold_out(step_count)
+  counts = tab.texts(css("output"))
+  prepare(tab)
+  for button in ["Read on", "Back"] {
+    for _ in 0..min(steps_read, step_count - 1) { press(tab, button) }
+  }
+
+  for button in ["Replan", "Count"] { press(tab, button) }
+  expect counts.count(count => count == "0 left") == step_count
+  expect tab.texts(css("output")) == counts
 }
