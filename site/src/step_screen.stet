@@ -11,11 +11,6 @@ pub view StepScreen(visit: Visit) {
   live is_next_to_do = visit.showing == visit.done
   live is_shut = not visit.door.is_open
 
-  fn replan() {
-    store.replan()
-    guide.go_to(:lay_out)
-  }
-
   fn go_on() {
     store.apply(
       if @is_shut { :open_door } else if @is_next_to_do { :finish_step } else { :forward }
@@ -24,11 +19,7 @@ pub view StepScreen(visit: Visit) {
 
   <StepCard visit={visit} index={visit.showing}/>
   <Actions>
-    if visit.showing == 0 and not visit.has_begun() {
-      <button on.click={replan()}>"Replan"</button>
-    } else {
-      <button disabled={visit.showing == 0} on.click={store.apply(:back)}>"Back"</button>
-    }
+    <BackButton visit={visit}/>
     if @is_shut {
       <button disabled={not visit.can_go_forward()} on.click={store.apply(:forward)}>
         "Read on"
@@ -38,6 +29,19 @@ pub view StepScreen(visit: Visit) {
       if @is_shut { "Open the door" } else if @is_next_to_do { "Done" } else { "Next" }
     </MainButton>
   </Actions>
+}
+
+pub view BackButton(visit: Visit) {
+  fn replan() {
+    store.replan()
+    guide.go_to(:lay_out)
+  }
+
+  if visit.showing == 0 and not visit.has_begun() {
+    <button on.click={replan()}>"Replan"</button>
+  } else {
+    <button disabled={visit.showing == 0} on.click={store.apply(:back)}>"Back"</button>
+  }
 }
 
 pub view StepCard(visit: Visit, index: Int) {

@@ -7,7 +7,7 @@ import ./labels
 import ./parts { Actions, MainButton }
 import ./record { Record }
 import ./sign_off_screen { AbandonButton, SignOffScreen }
-import ./step_screen { StepCard, StepScreen }
+import ./step_screen { BackButton, StepCard, StepScreen }
 import ./steps { estimated_seconds }
 import ./store
 import ./visit { Visit }
@@ -50,8 +50,8 @@ view UnderWay(visit: Visit) {
       is_closing={visit.is_all_done()}
     />
   }
-  if visit.showing > 0 and not @is_on_a_step and @phase is :ready | :open {
-    <Actions><button on.click={store.apply(:back)}>"Back"</button></Actions>
+  if not @is_on_a_step and @phase is :ready | :open {
+    <Actions><BackButton visit={visit}/></Actions>
   }
   if visit.has_begun() and not visit.door.is_open { <AbandonButton/> }
 }
