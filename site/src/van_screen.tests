@@ -60,3 +60,10 @@ test "a use-by date that she has matched to its label is the same the next morni
   press(again, "Check the van")
   expect again.value("Use-by date of A2 batch 1") == "2027-03-04"
 }
+
+test "a double tap removes only one batch" {
+  tab = at_van()
+  wait(1s)
+  tab.double_click("Remove B1 batch 1")
+  expect verdict(tab) == ["Take 4"]
+}
