@@ -50,15 +50,17 @@ const double_tap = 350ms
 
 var last_press: MonotonicTime? = none
 
-// One screen's main button is where the last one's was, so a double tap would otherwise confirm
-// something that she hasn't seen.
-pub view MainButton(on.press, children: view(), disabled: Bool = false) {
-  fn press() {
-    now = Clock.monotonic()
-    if @last_press is some(before) and now - before < double_tap { return }
-    @last_press = now
-    on.press()
-  }
+// This is for a button whose place is taken by another when it's pressed. A double tap would
+// otherwise confirm or remove something that she hasn't seen.
+pub fn unless_double_tap(act: fn()) {
+  now = Clock.monotonic()
+  if @last_press is some(before) and now - before < double_tap { return }
+  @last_press = now
+  act()
+}
 
-  <button class="primary" disabled={disabled} on.click={press()}>children()</button>
+pub view MainButton(on.press, children: view(), disabled: Bool = false) {
+  <button class="primary" disabled={disabled} on.click={unless_double_tap(() => on.press())}>
+    children()
+  </button>
 }

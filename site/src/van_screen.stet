@@ -2,7 +2,7 @@ import icons { Icon }
 import ./guide
 import ./labels
 import ./machine { Spiral }
-import ./parts { Actions, Heading, MainButton, SpiralName }
+import ./parts { Actions, Heading, MainButton, SpiralName, unless_double_tap }
 import ./refill { Refill }
 import ./sample { Batch }
 import ./steps { Plan }
@@ -98,7 +98,11 @@ view BatchFields(name: Str, batch: Batch, on.set: Batch, on.remove) {
       value={labels.date_of(batch.use_by)}
       on.change={on.set(Batch { ..batch, use_by: value.day_number() })}
     />
-    <button class="icon ghost" aria-label="Remove {name}" on.click={on.remove()}>
+    <button
+      class="icon ghost"
+      aria-label="Remove {name}"
+      on.click={unless_double_tap(() => on.remove())}
+    >
       <Icon name={icons.x}/>
     </button>
   </div>

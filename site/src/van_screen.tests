@@ -30,11 +30,11 @@ test "a van that's edited after it was confirmed has to be confirmed again" {
 
 test "batches can be removed and added" {
   tab = at_van()
-  tab.click("Remove B1 batch 2")
+  press(tab, "Remove B1 batch 2")
   expect verdict(tab) == ["Take 0", "2 won't last"]
   tab.click("Add a batch for B1")
   enter(tab, "Packs in B1 batch 2", "3")
-  tab.click("Remove B1 batch 1")
+  press(tab, "Remove B1 batch 1")
   expect verdict(tab) == ["Take 3"] and tab.value("Packs in B1 batch 1") == "3"
 }
 
