@@ -1,4 +1,4 @@
-import test_tabs { css, open_tab, role }
+import test_tabs { css, open_tab, role, wait }
 import ./driver { confirm_counts, figures, heading, press }
 
 with test_tabs
@@ -37,4 +37,14 @@ test "a shelf whose count changes has to be confirmed again" {
   expect tab.is_disabled("Next visit")
   press(tab, "Shelf A is right")
   expect heading(tab) == "When will you be back?"
+}
+
+test "the field shows the return day that another tab has chosen" {
+  tab = open_tab("/")
+  confirm_counts(tab)
+  other = open_tab("/")
+  tab.type("Next visit date", "2027-03-08")
+  other.type("Next visit date", "2027-03-02")
+  wait(1s)
+  expect tab.value("Next visit date") == "2027-03-02"
 }
