@@ -48,3 +48,26 @@ test "the field shows the return day that another tab has chosen" {
   wait(1s)
   expect tab.value("Next visit date") == "2027-03-02"
 }
+
+// Today is the 1st, and none is a blank field.
+type DayOfMarch = Int where 1 <= it <= 4
+type Entries = List<(Bool, DayOfMarch?)> where it.size <= 5
+
+test "both tabs show the day that's planned for, whichever she types in" (entries: Entries) {
+  first = open_tab("/")
+  confirm_counts(first)
+  second = open_tab("/")
+  for (is_first, day) in entries {
+    (tab, other) = if is_first { (first, second) } else { (second, first) }
+    typed = day.map(number => "2027-03-0{number}") else ""
+    tab.type("Next visit date", typed)
+    wait(100ms)
+    expect tab.value("Next visit date") == typed
+    if day is some(2..=4) {
+      expect other.value("Next visit date") == typed and other.is_enabled("Check the van")
+    } else {
+      expect other.value("Next visit date") is "" | "2027-03-01"
+      expect other.is_disabled("Check the van")
+    }
+  }
+}
