@@ -11,6 +11,19 @@ pub view DateScreen() {
   live prep = store.book.prep
   var typed: time.Date? = store.book.prep.return_day.map(day => labels.date_of(day))
 
+  // A field that she's typing in keeps its text, so it's replaced when another tab changes the day.
+  var outside_changes = 0
+
+  task follow_saved_day {
+    restart on @prep.return_day
+
+    entered = @typed?.day_number()
+    accepted = if entered is some(day) and day > @prep.day { entered } else { none }
+    if accepted == @prep.return_day { return }
+    @typed = @prep.return_day.map(day => labels.date_of(day))
+    @outside_changes += 1
+  }
+
   fn save() {
     day = @typed.map(date => date.day_number())
     store.prepare(it => it.set_return_day(day))
@@ -29,7 +42,10 @@ pub view DateScreen() {
       <DayButton day={@prep.day + days} on.pick={pick(@prep.day + days)}/>
     }
   </div>
-  <label>"Next visit date" <input type="date" value={edit @typed} on.input={save()}/></label>
+  <label>
+    "Next visit date"
+    <input type="date" key={@outside_changes} value={edit @typed} on.input={save()}/>
+  </label>
   if @prep.return_day is some(day) {
     <Forecast day={day}/>
   } else if @typed is not none {

@@ -50,10 +50,14 @@ test "the field shows the return day that another tab has chosen" {
 }
 
 // Today is the 1st, and none is a blank field.
-type DayOfMarch = Int where 1 <= it <= 4
-type Entries = List<(Bool, DayOfMarch?)> where it.size <= 5
+const days_of_march: List<Int?> = [none, 1, 2, 3, 4]
 
-test "both tabs show the day that's planned for, whichever she types in" (entries: Entries) {
+test "both tabs show the day that's planned for, whichever she types in" {
+  set_time_limit(120s)
+
+  // Each entry, in either tab, follows each other.
+  choices = days_of_march.flat_map(day => [(true, day), (false, day)])
+  entries = choices.flat_map(earlier => choices.flat_map(later => [earlier, later]))
   first = open_tab("/")
   confirm_counts(first)
   second = open_tab("/")
