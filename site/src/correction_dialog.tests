@@ -36,3 +36,10 @@ test "canceling changes nothing" {
   tab.click("Edit dates in A1")
   expect tab.value("Coil 2") == "2027-03-02"
 }
+
+test "a date with the wrong year is questioned" {
+  tab = open_tab("/")
+  tab.click("Edit dates in A1")
+  tab.type("Coil 1", "2028-03-02")
+  expect tab.is_visible("That's 367 days away. Is it right?")
+}
