@@ -1,6 +1,6 @@
 import json
-import test_tabs { BrowserTab, open_tab, wait }
-import ./driver { step_number }
+import test_tabs { BrowserTab, css, open_tab, wait }
+import ./driver { at_van, step_number }
 import ./logbook { Logbook }
 import ./machine { Shelf, Spiral }
 import ./prep { Prep }
@@ -32,4 +32,21 @@ test "a double tap does what one tap does, on each button that confirms or remov
   }
 
   expect step_number(twice).starts_with("3 of")
+}
+
+test "each field for a use-by date questions one that's over three weeks away, and no other" {
+  tab = at_van()
+  field = each("Use-by date of A1 batch 1", "Use-by date of D3 batch 2", "Coil 1", "Coil 6")
+  if field.starts_with("Coil") {
+    for button in ["Count", "Edit dates in A1"] { tab.click(button) }
+  }
+
+  for (date, days) in [
+    ("2027-03-23", 22), ("2027-03-22", 21), ("2028-03-01", 366), ("2027-02-28", -1),
+  ] {
+    tab.type(field, date)
+    tab.focus(if field.starts_with("Coil") { "Cancel" } else { "Back" })
+    questions: List<Text> = if days > 21 { ["That's {days} days away. Is it right?"] } else { [] }
+    expect tab.texts(css("small.warning")) == questions
+  }
 }
