@@ -4,6 +4,7 @@ import widgets/dialog
 import ./cutaway { Cutaway }
 import ./labels
 import ./machine { Spiral }
+import ./parts { LongLifeWarning }
 import ./refill { Row, coils }
 import ./scenes
 import ./store
@@ -28,7 +29,10 @@ pub view CorrectionDialog(spiral: Spiral, found: Row, on.close) {
       <Cutaway spiral={spiral} packs={scenes.standing(@row)}/>
       <div class="coils">
         for coil in 0..coils {
-          <label>"Coil {coil + 1}" <input type="date" value={edit @dates[coil]}/></label>
+          <div>
+            <label>"Coil {coil + 1}" <input type="date" value={edit @dates[coil]}/></label>
+            if @row[coil] is some(use_by) { <LongLifeWarning days={use_by - store.today}/> }
+          </div>
         }
       </div>
       <footer>

@@ -41,6 +41,15 @@ pub view Figure(label: Str, value: Str) {
   <div><dt>{label}</dt><dd>{value}</dd></div>
 }
 
+// Fresh food with a longer life than this has probably had its month or its year mistyped.
+const longest_likely_life = 21
+
+pub view LongLifeWarning(days: Int) {
+  if days > longest_likely_life {
+    <small class="warning">"That's {days} days away. Is it right?"</small>
+  }
+}
+
 // The screen's main buttons, which stay in reach of her thumb.
 pub view Actions(children: view()) {
   <footer class="actions">children()</footer>

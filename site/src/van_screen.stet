@@ -2,14 +2,11 @@ import icons { Icon }
 import ./guide
 import ./labels
 import ./machine { Spiral }
-import ./parts { Actions, Heading, MainButton, SpiralName, unless_double_tap }
+import ./parts { Actions, Heading, LongLifeWarning, MainButton, SpiralName, unless_double_tap }
 import ./refill { Refill }
 import ./sample { Batch }
 import ./steps { Plan }
 import ./store
-
-// Fresh food with a longer life than this has probably had its month or its year mistyped.
-const longest_likely_life = 21
 
 pub view VanScreen(plan: Plan) {
   fn confirm() {
@@ -106,7 +103,5 @@ view BatchFields(name: Str, batch: Batch, on.set: Batch, on.remove) {
       <Icon name={icons.x}/>
     </button>
   </div>
-  if batch.use_by > store.today + longest_likely_life {
-    <small class="warning">"That's {batch.use_by - store.today} days away. Is it right?"</small>
-  }
+  <LongLifeWarning days={batch.use_by - store.today}/>
 }
