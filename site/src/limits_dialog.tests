@@ -45,3 +45,13 @@ test "the limits lock when the door opens, even in a form that another tab has o
   expect other.is_disabled("Save") and other.is_visible("These are locked until this visit ends.")
   expect door_bar(tab)[2] == "1:30 left"
 }
+
+test "she's told when a logbook that can't be read has taken the operator's limits with it" {
+  tab = open_tab("/")
+  fill_in(tab, "20", "15", "3")
+  tab.click("Save")
+  tab.store(:unsent, "logbook", "damaged")
+  tab.reload()
+  expect shown_limits(tab) == ["1:30", "1:00", "5.0 °C"]
+  expect tab.has_text(css("main .alert"), "Enter the operator's limits again")
+}
