@@ -46,7 +46,8 @@ view Page() {
         <StageList/>
         if store.is_unreadable {
           <p class="alert warning">
-            "What was saved couldn't be read, so this is the sample machine again."
+            "What was saved couldn't be read, so this is the sample machine again, with sample limits "
+            "and no records. Enter the operator's limits again before you go on."
           </p>
         }
         if store.current_visit is some(visit) {

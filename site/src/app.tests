@@ -43,7 +43,10 @@ test "a saved record whose signature breaks the limit isn't believed" {
   saved = tab.stored(:unsent, "logbook") else panic("nothing was saved")
   tab.store(:unsent, "logbook", saved.replace(`"reading":4.2`, `"reading":9.2`))
   tab.reload()
-  expect tab.is_visible("What was saved couldn't be read, so this is the sample machine again.")
+  expect tab.is_visible(
+    "What was saved couldn't be read, so this is the sample machine again, with sample limits "
+      + "and no records. Enter the operator's limits again before you go on."
+  )
 }
 
 test "the page fits a small phone" {
