@@ -30,13 +30,31 @@ pub type Logbook {
         and identical(after.plan, before.plan)
     }
   }
+  // Only a move does a step, renews the allowance, takes a reading or ends the visit.
+  claim every pub method except [apply] {
+    if old @visit is some(before) and old @is_under_way() {
+      @visit is some(after)
+        and after.done == before.done
+        and after.door.allowance_used >= before.door.allowance_used
+        and after.door.reading == before.door.reading
+        and after.door.needs_check == before.door.needs_check
+        and after.ending is none
+    }
+  }
+  // Nothing else can lose the operator's limits, the records or her entries.
+  claim every pub method except [set_limits] { @limits == old @limits }
+  claim every pub method except [apply] { identical(@history, old @history) }
+  claim every pub method except [prepare, catch_up, apply, reset_sample] {
+    identical(@prep, old @prep)
+  }
 
 // Until a visit ends, its plan is the one for the counts, van stock and return day that she
-// confirmed.
+// confirmed, and its limits are the operator's.
 pub spec fn follows_prep(book: Logbook) -> Bool {
   visit = book.visit else return true
   if visit.ending is not none { return true }
   book.prep.is_ready()
+    and visit.door.limits == book.limits
     and visit.day == book.prep.day
     and visit.return_day == book.prep.return_day
     and every place, refill in visit.plan {
@@ -94,7 +112,10 @@ pub fn Logbook.set_limits(edit self, limits: Limits, now: Moment) {
 // A plan that was made on another day, and never begun, has to be confirmed again.
 pub fn Logbook.catch_up(edit self, today: Day) {
   claim every place, stock in @prep.stocks {
-    stock.last_load == (old @prep).stocks[place].last_load
+    was = (old @prep).stocks[place]
+    stock.last_load == was.last_load
+      and stock.left == was.left
+      and (stock.van == was.van or (not old @prep.is_van_checked and (old @prep).has_sample_van()))
   }
 
   claim if old @is_under_way() { identical(self, old self) }
@@ -139,6 +160,12 @@ pub fn Logbook.apply(edit self, move: Move, now: Moment, today: Day) {
     }
   } else {
     identical(@prep, old @prep) and identical(@history, old @history)
+  }
+
+  // A new record pushes out only the oldest, and only when 50 are kept already.
+  claim if was_running and @visit is some(ended) and ended.ending is not none {
+    @history.size == min(old @history.size + 1, 50)
+      and every place in 1..@history.size { @history[place] == (old @history)[place - 1] }
   }
 
   // She never signs for a machine that would sell food out of order or out of date.
@@ -188,6 +215,13 @@ pub fn Logbook.set_clock_back(edit self, door_clock: Moment, old_time: Moment, n
     @visit is some(after)
       and after.door.clock == new_time
       and after.door.total_open == before.door.total_open + ms_between(before.door.clock, until)
+  }
+
+  // Nor does the jump come off a wait.
+  claim if old @visit is some(before) and new_time <= old_time {
+    until = if before.door.clock == door_clock { old_time } else { new_time }
+    @visit is some(after)
+      and after.door.wait_left >= before.door.wait_left - ms_between(before.door.clock, until)
   }
 
   @keep_time_seen(door_clock, old_time)

@@ -134,7 +134,7 @@ pub fn Prep.of_sample(today: Day) -> Prep {
 
 pub fn Prep.stock(self, spiral: Spiral) -> read Stock { @stocks[Int(spiral)] }
 
-fn Prep.has_sample_van(self) -> Bool {
+pub fn Prep.has_sample_van(self) -> Bool {
   Spiral.all.all(spiral => @stock(spiral).van == sample.delivery(spiral, @day))
 }
 
@@ -154,6 +154,7 @@ pub fn Prep.set_left(edit self, spiral: Spiral, left: Int) {
 // This is for a spiral that doesn't hold what its record says.
 pub fn Prep.correct(edit self, spiral: Spiral, found: Row) {
   claim @stocks[Int(spiral)].found() == found
+  claim every place, stock in @stocks { place == Int(spiral) or stock == (old @stocks)[place] }
 
   @stocks[Int(spiral)] = Stock { ..@stock(spiral), last_load: found, left: pack_count(found) }
   @recount(spiral.shelf)
