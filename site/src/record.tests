@@ -1,5 +1,5 @@
 import test_tabs { css, wait }
-import ./driver { at_door, do_steps, figures, press, record, sign }
+import ./driver { at_closing, at_door, do_steps, figures, press, record, sign }
 
 with test_tabs
 
@@ -42,4 +42,22 @@ test "the record has the overrun, every reading, and what each spiral now holds"
   expect tab.texts(css("tbody tr:nth-child(4) :is(th, td)"))
     == ["B1 Chicken Caesar wrap", "3", "4", "2 × 5 Mar, 4 × 6 Mar"]
   expect tab.count(css("tbody tr")) == 12
+}
+
+test "a printout has the whole record and none of the buttons" {
+  set_time_limit(120s)
+  tab = at_closing()
+  record(tab, "4.2")
+  sign(tab)
+  button = each("Print", "Print this record")
+  if button == "Print this record" {
+    press(tab, "Start the next visit")
+    for target in ["Records", css("dialog .past")] { press(tab, target) }
+  }
+
+  expect tab.is_visible(button)
+  tab.set_printing(true)
+  expect tab.is_visible("Signed off by Ada") and not tab.is_visible(button)
+  expect tab.texts(css(".log li")).last() == "0:20 4.2 °C, within the limit"
+  expect tab.texts(css("tbody tr")).size == 12
 }

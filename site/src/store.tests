@@ -1,6 +1,6 @@
 import test_tabs { BrowserTab, css, open_tab, wait }
 import ./device_clock { DeviceClock }
-import ./driver { at_door, door_bar, press, step_number }
+import ./driver { at_door, door_bar, heading, press, step_number }
 
 with test_tabs, DeviceClock = HandClock {}
 
@@ -99,4 +99,13 @@ test "setting the clock back under two tabs doesn't cut a wait short" {
   pass(0s)
   pass(5s)
   for each_tab in [tab, other] { expect each_tab.texts(css(".ring text")) == ["0:45"] }
+}
+
+test "a clock that's set forward ends a wait, but doesn't skip the temperature check" {
+  tab = open_for_40_seconds()
+  pass(50s)
+  press(tab, "The door is shut")
+  DeviceClock.set_back(-1h)
+  pass(0s)
+  expect heading(tab) == "Check the temperature" and door_bar(tab) == ["1:30", "Shut", "0:00 over"]
 }
