@@ -7,6 +7,19 @@ A timed, step-by-step guide to refilling a chilled vending machine in date order
     stet test           # runs its tests, some of which need Chromium
     stet release        # writes the site to site/dist
 
+## Questions for the owner
+
+The brief doesn't settle these, and each can do harm as it's built.
+
+1. **Should a wait outlast its visit?** A driver who ends a visit during a wait, even after a warm reading, can start another and open the door with a whole allowance. The next visit could begin with a temperature check.
+2. **Can the machine sell during a visit?** The steps assume that nothing sells after the count, even in a wait or an overnight pause. If it can, she'd have to count again before reopening.
+3. **How old may a closing reading be?** One from Monday can be signed for until the return day. It could lapse after some minutes.
+4. **Should a finished visit be signable after its return day?** It isn't, since its food may have expired, so a forgotten signature leaves it recorded as not signed off.
+5. **Should there be a lower limit?** A reading of -9 °C passes, even if it's a slip for 9.
+6. **Should a clock that's set forward end a wait?** It does, though the temperature check is still due. The page can't tell that from a phone that slept, so the alternative is a wait that may stop whenever the phone does.
+7. **Who may change the limits?** Anyone can, between visits. Each record shows the ones that it ran by.
+8. **Should van stock carry over?** It goes back to the sample when a visit ends, even part way, so she has to enter it again.
+
 ## Using it
 
 1. **Count** what's left in each spiral, through the glass. *Edit dates* corrects one that doesn't match its record.
@@ -23,26 +36,29 @@ A timed, step-by-step guide to refilling a chilled vending machine in date order
 These are **proved**, for every input:
 
 - No planned spiral has a later date ahead of an earlier one, a pack dated before the return day, or more than six packs. Each old pack is kept just once if it will last, and pulled just once if it won't. (`refill.stet`)
-- A visit starts if and only if its counts, return day, van stock and trays are all confirmed, and its plan is for those. It takes what's left to be the back of the last load. It loads no more packs of a date than the van's batches have, takes the earliest that last, and leaves a coil empty only when those have run out. Changing an entry takes back the confirmations that depended on it. (`prep.stet`, `logbook.stet`)
+- A visit starts if and only if its counts, return day, van stock and trays are all confirmed, and its plan is for those. It takes what's left to be the back of the last load. It loads no more packs of a date than the van's batches have, takes the earliest that last, and leaves a coil empty only when those have run out. Changing an entry takes back the confirmations that depended on it. A new day keeps her counts, and keeps the van stock unless it's unconfirmed and all the same as the sample. (`prep.stet`, `logbook.stet`)
 - Each spiral that has packs to pull or move gets one step for that, and then one to load it if it has new packs. (`steps.stet`)
 - At each move, the door timer gains exactly the time for which the door has stood open since the last, and all of that comes off the allowance. Only opening or shutting the door starts or stops it, so going back a step doesn't, and a visit can't end with the door open. (`visit.stet`, `logbook.stet`)
 - From when the door is first opened or a reading is taken until the visit ends, no method of the logbook drops the visit, winds its timer back, or changes its plan or limits. (`logbook.stet`)
-- A step can be marked done only with the door open and some allowance left. A door that's shut with its allowance spent can't be opened until a whole wait has passed and a reading is within the limit. A warm reading starts another wait. (`visit.stet`, `door.stet`)
-- A visit can be signed off if and only if every step is done, the door is shut, and the latest reading is within the limit and was taken since the door was last open. (`visit.stet`, `door.stet`)
+- A step can be marked done only with the door open and some allowance left. Within a visit, a door that's shut with its allowance spent can't be opened until a whole wait has passed and a reading is within the limit. A warm reading starts another wait. (`visit.stet`, `door.stet`)
+- A visit can be signed off if and only if its return day hasn't passed, every step is done, the door is shut, and the latest reading is within the limit and was taken since the door was last open. Its limits are the ones last saved. (`visit.stet`, `door.stet`, `logbook.stet`)
+- No step can be marked done, and no visit signed off, if its plan keeps or loads a pack dated before today. (`logbook.stet`)
 - When a visit ends, even part way, the next one's last load is what the steps marked done have left, coil by coil. After a signed visit, that's in date order, has no gaps, and lasts until the return day. (`visit.stet`, `logbook.stet`)
+- Only saving the limits changes them. A record is dropped only when it's the oldest of 50 and another is added. (`logbook.stet`)
 
-**The proofs stop** at the logbook, and are about calls that return. They take the times, moves and entries that they're given, and don't cover the screens, or `store.stet`, which passes those on. Time that the clock has gone back counts as none.
+**The proofs stop** at the logbook, and are about calls that return. They take the days, times, moves and entries that they're given, and don't cover the screens, or `store.stet`, which passes those on. Time that the clock has gone back counts as none.
 
 These are **only tested**:
 
 - That doing what the steps' words say gives the planned spiral. A model driver reads them and obeys. She also works a model machine through sales and several visits that end at any step, and its coils are compared with the logbook's. (`instructions.tests`, `rounds.tests`)
 - That the page tells the logbook the right time, and notices a clock that's set back, whether it's open, suspended, closed or in two tabs. (`store.tests`)
-- That a logbook saved by the first release is read as it was, and that the last 50 visits are kept.
-- All that the page draws and its buttons do, including reloads, two tabs at once, double taps and bad entries.
+- That a logbook saved by the first release is read as it was.
+- A record's door log, and its counts of packs pulled and loaded.
+- All that the page draws and its buttons do, including reloads, two tabs at once, double taps, bad entries and what a printout holds.
 
-A saved logbook is **checked as it's read** against the claims on its types, such as a plan's order and a signature's reading. That doesn't check again that its plan is the one for its counts and van stock.
+A saved logbook is **checked as it's read** against the claims on its types, such as a plan's order and a signature's reading. That doesn't check again that its plan is the one for its counts and van stock, or that its visit has the saved limits. One that can't be read gives way to the sample machine and limits, with a warning. The first release can't read one that records an empty coil, which matters for a rollback.
 
-No test listens to the beeps or looks at a printout. The page has no sensors, so it believes what it's told about the door, the labels and the temperature. It takes a clock that's set forward for time that has passed. If the clock is set back while the page is closed or the device is asleep, the timer goes on from what it showed when the page was left, and may miss the time in between.
+No test listens to the beeps. Their switch is off after a reload, and shows only while the door is shut. The page has no sensors, so it believes what it's told about the door, the labels and the temperature. It takes a clock that's set forward for time that has passed. If the clock is set back while the page is closed or the device is asleep, the timer goes on from what it showed when the page was left, and may miss the time in between.
 
 ## Where the brief was silent
 
@@ -51,7 +67,9 @@ No test listens to the beeps or looks at a printout. The page has no sensors, so
 - The timer runs until you say that the door is shut, even with the page closed. Shutting it early holds the timer, but earns no new allowance.
 - A visit that can't be finished can be ended with a reason. It's recorded as *not* signed off, and only the steps marked done count toward the machine's load.
 - Such a visit can leave gaps in a spiral. They're recorded coil by coil, and come forward as packs are sold. A count can't show a turn that sold nothing, so you're asked to check that spiral's coils, and *Edit dates* can correct them.
-- After midnight, a plan that wasn't begun keeps its entries, but has to be confirmed again. A visit that's still under way on its return day shows a warning.
+- After midnight, a plan that wasn't begun keeps its entries, but has to be confirmed again. Only a sample delivery that she hasn't touched gets new dates.
+- A visit that's still under way on its return day shows a warning. After that day, it can only be ended as not signed off.
+- A use-by date that's entered for over three weeks away is questioned, but allowed. An entry in the van that can't be read is dropped with a notice, and the earlier one stands.
 
 ## The code
 

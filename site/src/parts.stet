@@ -59,7 +59,7 @@ const double_tap = 350ms
 
 var last_press: MonotonicTime? = none
 
-// This is for a button whose place is taken by another when it's pressed. A double tap would
+// This is for a button that stands for something else once it's pressed. A double tap would
 // otherwise confirm or remove something that she hasn't seen.
 pub fn unless_double_tap(act: fn()) {
   now = Clock.monotonic()
