@@ -7,18 +7,22 @@ A timed, step-by-step guide to refilling a chilled vending machine in date order
     stet test           # runs its tests, some of which need Chromium
     stet release        # writes the site to site/dist
 
-## Questions for the owner
+## The owner's rules
 
-The brief doesn't settle these, and each can do harm as it's built.
+These add to the brief in SPEC.md.
 
-1. **Should a wait outlast its visit?** A driver who ends a visit during a wait, even after a warm reading, can start another and open the door with a whole allowance. The next visit could begin with a temperature check.
-2. **Can the machine sell during a visit?** The steps assume that nothing sells after the count, even in a wait or an overnight pause. If it can, she'd have to count again before reopening.
-3. **How old may a closing reading be?** One from Monday can be signed for until the return day. It could lapse after some minutes.
-4. **Should a finished visit be signable after its return day?** It isn't, since its food may have expired, so a forgotten signature leaves it recorded as not signed off.
-5. **Should there be a lower limit?** A reading of -9 °C passes, even if it's a slip for 9.
-6. **Should a clock that's set forward end a wait?** It does, though the temperature check is still due. The page can't tell that from a phone that slept, so the alternative is a wait that may stop whenever the phone does.
-7. **Who may change the limits?** Anyone can, between visits. Each record shows the ones that it ran by.
-8. **Should van stock carry over?** It goes back to the sample when a visit ends, even part way, so she has to enter it again.
+- **After a visit that ends unsigned, the door stays shut** until a whole wait has passed and a reading is within the limit. That wait is as long as the ended visit's, and runs from its ending, even while she prepares or the page is closed. The reading is judged by the new visit's limit and goes on its record, and a warm one starts another wait. She can replan until she takes it. Replanning, saving the limits, resetting the sample, reloading or a new day never lifts the check.
+- **A closing reading is good for ten minutes,** and exactly ten passes. After that she's told why and asked for it again, with no wait first. Records that are already signed stand.
+- **No visit starts on sample limits that replaced lost ones.** After an unreadable save, the warning stays until someone saves the limits, even unchanged.
+- **The van can't be confirmed** while a count or a date is empty or can't be read. She's shown the field.
+- **Whenever she reopens the door,** the step that she's to do next begins by sliding its shelf out.
+- **The beeps' switch shows with the door open or shut.** It's off after a reload.
+- **Nothing may be sold between the count and the end of the visit.** The page can't know if something is, and its steps would then be wrong, so it tells her on the count screen and the wait screen.
+- A visit can't be signed after its return day, so a forgotten signature leaves it recorded as not signed off.
+- There's no lower limit, so a reading of -9 °C passes.
+- A clock that's set forward is believed. It ends a wait, though the temperature check is still due.
+- Anyone may change the limits between visits. Each record shows the ones that it ran by.
+- For now, the van goes back to the sample when a visit ends, even part way.
 
 ## Using it
 
