@@ -75,3 +75,11 @@ pub fn sign(tab: BrowserTab) {
   tab.type("Your name", "Ada")
   tab.click("Sign the record")
 }
+
+pub fn end_unsigned(tab: BrowserTab) {
+  tab.click("Can't finish this visit?")
+  tab.type("What went wrong?", "Too warm")
+  tab.click("End the visit")
+}
+
+pub fn wait_left(tab: BrowserTab) -> Text { tab.texts(css(".ring text")).join("") }

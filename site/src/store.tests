@@ -1,6 +1,6 @@
 import test_tabs { BrowserTab, css, open_tab, wait }
 import ./device_clock { DeviceClock }
-import ./driver { at_door, door_bar, heading, press, step_number }
+import ./driver { at_door, door_bar, end_unsigned, heading, press, step_number, wait_left }
 
 with test_tabs, DeviceClock = HandClock {}
 
@@ -108,4 +108,19 @@ test "a clock that's set forward ends a wait, but doesn't skip the temperature c
   DeviceClock.set_back(-1h)
   pass(0s)
   expect heading(tab) == "Check the temperature" and door_bar(tab) == ["1:30", "Shut", "0:00 over"]
+}
+
+test "the wait after an unsigned visit runs on when the clock is set back" {
+  var tab = open_for_40_seconds()
+  press(tab, "Shut it early")
+  end_unsigned(tab)
+  press(tab, "Start the next visit")
+  driver.prepare(tab)
+  pass(10s)
+  is_closed = each(false, true)
+  if is_closed { tab.close() }
+  DeviceClock.set_back(1h)
+  if is_closed { tab = open_tab("/") }
+  pass(5s)
+  expect wait_left(tab) == "0:45"
 }

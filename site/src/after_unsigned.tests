@@ -1,0 +1,106 @@
+// The wait and the temperature check that follow a visit that ended unsigned.
+import test_tabs { BrowserTab, css, open_tab, wait }
+import ./driver {
+  at_door, do_steps, door_bar, end_unsigned, heading, prepare, press, record, sign, wait_left,
+}
+
+with test_tabs
+
+fn ended_after_80_seconds() -> BrowserTab {
+  tab = at_door()
+  press(tab, "Open the door")
+  wait(79s)
+  press(tab, "Shut it early")
+  end_unsigned(tab)
+  tab
+}
+
+// This takes her eleven seconds.
+fn prepare_next(tab: BrowserTab) {
+  press(tab, "Start the next visit")
+  prepare(tab)
+}
+
+test "ending a visit after a warm reading doesn't get her out of the wait" {
+  tab = at_door()
+  press(tab, "Open the door")
+  wait(90s)
+  press(tab, "The door is shut")
+  wait(61s)
+  record(tab, "12")
+  end_unsigned(tab)
+  wait(9s)
+  prepare_next(tab)
+  expect wait_left(tab) == "0:40" and not tab.is_visible("Open the door")
+  wait(41s)
+  expect heading(tab) == "Check the temperature" and tab.is_visible("Replan")
+  record(tab, "5.1")
+  expect wait_left(tab) == "1:00" and not tab.is_visible("Replan")
+  wait(61s)
+  record(tab, "5.0")
+  expect tab.has_text(css(".briefing"), "about 2:50 of door time")
+  press(tab, "Open the door")
+  expect door_bar(tab) == ["0:00", "Open", "1:30 left"]
+  press(tab, "Shut it early")
+  end_unsigned(tab)
+  expect tab.texts(css(".log li")) == [
+    "0:00 5.1 °C, above the limit",
+    "1:01 5.0 °C, within the limit",
+    "1:02 Door opened",
+    "1:03 Door shut",
+  ]
+}
+
+test "nothing but a reading lifts the check, and there's none after a signed visit" {
+  monday = ended_after_80_seconds()
+  for button in ["Records", "Reset the sample", "Reset", "Limits", "Save"] { monday.click(button) }
+  monday.close()
+  wait(24h)
+  tab = open_tab("/")
+  prepare(tab)
+  expect heading(tab) == "Check the temperature" and not tab.is_visible("Open the door")
+  for button in ["Replan", "Tray A is laid out"] { press(tab, button) }
+  expect heading(tab) == "Check the temperature"
+  record(tab, "4.0")
+  press(tab, "Open the door")
+  while tab.is_visible("Done") { do_steps(tab, 1) }
+  press(tab, "The door is shut")
+  record(tab, "4.0")
+  sign(tab)
+  press(tab, "Start the next visit")
+  tab.click("One fewer in A1")
+  prepare(tab)
+  expect tab.is_visible("Open the door")
+}
+
+test "the wait is as long as the ended visit's, and the new visit's limits judge the reading" {
+  tab = ended_after_80_seconds()
+  prepare_next(tab)
+  tab.click("Limits")
+  tab.type("Closed-door wait, in seconds", "10")
+  tab.type("Warmest reading allowed, in °C", "3")
+  tab.click("Save")
+  wait(2s)
+  for button in ["Replan", "Tray A is laid out"] { press(tab, button) }
+  tab.reload()
+  expect wait_left(tab) == "0:45"
+  expect tab.attribute(css(".ring .remaining"), "stroke-dasharray") == "750 1000"
+  wait(46s)
+  record(tab, "4")
+  expect wait_left(tab) == "0:10" and tab.is_visible("4.0 °C is above the limit of 3.0 °C.")
+}
+
+// A release that had no such check saved this, after a visit that ended 12 seconds into the test.
+const planned_after_unsigned: Str = embed "golden/planned_after_unsigned.json"
+
+test "a visit that an earlier release planned, and she hasn't begun, gets the wait too" {
+  tab = open_tab("/")
+  wait(42s)
+  tab.store(:unsent, "logbook", planned_after_unsigned)
+  tab.reload()
+  expect wait_left(tab) == "0:30" and tab.is_visible("Replan")
+  wait(31s)
+  record(tab, "4")
+  press(tab, "Open the door")
+  expect door_bar(tab) == ["0:00", "Open", "1:30 left"]
+}
