@@ -41,6 +41,16 @@ pub type Logbook {
         and after.ending is none
     }
   }
+  // Nothing but her reading lifts the check that follows an unsigned visit.
+  claim every pub method {
+    if keeps_check(old self) { keeps_check(self) }
+  }
+  // However a visit is planned again, its wait still runs from the last one's ending.
+  claim every pub method except [apply, keep_time_seen, set_clock_back] {
+    if @visit is some(visit) {
+      identical(@visit, old @visit) or starts_after(visit, @history)
+    }
+  }
   // Nothing else can lose the operator's limits, the records or her entries.
   claim every pub method except [set_limits] { @limits == old @limits }
   claim every pub method except [apply] { identical(@history, old @history) }
@@ -62,6 +72,29 @@ pub spec fn follows_prep(book: Logbook) -> Bool {
     }
 }
 
+// After an unsigned visit, the next needs a check until it begins, which only a reading can do.
+pub spec fn keeps_check(book: Logbook) -> Bool {
+  visit = book.visit else return true
+  last = book.history.first() else return true
+  if last.ending is some(:abandoned(_)) and visit.ending is none and visit.door.log.is_empty() {
+    return visit.door.needs_check
+  }
+
+  true
+}
+
+// A visit starts with a check and the rest of a whole wait if the last was unsigned, and otherwise
+// with neither. An ended visit's clock stands at its ending.
+pub spec fn starts_after(visit: Visit, history: [Visit]) -> Bool {
+  door = visit.door
+  if history.first() is some(last) and last.ending is some(:abandoned(_)) {
+    waited = ms_between(last.door.clock, door.clock)
+    return door.needs_check and door.wait_left == max(last.door.limits.wait * 1000 - waited, 0)
+  }
+
+  not door.needs_check
+}
+
 pub Logbook is Json
 
 pub fn Logbook.new(today: Day) -> Logbook { Logbook { prep: Prep.of_sample(today) } }
@@ -77,7 +110,9 @@ pub fn Logbook.prepare(edit self, change: fn(edit Prep)) {
 pub fn Logbook.start_visit(edit self, now: Moment) {
   claim if old @visit is not none { identical(self, old self) }
   claim if old @visit is none and @visit is some(visit) {
-    @prep.return_day == visit.return_day and visit.door.limits == @limits
+    @prep.return_day == visit.return_day
+      and visit.door.limits == @limits
+      and visit.door.clock == now
   }
 
   claim identical(@prep, old @prep)
@@ -100,6 +135,7 @@ pub fn Logbook.replan(edit self) {
 // A limit can't be raised to suit a reading that has already been taken.
 pub fn Logbook.set_limits(edit self, limits: Limits, now: Moment) {
   claim if old @is_under_way() { identical(self, old self) } else { @limits == limits }
+  claim if @visit is some(visit) { identical(@visit, old @visit) or visit.door.clock == now }
 
   if @is_under_way() { return }
   @limits = limits
@@ -119,6 +155,7 @@ pub fn Logbook.catch_up(edit self, today: Day) {
   }
 
   claim if old @is_under_way() { identical(self, old self) }
+  claim keeps_check(self)
 
   if today == @prep.day or @is_under_way() { return }
   @replan()
@@ -147,6 +184,19 @@ pub fn Logbook.apply(edit self, move: Move, now: Moment, today: Day) {
   claim if old @visit is some(before) {
     is_refused = today > before.return_day and move is :finish_step | :sign_off(_)
     @visit == before.after(if is_refused { :tick } else { move }, now)
+  }
+
+  // She never opens a machine that an unsigned visit may have left warm.
+  claim if keeps_check(old self)
+      and (old @history).first()?.ending is some(:abandoned(_))
+      and old @visit is some(before)
+      and before.ending is none
+      and before.door.log.is_empty() {
+    has_waited = ms_between(before.door.clock, now) >= before.door.wait_left
+    is_cold = move is :record(celsius) and celsius <= before.door.limits.warmest
+    @visit is some(after)
+      and not after.door.is_open
+      and after.door.needs_check == not (has_waited and is_cold)
   }
 
   // When a visit ends, the next one's last load is what it left, coil by coil, and has to be
@@ -204,6 +254,11 @@ fn Logbook.tick(edit self, now: Moment) {
 // that has moved, another tab has saved since, perhaps after the device's clock was set back. Going
 // by `seen` would then count the whole jump as time that had passed.
 pub fn Logbook.keep_time_seen(edit self, door_clock: Moment, seen: Moment) {
+  claim if old @visit is some(before) {
+    @visit is some(after)
+      and after.door.wait_left >= before.door.wait_left - ms_between(before.door.clock, seen)
+  }
+
   if @visit?.door.clock == door_clock { @tick(seen) }
 }
 
