@@ -32,6 +32,7 @@ test "ending a visit after a warm reading doesn't get her out of the wait" {
   wait(9s)
   prepare_next(tab)
   expect wait_left(tab) == "0:40" and not tab.is_visible("Open the door")
+  expect tab.has_text(css(".unsigned"), "The last visit wasn't signed off")
   wait(41s)
   expect heading(tab) == "Check the temperature" and tab.is_visible("Replan")
   record(tab, "5.1")

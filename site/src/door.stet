@@ -43,6 +43,12 @@ pub Door is Json
 
 pub fn Door.new(limits: Limits, now: Moment) -> Door { Door { limits, clock: now } }
 
+// It begins part way through a wait of `last`'s length, which has run since that door's clock stopped.
+pub fn Door.recovering_from(last: Door, limits: Limits, now: Moment) -> Door {
+  waited = max((now - last.clock).ms(), 0)
+  Door { limits, clock: now, wait_left: max(last.wait() - waited, 0), needs_check: true }
+}
+
 pub fn Door.allowance(self) -> Int { @limits.allowance * 1000 }
 
 pub fn Door.wait(self) -> Int { @limits.wait * 1000 }

@@ -25,7 +25,8 @@ pub view ShutScreen(is_all_done: Bool) {
   </article>
 }
 
-pub view WaitScreen(door: Door) {
+// `length` is the whole wait, in milliseconds.
+pub view WaitScreen(door: Door, length: Int) {
   <article class="panel notice">
     <svg
       class="ring"
@@ -40,7 +41,7 @@ pub view WaitScreen(door: Door) {
         cy="60"
         r="54"
         pathLength="1000"
-        stroke-dasharray="{door.wait_left * 1000 / door.wait()} 1000"
+        stroke-dasharray="{door.wait_left * 1000 / length} 1000"
       />
       <text x="60" y="71">{labels.countdown(door.wait_left)}</text>
     </svg>

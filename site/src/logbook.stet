@@ -1,5 +1,6 @@
 // Everything that the page remembers, and how one visit leads to the next.
 import json { Json }
+import ./door { Door }
 import ./limits { Limits }
 import ./machine { Spiral }
 import ./prep { Prep, is_planned_from }
@@ -99,8 +100,16 @@ pub Logbook is Json
 
 pub fn Logbook.new(today: Day) -> Logbook { Logbook { prep: Prep.of_sample(today) } }
 
+pub fn Logbook.has_running_visit(self) -> Bool { @visit is some(visit) and visit.ending is none }
+
 pub fn Logbook.is_under_way(self) -> Bool {
   @visit is some(visit) and visit.has_begun() and visit.ending is none
+}
+
+// The last visit's door, if that visit ended unsigned and so may have left the machine warm.
+pub fn Logbook.unsigned_door(self) -> Door? {
+  last = try @history.first()
+  if last.ending is some(:abandoned(_)) { last.door } else { none }
 }
 
 pub fn Logbook.prepare(edit self, change: fn(edit Prep)) {
@@ -122,7 +131,13 @@ pub fn Logbook.start_visit(edit self, now: Moment) {
 
   return_day = @prep.return_day else return
   if @visit is not none or not @prep.is_ready() { return }
-  @visit = Visit(@prep.day, return_day, @prep.plan_for(return_day), @limits, now)
+  door = if @unsigned_door() is some(last) {
+    Door.recovering_from(last, @limits, now)
+  } else {
+    Door(@limits, now)
+  }
+
+  @visit = Visit(@prep.day, return_day, @prep.plan_for(return_day), door)
 }
 
 // Going back to the plan mustn't be a way to lose the door timer.
@@ -157,9 +172,16 @@ pub fn Logbook.catch_up(edit self, today: Day) {
   claim if old @is_under_way() { identical(self, old self) }
   claim keeps_check(self)
 
-  if today == @prep.day or @is_under_way() { return }
-  @replan()
-  @prep.move_to(today)
+  if @is_under_way() { return }
+  if today != @prep.day {
+    @replan()
+    @prep.move_to(today)
+  } else if @visit is some(visit) and not visit.door.needs_check and @unsigned_door() is not none {
+    // An earlier release may have planned this one, without the check.
+    planned_at = visit.door.clock
+    @replan()
+    @start_visit(planned_at)
+  }
 }
 
 spec fn is_safe_until(row: Row, return_day: Day) -> Bool {

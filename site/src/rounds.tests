@@ -10,7 +10,6 @@ import ./refill { Day, Row }
 import ./sample { Batch }
 import ./visit { Move }
 
-const now = Moment.epoch()
 const first_day = 100
 
 // Six labels, where "" is an empty coil.
@@ -78,8 +77,13 @@ fn World.prepare(edit self, round: Round) {
 }
 
 fn World.visit(edit self, ends_after: StepCount?) {
+  now = Moment.epoch() + 24h * Int(@book.prep.day)
   @book.start_visit(now)
   visit = copy @book.visit else panic("the visit didn't start")
+  if @book.history.first()?.ending is some(:abandoned(_)) {
+    @book.apply(:record(4.0), now, visit.day)
+  }
+
   @book.apply(:open_door, now, visit.day)
   for done, step in visit.steps() {
     if ends_after == done { break }

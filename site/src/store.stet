@@ -75,7 +75,7 @@ fn follow_clock() {
 
   // The door's clock shows up a change that was made while the page was closed.
   was_set_back = new_time < before or new_time < old_time - clock_slack or new_time < door_clock
-  if was_set_back and @book.is_under_way() {
+  if was_set_back and @book.has_running_visit() {
     @saved.change(logbook => logbook.set_clock_back(door_clock, old_time, new_time))
   }
 }
@@ -89,7 +89,7 @@ task keep_time {
 
 // Otherwise a clock that's set back while the page is closed would take off time that she has seen.
 task save_timer_on_leaving {
-  run while @book.is_under_way()
+  run while @book.has_running_visit()
 
   loop {
     await Window.wait_for(["visibilitychange", "pagehide"])

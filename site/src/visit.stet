@@ -1,7 +1,7 @@
 // A visit, from the moment that its plan is fixed until it's signed off.
 import json { Json }
 import ./door { Door }
-import ./limits { Celsius, Limits }
+import ./limits { Celsius }
 import ./machine { Spiral, spiral_count }
 import ./refill { Day, Refill, Row, coils, held_in }
 import ./steps { Plan, Step, Task, is_needed, rank, steps_for }
@@ -45,10 +45,10 @@ pub type Visit {
 
 pub Visit is Json
 
-pub fn Visit.new(day: Day, return_day: Day, plan: Plan, limits: Limits, now: Moment) -> Visit {
+pub fn Visit.new(day: Day, return_day: Day, plan: Plan, take door: Door) -> Visit {
   proved require every refill in plan { refill.return_day == return_day }
 
-  Visit { day, return_day, plan, door: Door(limits, now) }
+  Visit { day, return_day, plan, door }
 }
 
 pub fn Visit.steps(self) -> List<Step> { steps_for(@plan) }

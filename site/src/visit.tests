@@ -1,4 +1,5 @@
 import json
+import ./limits { Limits }
 import ./machine { spiral_count }
 
 fn at(seconds: Int) -> Moment { Moment.from_seconds(seconds) }
@@ -8,7 +9,7 @@ fn short_visit() -> Visit {
   var plan = List.filled(spiral_count, Refill([], [], 10))
   plan[0] = Refill([9, 10], [11], 10)
   plan[1] = Refill([], [12], 10)
-  Visit(8, 10, plan, Limits { allowance: 30, wait: 20, warmest: 5.0 }, at(0))
+  Visit(8, 10, plan, Door(Limits { allowance: 30, wait: 20, warmest: 5.0 }, at(0)))
 }
 
 fn after(moves: [Move]) -> Visit {

@@ -26,17 +26,25 @@ view UnderWay(visit: Visit) {
   live phase = visit.door.phase()
   live is_on_a_step = visit.showing < visit.steps().size
 
+  // Until she takes a reading, a wait or a check can only be the one that the last visit left her.
+  live unsigned_door = if visit.has_begun() { none } else { store.book.unsigned_door() }
+
   <DoorBar door={visit.door} offers_pause={@phase == :open and @is_on_a_step}/>
   <Alarm door={visit.door}/>
   if store.today >= visit.return_day { <StaleWarning visit={visit}/> }
+  if @unsigned_door is not none {
+    <p class="alert warning unsigned">
+      "The last visit wasn't signed off, so the door stays shut until the temperature is checked."
+    </p>
+  }
   match @phase {
     :ready | :open if @is_on_a_step => {
-      if not visit.has_begun() { <Briefing visit={visit}/> }
+      if visit.door.openings() == 0 { <Briefing visit={visit}/> }
       <StepScreen visit={visit}/>
     }
     :open | :overdue => <ShutScreen is_all_done={visit.is_all_done()}/>
     :waiting => {
-      <WaitScreen door={visit.door}/>
+      <WaitScreen door={visit.door} length={@unsigned_door?.wait() else visit.door.wait()}/>
       if not visit.is_all_done() {
         <p class="muted">"While you wait, here's the step that you'll do next."</p>
         <StepCard visit={visit} index={visit.done}/>
@@ -50,7 +58,7 @@ view UnderWay(visit: Visit) {
       is_closing={visit.is_all_done()}
     />
   }
-  if not @is_on_a_step and @phase is :ready | :open {
+  if @unsigned_door is not none or (not @is_on_a_step and @phase is :ready | :open) {
     <Actions><BackButton visit={visit}/></Actions>
   }
   if visit.has_begun() and not visit.door.is_open { <AbandonButton/> }
