@@ -1,5 +1,7 @@
-import test_tabs { css, wait }
-import ./driver { prepare, at_closing, at_door, do_steps, figures, heading, press, record, sign }
+import test_tabs { css, open_tab, wait }
+import ./driver {
+  prepare, at_closing, at_door, do_steps, figures, heading, press, record, sign, wait_left,
+}
 
 with test_tabs
 
@@ -79,4 +81,44 @@ test "after a visit that ended part way, the next finds each pack in the coil wh
     "Load 2 dated Thu 4 Mar into coils 1–2, at the front and ahead of the Fri 5 Mar pack.",
     "Load 2 dated Sat 6 Mar into coils 5–6, behind the Fri 5 Mar pack.",
   ]
+}
+
+test "a closing reading can be signed for after exactly ten minutes" {
+  tab = at_closing()
+  record(tab, "4.0")
+  wait(10m)
+  sign(tab)
+  expect tab.is_visible("Signed off by Ada")
+}
+
+test "a closing reading that's over ten minutes old is asked for again, with no wait first" {
+  var tab = at_closing()
+  record(tab, "4.0")
+  is_closed = each(false, true)
+  if is_closed { tab.close() }
+  wait(601s)
+  if is_closed { tab = open_tab("/") }
+  expect heading(tab) == "Take the closing temperature" and not tab.is_visible("Sign the record")
+  expect tab.is_visible("The last reading is over 10 minutes old, so you can't sign for it.")
+  if each(true, false) {
+    record(tab, "4.5")
+    sign(tab)
+    expect tab.is_visible("Signed off by Ada") and figures(tab)[2] == "Closed at 4.5 °C"
+  } else {
+    record(tab, "6.0")
+    expect wait_left(tab) == "1:00"
+  }
+}
+
+// A release that let her do so saved this, two days after its reading.
+const signed_days_later: Str = embed "golden/signed_days_later.json"
+
+test "a record that was already signed on an old reading stands" {
+  wait(49h)
+  tab = open_tab("/")
+  tab.store(:unsent, "logbook", signed_days_later)
+  tab.reload()
+  expect tab.is_visible("Signed off by Ada")
+  for button in ["Start the next visit", "Records"] { press(tab, button) }
+  expect tab.texts(css(".past .badge")) == ["Signed off"]
 }
