@@ -43,7 +43,8 @@ pub Door is Json
 
 pub fn Door.new(limits: Limits, now: Moment) -> Door { Door { limits, clock: now } }
 
-// It begins part way through a wait of `last`'s length, which has run since that door's clock stopped.
+// It begins part way through a wait of `last`'s length, which has run since that door's clock
+// stopped.
 pub fn Door.recovering_from(last: Door, limits: Limits, now: Moment) -> Door {
   waited = max((now - last.clock).ms(), 0)
   Door { limits, clock: now, wait_left: max(last.wait() - waited, 0), needs_check: true }
@@ -71,6 +72,12 @@ pub fn Door.is_running_low(self) -> Bool {
 }
 
 pub fn Door.openings(self) -> Int { @log.count(entry => entry.what == :opened) }
+
+// While there's a reading, it's the last thing in the log.
+pub fn Door.reading_age(self) -> Int? {
+  if @reading is none { return none }
+  @log.last().map(entry => @elapsed - entry.at)
+}
 
 // A clock that has been set back takes nothing off the timer, which goes on from there.
 pub fn Door.tick(edit self, now: Moment) {

@@ -38,6 +38,7 @@ pub type Logbook {
         and after.done == before.done
         and after.door.allowance_used >= before.door.allowance_used
         and after.door.reading == before.door.reading
+        and (after.door.reading_age() else 0) >= (before.door.reading_age() else 0)
         and after.door.needs_check == before.door.needs_check
         and after.ending is none
     }
@@ -243,6 +244,11 @@ pub fn Logbook.apply(edit self, move: Move, now: Moment, today: Day) {
   // She never signs for a machine that would sell food out of order or out of date.
   claim if was_running and @visit is some(ended) and ended.ending is some(:signed(_)) {
     every stock in @prep.stocks { is_safe_until(stock.last_load, max(ended.return_day, today)) }
+  }
+
+  // Nor for a temperature that was taken over ten minutes ago.
+  claim if was_running and @visit is some(ended) and ended.ending is some(:signed(_)) {
+    ended.door.clock == now and ended.door.reading_age() is some(age) and age <= 10 * 60 * 1000
   }
 
   // Nor does she do a step of a plan that keeps or loads food that has already expired.

@@ -88,6 +88,12 @@ pub spec fn times_the_door(before: Door, move: Move, now: Moment, after: Door) -
     and after.is_open == is_open
 }
 
+// A reading that still stands has grown older by all the time that has passed.
+spec fn ages_the_reading(before: Door, after: Door) -> Bool {
+  age = after.reading_age() else return true
+  before.reading_age() is some(was) and age == was + ms_between(before.clock, after.clock)
+}
+
 // The only way to change a visit. A move that isn't allowed just now only brings the timer up to
 // date.
 pub fn Visit.apply(edit self, move: Move, now: Moment) {
@@ -119,9 +125,11 @@ pub fn Visit.apply(edit self, move: Move, now: Moment) {
   // The reading is the latest that she entered with the door shut and no wait left.
   claim if is_running and not was.is_open and has_waited and move is :record(celsius) {
     @door.reading == celsius
+      and @door.reading_age() == 0
       and (celsius <= was.limits.warmest or @door.wait_left == was.limits.wait * 1000)
   } else {
     @door.reading == (if @door.is_open { none } else { was.reading })
+      and ages_the_reading(was, @door)
   }
 
   // Going back leaves the timer running, and gives back none of the allowance.
@@ -152,6 +160,8 @@ pub fn Visit.apply(edit self, move: Move, now: Moment) {
   spec is_fit_to_sign = old @done == steps_for(old @plan).size
     and was.reading is some(celsius)
     and celsius <= was.limits.warmest
+    and was.reading_age() is some(age)
+    and age + ms_between(was.clock, now) <= 10 * 60 * 1000
   claim if is_running {
     (@ending is some(:signed(_))) == (move is :sign_off(_) and is_fit_to_sign)
   }
