@@ -2,6 +2,8 @@
 import json { Json }
 import ./limits { Celsius, Limits }
 
+pub const minutes_a_reading_lasts = 10
+
 // `late` is how far past its allowance the door was.
 pub type Happening = opened | shut(late: Int) | reading(Celsius)
 
@@ -77,6 +79,10 @@ pub fn Door.openings(self) -> Int { @log.count(entry => entry.what == :opened) }
 pub fn Door.reading_age(self) -> Int? {
   if @reading is none { return none }
   @log.last().map(entry => @elapsed - entry.at)
+}
+
+pub fn Door.has_fresh_reading(self) -> Bool {
+  @reading_age() is some(age) and age <= minutes_a_reading_lasts * 60_000
 }
 
 // A clock that has been set back takes nothing off the timer, which goes on from there.

@@ -1,6 +1,6 @@
 // What she sees between the steps: shutting the door, waiting, and taking a temperature.
 import icons { Icon }
-import ./door { Door }
+import ./door { Door, minutes_a_reading_lasts }
 import ./labels
 import ./limits { Celsius }
 import ./parts { Heading, MainButton }
@@ -58,7 +58,7 @@ pub view WaitScreen(door: Door, length: Int) {
   </article>
 }
 
-pub view CheckScreen(limit: Celsius, is_closing: Bool) {
+pub view CheckScreen(limit: Celsius, is_closing: Bool, is_last_too_old: Bool = false) {
   var reading: Celsius? = none
 
   fn record() {
@@ -73,6 +73,11 @@ pub view CheckScreen(limit: Celsius, is_closing: Bool) {
       >
         "Read the machine's display, with the door shut. It has to be {labels.celsius(limit)} or colder."
       </Heading>
+      if is_last_too_old {
+        <p class="alert warning" role="alert">
+          "The last reading is over {minutes_a_reading_lasts} minutes old, so you can't sign for it."
+        </p>
+      }
       <label>
         "Temperature in °C"
         <input inputmode="decimal" autocomplete="off" required autofocus value={edit @reading}/>

@@ -7,12 +7,12 @@ import ./limits { Celsius }
 import ./parts { Heading }
 import ./store
 
-pub view SignOffScreen(reading: Celsius, limit: Celsius) {
+pub view SignOffScreen(reading: Celsius, limit: Celsius, is_too_old: Bool) {
   var driver = ""
   var is_retaking = false
 
-  if @is_retaking {
-    <CheckScreen limit={limit} is_closing={true}/>
+  if @is_retaking or is_too_old {
+    <CheckScreen limit={limit} is_closing={true} is_last_too_old={is_too_old}/>
   } else {
     <form class="panel stack" on.submit={store.apply(:sign_off(@driver.trim()))}>
       <Heading title="Sign off the visit">

@@ -67,7 +67,7 @@ pub fn Visit.can_go_forward(self) -> Bool {
 }
 
 pub fn Visit.can_sign_off(self) -> Bool {
-  @is_all_done() and @door.reading is not none and not @door.needs_check
+  @is_all_done() and @door.has_fresh_reading() and not @door.needs_check
 }
 
 // A clock that has gone back counts as no time.

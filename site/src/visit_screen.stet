@@ -51,7 +51,12 @@ view UnderWay(visit: Visit) {
       }
     }
     :ready if visit.door.reading is some(reading) => {
-      <SignOffScreen key={visit.door.log.size} reading={reading} limit={visit.door.limits.warmest}/>
+      <SignOffScreen
+        key={visit.door.log.size}
+        reading={reading}
+        limit={visit.door.limits.warmest}
+        is_too_old={not visit.door.has_fresh_reading()}
+      />
     }
     :check_due | :ready => <CheckScreen
       limit={visit.door.limits.warmest}
