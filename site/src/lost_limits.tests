@@ -1,0 +1,48 @@
+// What follows a save that can't be read, which takes the operator's limits with it.
+import test_tabs { BrowserTab, css, open_tab, wait }
+import ./driver { end_unsigned, prepare, press }
+
+with test_tabs
+
+fn warns(tab: BrowserTab) -> Bool {
+  tab.has_text(css("main"), "Enter the operator's limits again")
+}
+
+fn after_damage() -> BrowserTab {
+  tab = open_tab("/")
+  tab.store(:unsent, "logbook", "damaged")
+  tab.reload()
+  tab
+}
+
+test "the warning stays, and no visit starts, until the limits are saved" {
+  tab = after_damage()
+  tab.click("One fewer in A1")
+  press(tab, "Shelf A is right")
+  expect warns(tab)
+  tab.reload()
+  expect warns(tab)
+  tab.click("Shelf A")
+  prepare(tab)
+  expect tab.has_text(css(".stopped"), "No visit can start") and not tab.is_visible("Open the door")
+
+  tab.click("Limits")
+  tab.type("Warmest reading allowed, in °C", "3")
+  tab.click("Save")
+  expect not warns(tab) and tab.count(css(".stopped")) == 0
+  press(tab, "Tray A is laid out")
+  expect tab.texts(css(".step-title")) == ["Pull 1 from A1, and move 2"]
+  for button in ["Open the door", "Shut it early"] { press(tab, button) }
+  end_unsigned(tab)
+  expect tab.has_text(css(".limits"), "and 3.0 °C or colder")
+}
+
+test "resetting the sample doesn't end the warning, and saving the limits unchanged does" {
+  tab = after_damage()
+  for button in ["Records", "Reset the sample", "Reset", "Limits", "Cancel"] { tab.click(button) }
+  expect warns(tab)
+  for button in ["Limits", "Save"] { tab.click(button) }
+  tab.reload()
+  prepare(tab)
+  expect not warns(tab) and tab.is_visible("Open the door")
+}
