@@ -15,7 +15,11 @@ pub type Logbook {
   pub readonly visit: Visit? = none,
   // The visits that have ended, newest first.
   pub readonly history: List<Visit> = [],
+  // The limits are samples that replaced lost ones, and nobody has saved them since.
+  pub readonly has_lost_limits: Bool = false,
 }
+  claim if @has_lost_limits { @visit is none }
+  claim every pub method except [set_limits] { @has_lost_limits == old @has_lost_limits }
   claim every pub method {
     if follows_prep(old self) { follows_prep(self) }
   }
@@ -127,7 +131,7 @@ pub fn Logbook.start_visit(edit self, now: Moment) {
 
   claim identical(@prep, old @prep)
   claim if old @visit is none {
-    (@visit is not none) == @prep.is_ready() and follows_prep(self)
+    (@visit is not none) == (@prep.is_ready() and not @has_lost_limits) and follows_prep(self)
   }
 
   return_day = @prep.return_day else return
@@ -150,7 +154,7 @@ pub fn Logbook.replan(edit self) {
 
 // A limit can't be raised to suit a reading that has already been taken.
 pub fn Logbook.set_limits(edit self, limits: Limits, now: Moment) {
-  claim if old @is_under_way() { identical(self, old self) } else { @limits == limits }
+  claim if old @is_under_way() { identical(self, old self) } else { @limits == limits and not @has_lost_limits }
   claim if @visit is some(visit) { identical(@visit, old @visit) or visit.door.clock == now }
 
   if @is_under_way() { return }

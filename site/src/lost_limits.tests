@@ -1,6 +1,6 @@
 // What follows a save that can't be read, which takes the operator's limits with it.
 import test_tabs { BrowserTab, css, open_tab, wait }
-import ./driver { end_unsigned, prepare, press }
+import ./driver { at_door, end_unsigned, prepare, press }
 
 with test_tabs
 
@@ -45,4 +45,20 @@ test "resetting the sample doesn't end the warning, and saving the limits unchan
   tab.reload()
   prepare(tab)
   expect not warns(tab) and tab.is_visible("Open the door")
+}
+
+// A tab that hasn't heard of the damage may save its own logbook over it, and then nothing is lost.
+test "whenever a save is damaged, she's warned for just as long as the sample limits stand in" {
+  set_time_limit(120s)
+  (stage, is_heard, presses_first) = (each(0..3), each(true, false), each(true, false))
+  tab = if stage == 0 { open_tab("/") } else { at_door() }
+  tab.click("Limits")
+  tab.type("Warmest reading allowed, in °C", "3")
+  tab.click("Save")
+  if stage == 2 { press(tab, "Open the door") }
+  tab.store(:unsent, "logbook", "damaged", is_heard: is_heard)
+  for is_press in [presses_first, not presses_first, presses_first] {
+    if is_press { press(tab, css(".actions .primary")) } else { tab.reload() }
+    expect warns(tab) == (tab.texts(css("aside dd"))[2] != "3.0 °C")
+  }
 }
