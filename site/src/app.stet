@@ -44,7 +44,7 @@ view Page() {
     <div class="workspace">
       <main>
         <StageList/>
-        if store.is_unreadable {
+        if store.book.has_lost_limits {
           <p class="alert warning">
             "What was saved couldn't be read, so this is the sample machine again, with sample limits "
             "and no records. Enter the operator's limits again before you go on."

@@ -16,6 +16,12 @@ pub view LayoutScreen(plan: Plan) {
   <Heading title="Lay out a tray for each shelf">
     "Give each spiral a lane, and leave the gaps as shown. Old packs will take those places."
   </Heading>
+  if store.book.has_lost_limits and store.book.prep.is_ready() {
+    <p class="alert danger stopped" role="alert">
+      "No visit can start, because the operator's limits were lost. Save them under Limits, and then "
+      "confirm any tray again."
+    </p>
+  }
   <ShelfTabs
     shelf={guide.shelf}
     ticked={store.book.prep.laid_out}

@@ -105,6 +105,12 @@ pub Logbook is Json
 
 pub fn Logbook.new(today: Day) -> Logbook { Logbook { prep: Prep.of_sample(today) } }
 
+pub fn Logbook.replacing_lost(today: Day) -> Logbook {
+  claim result.has_lost_limits
+
+  Logbook { prep: Prep.of_sample(today), has_lost_limits: true }
+}
+
 pub fn Logbook.has_running_visit(self) -> Bool { @visit is some(visit) and visit.ending is none }
 
 pub fn Logbook.is_under_way(self) -> Bool {
@@ -135,7 +141,7 @@ pub fn Logbook.start_visit(edit self, now: Moment) {
   }
 
   return_day = @prep.return_day else return
-  if @visit is not none or not @prep.is_ready() { return }
+  if @visit is not none or not @prep.is_ready() or @has_lost_limits { return }
   door = if @unsigned_door() is some(last) {
     Door.recovering_from(last, @limits, now)
   } else {
@@ -159,6 +165,7 @@ pub fn Logbook.set_limits(edit self, limits: Limits, now: Moment) {
 
   if @is_under_way() { return }
   @limits = limits
+  @has_lost_limits = false
   if @visit is not none {
     @replan()
     @start_visit(now)

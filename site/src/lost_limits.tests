@@ -15,6 +15,12 @@ fn after_damage() -> BrowserTab {
   tab
 }
 
+fn save_limit_of_3(tab: BrowserTab) {
+  tab.click("Limits")
+  tab.type("Warmest reading allowed, in °C", "3")
+  tab.click("Save")
+}
+
 test "the warning stays, and no visit starts, until the limits are saved" {
   tab = after_damage()
   tab.click("One fewer in A1")
@@ -22,13 +28,11 @@ test "the warning stays, and no visit starts, until the limits are saved" {
   expect warns(tab)
   tab.reload()
   expect warns(tab)
-  tab.click("Shelf A")
+  tab.click("Shelf A confirmed")
   prepare(tab)
   expect tab.has_text(css(".stopped"), "No visit can start") and not tab.is_visible("Open the door")
 
-  tab.click("Limits")
-  tab.type("Warmest reading allowed, in °C", "3")
-  tab.click("Save")
+  save_limit_of_3(tab)
   expect not warns(tab) and tab.count(css(".stopped")) == 0
   press(tab, "Tray A is laid out")
   expect tab.texts(css(".step-title")) == ["Pull 1 from A1, and move 2"]
@@ -52,13 +56,26 @@ test "whenever a save is damaged, she's warned for just as long as the sample li
   set_time_limit(120s)
   (stage, is_heard, presses_first) = (each(0..3), each(true, false), each(true, false))
   tab = if stage == 0 { open_tab("/") } else { at_door() }
-  tab.click("Limits")
-  tab.type("Warmest reading allowed, in °C", "3")
-  tab.click("Save")
+  save_limit_of_3(tab)
   if stage == 2 { press(tab, "Open the door") }
   tab.store(:unsent, "logbook", "damaged", is_heard: is_heard)
   for is_press in [presses_first, not presses_first, presses_first] {
     if is_press { press(tab, css(".actions .primary")) } else { tab.reload() }
     expect warns(tab) == (tab.texts(css("aside dd"))[2] != "3.0 °C")
   }
+}
+
+test "a tab that has never read a logbook notices a damaged one before it saves" {
+  tab = open_tab("/")
+  tab.store(:unsent, "logbook", "damaged", is_heard: false)
+  press(tab, "Shelf A is right")
+  expect warns(tab)
+}
+
+test "a frozen tab that still shows the warning keeps the limits that another has saved" {
+  (frozen, other) = (after_damage(), open_tab("/", browser: "other"))
+  save_limit_of_3(other)
+  frozen.store(:unsent, "logbook", other.stored(:unsent, "logbook"), is_heard: false)
+  press(frozen, "Shelf A is right")
+  expect not warns(frozen) and frozen.texts(css("aside dd"))[2] == "3.0 °C"
 }

@@ -17,8 +17,8 @@ pub live today: Day = (locale.local_date(@now) else time.date(@now)).day_number(
 live saved =
   storage.slot("logbook", Logbook(@today), area: :unsent, on.outside_change: read_clock())
 
-pub live is_unreadable = @saved.is_unreadable
-pub live book = caught_up(@saved.value, @today)
+live is_lost = @saved.is_unreadable and @saved.found is none
+pub live book = if @is_lost { Logbook.replacing_lost(@today) } else { caught_up(@saved.value, @today) }
 
 // The saved timer only moves when she does something, so this one is brought up to the present.
 pub live current_visit = @book.visit.map(saved_visit => saved_visit.after(:tick, @now))
@@ -28,11 +28,18 @@ fn caught_up(take logbook: Logbook, day: Day) -> Logbook {
   logbook
 }
 
+// Every save goes through here. Left to itself, the slot would put a first-time logbook in place of a lost one.
+fn save(make_change: pure fn(edit Logbook)) {
+  if @saved.found is none { @saved.read_again() }  // A frozen tab may have missed a save.
+  if @is_lost { @saved.set(@book) }
+  @saved.change(make_change)
+}
+
 // This is private, so that a screen can only change the logbook through its proved methods.
 fn change(make_change: pure fn(edit Logbook, Moment, Day)) {
   follow_clock()
   (day, moment) = (@today, @now)
-  @saved.change(logbook => {
+  save(logbook => {
     logbook.catch_up(day)
     make_change(edit logbook, moment, day)
   })
@@ -76,7 +83,7 @@ fn follow_clock() {
   // The door's clock shows up a change that was made while the page was closed.
   was_set_back = new_time < before or new_time < old_time - clock_slack or new_time < door_clock
   if was_set_back and @book.has_running_visit() {
-    @saved.change(logbook => logbook.set_clock_back(door_clock, old_time, new_time))
+    save(logbook => logbook.set_clock_back(door_clock, old_time, new_time))
   }
 }
 
@@ -95,6 +102,6 @@ task save_timer_on_leaving {
     await Window.wait_for(["visibilitychange", "pagehide"])
     door_clock = @book.visit?.door.clock else continue
     seen = @now
-    @saved.change(logbook => logbook.keep_time_seen(door_clock, seen))
+    save(logbook => logbook.keep_time_seen(door_clock, seen))
   }
 }
