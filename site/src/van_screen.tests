@@ -1,5 +1,5 @@
 import test_tabs { BrowserTab, css, open_tab, wait }
-import ./driver { at_van, confirm_counts, press }
+import ./driver { at_van, confirm_counts, heading, press }
 
 with test_tabs
 
@@ -66,4 +66,20 @@ test "a double tap removes only one batch" {
   wait(1s)
   tab.double_click("Remove B1 batch 1")
   expect verdict(tab) == ["Take 4"]
+}
+
+const on_van = "Check the van against its labels"
+const on_trays = "Lay out a tray for each shelf"
+
+fn is_marked(tab: BrowserTab, field: Str) -> Bool { tab.attribute(field, "aria-invalid") == "true" }
+
+test "the van isn't confirmed over a count that can't be read" {
+  (tab, field) = (at_van(), "Packs in B1 batch 2")
+  tab.type(field, "1o")
+  press(tab, "The van matches")
+  expect heading(tab) == on_van and is_marked(tab, field) and tab.value(field) == "1o"
+  enter(tab, field, "1")
+  expect verdict(tab) == ["Take 1", "2 won't last"] and not is_marked(tab, field)
+  press(tab, "The van matches")
+  expect heading(tab) == on_trays
 }
