@@ -83,3 +83,58 @@ test "the van isn't confirmed over a count that can't be read" {
   press(tab, "The van matches")
   expect heading(tab) == on_trays
 }
+
+test "any entry that can't be read stops her, whatever else she edits, until she corrects it" {
+  (field, slip, correction) = each(
+    ("Packs in B1 batch 2", "", "4"),
+    ("Packs in B1 batch 2", "100", "99"),
+    ("Packs in A1 batch 1", "-1", "0"),
+    ("Packs in D3 batch 2", "1.5", " 2 "),
+    ("Use-by date of B1 batch 2", "", "2027-03-06"),
+    ("Use-by date of A1 batch 1", "20271-03-06", "2027-03-07"),
+  )
+  tab = at_van()
+  tab.type(field, slip)
+  press(tab, "Add a batch for B1")
+  enter(tab, "Packs in B1 batch 1", "3")
+  for _ in 0..2 {
+    press(tab, "The van matches")
+    expect heading(tab) == on_van and tab.is_disabled("Lay out")
+    expect is_marked(tab, field) and tab.is_focused(field) and tab.value(field) == slip
+  }
+
+  tab.type(field, correction)
+  press(tab, "The van matches")
+  expect heading(tab) == on_trays
+}
+
+test "an entry that can't be read stays with its batch, and goes with it" {
+  (tab, removed) = (at_van(), each(1, 2))
+  slipped = each(1, 2)
+  tab.type("Packs in D3 batch {slipped}", "1o")
+  for button in ["Remove D3 batch {removed}", "The van matches"] { press(tab, button) }
+  if removed == slipped {
+    expect heading(tab) == on_trays
+  } else {
+    expect heading(tab) == on_van and tab.value("Packs in D3 batch 1") == "1o"
+  }
+}
+
+test "on a phone, the field that stops her is brought into view, clear of the buttons" {
+  set_time_limit(120s)
+  (tab, field) = (at_van(), each("Packs in A1 batch 1", "Use-by date of D1 batch 1"))
+  tab.resize(340, 640)
+  tab.type(field, "")
+  tab.click("Packs in B3 batch 1")
+  press(tab, "The van matches")
+  expect heading(tab) == on_van
+  box = tab.bounding_box(field)
+  expect box.y >= 0.0 and box.y + box.height <= tab.bounding_box(css(".actions")).y
+}
+
+test "the list of stages isn't a way past an entry that can't be read" {
+  tab = at_van()
+  for button in ["The van matches", "Back"] { press(tab, button) }
+  enter(tab, each("Packs in B1 batch 2", "Use-by date of B1 batch 2"), "")
+  expect tab.is_disabled("Lay out")
+}
