@@ -195,6 +195,8 @@ pub fn Prep.set_van(edit self, spiral: Spiral, take van: List<Batch>) {
 
 pub fn Prep.confirm_van(edit self) { @is_van_checked = true }
 
+pub fn Prep.unconfirm_van(edit self) { @is_van_checked = false }
+
 pub fn Prep.confirm_tray(edit self, shelf: Shelf) {
   claim every other: Shelf {
     @laid_out.has(other) == (other == shelf or (old @laid_out).has(other))

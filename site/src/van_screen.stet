@@ -1,15 +1,25 @@
 import icons { Icon }
+import time
 import ./guide
 import ./labels
 import ./machine { Spiral }
 import ./parts { Actions, Heading, LongLifeWarning, MainButton, SpiralName, unless_double_tap }
 import ./refill { Refill }
 import ./sample { Batch }
+import ./slips { Field, Slips, first_to_correct, read_count, without_batch }
 import ./steps { Plan }
 import ./store
 
 pub view VanScreen(plan: Plan) {
+  var unread: Slips = Map()
+
   fn confirm() {
+    if first_to_correct(@unread, store.book.prep) is some(field) {
+      Window.focus(id_of(field))
+      Window.scroll_to(id_of(field))
+      return
+    }
+
     store.prepare(prep => prep.confirm_van())
     guide.go_to(:lay_out)
   }
@@ -19,7 +29,7 @@ pub view VanScreen(plan: Plan) {
   </Heading>
   <div class="crates">
     for spiral in Spiral.all {
-      <Crate spiral={spiral} refill={plan[Int(spiral)]}/>
+      <Crate spiral={spiral} refill={plan[Int(spiral)]} unread={edit @unread}/>
     }
   </div>
   <Actions>
@@ -27,6 +37,8 @@ pub view VanScreen(plan: Plan) {
     <MainButton on.press={confirm()}>"The van matches"</MainButton>
   </Actions>
 }
+
+fn id_of(field: Field) -> HtmlName { "van-{field.spiral.name}-{field.batch}-{field.part.name}" }
 
 fn change_van(spiral: Spiral, change: pure fn(edit List<Batch>)) {
   store.prepare(prep => {
@@ -40,11 +52,7 @@ fn set_batch(spiral: Spiral, index: Int, batch: Batch) {
   change_van(spiral, van => if index < van.size { van[index] = batch })
 }
 
-fn remove_batch(spiral: Spiral, index: Int) {
-  change_van(spiral, van => if index < van.size { _ = van.remove(index) })
-}
-
-view Crate(spiral: Spiral, refill: Refill) {
+view Crate(spiral: Spiral, refill: Refill, edit unread: Slips) {
   live stock = store.book.prep.stock(spiral)
   live taken = refill.loaded().size
   live too_short = @stock.van_expiring_before(refill.return_day)
@@ -55,14 +63,20 @@ view Crate(spiral: Spiral, refill: Refill) {
     change_van(spiral, van => van.push(batch))
   }
 
+  fn remove_batch(index: Int) {
+    @unread = without_batch(@unread, spiral, index)
+    change_van(spiral, van => if index < van.size { _ = van.remove(index) })
+  }
+
   <article class="panel crate crate-{spiral.name}" tabindex="-1">
     <SpiralName spiral={spiral}/>
     for index, batch in @stock.van key index {
       <BatchFields
-        name="{spiral.label} batch {index + 1}"
+        spiral={spiral}
+        index={index}
         batch={batch}
-        on.set={set_batch(spiral, index, value)}
-        on.remove={remove_batch(spiral, index)}
+        unread={edit @unread}
+        on.remove={remove_batch(index)}
       />
     }
     <div class="verdict">
@@ -80,28 +94,56 @@ view Crate(spiral: Spiral, refill: Refill) {
   </article>
 }
 
-view BatchFields(name: Str, batch: Batch, on.set: Batch, on.remove) {
-  <div class="batch">
+view BatchFields(spiral: Spiral, index: Int, batch: Batch, edit unread: Slips, on.remove) {
+  live name = "{spiral.label} batch {index + 1}"
+  live count_field = Field { spiral, batch: index, part: :count }
+  live date_field = Field { spiral, batch: index, part: :use_by }
+
+  fn enter(field: Field, text: Str, entered: Batch?) {
+    if entered is some(changed) {
+      _ = @unread.swap_remove(field)
+      set_batch(spiral, index, changed)
+    } else {
+      @unread[field] = text
+      store.prepare(prep => prep.unconfirm_van())
+    }
+  }
+
+  // Outside a form, leaving a half-typed date brings up a notice that covers the main button.
+  <form class="batch">
     <input
+      id={id_of(@count_field)}
       inputmode="numeric"
-      aria-label="Packs in {name}"
-      value={batch.count}
-      on.change={on.set(Batch { ..batch, count: value })}
+      aria-label="Packs in {@name}"
+      aria-invalid={@unread.has(@count_field)}
+      value={@unread.get(@count_field) else "{batch.count}"}
+      on.change={enter(@count_field, value, read_count(value)
+        .map(count => Batch { ..batch, count }))}
     />
+    if @unread.has(@count_field) {
+      <small class="slip" role="alert">"Enter from 0 to 99 packs."</small>
+    }
     "×"
     <input
+      id={id_of(@date_field)}
       type="date"
-      aria-label="Use-by date of {name}"
-      value={labels.date_of(batch.use_by)}
-      on.change={on.set(Batch { ..batch, use_by: value.day_number() })}
+      aria-label="Use-by date of {@name}"
+      aria-invalid={@unread.has(@date_field)}
+      value={@unread.get(@date_field) else "{labels.date_of(batch.use_by)}"}
+      on.change={enter(@date_field, value, time.Date.parse(value)
+        .map(date => Batch { ..batch, use_by: date.day_number() }))}
     />
+    if @unread.has(@date_field) {
+      <small class="slip" role="alert">"Enter the date on the label."</small>
+    }
     <button
+      type="button"
       class="icon ghost"
-      aria-label="Remove {name}"
+      aria-label="Remove {@name}"
       on.click={unless_double_tap(() => on.remove())}
     >
       <Icon name={icons.x}/>
     </button>
-  </div>
+  </form>
   <LongLifeWarning days={batch.use_by - store.today}/>
 }

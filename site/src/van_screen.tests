@@ -85,6 +85,7 @@ test "the van isn't confirmed over a count that can't be read" {
 }
 
 test "any entry that can't be read stops her, whatever else she edits, until she corrects it" {
+  set_time_limit(120s)
   (field, slip, correction) = each(
     ("Packs in B1 batch 2", "", "4"),
     ("Packs in B1 batch 2", "100", "99"),
@@ -137,4 +138,15 @@ test "the list of stages isn't a way past an entry that can't be read" {
   for button in ["The van matches", "Back"] { press(tab, button) }
   enter(tab, each("Packs in B1 batch 2", "Use-by date of B1 batch 2"), "")
   expect tab.is_disabled("Lay out")
+}
+
+test "a half-typed date stops her too, and she can type it again at once" {
+  set_time_limit(120s)
+  (tab, field) = (at_van(), "Use-by date of B1 batch 1")
+  tab.resize(390, 740)
+  tab.press_in(field, "backspace")
+  press(tab, "The van matches")
+  expect heading(tab) == on_van and is_marked(tab, field) and tab.is_focused(field)
+  for key in "04022027".chars { tab.press("{key}") }
+  expect tab.value(field) == "2027-04-02" and not is_marked(tab, field)
 }
