@@ -1,5 +1,5 @@
 import test_tabs { BrowserTab, css, open_tab, wait }
-import ./driver { at_door, do_steps, door_bar, press, step_number }
+import ./driver { at_door, do_steps, door_bar, press, record, step_number }
 
 with test_tabs
 
@@ -90,4 +90,26 @@ test "packs are drawn over their coils' numbers, and an arrow joins the two coil
 
 fn nearest(numbers: [F64], x: F64) -> Int {
   ((x - numbers[0]) / (numbers[1] - numbers[0])).round().to_int_clamped(-9, 9) + 1
+}
+
+fn lines(tab: BrowserTab) -> List<Text> { tab.texts(css(".lines li")) }
+
+test "after a wait, she's told to slide the shelf out again" {
+  tab = at_door()
+  press(tab, "Open the door")
+  do_steps(tab, 1)
+  wait(90s)
+  press(tab, "The door is shut")
+  step_2: List<Text> = [
+    "Slide shelf A out.",
+    "Load 4 dated Fri 5 Mar into coils 3–6, behind the Thu 4 Mar pack.",
+  ]
+  expect lines(tab) == step_2
+  wait(61s)
+  record(tab, "4.0")
+  press(tab, "Open the door")
+  tab.reload()
+  expect lines(tab) == step_2
+  do_steps(tab, 1)
+  expect step_number(tab) == "3 of 19" and not lines(tab).has("Slide shelf A out.")
 }
