@@ -113,3 +113,26 @@ test "after a wait, she's told to slide the shelf out again" {
   do_steps(tab, 1)
   expect step_number(tab) == "3 of 19" and not lines(tab).has("Slide shelf A out.")
 }
+
+test "wherever she reopens the door, she's told to slide a shelf out just when it's in" {
+  (tab, first_pause) = (at_door(), each(0, 1))
+  press(tab, "Open the door")
+  var shelf_out = ""
+  for done in 0..19 {
+    if done % 2 == first_pause {
+      for button in ["Shut it early", "Open the door"] { press(tab, button) }
+      shelf_out = ""
+    }
+
+    if done % 3 == 2 {
+      for button in ["Back", "Next"] { press(tab, button) }
+    }
+
+    shelf = tab.texts(css(".slot.lit > text"))[0].first_bytes(1)
+    slide_out = "Slide shelf {shelf} out."
+    shown = lines(tab)
+    expect (shown[0] == slide_out) == (shelf_out != shelf) and not shown[1..].has(slide_out)
+    shelf_out = if shown.has("Slide shelf {shelf} back in.") { "" } else { shelf }
+    do_steps(tab, 1)
+  }
+}
