@@ -160,7 +160,12 @@ pub fn Logbook.replan(edit self) {
 
 // A limit can't be raised to suit a reading that has already been taken.
 pub fn Logbook.set_limits(edit self, limits: Limits, now: Moment) {
-  claim if old @is_under_way() { identical(self, old self) } else { @limits == limits and not @has_lost_limits }
+  claim if old @is_under_way() {
+    identical(self, old self)
+  } else {
+    @limits == limits and not @has_lost_limits
+  }
+
   claim if @visit is some(visit) { identical(@visit, old @visit) or visit.door.clock == now }
 
   if @is_under_way() { return }

@@ -64,7 +64,7 @@ pub view StepCard(visit: Visit, index: Int) {
       <Cutaway key={index} spiral={step.spiral} packs={scenes.during(step.task, refill)}/>
     </div>
     <ul class="lines">
-      if @steps.get(index - 1)?.spiral.shelf != shelf {
+      if index == visit.first_step_of_opening() or @steps.get(index - 1)?.spiral.shelf != shelf {
         <li class="muted">
           <Icon name={icons.arrow_left_from_line}/>"Slide shelf {shelf.label} out."
         </li>

@@ -27,6 +27,8 @@ pub type Visit {
   pub readonly door: Door,
   // How many steps she has done.
   pub readonly done: Int = 0,
+  // How many she had done when she last opened the door.
+  pub readonly done_at_opening: Int = 0,
   // The step that she's looking at. One past the last is the closing check.
   pub readonly showing: Int = 0,
   pub readonly ending: Ending? = none,
@@ -60,6 +62,11 @@ pub fn Visit.has_begun(self) -> Bool { not @door.log.is_empty() }
 
 // The plan only makes sure that food lasts until the return day.
 pub fn Visit.has_lapsed(self, today: Day) -> Bool { today > @return_day }
+
+// The door only shuts with every shelf in, so this is the step that finds them so.
+pub fn Visit.first_step_of_opening(self) -> Int {
+  if @door.is_open { @done_at_opening } else { @done }
+}
 
 // She may read ahead while the door is shut. While it's open, only doing a step gets her past it.
 pub fn Visit.can_go_forward(self) -> Bool {
@@ -197,6 +204,7 @@ fn Visit.finish_step(edit self) {
 fn Visit.open_door(edit self) {
   proved require @ending is none
 
+  if @door.phase() == :ready { @done_at_opening = @done }
   @door.open()
   @showing = min(@showing, @done)
 }

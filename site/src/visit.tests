@@ -65,3 +65,8 @@ test "the timer agrees with a stopwatch, and the visit can be saved, whatever sh
 
   expect json.try_decode<Visit>(json.encode(visit)) == visit
 }
+
+test "a second tab's press on Open the door doesn't count as reopening it" {
+  expect after([:open_door, :finish_step, :open_door]).first_step_of_opening() == 0
+  expect after([:open_door, :finish_step, :shut_door, :open_door]).first_step_of_opening() == 1
+}
