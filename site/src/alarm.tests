@@ -1,5 +1,5 @@
 import test_tabs { wait }
-import ./driver { at_door, door_bar, press }
+import ./driver { at_door, do_steps, door_bar, press, record }
 
 with test_tabs
 
@@ -15,4 +15,22 @@ test "after a reload with the door open, she can see that the beeps are off, and
   tab.click(beeps)
   wait(5500ms)
   expect tab.is_checked(beeps) and door_bar(tab) == ["0:05", "Open", "1:25 left"]
+}
+
+test "the switch shows at each turn of a visit, with the door open or shut" {
+  tab = at_door()
+  always(
+    () => tab.is_visible(beeps),
+    () => {
+      press(tab, "Open the door")
+      wait(90s)
+      press(tab, "The door is shut")
+      wait(61s)
+      record(tab, "4")
+      press(tab, "Open the door")
+      do_steps(tab, 19)
+      press(tab, "The door is shut")
+      record(tab, "4")
+    },
+  )
 }
