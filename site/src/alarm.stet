@@ -41,10 +41,8 @@ pub view Alarm(door: Door) {
     if @phase == :check_due { beep(520.0, 3) }
   }
 
-  if not door.is_open {
-    <label>
-      <input type="checkbox" role="switch" checked={@is_on} on.change={switch_sound(checked)}/>
-      "Beep when time is running out"
-    </label>
-  }
+  <label>
+    <input type="checkbox" role="switch" checked={@is_on} on.change={switch_sound(checked)}/>
+    "Beep when time is running out"
+  </label>
 }
