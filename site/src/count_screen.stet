@@ -3,7 +3,7 @@ import ./correction_dialog { CorrectionDialog }
 import ./cutaway { Cutaway }
 import ./guide
 import ./machine { Spiral }
-import ./parts { Actions, Heading, MainButton, ShelfTabs, SpiralName }
+import ./parts { Actions, Heading, MainButton, NoSalesNote, ShelfTabs, SpiralName }
 import ./refill { pack_count }
 import ./scenes
 import ./store
@@ -18,6 +18,7 @@ pub view CountScreen() {
   <Heading title="Count what's left, through the glass">
     "Keep the door shut. Spirals sell from the front, so a count tells us which dates remain."
   </Heading>
+  <NoSalesNote/>
   <ShelfTabs
     shelf={guide.shelf}
     ticked={store.book.prep.counted}

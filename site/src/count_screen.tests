@@ -27,3 +27,7 @@ test "a double tap confirms only one shelf" {
   tab.double_click("Shelf A is right")
   expect tab.is_visible("Shelf B is right")
 }
+
+test "she's told that nothing may be sold after the count" {
+  expect open_tab("/").is_visible("Nothing may be sold between the count and the end of the visit.")
+}

@@ -3,7 +3,7 @@ import icons { Icon }
 import ./door { Door, minutes_a_reading_lasts }
 import ./labels
 import ./limits { Celsius }
-import ./parts { Heading, MainButton }
+import ./parts { Heading, MainButton, NoSalesNote }
 import ./store
 
 // Its button is well away from Done, which she may be about to press when this appears.
@@ -49,6 +49,7 @@ pub view WaitScreen(door: Door, length: Int) {
       <Heading title="Keep the door shut">
         "The machine is getting its cold back. You'll check the temperature when the wait is over."
       </Heading>
+      <NoSalesNote/>
       if door.reading is some(celsius) {
         <p class="alert danger">
           "{labels.celsius(celsius)} is above the limit of {labels.celsius(door.limits.warmest)}."

@@ -67,3 +67,9 @@ test "a dialog closes when the allowance runs out, with the beeps on" {
   wait(91s)
   expect tab.count(css("dialog")) == 0
 }
+
+test "she's told that nothing may be sold during a wait" {
+  tab = overdue()
+  tab.click("The door is shut")
+  expect tab.is_visible("Nothing may be sold between the count and the end of the visit.")
+}

@@ -9,6 +9,8 @@ h3 { display: flex; align-items: center; gap: 0.5rem; font-size: 1rem }
 dt { color: var(--muted-foreground); font-size: 0.9rem }
 dd { margin: 0; font-size: clamp(1.3rem, 4vw, 1.7rem); font-weight: 700; line-height: 1.2 }
 
+.no-sales { margin: 0; font-weight: 700 }
+
 .actions {
   position: sticky;
   bottom: 0;

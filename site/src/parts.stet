@@ -50,6 +50,11 @@ pub view LongLifeWarning(days: Int) {
   }
 }
 
+// A sale would move every pack in its spiral, and the page has no way to know of one.
+pub view NoSalesNote() {
+  <p class="no-sales">"Nothing may be sold between the count and the end of the visit."</p>
+}
+
 // The screen's main buttons, which stay in reach of her thumb.
 pub view Actions(children: view()) {
   <footer class="actions">children()</footer>
