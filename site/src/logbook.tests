@@ -74,3 +74,17 @@ test "a visit that the first release left under way is read as it was" {
   for second in 1..=3 { book.apply(:finish_step, Moment.from_seconds(second), 100) }
   expect json.decode_saved<Logbook>(first_release) == book
 }
+
+// The screens don't offer this, but a frozen tab may still show the last visit's End the visit.
+test "ending the next visit before it has begun doesn't swap a long wait for a short one" {
+  var book = started()
+  for move in [Move.open_door, :shut_door, :abandon("Too warm")] { book.apply(move, now, 100) }
+  book.set_limits(Limits { wait: 10 }, now)
+  for _ in 0..2 {
+    book.next_visit()
+    book.prepare(prep => prep = ready_prep())
+    book.start_visit(now)
+    expect book.visit?.door.wait_left == 60_000
+    book.apply(:abandon("Too warm"), now, 100)
+  }
+}
