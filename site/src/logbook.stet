@@ -236,6 +236,7 @@ pub fn Logbook.apply(edit self, move: Move, now: Moment, today: Day) {
     @visit is some(after)
       and not after.door.is_open
       and after.door.needs_check == not (has_waited and is_cold)
+      and (has_waited or after.ending is none)
   }
 
   // When a visit ends, the next one's last load is what it left, coil by coil, and has to be
