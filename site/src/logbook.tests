@@ -55,8 +55,9 @@ test "only the latest 50 visits are kept" {
   var book = Logbook(100)
   for number in 1..=51 {
     book.prepare(prep => prep = ready_prep())
-    book.start_visit(now)
-    book.apply(:abandon("Visit {number}"), now, 100)
+    after_the_wait = now + 1m * number
+    book.start_visit(after_the_wait)
+    book.apply(:abandon("Visit {number}"), after_the_wait, 100)
     book.next_visit()
   }
 

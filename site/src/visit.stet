@@ -77,6 +77,10 @@ pub fn Visit.can_sign_off(self) -> Bool {
   @is_all_done() and @door.has_fresh_reading() and not @door.needs_check
 }
 
+// Ending during a wait that the last visit left would swap that for this one's, which may be
+// shorter.
+fn Visit.can_abandon(self) -> Bool { not @door.is_open and (@has_begun() or @door.wait_left == 0) }
+
 // A clock that has gone back counts as no time.
 pub spec fn ms_between(from: Moment, to: Moment) -> Int { max((to - from).ms(), 0) }
 
@@ -186,7 +190,7 @@ pub fn Visit.apply(edit self, move: Move, now: Moment) {
     :shut_door => @door.shut()
     :record(celsius) => @door.record(celsius)
     :sign_off(driver) => if @can_sign_off() { @ending = :signed(driver) }
-    :abandon(reason) => if not @door.is_open { @ending = :abandoned(reason) }
+    :abandon(reason) => if @can_abandon() { @ending = :abandoned(reason) }
   }
 }
 
