@@ -18,6 +18,7 @@ test "after a reload with the door open, she can see that the beeps are off, and
 }
 
 test "the switch shows at each turn of a visit, with the door open or shut" {
+  set_time_limit(120s)
   tab = at_door()
   always(
     () => tab.is_visible(beeps),

@@ -18,7 +18,12 @@ live saved =
   storage.slot("logbook", Logbook(@today), area: :unsent, on.outside_change: read_clock())
 
 live is_lost = @saved.is_unreadable and @saved.found is none
-pub live book = if @is_lost { Logbook.replacing_lost(@today) } else { caught_up(@saved.value, @today) }
+
+pub live book = if @is_lost {
+  Logbook.replacing_lost(@today)
+} else {
+  caught_up(@saved.value, @today)
+}
 
 // The saved timer only moves when she does something, so this one is brought up to the present.
 pub live current_visit = @book.visit.map(saved_visit => saved_visit.after(:tick, @now))
@@ -28,7 +33,8 @@ fn caught_up(take logbook: Logbook, day: Day) -> Logbook {
   logbook
 }
 
-// Every save goes through here. Left to itself, the slot would put a first-time logbook in place of a lost one.
+// Every save goes through here. Left to itself, the slot would put a first-time logbook in place of
+// a lost one.
 fn save(make_change: pure fn(edit Logbook)) {
   if @saved.found is none { @saved.read_again() }  // A frozen tab may have missed a save.
   if @is_lost { @saved.set(@book) }

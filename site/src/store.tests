@@ -124,3 +124,28 @@ test "the wait after an unsigned visit runs on when the clock is set back" {
   pass(5s)
   expect wait_left(tab) == "0:45"
 }
+
+test "a clock that's set back while she prepares costs her no more than a whole wait" {
+  tab = open_for_40_seconds()
+  press(tab, "Shut it early")
+  end_unsigned(tab)
+  press(tab, "Start the next visit")
+  DeviceClock.set_back(1h)
+  driver.prepare(tab)
+  pass(5s)
+  expect wait_left(tab) == "0:55"
+}
+
+test "setting the clock back doesn't keep a closing reading fresh" {
+  tab = driver.at_closing()
+  driver.record(tab, "4")
+  pass(9m)
+  DeviceClock.set_back(1h)
+  pass(1m)
+  expect heading(tab) == "Sign off the visit"
+
+  // She presses before the page has seen that the ten minutes are up.
+  DeviceClock.run(1ms)
+  driver.sign(tab)
+  expect heading(tab) == "Take the closing temperature"
+}
