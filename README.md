@@ -40,14 +40,16 @@ These add to the brief in SPEC.md.
 These are **proved**, for every input:
 
 - No planned spiral has a later date ahead of an earlier one, a pack dated before the return day, or more than six packs. Each old pack is kept just once if it will last, and pulled just once if it won't. (`refill.stet`)
-- A visit starts if and only if its counts, return day, van stock and trays are all confirmed, and its plan is for those. It takes what's left to be the back of the last load. It loads no more packs of a date than the van's batches have, takes the earliest that last, and leaves a coil empty only when those have run out. Changing an entry takes back the confirmations that depended on it. A new day keeps her counts, and keeps the van stock unless it's unconfirmed and all the same as the sample. (`prep.stet`, `logbook.stet`)
+- A visit starts if and only if its counts, return day, van stock and trays are all confirmed, and the limits aren't lost. Its plan is for those entries. It takes what's left to be the back of the last load. It loads no more packs of a date than the van's batches have, takes the earliest that last, and leaves a coil empty only when those have run out. Changing an entry takes back the confirmations that depended on it. A new day keeps her counts, and keeps the van stock unless it's unconfirmed and all the same as the sample. (`prep.stet`, `logbook.stet`)
 - Each spiral that has packs to pull or move gets one step for that, and then one to load it if it has new packs. (`steps.stet`)
 - At each move, the door timer gains exactly the time for which the door has stood open since the last, and all of that comes off the allowance. Only opening or shutting the door starts or stops it, so going back a step doesn't, and a visit can't end with the door open. (`visit.stet`, `logbook.stet`)
 - From when the door is first opened or a reading is taken until the visit ends, no method of the logbook drops the visit, winds its timer back, or changes its plan or limits. (`logbook.stet`)
 - A step can be marked done only with the door open and some allowance left. Within a visit, a door that's shut with its allowance spent can't be opened until a whole wait has passed and a reading is within the limit. A warm reading starts another wait. (`visit.stet`, `door.stet`)
-- A visit can be signed off if and only if its return day hasn't passed, every step is done, the door is shut, and the latest reading is within the limit and was taken since the door was last open. Its limits are the ones last saved. (`visit.stet`, `door.stet`, `logbook.stet`)
+- After an unsigned visit, the next starts with a check due and the rest of the ended visit's wait, however often it's planned again. Its door can't be opened until that wait has passed and a reading is within its limit. After a signed visit, it starts with neither. (`logbook.stet`)
+- A visit can be signed off if and only if its return day hasn't passed, every step is done, the door is shut, and the latest reading is within the limit, at most ten minutes old, and taken since the door was last open. Its limits are the ones last saved. (`visit.stet`, `door.stet`, `logbook.stet`)
 - No step can be marked done, and no visit signed off, if its plan keeps or loads a pack dated before today. (`logbook.stet`)
 - When a visit ends, even part way, the next one's last load is what the steps marked done have left, coil by coil. After a signed visit, that's in date order, has no gaps, and lasts until the return day. (`visit.stet`, `logbook.stet`)
+- A logbook that replaces a lost one has no visit until its limits are saved. Noticing the loss is only tested. (`logbook.stet`)
 - Only saving the limits changes them. A record is dropped only when it's the oldest of 50 and another is added. (`logbook.stet`)
 
 **The proofs stop** at the logbook, and are about calls that return. They take the days, times, moves and entries that they're given, and don't cover the screens, or `store.stet`, which passes those on. Time that the clock has gone back counts as none.
@@ -56,13 +58,17 @@ These are **only tested**:
 
 - That doing what the steps' words say gives the planned spiral. A model driver reads them and obeys. She also works a model machine through sales and several visits that end at any step, and its coils are compared with the logbook's. (`instructions.tests`, `rounds.tests`)
 - That the page tells the logbook the right time, and notices a clock that's set back, whether it's open, suspended, closed or in two tabs. (`store.tests`)
-- That a logbook saved by the first release is read as it was.
+- That the page notices a save that it can't read, whenever the damage is done, and warns until the limits are saved. (`lost_limits.tests`)
+- That a logbook saved by the first release is read as it was, and that a record already signed on an old reading stands.
+- That an unreadable van entry stops her, and that a step slides its shelf out just when it's in. (`van_screen.tests`, `step_screen.tests`)
 - A record's door log, and its counts of packs pulled and loaded.
 - All that the page draws and its buttons do, including reloads, two tabs at once, double taps, bad entries and what a printout holds.
 
-A saved logbook is **checked as it's read** against the claims on its types, such as a plan's order and a signature's reading. That doesn't check again that its plan is the one for its counts and van stock, or that its visit has the saved limits. One that can't be read gives way to the sample machine and limits, with a warning. The first release can't read one that records an empty coil, which matters for a rollback.
+A saved logbook is **checked as it's read** against the claims on its types, such as a plan's order and a signature's reading. That doesn't check again that its plan is the one for its counts and van stock, or that its visit has the saved limits. One that can't be read gives way to the sample machine and limits, with a warning. Its records are lost, and with them any wait or check that was due.
 
-No test listens to the beeps. Their switch is off after a reload, and shows only while the door is shut. The page has no sensors, so it believes what it's told about the door, the labels and the temperature. It takes a clock that's set forward for time that has passed. If the clock is set back while the page is closed or the device is asleep, the timer goes on from what it showed when the page was left, and may miss the time in between.
+A visit that an earlier release planned after an unsigned one gets the wait and the check, unless she had already begun it. Limits that such a release replaced and then saved over count as saved. A rollback would forget that limits are lost, and the first release can't read a logbook that records an empty coil.
+
+No test listens to the beeps. Past its return day, a visit has no beeps or switch. The page has no sensors, so it believes what it's told about the door, the labels and the temperature. If the clock is set back while the page is closed or the device is asleep, the timer goes on from what it showed when the page was left, and may miss the time in between. So may a reading's age. If it's set back after an unsigned visit, a plan that's confirmed later may get up to the whole wait again.
 
 ## Where the brief was silent
 
@@ -73,10 +79,10 @@ No test listens to the beeps. Their switch is off after a reload, and shows only
 - Such a visit can leave gaps in a spiral. They're recorded coil by coil, and come forward as packs are sold. A count can't show a turn that sold nothing, so you're asked to check that spiral's coils, and *Edit dates* can correct them.
 - After midnight, a plan that wasn't begun keeps its entries, but has to be confirmed again. Only a sample delivery that she hasn't touched gets new dates.
 - A visit that's still under way on its return day shows a warning. After that day, it can only be ended as not signed off.
-- A use-by date that's entered for over three weeks away is questioned, but allowed. An entry in the van that can't be read is dropped with a notice, and the earlier one stands.
+- A use-by date that's entered for over three weeks away is questioned, but allowed. An entry in the van that can't be read isn't saved. If she leaves the screen, the earlier one comes back, and has to be confirmed again.
 
 ## The code
 
-In site/src, the rules have no vars or views: `refill`, `steps`, `instructions`, `door`, `visit`, `prep` and `logbook`. `store` saves the logbook and tells it the time, which it gets from the port in `device_clock`. Each screen has a file of its own.
+In site/src, the rules have no vars or views: `refill`, `steps`, `instructions`, `door`, `visit`, `prep`, `slips` and `logbook`. `store` saves the logbook and tells it the time, which it gets from the port in `device_clock`. Each screen has a file of its own.
 
 It uses Stet's look, icons, dialogs, tabs and data table. It leaves out extra/sortable, since the order of packs is never the driver's choice, and extra/zoomable, since each drawing fits a phone. It has no toasts, because a warning has to stay until it's dealt with, and no tooltips or shortcuts, because it's worked with one thumb.
