@@ -11,7 +11,7 @@ A timed, step-by-step guide to refilling a chilled vending machine in date order
 
 These add to the brief in SPEC.md.
 
-- **After a visit that ends unsigned, the door stays shut** until a whole wait has passed and a reading is within the limit. That wait is as long as the ended visit's, and runs from its ending, even while she prepares or the page is closed. The reading is judged by the new visit's limit and goes on its record, and a warm one starts another wait. She can replan until she takes it. Replanning, saving the limits, resetting the sample, reloading or a new day never lifts the check.
+- **After a visit that ends unsigned, that machine's door stays shut** until a whole wait has passed and a reading is within the limit. That wait is as long as the ended visit's, and runs from its ending, even while she prepares or the page is closed. The reading is judged by the new visit's limit and goes on its record, and a warm one starts another wait. She can replan until she takes it. Replanning, saving the limits, resetting the sample, reloading, visits elsewhere or a new day never lifts the check.
 - **A closing reading is good for ten minutes,** and exactly ten passes. After that she's told why and asked for it again, with no wait first. Records that are already signed stand.
 - **No visit starts on sample limits that replaced lost ones.** After an unreadable save, the warning stays until someone saves the limits, even unchanged.
 - **The van can't be confirmed** while a count or a date is empty or can't be read. She's shown the field.
@@ -22,7 +22,27 @@ These add to the brief in SPEC.md.
 - There's no lower limit, so a reading of -9 °C passes.
 - A clock that's set forward is believed. It ends a wait, though the temperature check is still due.
 - Anyone may change the limits between visits. Each record shows the ones that it ran by.
-- For now, the van goes back to the sample when a visit ends, even part way.
+
+### The route and the van
+
+These must always hold:
+
+- **No pack is loaded twice or lost.** Apart from her edits and resets, a van that has been confirmed changes only by losing exactly the packs loaded, once.
+- **Nothing done at one machine changes another's** load, fill levels, due day, wait or check.
+- **Every rule about dates, the door and signing holds at every machine.**
+
+And these are the rest:
+
+- The route has 1 to 20 machines, with one layout and one set of limits. A name has 1 to 40 characters once trimmed, and is unique whatever its capitals. An added machine is empty. Removing one asks first, and if it was the chosen one, the first listed is chosen.
+- A machine is due on its last visit's return day, if that visit was signed. The list has those not signed off, then those never visited, then the rest by due day. Ties go by name, ignoring capitals.
+- Each machine keeps its own load, counts, return day and fill levels, and its own wait and check. Choosing another takes back the confirmations and any plan that she hasn't begun.
+- From the first opening or reading until the visit ends, no tab can change the route, the chosen machine, the van or the fill levels.
+- There's one van, confirmed at every visit. Editing it, even from Route, takes back its confirmation and any plan that she hasn't begun.
+- When a visit ends, signed or not, the packs in the load steps marked done come off the van, from the first batch listed of their food and date. A batch that this empties disappears. Pulled packs never go in.
+- Once confirmed or edited, the van isn't a sample, and no new day changes its dates. An expired batch stays, so marked, until she removes it.
+- New packs bring a spiral up to its fill level, from 0 to 6, and no further. Good packs are never pulled to meet it. Changing it takes back that shelf's tray. *Short* is the packs missing from the levels.
+- Records has the route's last 200 visits, each under the name that its machine had then, even once that's removed. A machine's load, due day and check outlive its records.
+- *Reset the sample* replaces only the van, and the chosen machine's load, counts and return day.
 
 ## Using it
 
