@@ -1,6 +1,6 @@
 .spiral {
   display: grid;
-  grid-template: "about drawing" "counter drawing" / 1fr minmax(0, 32rem);
+  grid-template: "about about drawing" "counter level drawing" / auto 1fr minmax(0, 32rem);
   gap: 0.5rem 1rem;
   align-items: center;
   padding: 0.5rem 0.5rem 0.5rem 1rem;
@@ -11,9 +11,12 @@
 
 .counter { grid-area: counter; display: flex; align-items: center }
 .counter button { width: 2.75rem; height: 2.75rem; padding: 0; touch-action: manipulation }
+.level { grid-area: level; display: flex; align-items: center; gap: 0.5rem; margin: 0; white-space: nowrap }
+.level select { width: 4rem; height: 2.75rem }
 output { width: 4rem; text-align: center }
 output b { font-size: 1.5rem }
 
 @media (max-width: 48rem) {
-  .spiral { grid-template: "about counter" "drawing drawing" / 1fr auto; gap: 0.5rem; padding: 0.5rem }
+  .spiral { grid-template: "about counter" "about level" "drawing drawing" / 1fr auto; gap: 0.5rem; padding: 0.5rem }
+  .level { justify-self: end }
 }

@@ -4,7 +4,7 @@ import ./cutaway { Cutaway }
 import ./guide
 import ./machine { Spiral }
 import ./parts { Actions, Heading, MainButton, NoSalesNote, ShelfTabs, SpiralName }
-import ./refill { pack_count }
+import ./refill { Level, coils, pack_count }
 import ./scenes
 import ./store
 
@@ -43,6 +43,11 @@ view SpiralCount(spiral: Spiral) {
     store.prepare(prep => prep.set_left(counted, prep.stock(counted).left + packs))
   }
 
+  fn fill_to(packs: Int) {
+    (filled, level) = (spiral, Level(packs))
+    store.prepare(prep => prep.set_level(filled, level))
+  }
+
   <article class="panel spiral">
     <div class="about">
       <SpiralName spiral={spiral}/>
@@ -76,6 +81,16 @@ view SpiralCount(spiral: Spiral) {
         <Icon name={icons.plus}/>
       </button>
     </div>
+    <label class="level">
+      "Fill to"
+      <select
+        aria-label="Fill to in {spiral.label}"
+        value={Int(@stock.level)}
+        on.change={fill_to(value)}
+      >
+        for level in 0..=coils { <option value={level}>"{level}"</option> }
+      </select>
+    </label>
     <div class="drawing">
       <Cutaway spiral={spiral} packs={scenes.standing(@stock.found(), turns: @stock.turns())}/>
     </div>

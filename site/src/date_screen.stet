@@ -85,6 +85,6 @@ view Forecast(day: Day) {
     <Figure label="To pull" value="{@sums.pulled}"/>
     <Figure label="To keep" value="{@sums.kept}"/>
     <Figure label="To load" value="{@sums.loaded}"/>
-    <Figure label="Empty coils" value="{@sums.empty}"/>
+    <Figure label="Short" value="{@sums.short}"/>
   </Figures>
 }

@@ -12,7 +12,7 @@ test "each day shows what it would cost, and picking one shows its plan" {
   tab.click(css(".day", showing: "Thu 4 Mar"))
   expect tab.value("Next visit date") == "2027-03-04"
   expect tab.is_visible("Back on Thu 4 Mar, in 3 days")
-  expect figures(tab) == ["To pull 10", "To keep 29", "To load 41", "Empty coils 2"]
+  expect figures(tab) == ["To pull 10", "To keep 29", "To load 41", "Short 2"]
 }
 
 test "today, the past and a blank date are refused, even after a good one" {

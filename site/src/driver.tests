@@ -76,6 +76,15 @@ pub fn sign(tab: BrowserTab) {
   tab.click("Sign the record")
 }
 
+// From the first step, with the door still shut.
+pub fn load_and_sign(tab: BrowserTab) {
+  press(tab, "Open the door")
+  while tab.is_visible("Done") { do_steps(tab, 1) }
+  press(tab, "The door is shut")
+  record(tab, "4.0")
+  sign(tab)
+}
+
 pub fn end_unsigned(tab: BrowserTab) {
   tab.click("Can't finish this visit?")
   tab.type("What went wrong?", "Too warm")

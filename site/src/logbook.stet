@@ -63,6 +63,9 @@ pub type Logbook {
   claim every pub method except [prepare, catch_up, apply, reset_sample] {
     identical(@prep, old @prep)
   }
+  claim every pub method except [prepare] {
+    every place, stock in @prep.stocks { stock.level == (old @prep).stocks[place].level }
+  }
 
 // Until a visit ends, its plan is the one for the counts, van stock and return day that she
 // confirmed, and its limits are the operator's.
@@ -286,7 +289,7 @@ pub fn Logbook.apply(edit self, move: Move, now: Moment, today: Day) {
   if visit.ending is none { return }
 
   outcomes = visit.outcomes()
-  @prep = Prep(visit.day, spiral => outcomes[Int(spiral)].row)
+  @prep = @prep.after_visit(spiral => outcomes[Int(spiral)].row)
   @history.insert(0, visit)
   @history.truncate(visits_kept)
 }
@@ -340,5 +343,5 @@ pub fn Logbook.reset_sample(edit self) {
 
   if @is_under_way() { return }
   @visit = none
-  @prep = Prep.of_sample(@prep.day)
+  @prep = @prep.reset()
 }

@@ -2,12 +2,12 @@
 // confirmation that depended on it.
 import json { Json }
 import ./machine { Shelf, Spiral, spiral_count }
-import ./refill { Day, Refill, Row, coils, count_new, lasts, pack_count }
+import ./refill { Day, Level, Refill, Row, coils, count_new, lasts, pack_count }
 import ./sample { Batch }
 import ./steps { Plan }
 
 // What's known about one spiral, and the van's stock of its food.
-pub data Stock is Json { last_load: Row, left: Int, van: List<Batch> }
+pub data Stock is Json { last_load: Row, left: Int, van: List<Batch>, level: Level = coils }
   where 0 <= left <= pack_count(last_load)
 
 // A spiral sells from the front, so what's left is the back of its last load.
@@ -43,12 +43,14 @@ pub spec fn Stock.good_in_van(self, return_day: Day) -> Int {
 }
 
 // The refill starts from what she counted. It loads no more of a date than the van's batches have,
-// takes the earliest that last, and leaves a coil empty only when those have run out.
+// takes the earliest that last, and stops at the level, or short of it when those have run out.
 pub spec fn is_planned_from(refill: Refill, stock: Stock, return_day: Day) -> Bool {
   good_found = refill.found.count(held => held is some(day) and day >= return_day)
   refill.found == stock.found()
     and refill.return_day == return_day
-    and refill.packs.size == min(coils, good_found + stock.good_in_van(return_day))
+    and refill.level == stock.level
+    and refill.packs.size
+      == max(good_found, min(stock.level, good_found + stock.good_in_van(return_day)))
     and (every day: Day { count_new(refill.packs, day) <= stock.in_van(day) })
     and every pack in refill.packs {
       every day: Day {
@@ -65,7 +67,7 @@ fn Stock.plan_for(self, return_day: Day) -> Refill {
   packs = @van.flat_map(batch => List.filled(batch.count, batch.use_by))
   prove every day: Day { packs.count(other => other == day) == @in_van(day) }
   prove packs.count(day => day >= return_day) == @good_in_van(return_day)
-  Refill(@found(), packs, return_day)
+  Refill(@found(), packs, return_day, level: @level)
 }
 
 pub type Prep {
@@ -101,12 +103,16 @@ pub type Prep {
       stock.last_load == (old @stocks)[place].last_load and stock.left == (old @stocks)[place].left
     }
   }
+  claim every pub method except [set_level] {
+    every place, stock in @stocks { stock.level == (old @stocks)[place].level }
+  }
 
 pub spec fn is_as_confirmed(before: Prep, after: Prep, spiral: Spiral) -> Bool {
   (was, now) = (before.stocks[Int(spiral)], after.stocks[Int(spiral)])
   same_count = after.day == before.day and now.last_load == was.last_load and now.left == was.left
   same_van = after.day == before.day and now.van == was.van
-  same_plan = same_count and same_van and after.return_day == before.return_day
+  same_plan =
+    same_count and same_van and after.return_day == before.return_day and now.level == was.level
   (same_count or not after.counted.has(spiral.shelf))
     and (same_van or not after.is_van_checked)
     and (same_plan or not after.laid_out.has(spiral.shelf))
@@ -114,22 +120,44 @@ pub spec fn is_as_confirmed(before: Prep, after: Prep, spiral: Spiral) -> Bool {
 
 pub Prep is Json
 
-pub fn Prep.new(today: Day, load_of: fn(Spiral) -> Row) -> Prep {
-  claim every spiral: Spiral { result.stocks[Int(spiral)].last_load == load_of(spiral) }
+pub fn Prep.of_sample(today: Day) -> Prep {
   claim result.day == today and result.counted.is_empty() and not result.is_van_checked
 
-  stocks = Spiral.all.map(spiral => {
-    last_load = load_of(spiral)
-    Stock { left: pack_count(last_load), last_load, van: sample.delivery(spiral, today) }
+  stocks = Spiral.all.map(spiral => Stock {
+    last_load: sample.last_load(spiral, today),
+    left: sample.left(spiral),
+    van: sample.delivery(spiral, today),
   })
 
   Prep { day: today, stocks }
 }
 
-pub fn Prep.of_sample(today: Day) -> Prep {
-  var prep = Prep(today, spiral => sample.last_load(spiral, today))
-  for spiral in Spiral.all { prep.set_left(spiral, sample.left(spiral)) }
-  prep
+// The sample again, but with her fill levels.
+pub fn Prep.reset(self) -> Prep {
+  claim every place, stock in result.stocks { stock.level == @stocks[place].level }
+
+  fresh = Prep.of_sample(@day)
+  stocks = Spiral.all.map(spiral => Stock { ..fresh.stock(spiral), level: @stock(spiral).level })
+  Prep { day: @day, stocks }
+}
+
+// What she starts from once a visit has ended.
+pub fn Prep.after_visit(self, load_of: fn(Spiral) -> Row) -> Prep {
+  claim every spiral: Spiral { result.stocks[Int(spiral)].last_load == load_of(spiral) }
+  claim every place, stock in result.stocks { stock.level == @stocks[place].level }
+  claim result.day == @day and result.counted.is_empty() and not result.is_van_checked
+
+  stocks = Spiral.all.map(spiral => {
+    last_load = load_of(spiral)
+    Stock {
+      ..@stock(spiral),
+      left: pack_count(last_load),
+      last_load,
+      van: sample.delivery(spiral, @day),
+    }
+  })
+
+  Prep { day: @day, stocks }
 }
 
 pub fn Prep.stock(self, spiral: Spiral) -> read Stock { @stocks[Int(spiral)] }
@@ -158,6 +186,16 @@ pub fn Prep.correct(edit self, spiral: Spiral, found: Row) {
 
   @stocks[Int(spiral)] = Stock { ..@stock(spiral), last_load: found, left: pack_count(found) }
   @recount(spiral.shelf)
+}
+
+pub fn Prep.set_level(edit self, spiral: Spiral, level: Level) {
+  spec was = old @stocks[Int(spiral)]
+  claim @stocks == (old @stocks).with_item_at(Int(spiral), Stock { ..was, level })
+  claim @counted == old @counted and @is_van_checked == old @is_van_checked
+
+  if level == @stock(spiral).level { return }
+  @stocks[Int(spiral)].level = level
+  @laid_out.retain(shelf => shelf != spiral.shelf)
 }
 
 fn Prep.recount(edit self, shelf: Shelf) {

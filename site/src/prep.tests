@@ -22,7 +22,7 @@ test "gaps come forward with the packs, and aren't counted as packs" {
 
 test "the sample's plan for three days adds up as it does by hand" {
   expect totals(Prep.of_sample(100).plan_for(103))
-    == Totals { pulled: 10, kept: 29, loaded: 41, empty: 2 }
+    == Totals { pulled: 10, kept: 29, loaded: 41, short: 2 }
 }
 
 test "a change takes back just the confirmations that depended on it" {

@@ -4,6 +4,9 @@ import time
 
 pub const coils = 6
 
+// How many packs new stock brings a spiral up to.
+pub type Level = Int where 0 <= it <= coils
+
 // A calendar day, counted from the start of 1970.
 pub type Day = time.DayNumber
 
@@ -24,8 +27,11 @@ pub type Refill {
   pub readonly found: Row,
   pub readonly return_day: Day,
   pub readonly packs: List<Pack>,
+  pub readonly level: Level = coils,
 }
   claim @packs.size <= coils
+  // New packs never take a spiral past its level.
+  claim @packs.size <= @level or every pack in @packs { pack.from is not none }
   // No later date is ahead of an earlier one.
   // allow(slow-guard): A spiral has six coils.
   claim every behind in 0..@packs.size {
@@ -52,16 +58,16 @@ pub spec fn count_new(packs: [Pack], day: Day) -> Int {
   packs.count(pack => pack.from is none and pack.use_by == day)
 }
 
-// Keeps all that lasts, and fills the other coils with the earliest of the stock that lasts.
+// Keeps all that lasts, and fills up to the level with the earliest of the stock that lasts.
 // Neither list has to be in order.
-pub fn Refill.new(found: Row, stock: [Day], return_day: Day) -> Refill {
+pub fn Refill.new(found: Row, stock: [Day], return_day: Day, level: Level = coils) -> Refill {
   spec good_found = found.count(held => held is some(day) and day >= return_day)
   spec good_stock = stock.count(day => day >= return_day)
-  claim result.found == found and result.return_day == return_day
+  claim result.found == found and result.return_day == return_day and result.level == level
 
-  // No good food is thrown away, and no coil stays empty while there's good stock for it.
+  // No good food is thrown away, and the spiral isn't left short while there's good stock for it.
   claim result.packs.count(pack => pack.from is not none) == good_found
-  claim result.packs.size == min(coils, good_found + good_stock)
+  claim result.packs.size == max(good_found, min(level, good_found + good_stock))
 
   // Each new pack is from the stock, and no pack of the stock is loaded twice.
   claim every pack in result.packs {
@@ -87,7 +93,7 @@ pub fn Refill.new(found: Row, stock: [Day], return_day: Day) -> Refill {
     if lasts(use_by, return_day) { packs.push(Pack { use_by, from: coil }) }
   }
 
-  taken = earliest_that_last(stock, return_day, coils - packs.size)
+  taken = earliest_that_last(stock, return_day, max(level - packs.size, 0))
   new_packs = taken.map(use_by => Pack { use_by })
 
   // The new packs in the plan are just those taken, before the sort and after it.
@@ -107,7 +113,7 @@ pub fn Refill.new(found: Row, stock: [Day], return_day: Day) -> Refill {
     if pack.from is none { taken.has(pack.use_by) }
   }
 
-  Refill { found, return_day, packs }
+  Refill { found, return_day, packs, level }
 }
 
 fn earliest_that_last(stock: [Day], return_day: Day, room: Size) -> List<Day> {
@@ -160,13 +166,14 @@ pub fn Refill.kept(self) -> List<Pack> { @packs.filter(pack => not pack.is_new()
 
 pub fn Refill.loaded(self) -> List<Pack> { @packs.filter(pack => pack.is_new()) }
 
-pub data Totals { pulled: Int, kept: Int, loaded: Int, empty: Int }
+// `short` is the packs missing from the levels. A spiral that's over its own makes up for no other.
+pub data Totals { pulled: Int, kept: Int, loaded: Int, short: Int }
 
 pub fn totals(refills: [Refill]) -> Totals {
   Totals {
     pulled: refills.sum(refill => refill.pulled().size),
     kept: refills.sum(refill => refill.kept().size),
     loaded: refills.sum(refill => refill.loaded().size),
-    empty: refills.sum(refill => coils - refill.packs.size),
+    short: refills.sum(refill => max(refill.level - refill.packs.size, 0)),
   }
 }

@@ -24,7 +24,14 @@ test "a spiral that was found out of order is put right" {
 
 test "a return far in the future empties the spiral" {
   expect totals([Refill([9, 10], [11], 2_000_000)])
-    == Totals { pulled: 2, kept: 0, loaded: 0, empty: 6 }
+    == Totals { pulled: 2, kept: 0, loaded: 0, short: 6 }
+}
+
+test "new packs stop at the level, and good ones above it stay without hiding another's shortage" {
+  (topped_up, over) =
+    (Refill([9, 12], [13, 11], 10, level: 2), Refill([12, 12], [11], 10, level: 0))
+  expect topped_up.packs == [fresh(11), kept(12, 1)] and over.packs == [kept(12, 0), kept(12, 1)]
+  expect totals([topped_up, over, Refill([], [11], 10, level: 4)]).short == 3
 }
 
 type NearDay = Int where 0 <= it <= 6
