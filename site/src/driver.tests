@@ -1,5 +1,6 @@
 // What a driver does and sees, for the page tests. Their clock starts on Monday 1 March 2027.
 import test_tabs { BrowserTab, css, open_tab, wait }
+import ./machine { Spiral }
 
 pub fn heading(tab: BrowserTab) -> Text { tab.texts(css("#heading")).join("") }
 
@@ -21,7 +22,7 @@ pub fn confirm_counts(tab: BrowserTab) {
 }
 
 // She'll be back on Thursday 4 March.
-fn go_to_van(tab: BrowserTab) {
+pub fn go_to_van(tab: BrowserTab) {
   confirm_counts(tab)
   tab.type("Next visit date", "2027-03-04")
   press(tab, "Check the van")
@@ -92,3 +93,23 @@ pub fn end_unsigned(tab: BrowserTab) {
 }
 
 pub fn wait_left(tab: BrowserTab) -> Text { tab.texts(css(".ring text")).join("") }
+
+// Each batch on the screen, with its day of March.
+pub fn van(tab: BrowserTab) -> List<Text> {
+  Spiral.all.flat_map(
+    spiral => List.filled_by(tab.count(css(".crate-{spiral.name} .batch")), index => {
+      name = "{spiral.label} batch {index + 1}"
+      (packs, date) = (tab.value("Packs in {name}"), tab.value("Use-by date of {name}"))
+      "{spiral.label} {packs} of {date.replace("2027-03-", "")}"
+    })
+  )
+}
+
+pub const van_after_sample: List<Text> = [
+  "A1 2 of 05", "A2 2 of 06", "B1 2 of 02", "B2 1 of 07", "B3 3 of 06", "C2 2 of 08", "D1 2 of 11",
+  "D3 1 of 10",
+]
+
+pub fn packs_in_van(tab: BrowserTab) -> Int {
+  van(tab).sum(batch => batch.split(' ').list()[1].to_int() else panic("not a count"))
+}

@@ -1,5 +1,8 @@
 import test_tabs { BrowserTab, css, open_tab }
-import ./driver { at_door, confirm_counts, figures, lay_out, load_and_sign, press, step_number }
+import ./driver {
+  at_door, confirm_counts, figures, go_to_van, lay_out, load_and_sign, packs_in_van, press,
+  step_number,
+}
 
 with test_tabs
 
@@ -30,6 +33,8 @@ test "new packs stop at each spiral's level, which is remembered" {
 
   press(tab, "Start the next visit")
   expect levels_on_shelf_a(tab) == ["0", "3", "2"]
+  go_to_van(tab)
+  expect packs_in_van(tab) == 28
   for button in ["Records", "Reset the sample", "Reset"] { tab.click(button) }
   tab.reload()
   expect levels_on_shelf_a(tab) == ["0", "3", "2"]

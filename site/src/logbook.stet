@@ -66,6 +66,14 @@ pub type Logbook {
   claim every pub method except [prepare] {
     every place, stock in @prep.stocks { stock.level == (old @prep).stocks[place].level }
   }
+  // Once the van isn't a sample, only her edits, a reset or a visit's ending changes it.
+  claim every pub method except [prepare, apply, reset_sample] {
+    old @prep.is_van_sample
+      or every place, stock in @prep.stocks { stock.van == (old @prep).stocks[place].van }
+  }
+  claim every pub method except [reset_sample] {
+    old @prep.is_van_sample or not @prep.is_van_sample
+  }
 
 // Until a visit ends, its plan is the one for the counts, van stock and return day that she
 // confirmed, and its limits are the operator's.
@@ -104,7 +112,7 @@ pub spec fn starts_after(visit: Visit, history: [Visit]) -> Bool {
   not door.needs_check
 }
 
-pub Logbook is Json
+pub Logbook is Json { is_saved = true }
 
 pub fn Logbook.new(today: Day) -> Logbook { Logbook { prep: Prep.of_sample(today) } }
 
@@ -186,7 +194,7 @@ pub fn Logbook.catch_up(edit self, today: Day) {
     was = (old @prep).stocks[place]
     stock.last_load == was.last_load
       and stock.left == was.left
-      and (stock.van == was.van or (not old @prep.is_van_checked and (old @prep).has_sample_van()))
+      and (stock.van == was.van or old @prep.is_van_sample)
   }
 
   claim if old @is_under_way() { identical(self, old self) }
@@ -255,6 +263,19 @@ pub fn Logbook.apply(edit self, move: Move, now: Moment, today: Day) {
     identical(@prep, old @prep) and identical(@history, old @history)
   }
 
+  // The van loses just the packs that she loaded, and has to be confirmed again.
+  claim if follows_prep(old self)
+      and was_running
+      and @visit is some(ended)
+      and ended.ending is not none {
+    not @prep.is_van_checked and every spiral: Spiral {
+      every day: Day {
+        @prep.stocks[Int(spiral)].in_van(day)
+          == (old @prep).stocks[Int(spiral)].in_van(day) - ended.loaded_into(spiral, day)
+      }
+    }
+  }
+
   // A new record pushes out only the oldest, and only when 50 are kept already.
   claim if was_running and @visit is some(ended) and ended.ending is not none {
     @history.size == min(old @history.size + 1, 50)
@@ -288,8 +309,7 @@ pub fn Logbook.apply(edit self, move: Move, now: Moment, today: Day) {
   visit.apply(move, now)
   if visit.ending is none { return }
 
-  outcomes = visit.outcomes()
-  @prep = @prep.after_visit(spiral => outcomes[Int(spiral)].row)
+  @prep = @prep.after_visit(visit.outcomes())
   @history.insert(0, visit)
   @history.truncate(visits_kept)
 }

@@ -5,6 +5,8 @@ import ./machine { Shelf, Spiral, spiral_count }
 import ./refill { Day, Level, Refill, Row, coils, count_new, lasts, pack_count }
 import ./sample { Batch }
 import ./steps { Plan }
+import ./van { left_after_loading, packs_dated }
+import ./visit { Outcome }
 
 // What's known about one spiral, and the van's stock of its food.
 pub data Stock is Json { last_load: Row, left: Int, van: List<Batch>, level: Level = coils }
@@ -34,9 +36,7 @@ pub fn Stock.van_expiring_before(self, day: Day) -> Int {
   @van.filter(batch => not lasts(batch.use_by, day)).sum(batch => Int(batch.count))
 }
 
-pub spec fn Stock.in_van(self, day: Day) -> Int {
-  @van.sum(batch => if batch.use_by == day { Int(batch.count) } else { 0 })
-}
+pub spec fn Stock.in_van(self, day: Day) -> Int { packs_dated(@van, day) }
 
 pub spec fn Stock.good_in_van(self, return_day: Day) -> Int {
   @van.sum(batch => if batch.use_by >= return_day { Int(batch.count) } else { 0 })
@@ -77,7 +77,10 @@ pub type Prep {
   pub readonly return_day: Day? = none,
   pub readonly is_van_checked: Bool = false,
   pub readonly laid_out: List<Shelf> = [],
+  // She has neither confirmed nor edited the van.
+  pub readonly is_van_sample: Bool,
 }
+  claim not (@is_van_sample and @is_van_checked)
   claim @stocks.size == spiral_count
   claim if @return_day is some(return_day) { return_day > @day }
   // A confirmation never outlasts a change to what it confirmed.
@@ -94,9 +97,9 @@ pub type Prep {
   }
   // A van that she has confirmed or edited stands for real labels, so only she changes it.
   claim every pub method except [set_van] {
-    (every place, stock in @stocks { stock.van == (old @stocks)[place].van })
-      or (not old @is_van_checked and (old self).has_sample_van())
+    (every place, stock in @stocks { stock.van == (old @stocks)[place].van }) or old @is_van_sample
   }
+  claim every pub method { old @is_van_sample or not @is_van_sample }
   // Only she changes what's known to be in the machine.
   claim every pub method except [set_left, correct] {
     every place, stock in @stocks {
@@ -118,7 +121,37 @@ pub spec fn is_as_confirmed(before: Prep, after: Prep, spiral: Spiral) -> Bool {
     and (same_plan or not after.laid_out.has(spiral.shelf))
 }
 
-pub Prep is Json
+pub Prep is Json {
+  version = 2
+
+  fn upgrade(take old: PrepV1) -> Prep {
+    is_van_sample = not old.is_van_checked
+      and Spiral.all.all(spiral => sample.is_delivery(old.stocks[Int(spiral)].van, spiral, old.day))
+    Prep {
+      day: old.day,
+      stocks: old.stocks,
+      counted: old.counted,
+      return_day: old.return_day,
+      is_van_checked: old.is_van_checked,
+      laid_out: old.laid_out,
+      is_van_sample,
+    }
+  }
+}
+
+// This was saved when a sample van was only known by its batches.
+type PrepV1 {
+  day: Day,
+  stocks: List<Stock>,
+  counted: List<Shelf> = [],
+  return_day: Day? = none,
+  is_van_checked: Bool = false,
+  laid_out: List<Shelf> = [],
+}
+  claim @stocks.size == spiral_count
+  claim if @return_day is some(return_day) { return_day > @day }
+
+pub PrepV1 is Json
 
 pub fn Prep.of_sample(today: Day) -> Prep {
   claim result.day == today and result.counted.is_empty() and not result.is_van_checked
@@ -129,7 +162,7 @@ pub fn Prep.of_sample(today: Day) -> Prep {
     van: sample.delivery(spiral, today),
   })
 
-  Prep { day: today, stocks }
+  Prep { day: today, stocks, is_van_sample: true }
 }
 
 // The sample again, but with her fill levels.
@@ -138,33 +171,32 @@ pub fn Prep.reset(self) -> Prep {
 
   fresh = Prep.of_sample(@day)
   stocks = Spiral.all.map(spiral => Stock { ..fresh.stock(spiral), level: @stock(spiral).level })
-  Prep { day: @day, stocks }
+  Prep { day: @day, stocks, is_van_sample: true }
 }
 
-// What she starts from once a visit has ended.
-pub fn Prep.after_visit(self, load_of: fn(Spiral) -> Row) -> Prep {
-  claim every spiral: Spiral { result.stocks[Int(spiral)].last_load == load_of(spiral) }
-  claim every place, stock in result.stocks { stock.level == @stocks[place].level }
+// What she starts from once a visit has ended. There's an outcome for each spiral.
+pub fn Prep.after_visit(self, outcomes: [Outcome]) -> Prep {
+  proved require outcomes.size == spiral_count
+  claim every place, stock in result.stocks {
+    (was, outcome) = (@stocks[place], outcomes[place])
+    stock.last_load == outcome.row and stock.level == was.level and every day: Day {
+      stock.in_van(day)
+        == max(was.in_van(day) - outcome.loaded.count(pack => pack.use_by == day), 0)
+    }
+  }
+
   claim result.day == @day and result.counted.is_empty() and not result.is_van_checked
 
-  stocks = Spiral.all.map(spiral => {
-    last_load = load_of(spiral)
-    Stock {
-      ..@stock(spiral),
-      left: pack_count(last_load),
-      last_load,
-      van: sample.delivery(spiral, @day),
-    }
+  stocks = List.filled_by(spiral_count, place => {
+    (was, outcome) = (@stocks[place], outcomes[place])
+    van = left_after_loading(was.van, outcome.loaded)
+    Stock { ..was, last_load: outcome.row, left: pack_count(outcome.row), van }
   })
 
-  Prep { day: @day, stocks }
+  Prep { day: @day, stocks, is_van_sample: false }
 }
 
 pub fn Prep.stock(self, spiral: Spiral) -> read Stock { @stocks[Int(spiral)] }
-
-pub fn Prep.has_sample_van(self) -> Bool {
-  Spiral.all.all(spiral => @stock(spiral).van == sample.delivery(spiral, @day))
-}
 
 pub fn Prep.set_left(edit self, spiral: Spiral, left: Int) {
   spec was = old @stocks[Int(spiral)]
@@ -224,14 +256,15 @@ pub fn Prep.set_return_day(edit self, wanted: Day?) {
 pub fn Prep.set_van(edit self, spiral: Spiral, take van: List<Batch>) {
   spec was = old @stocks[Int(spiral)]
   claim @stocks == (old @stocks).with_item_at(Int(spiral), Stock { ..was, van: old van })
+  claim old van == was.van or not @is_van_sample
 
   if van == @stock(spiral).van { return }
   @stocks[Int(spiral)].van = van
-  @is_van_checked = false
+  (@is_van_checked, @is_van_sample) = (false, false)
   @laid_out.retain(shelf => shelf != spiral.shelf)
 }
 
-pub fn Prep.confirm_van(edit self) { @is_van_checked = true }
+pub fn Prep.confirm_van(edit self) { (@is_van_checked, @is_van_sample) = (true, false) }
 
 pub fn Prep.unconfirm_van(edit self) { @is_van_checked = false }
 
@@ -250,12 +283,12 @@ pub fn Prep.move_to(edit self, today: Day) {
   var stocks = copy @stocks
 
   // A sample delivery that she has neither confirmed nor edited stays fresh.
-  if not @is_van_checked and @has_sample_van() {
+  if @is_van_sample {
     for spiral in Spiral.all { stocks[Int(spiral)].van = sample.delivery(spiral, today) }
   }
 
   return_day = @return_day
-  self = Prep { day: today, stocks }
+  self = Prep { day: today, stocks, is_van_sample: @is_van_sample }
   @set_return_day(return_day)
 }
 

@@ -22,7 +22,7 @@ pub view Record(visit: Visit) {
       value={@door.reading.map(celsius => labels.celsius(celsius)) else "Not read"}
     />
     <Figure label="Pulled" value="{@outcomes.sum(outcome => outcome.pulled)}"/>
-    <Figure label="Loaded" value="{@outcomes.sum(outcome => outcome.loaded)}"/>
+    <Figure label="Loaded" value="{@outcomes.sum(outcome => outcome.loaded.size)}"/>
   </Figures>
   <DoorLog door={@door}/>
   <SpiralTable outcomes={@outcomes}/>
@@ -74,7 +74,7 @@ fn spiral_row(spiral: Spiral, outcome: Outcome) -> SpiralRow {
   SpiralRow {
     spiral: "{spiral.label} {spiral.food}",
     pulled: outcome.pulled,
-    loaded: outcome.loaded,
+    loaded: outcome.loaded.size,
     holds: labels.contents(outcome.row),
   }
 }

@@ -33,3 +33,7 @@ pub fn left(spiral: Spiral) -> Int { sample(spiral).left }
 pub fn delivery(spiral: Spiral, today: Day) -> List<Batch> {
   sample(spiral).van.map(((count, days)) => Batch { count, use_by: today + days })
 }
+
+pub fn is_delivery(van: [Batch], spiral: Spiral, today: Day) -> Bool {
+  van.map(batch => (batch.count, Int(batch.use_by) - today)) == sample(spiral).van
+}

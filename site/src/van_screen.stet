@@ -25,7 +25,8 @@ pub view VanScreen(plan: Plan) {
   }
 
   <Heading title="Check the van against its labels">
-    "This is a sample delivery. Change any count or use-by date that differs from yours."
+    if store.book.prep.is_van_sample { "This is a sample delivery. " }
+    "Change any count or use-by date that differs from yours."
   </Heading>
   <div class="crates">
     for spiral in Spiral.all {
@@ -70,6 +71,7 @@ view Crate(spiral: Spiral, refill: Refill, edit unread: Slips) {
 
   <article class="panel crate crate-{spiral.name}" tabindex="-1">
     <SpiralName spiral={spiral}/>
+    if @stock.van.is_empty() { <small class="muted">"None in the van"</small> }
     for index, batch in @stock.van key index {
       <BatchFields
         spiral={spiral}
@@ -145,5 +147,8 @@ view BatchFields(spiral: Spiral, index: Int, batch: Batch, edit unread: Slips, o
       <Icon name={icons.x}/>
     </button>
   </form>
+  if batch.use_by < store.today {
+    <small class="danger expired">"Expired on {labels.full_day(batch.use_by)}"</small>
+  }
   <LongLifeWarning days={batch.use_by - store.today}/>
 }

@@ -3,7 +3,7 @@ import json { Json }
 import ./door { Door }
 import ./limits { Celsius }
 import ./machine { Spiral, spiral_count }
-import ./refill { Day, Refill, Row, coils, held_in }
+import ./refill { Day, Pack, Refill, Row, coils, count_new, held_in }
 import ./steps { Plan, Step, Task, is_needed, rank, steps_for }
 
 pub type Ending = signed(driver: Text) | abandoned(reason: Text)
@@ -214,7 +214,7 @@ fn Visit.open_door(edit self) {
 }
 
 // What has really happened to a spiral, going by the steps that are done.
-pub data Outcome { row: Row, pulled: Int = 0, loaded: Int = 0 }
+pub data Outcome { row: Row, pulled: Int = 0, loaded: List<Pack> = [] }
 
 // What's in a coil. Only a step that she has done changes that: clearing leaves the old packs in
 // their planned coils and the rest empty, and loading puts the new packs in theirs.
@@ -229,8 +229,20 @@ pub spec fn Visit.left_in(self, spiral: Spiral, coil: Int) -> Day? {
   if steps_done.has(Step { spiral, task: :clear }) { none } else { held_in(refill.found, coil) }
 }
 
+// How many packs of a date she has put in a spiral: none, until its load step is marked done.
+pub spec fn Visit.loaded_into(self, spiral: Spiral, day: Day) -> Int {
+  is_done = steps_for(@plan)[..@done].has(Step { spiral, task: :load })
+  if is_done { count_new(@plan[Int(spiral)].packs, day) } else { 0 }
+}
+
 pub fn Visit.outcomes(self) -> List<Outcome> {
   claim result.size == spiral_count
+  claim every spiral: Spiral {
+    every day: Day {
+      result[Int(spiral)].loaded.count(pack => pack.use_by == day) == @loaded_into(spiral, day)
+    }
+  }
+
   claim every spiral: Spiral {
     every coil in 0..coils {
       held_in(result[Int(spiral)].row, coil) == @left_in(spiral, coil)
@@ -250,6 +262,10 @@ pub fn Visit.outcomes(self) -> List<Outcome> {
 fn Visit.outcome(self, spiral: Spiral, steps: [Step]) -> Outcome {
   proved require steps == steps_for(@plan)
   claim every coil in 0..coils { held_in(result.row, coil) == @left_in(spiral, coil) }
+  claim every day: Day {
+    result.loaded.count(pack => pack.use_by == day) == @loaded_into(spiral, day)
+  }
+
   claim if @done == steps.size {
     result.row == @plan[Int(spiral)].packs.map(pack => some(pack.use_by))
   }
@@ -271,5 +287,5 @@ fn Visit.outcome(self, spiral: Spiral, steps: [Step]) -> Outcome {
     return Outcome { row, pulled }
   }
 
-  Outcome { row: refill.packs.map(pack => some(pack.use_by)), pulled, loaded: refill.loaded().size }
+  Outcome { row: refill.packs.map(pack => some(pack.use_by)), pulled, loaded: refill.loaded() }
 }

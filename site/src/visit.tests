@@ -47,7 +47,8 @@ test "a visit that's abandoned records only what was done" {
   visit = after([:open_door, :finish_step, :shut_door, :abandon("Jammed")])
   expect visit.ending == :abandoned("Jammed")
   expect visit.outcomes()[0] == Outcome { row: [10, none], pulled: 1 }
-  expect after(all_steps).outcomes()[0] == Outcome { row: [10, 11], pulled: 1, loaded: 1 }
+  expect after(all_steps).outcomes()[0]
+    == Outcome { row: [10, 11], pulled: 1, loaded: [Pack { use_by: 11 }] }
 }
 
 type Pause = Int where 0 <= it <= 25

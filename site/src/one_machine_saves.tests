@@ -1,0 +1,46 @@
+// Saves that the page made when it knew only one machine.
+import test_tabs { BrowserTab, css, open_tab, wait }
+import ./driver {
+  do_steps, door_bar, go_to_van, press, record, sign, step_number, van, van_after_sample,
+}
+
+with test_tabs
+
+// The door opened 11 seconds into the test, and two steps are done.
+const mid_visit: Str = embed "golden/one_machine_mid_visit.json"
+
+// That visit, ended unsigned at 14 seconds.
+const unsigned: Str = embed "golden/one_machine_unsigned.json"
+
+fn opened_with(save: Str, after: Duration) -> BrowserTab {
+  tab = open_tab("/")
+  tab.store(:unsent, "logbook", save, is_heard: false)
+  tab.close()
+  wait(after)
+  open_tab("/")
+}
+
+test "a visit that was under way goes on, and all that it loaded comes off the van" {
+  tab = opened_with(mid_visit, 20_500ms)
+  expect step_number(tab) == "3 of 19" and door_bar(tab) == ["0:09", "Open", "1:21 left"]
+  do_steps(tab, 17)
+  press(tab, "The door is shut")
+  expect door_bar(tab)[0] == "0:27"
+  record(tab, "4.0")
+  sign(tab)
+  press(tab, "Start the next visit")
+  go_to_van(tab)
+  expect van(tab) == van_after_sample
+}
+
+test "a saved van is still a sample only if she had neither confirmed nor edited it" {
+  (save, first_batch, is_sample) = each(
+    (Text(unsigned), "A1 6 of 06", true),
+    (unsigned.replace(`"is_van_checked":false`, `"is_van_checked":true`), "A1 6 of 05", false),
+    (unsigned.replace(`"count":6`, `"count":7`), "A1 7 of 05", false),
+  )
+  tab = opened_with(save, 24h)
+  press(tab, "Start the next visit")
+  go_to_van(tab)
+  expect van(tab)[0] == first_batch and tab.has_text(css("main"), "sample delivery") == is_sample
+}
