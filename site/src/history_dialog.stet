@@ -1,13 +1,12 @@
 import widgets/dialog
 import ./guide
 import ./labels
-import ./logbook { visits_kept }
+import ./logbook { PastVisit, visits_kept }
 import ./record { Record }
 import ./store
-import ./visit { Visit }
 
 pub view HistoryDialog(on.close) {
-  var opened: Visit? = none
+  var opened: PastVisit? = none
 
   action reset_sample() {
     skip if running
@@ -33,7 +32,7 @@ pub view HistoryDialog(on.close) {
           <button on.click={Window.print()}>"Print this record"</button>
           <button class="end" on.click={on.close()}>"Close"</button>
         </div>
-        <Record visit={past}/>
+        <Record machine={past.name} visit={past.visit}/>
       } else {
         <h2>"Past visits"</h2>
         <VisitList on.open={@opened = value}/>
@@ -48,16 +47,17 @@ pub view HistoryDialog(on.close) {
   </dialog.Dialog>
 }
 
-view VisitList(on.open: Visit) {
+view VisitList(on.open: PastVisit) {
   <p class="muted">
     if store.book.history.is_empty() { "There are none yet. " }
     "This browser keeps the last {visits_kept}."
   </p>
   for index, past in store.book.history key index {
     <button class="plain panel past" on.click={on.open(past)}>
-      <b>{labels.day_with_year(past.day)}</b>
-      <span class="muted">"Door time {labels.stopwatch(past.door.total_open)}"</span>
-      if past.ending is some(:signed(_)) {
+      <b class="machine-name">{past.name}</b>
+      <span>{labels.day_with_year(past.visit.day)}</span>
+      <span class="muted">"Door time {labels.stopwatch(past.visit.door.total_open)}"</span>
+      if past.visit.ending is some(:signed(_)) {
         <span class="badge success end">"Signed off"</span>
       } else {
         <span class="badge danger end">"Not signed off"</span>

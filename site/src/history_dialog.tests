@@ -44,6 +44,6 @@ test "the sample can't be reset in the middle of a visit" {
   tab = at_door()
   press(tab, "Open the door")
   tab.click("Records")
-  expect tab.is_visible("There are none yet. This browser keeps the last 50.")
+  expect tab.is_visible("There are none yet. This browser keeps the last 200.")
   expect tab.is_disabled("Reset the sample")
 }

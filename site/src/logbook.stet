@@ -5,16 +5,22 @@ import ./limits { Limits }
 import ./machine { Spiral }
 import ./prep { Prep, is_planned_from }
 import ./refill { Day, Row, coils, held_in }
+import ./route { MachineId, Route, Standing }
 import ./visit { Move, Visit, ms_between, times_the_door }
 
-pub const visits_kept = 50
+pub const visits_kept = 200
+
+// `name` is the one that the machine had when the visit ended.
+pub data PastVisit is Json { machine: MachineId, name: Text, visit: Visit }
 
 pub type Logbook {
   pub readonly limits: Limits = Limits {},
+  pub readonly route: Route,
+  // The van, and her entries and her visit at the chosen machine.
   pub readonly prep: Prep,
   pub readonly visit: Visit? = none,
   // The visits that have ended, newest first.
-  pub readonly history: List<Visit> = [],
+  pub readonly history: List<PastVisit> = [],
   // The limits are samples that replaced lost ones, and nobody has saved them since.
   pub readonly has_lost_limits: Bool = false,
 }
@@ -54,7 +60,7 @@ pub type Logbook {
   // However a visit is planned again, its wait still runs from the last one's ending.
   claim every pub method except [apply, keep_time_seen, set_clock_back] {
     if @visit is some(visit) {
-      identical(@visit, old @visit) or starts_after(visit, @history)
+      identical(@visit, old @visit) or starts_after(visit, @route.here().standing)
     }
   }
   // Nothing else can lose the operator's limits, the records or her entries.
@@ -92,8 +98,9 @@ pub spec fn follows_prep(book: Logbook) -> Bool {
 // After an unsigned visit, the next needs a check until it begins, which only a reading can do.
 pub spec fn keeps_check(book: Logbook) -> Bool {
   visit = book.visit else return true
-  last = book.history.first() else return true
-  if last.ending is some(:abandoned(_)) and visit.ending is none and visit.door.log.is_empty() {
+  if book.route.here().standing is :unsigned(_)
+      and visit.ending is none
+      and visit.door.log.is_empty() {
     return visit.door.needs_check
   }
 
@@ -102,24 +109,62 @@ pub spec fn keeps_check(book: Logbook) -> Bool {
 
 // A visit starts with a check and the rest of a whole wait if the last was unsigned, and otherwise
 // with neither. An ended visit's clock stands at its ending.
-pub spec fn starts_after(visit: Visit, history: [Visit]) -> Bool {
+pub spec fn starts_after(visit: Visit, standing: Standing) -> Bool {
   door = visit.door
-  if history.first() is some(last) and last.ending is some(:abandoned(_)) {
-    waited = ms_between(last.door.clock, door.clock)
-    return door.needs_check and door.wait_left == max(last.door.limits.wait * 1000 - waited, 0)
+  if standing is :unsigned(last) {
+    waited = ms_between(last.clock, door.clock)
+    return door.needs_check and door.wait_left == max(last.limits.wait * 1000 - waited, 0)
   }
 
   not door.needs_check
 }
 
-pub Logbook is Json { is_saved = true }
+pub Logbook is Json {
+  is_saved = true
+  version = 2
 
-pub fn Logbook.new(today: Day) -> Logbook { Logbook { prep: Prep.of_sample(today) } }
+  fn upgrade(take old: LogbookV1) -> Logbook {
+    var route = Route.of_sample()
+    if old.history.first() is some(last) { route.set_standing(standing_after(last)) }
+    Logbook {
+      limits: old.limits,
+      prep: old.prep,
+      visit: old.visit,
+      history: old.history.map(visit => record_of(visit, route)),
+      route,
+      has_lost_limits: old.has_lost_limits,
+    }
+  }
+}
+
+// This was saved when the page knew only one machine.
+type LogbookV1 {
+  limits: Limits = Limits {},
+  prep: Prep,
+  visit: Visit? = none,
+  history: List<Visit> = [],
+  has_lost_limits: Bool = false,
+}
+  claim if @has_lost_limits { @visit is none }
+
+pub LogbookV1 is Json
+
+fn standing_after(ended: Visit) -> Standing {
+  if ended.ending is some(:signed(_)) { :due(ended.return_day) } else { :unsigned(ended.door) }
+}
+
+fn record_of(visit: Visit, route: Route) -> PastVisit {
+  PastVisit { machine: route.chosen, name: route.here().name, visit }
+}
+
+pub fn Logbook.new(today: Day) -> Logbook {
+  Logbook { route: Route.of_sample(), prep: Prep.of_sample(today) }
+}
 
 pub fn Logbook.replacing_lost(today: Day) -> Logbook {
   claim result.has_lost_limits
 
-  Logbook { prep: Prep.of_sample(today), has_lost_limits: true }
+  Logbook { ..Logbook(today), has_lost_limits: true }
 }
 
 pub fn Logbook.has_running_visit(self) -> Bool { @visit is some(visit) and visit.ending is none }
@@ -128,10 +173,9 @@ pub fn Logbook.is_under_way(self) -> Bool {
   @visit is some(visit) and visit.has_begun() and visit.ending is none
 }
 
-// The last visit's door, if that visit ended unsigned and so may have left the machine warm.
+// The door of this machine's last visit, if that ended unsigned and so may have left it warm.
 pub fn Logbook.unsigned_door(self) -> Door? {
-  last = try @history.first()
-  if last.ending is some(:abandoned(_)) { last.door } else { none }
+  if @route.here().standing is :unsigned(door) { door } else { none }
 }
 
 pub fn Logbook.prepare(edit self, change: fn(edit Prep)) {
@@ -238,7 +282,7 @@ pub fn Logbook.apply(edit self, move: Move, now: Moment, today: Day) {
 
   // She never opens a machine that an unsigned visit may have left warm.
   claim if keeps_check(old self)
-      and (old @history).first()?.ending is some(:abandoned(_))
+      and (old @route).here().standing is :unsigned(_)
       and old @visit is some(before)
       and before.ending is none
       and before.door.log.is_empty() {
@@ -254,13 +298,25 @@ pub fn Logbook.apply(edit self, move: Move, now: Moment, today: Day) {
   // counted.
   spec was_running = old @visit is some(before) and before.ending is none
   claim if was_running and @visit is some(ended) and ended.ending is not none {
-    @prep.counted.is_empty() and @history.first() == ended and every spiral: Spiral {
+    @prep.counted.is_empty() and every spiral: Spiral {
       every coil in 0..coils {
         held_in(@prep.stocks[Int(spiral)].last_load, coil) == ended.left_in(spiral, coil)
       }
     }
   } else {
-    identical(@prep, old @prep) and identical(@history, old @history)
+    identical(@prep, old @prep)
+      and identical(@history, old @history)
+      and identical(@route, old @route)
+  }
+
+  // The machine is then due on the return day, or else owes a check. The record has its name.
+  claim if was_running and @visit is some(ended) and ended.ending is some(ending) {
+    here = @route.here()
+    (if ending is :signed(_) {
+      here.standing == :due(ended.return_day)
+    } else {
+      here.standing == :unsigned(ended.door)
+    }) and @history.first() == PastVisit { machine: @route.chosen, name: here.name, visit: ended }
   }
 
   // The van loses just the packs that she loaded, and has to be confirmed again.
@@ -276,9 +332,9 @@ pub fn Logbook.apply(edit self, move: Move, now: Moment, today: Day) {
     }
   }
 
-  // A new record pushes out only the oldest, and only when 50 are kept already.
+  // A new record pushes out only the oldest, and only when 200 are kept already.
   claim if was_running and @visit is some(ended) and ended.ending is not none {
-    @history.size == min(old @history.size + 1, 50)
+    @history.size == min(old @history.size + 1, 200)
       and every place in 1..@history.size { @history[place] == (old @history)[place - 1] }
   }
 
@@ -310,7 +366,8 @@ pub fn Logbook.apply(edit self, move: Move, now: Moment, today: Day) {
   if visit.ending is none { return }
 
   @prep = @prep.after_visit(visit.outcomes())
-  @history.insert(0, visit)
+  @route.set_standing(standing_after(visit))
+  @history.insert(0, record_of(visit, @route))
   @history.truncate(visits_kept)
 }
 

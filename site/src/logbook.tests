@@ -4,7 +4,7 @@ import ./fixtures { ready_prep }
 const now = Moment.epoch()
 
 fn started() -> Logbook {
-  var book = Logbook { prep: ready_prep() }
+  var book = Logbook { route: Route.of_sample(), prep: ready_prep() }
   book.start_visit(now)
   book
 }
@@ -51,9 +51,9 @@ test "the next visit starts from what this one left, and signing twice makes one
   expect book.prep.stock(:a2).found() == [103, 103, 104, 104, 105, 105]
 }
 
-test "only the latest 50 visits are kept" {
+test "only the latest 200 visits are kept" {
   var book = Logbook(100)
-  for number in 1..=51 {
+  for number in 1..=201 {
     book.prepare(prep => prep = ready_prep())
     after_the_wait = now + 1m * number
     book.start_visit(after_the_wait)
@@ -61,9 +61,9 @@ test "only the latest 50 visits are kept" {
     book.next_visit()
   }
 
-  expect book.history.size == 50
-  expect book.history[0].ending == :abandoned("Visit 51")
-  expect book.history[49].ending == :abandoned("Visit 2")
+  expect book.history.size == 200
+  expect book.history[0].visit.ending == :abandoned("Visit 201")
+  expect book.history[199].visit.ending == :abandoned("Visit 2")
 }
 
 // The first release saved this after step 3, when a row couldn't have an empty coil.

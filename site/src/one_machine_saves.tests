@@ -1,7 +1,8 @@
 // Saves that the page made when it knew only one machine.
 import test_tabs { BrowserTab, css, open_tab, wait }
 import ./driver {
-  do_steps, door_bar, go_to_van, press, record, sign, step_number, van, van_after_sample,
+  do_steps, door_bar, go_to_van, heading, prepare, press, record, sign, step_number, van,
+  van_after_sample, wait_left,
 }
 
 with test_tabs
@@ -43,4 +44,14 @@ test "a saved van is still a sample only if she had neither confirmed nor edited
   press(tab, "Start the next visit")
   go_to_van(tab)
   expect van(tab)[0] == first_batch and tab.has_text(css("main"), "sample delivery") == is_sample
+}
+
+test "a last visit that ended unsigned is Sample machine's, and still owes its wait and check" {
+  tab = opened_with(unsigned, 23_500ms)
+  expect tab.texts(css(".verdict :is(h2, b)")) == ["Not signed off", "Sample machine"]
+  press(tab, "Start the next visit")
+  prepare(tab)
+  expect wait_left(tab) == "0:40"
+  wait(40s)
+  expect heading(tab) == "Check the temperature" and not tab.is_visible("Open the door")
 }

@@ -9,11 +9,11 @@ import ./machine { Spiral }
 import ./parts { Figure, Figures }
 import ./visit { Outcome, Visit }
 
-pub view Record(visit: Visit) {
+pub view Record(machine: Str, visit: Visit) {
   live outcomes = visit.outcomes()
   live door = visit.door
 
-  <Verdict visit={visit}/>
+  <Verdict machine={machine} visit={visit}/>
   <Figures>
     <Figure label="Door time" value={labels.stopwatch(@door.total_open)}/>
     <Figure label="Openings" value="{@door.openings()}"/>
@@ -28,7 +28,7 @@ pub view Record(visit: Visit) {
   <SpiralTable outcomes={@outcomes}/>
 }
 
-view Verdict(visit: Visit) {
+view Verdict(machine: Str, visit: Visit) {
   <div class="verdict" class.signed={visit.ending is some(:signed(_))} role="status">
     if visit.ending is some(:signed(driver)) {
       <h2><Icon name={icons.badge_check}/>"Signed off by {driver}"</h2>
@@ -36,6 +36,7 @@ view Verdict(visit: Visit) {
       <h2><Icon name={icons.triangle_alert}/>"Not signed off"</h2>
       <p>"Ended after {visit.done} of {visit.steps().size} steps: {reason}"</p>
     }
+    <p><b class="machine-name">{machine}</b></p>
     <p>
       "Visited {labels.day_with_year(visit.day)}. Due back {labels.day_with_year(visit.return_day)}."
     </p>

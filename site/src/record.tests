@@ -58,6 +58,7 @@ test "a printout has the whole record and none of the buttons" {
   expect tab.is_visible(button)
   tab.set_printing(true)
   expect tab.is_visible("Signed off by Ada") and not tab.is_visible(button)
+  expect tab.texts(css(".machine-name")) == ["Sample machine"]
   expect tab.texts(css(".log li")).last() == "0:20 4.2 °C, within the limit"
   expect tab.texts(css("tbody tr")).size == 12
 }

@@ -80,7 +80,7 @@ fn World.visit(edit self, ends_after: StepCount?) {
   now = Moment.epoch() + 24h * Int(@book.prep.day)
   @book.start_visit(now)
   visit = copy @book.visit else panic("the visit didn't start")
-  if @book.history.first()?.ending is some(:abandoned(_)) {
+  if @book.history.first()?.visit.ending is some(:abandoned(_)) {
     @book.apply(:record(4.0), now, visit.day)
   }
 

@@ -13,7 +13,7 @@ test "a whole visit is signed off, and the next starts from its load" {
   expect tab.is_disabled("Sign the record")
   sign(tab)
   expect tab.texts(css(".verdict > *"))
-    == ["Signed off by Ada", "Visited Mon 1 Mar 2027. Due back Thu 4 Mar 2027."]
+    == ["Signed off by Ada", "Sample machine", "Visited Mon 1 Mar 2027. Due back Thu 4 Mar 2027."]
   expect figures(tab)
     == ["Door time 0:20", "Openings 1", "Closed at 4.2 °C", "Pulled 10", "Loaded 41"]
   press(tab, "Start the next visit")

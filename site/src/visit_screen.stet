@@ -14,7 +14,7 @@ import ./visit { Visit }
 
 pub view VisitScreen(visit: Visit) {
   if visit.ending is not none {
-    <Ended visit={visit}/>
+    <Ended/>
   } else if visit.has_lapsed(store.today) {
     <Lapsed visit={visit}/>
   } else {
@@ -86,13 +86,13 @@ view StaleWarning(visit: Visit) {
   </p>
 }
 
-view Ended(visit: Visit) {
+view Ended() {
   fn start_next() {
     store.next_visit()
     guide.go_to(:count)
   }
 
-  <Record visit={visit}/>
+  if store.book.history.first() is some(past) { <Record machine={past.name} visit={past.visit}/> }
   <Actions>
     <button on.click={Window.print()}>"Print"</button>
     <MainButton on.press={start_next()}>"Start the next visit"</MainButton>
