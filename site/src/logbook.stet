@@ -3,9 +3,9 @@ import json { Json }
 import ./door { Door }
 import ./limits { Limits }
 import ./machine { Spiral }
-import ./prep { Prep, is_planned_from }
+import ./prep { Entries, Prep, is_planned_from }
 import ./refill { Day, Row, coils, held_in }
-import ./route { MachineId, Route, Standing }
+import ./route { MachineId, Refusal, Route, Standing }
 import ./visit { Move, Visit, ms_between, times_the_door }
 
 pub const visits_kept = 200
@@ -66,10 +66,15 @@ pub type Logbook {
   // Nothing else can lose the operator's limits, the records or her entries.
   claim every pub method except [set_limits] { @limits == old @limits }
   claim every pub method except [apply] { identical(@history, old @history) }
-  claim every pub method except [prepare, catch_up, apply, reset_sample] {
-    identical(@prep, old @prep)
-  }
-  claim every pub method except [prepare] {
+  claim every pub method except [
+    prepare,
+    catch_up,
+    apply,
+    reset_sample,
+    choose_machine,
+    remove_machine,
+  ] { identical(@prep, old @prep) }
+  claim every pub method except [prepare, choose_machine, remove_machine] {
     every place, stock in @prep.stocks { stock.level == (old @prep).stocks[place].level }
   }
   // Once the van isn't a sample, only her edits, a reset or a visit's ending changes it.
@@ -80,6 +85,42 @@ pub type Logbook {
   claim every pub method except [reset_sample] {
     old @prep.is_van_sample or not @prep.is_van_sample
   }
+  claim every pub method except [
+    apply,
+    add_machine,
+    rename_machine,
+    choose_machine,
+    remove_machine,
+  ] { identical(@route, old @route) }
+  // Nothing done at one machine changes another's load, counts, fill levels, due day, wait or
+  // check.
+  claim every pub method {
+    every id, _ in (old @route).machines {
+      id == old @route.chosen or not @route.machines.has(id) or is_untouched(id, old self, self)
+    }
+  }
+  claim every pub method except [remove_machine] {
+    every id, _ in (old @route).machines { @route.machines.has(id) }
+  }
+  // Until a visit that has begun ends, the route, the van and her entries stay as they are.
+  claim every pub method {
+    if old @is_under_way() and @has_running_visit() {
+      identical(@route, old @route) and identical(@prep, old @prep)
+    }
+  }
+
+pub spec fn entries_of(book: Logbook, id: MachineId) -> Entries? {
+  if id == book.route.chosen { book.prep.entries() } else { book.route.set_aside.get(id) }
+}
+
+// The machine is as it was, but for a return day that has come.
+pub spec fn is_untouched(id: MachineId, before: Logbook, after: Logbook) -> Bool {
+  (some(was), some(now)) = (entries_of(before, id), entries_of(after, id)) else return false
+  has_come = was.return_day is some(day) and day <= before.prep.day
+  now.spirals == was.spirals
+    and (now.return_day == was.return_day or (has_come and now.return_day is none))
+    and after.route.machines.get(id)?.standing == before.route.machines.get(id)?.standing
+}
 
 // Until a visit ends, its plan is the one for the counts, van stock and return day that she
 // confirmed, and its limits are the operator's.
@@ -421,4 +462,42 @@ pub fn Logbook.reset_sample(edit self) {
   if @is_under_way() { return }
   @visit = none
   @prep = @prep.reset()
+}
+
+pub fn Logbook.add_machine(edit self, name: Str) -> Refusal? {
+  if @is_under_way() { :visit_under_way } else { @route.add(name) }
+}
+
+pub fn Logbook.rename_machine(edit self, id: MachineId, name: Str) -> Refusal? {
+  if @is_under_way() { :visit_under_way } else { @route.rename(id, name) }
+}
+
+pub fn Logbook.choose_machine(edit self, id: MachineId) {
+  claim if not old @is_under_way() and id != old @route.chosen and (old @route).machines.has(id) {
+    @route.chosen == id
+      and is_untouched(old @route.chosen, old self, self)
+      and @visit is none
+      and @prep.counted.is_empty()
+      and not @prep.is_van_checked
+      and @prep.laid_out.is_empty()
+  } else {
+    identical(self, old self)
+  }
+
+  if @is_under_way() { return }
+  entries = @route.choose(id, @prep.entries()) else return
+  @visit = none
+  @prep = @prep.with_entries(entries)
+}
+
+pub fn Logbook.remove_machine(edit self, id: MachineId) {
+  claim every other, _ in (old @route).machines { other == id or @route.machines.has(other) }
+
+  if @is_under_way() { return }
+  if id == @route.chosen {
+    next = @route.listed().first_where(other => other != id) else return
+    @choose_machine(next)
+  }
+
+  @route.remove(id)
 }

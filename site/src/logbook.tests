@@ -16,13 +16,18 @@ test "a visit can't start until everything is confirmed" {
   expect book.visit is none and started().visit is not none
 }
 
-test "the plan and the limits can change until the door opens, and not after" {
+test "the plan, the limits and the route can change until the visit begins, and not after" {
   var book = started()
   book.set_limits(Limits { warmest: 3.0 }, now)
   expect book.visit?.door.limits == Limits { warmest: 3.0 }
+  expect book.add_machine("Library") is none and book.visit is not none
 
-  book.apply(:open_door, now, 100)
+  book.apply(each(Move.open_door, :record(4.0)), now, 100)
   before = book
+  expect book.add_machine("Works") == :visit_under_way
+  expect book.rename_machine(1, "Works") == :visit_under_way
+  book.choose_machine(1)
+  for id in [0, 1] { book.remove_machine(id) }
   book.set_limits(Limits { warmest: 9.0 }, now)
   book.replan()
   book.reset_sample()
@@ -88,4 +93,28 @@ test "ending the next visit before it has begun doesn't swap a long wait for a s
     expect book.visit?.door.wait_left == 60_000
     book.apply(:abandon("Too warm"), now, 100)
   }
+}
+
+test "a machine keeps its entries while she's at another, but not its confirmations or its plan" {
+  var book = started()
+  entries = book.prep.entries()
+  expect book.add_machine("Library") is none
+  book.choose_machine(1)
+  expect book.visit is none and book.prep.entries() == Entries.of_empty_machine()
+  today = each(100, 102, 103)
+  book.catch_up(today)
+  book.choose_machine(0)
+  expect book.prep.entries().spirals == entries.spirals and book.prep.counted.is_empty()
+  expect book.prep.return_day == (if today < 103 { entries.return_day } else { none })
+}
+
+test "the only machine stays, and when the chosen one goes, the first listed is chosen" {
+  var book = started()
+  book.remove_machine(0)
+  expect book == started()
+  for name in ["Works", "gym", "Depot"] { expect book.add_machine(name) is none }
+  book.remove_machine(3)
+  expect book.visit is not none
+  book.remove_machine(0)
+  expect book.route.here().name == "gym" and book.route.machines.size == 2 and book.visit is none
 }

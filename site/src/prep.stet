@@ -70,6 +70,19 @@ fn Stock.plan_for(self, return_day: Day) -> Refill {
   Refill(@found(), packs, return_day, level: @level)
 }
 
+// What a machine keeps while she's at another: its part of a Prep, without the confirmations.
+pub data Entries is Json { spirals: List<SpiralEntries>, return_day: Day? = none }
+  where spirals.size == spiral_count
+
+pub data SpiralEntries is Json { last_load: Row, left: Int, level: Level }
+  where 0 <= left <= pack_count(last_load)
+
+pub fn Entries.of_empty_machine() -> Entries {
+  Entries {
+    spirals: List.filled(spiral_count, SpiralEntries { last_load: [], left: 0, level: coils }),
+  }
+}
+
 pub type Prep {
   pub readonly day: Day,
   pub readonly stocks: List<Stock>,
@@ -194,6 +207,49 @@ pub fn Prep.after_visit(self, outcomes: [Outcome]) -> Prep {
   })
 
   Prep { day: @day, stocks, is_van_sample: false }
+}
+
+pub fn Prep.entries(self) -> Entries {
+  claim result.return_day == @return_day
+  claim every place, stock in @stocks {
+    kept = result.spirals[place]
+    kept.last_load == stock.last_load and kept.left == stock.left and kept.level == stock.level
+  }
+
+  spirals = @stocks.map(stock => SpiralEntries {
+    last_load: stock.last_load,
+    left: stock.left,
+    level: stock.level,
+  })
+
+  Entries { spirals, return_day: @return_day }
+}
+
+// The same van at another machine, with nothing confirmed. A return day that has come is dropped.
+pub fn Prep.with_entries(self, entries: Entries) -> Prep {
+  claim result.entries().spirals == entries.spirals
+  claim if entries.return_day is some(day) and day > @day {
+    result.return_day == day
+  } else {
+    result.return_day is none
+  }
+
+  claim every place, stock in result.stocks { stock.van == @stocks[place].van }
+  claim result.day == @day and result.is_van_sample == @is_van_sample
+  claim result.counted.is_empty() and not result.is_van_checked and result.laid_out.is_empty()
+
+  stocks = List.filled_by(spiral_count, place => {
+    kept = entries.spirals[place]
+    Stock { last_load: kept.last_load, left: kept.left, level: kept.level, van: @stocks[place].van }
+  })
+
+  return_day = if entries.return_day is some(day) and day > @day {
+    entries.return_day
+  } else {
+    none
+  }
+
+  Prep { day: @day, stocks, return_day, is_van_sample: @is_van_sample }
 }
 
 pub fn Prep.stock(self, spiral: Spiral) -> read Stock { @stocks[Int(spiral)] }

@@ -1,7 +1,12 @@
 // The machines that she serves, and which of them she's at.
 import json { Json }
+import unicode
 import ./door { Door }
+import ./prep { Entries }
 import ./refill { Day }
+
+pub const most_machines = 20
+pub const longest_name = 40
 
 // No machine gets the id of one that was removed, since records still have that.
 pub type MachineId = Int
@@ -12,8 +17,33 @@ pub Standing is Json
 
 pub data Machine is Json { name: Text, standing: Standing = :unvisited }
 
-pub type Route { pub readonly machines: Map<MachineId, Machine>, pub readonly chosen: MachineId }
-  claim @machines.has(@chosen)
+pub type Refusal = blank_name | long_name | taken_name | full_route | visit_under_way
+
+pub type Route {
+  pub readonly machines: Map<MachineId, Machine>,
+  pub readonly chosen: MachineId,
+  // The entries of every machine but the chosen one, whose entries she's working on.
+  pub readonly set_aside: Map<MachineId, Entries> = Map(),
+  pub readonly next_id: MachineId = 1,
+}
+  claim @machines.has(@chosen) and @machines.size <= 20
+  claim every id, _ in @machines { id < @next_id and @set_aside.has(id) == (id != @chosen) }
+  claim every id, _ in @set_aside { @machines.has(id) }
+  claim every pub method {
+    if has_good_names(old self) { has_good_names(self) }
+  }
+
+// This isn't checked as a save is read, or new Unicode tables could lose her the whole route.
+pub spec fn has_good_names(route: Route) -> Bool {
+  every id, machine in route.machines { is_good_name(machine.name, route, id) }
+}
+
+// The name has 1 to 40 characters, and no machine but `owner` has it.
+pub spec fn is_good_name(name: Str, route: Route, owner: MachineId) -> Bool {
+  1 <= unicode.grapheme_count(name) <= 40 and every id, other in route.machines {
+    id == owner or unicode.name_key(other.name) != unicode.name_key(name)
+  }
+}
 
 pub Route is Json
 
@@ -29,4 +59,82 @@ pub fn Route.set_standing(edit self, standing: Standing) {
   claim @chosen == old @chosen and @here().standing == standing
 
   @machines[@chosen].standing = standing
+}
+
+fn Route.refusal_of(self, name: Str, owner: MachineId) -> Refusal? {
+  claim (result is none) == is_good_name(name, self, owner)
+
+  (length, key) = (unicode.grapheme_count(name), unicode.name_key(name))
+  if length < 1 { return :blank_name }
+  if length > longest_name { return :long_name }
+  if @machines.any((id, other) => id != owner and unicode.name_key(other.name) == key) {
+    return :taken_name
+  }
+
+  none
+}
+
+pub fn Route.add(edit self, typed: Str) -> Refusal? {
+  spec id = old @next_id
+  claim (result is none)
+    == (old @machines.size < 20 and is_good_name(unicode.trim(typed), old self, id))
+  claim if result is none {
+    @machines.get(id) == Machine { name: unicode.trim(typed) }
+      and @set_aside.get(id) == Entries.of_empty_machine()
+  } else {
+    identical(self, old self)
+  }
+
+  name = unicode.trim(typed)
+  if @machines.size == most_machines { return :full_route }
+  if @refusal_of(name, @next_id) is some(refusal) { return refusal }
+  @machines[@next_id] = Machine { name }
+  @set_aside[@next_id] = Entries.of_empty_machine()
+  @next_id += 1
+  none
+}
+
+pub fn Route.rename(edit self, id: MachineId, typed: Str) -> Refusal? {
+  claim (result is none) == is_good_name(unicode.trim(typed), old self, id)
+  claim if result is none and @machines.has(id) {
+    @machines[id].name == unicode.trim(typed)
+  } else {
+    identical(self, old self)
+  }
+
+  name = unicode.trim(typed)
+  if @refusal_of(name, id) is some(refusal) { return refusal }
+  if @machines.has(id) { @machines[id].name = name }
+  none
+}
+
+// Swaps the entries of the machine that she's leaving for those of the one that she chooses. It
+// returns none if that's chosen already, or isn't on the route.
+pub fn Route.choose(edit self, id: MachineId, leaving: Entries) -> Entries? {
+  entries = try @set_aside.swap_remove(id)
+  @set_aside[@chosen] = leaving
+  @chosen = id
+  entries
+}
+
+// The chosen machine has to be left first, so the only one can't be removed.
+pub fn Route.remove(edit self, id: MachineId) {
+  if id == @chosen { return }
+  _ = @machines.swap_remove(id)
+  _ = @set_aside.swap_remove(id)
+}
+
+fn Machine.place_in_list(self) -> (Int, Int, Text) {
+  key = unicode.name_key(@name)
+  match @standing {
+    :unsigned(_) => (0, 0, key)
+    :unvisited => (1, 0, key)
+    :due(day) => (2, day, key)
+  }
+}
+
+pub fn Route.listed(self) -> List<MachineId> {
+  claim is_permutation(result, @machines.keys())
+
+  @machines.keys().sorted_by(id => @machines[id].place_in_list())
 }
