@@ -28,4 +28,5 @@ h2 { font-size: clamp(1.35rem, 4vw, 1.8rem); line-height: 1.15; letter-spacing: 
 
 .panel { padding: 1rem; border: 1px solid var(--border); border-radius: 14px; background: var(--panel) }
 .machine-name { min-width: 0; overflow-wrap: anywhere; white-space: pre-wrap }
+dialog.confirm { overflow-wrap: anywhere }
 button.large { min-width: 12rem; min-height: 3.25rem; font-size: 1.05rem; font-weight: 700 }

@@ -21,6 +21,8 @@
 }
 main { grid-area: work; display: flex; flex-direction: column; gap: 0.75rem }
 main > :global(p) { margin: 0 }
+.here { display: flex; align-items: center; justify-content: space-between; gap: 0.5rem; font-size: 1.15rem; line-height: 1.2 }
+.here button { flex: none; min-height: 2.5rem; border: 1px solid #7d9aa888; background: var(--panel) }
 aside { grid-area: machine; position: sticky; top: 1rem }
 
 dl { display: flex; justify-content: space-around; margin: 0.75rem 0 0 1.25rem; text-align: center }
@@ -34,4 +36,4 @@ dd { margin: 0; font-size: 1.15rem; font-weight: 700 }
   aside { position: static; width: min(100%, 18rem); margin-inline: auto }
 }
 
-@media print { .top, aside { display: none } }
+@media print { .top, .here, aside { display: none } }

@@ -10,6 +10,7 @@ import ./layout_screen { LayoutScreen }
 import ./limits_dialog { LimitsDialog }
 import ./machine { Spiral }
 import ./machine_front { MachineFront }
+import ./route_dialog { RouteDialog }
 import ./stage_list { StageList }
 import ./store
 import ./van_screen { VanScreen }
@@ -27,6 +28,7 @@ view Page() {
     run while @is_overdue
 
     (@shows_limits, @shows_history) = (false, false)
+    guide.show_route(false)
     Window.scroll_to("top")
   }
 
@@ -43,6 +45,7 @@ view Page() {
     </header>
     <div class="workspace">
       <main>
+        <ChosenMachine/>
         <StageList/>
         if store.book.has_lost_limits {
           <p class="alert warning">
@@ -63,7 +66,15 @@ view Page() {
     </div>
     if @shows_limits { <LimitsDialog on.close={@shows_limits = false}/> }
     if @shows_history { <HistoryDialog on.close={@shows_history = false}/> }
+    if guide.shows_route { <RouteDialog on.close={guide.show_route(false)}/> }
     <dialog.ConfirmDialog/>
+  </div>
+}
+
+view ChosenMachine() {
+  <div class="here">
+    <b class="machine-name">{store.book.route.here().name}</b>
+    <button on.click={guide.show_route(true)}><Icon name={icons.route}/>"Route"</button>
   </div>
 }
 

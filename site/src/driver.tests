@@ -113,3 +113,22 @@ pub const van_after_sample: List<Text> = [
 pub fn packs_in_van(tab: BrowserTab) -> Int {
   van(tab).sum(batch => batch.split(' ').list()[1].to_int() else panic("not a count"))
 }
+
+pub fn chosen(tab: BrowserTab) -> Text { tab.texts(css(".here b")).join("") }
+
+// Route has to be open.
+pub fn add_machine(tab: BrowserTab, name: Str) {
+  tab.type("New machine's name", name)
+  press(tab, "Add machine")
+}
+
+pub fn go_to_new_machine(tab: BrowserTab, name: Str) {
+  press(tab, "Route")
+  add_machine(tab, name)
+  press(tab, "Choose {name}")
+}
+
+pub fn route_list(tab: BrowserTab) -> List<Text> {
+  (names, standings) = (tab.texts(css(".stop b")), tab.texts(css(".stop .badge")))
+  List.filled_by(names.size, i => "{names[i]}: {standings[i]}")
+}

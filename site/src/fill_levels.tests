@@ -35,6 +35,9 @@ test "new packs stop at each spiral's level, which is remembered" {
   expect levels_on_shelf_a(tab) == ["0", "3", "2"]
   go_to_van(tab)
   expect packs_in_van(tab) == 28
+  driver.go_to_new_machine(tab, "Library")
+  expect levels_on_shelf_a(tab) == ["6", "6", "6"]
+  for button in ["Route", "Choose Sample machine"] { press(tab, button) }
   for button in ["Records", "Reset the sample", "Reset"] { tab.click(button) }
   tab.reload()
   expect levels_on_shelf_a(tab) == ["0", "3", "2"]

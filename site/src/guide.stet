@@ -22,3 +22,7 @@ pub fn go_to(next: Stage) {
   Window.focus("heading")
   Window.scroll_to("top")
 }
+
+pub var shows_route = false
+
+pub fn show_route(is_shown: Bool) { @shows_route = is_shown }

@@ -7,6 +7,7 @@ import ./limits { Limits }
 import ./logbook { Logbook }
 import ./prep { Prep }
 import ./refill { Day }
+import ./route { MachineId, Refusal }
 import ./visit { Move, Visit }
 
 var now = DeviceClock.now()
@@ -35,14 +36,14 @@ fn caught_up(take logbook: Logbook, day: Day) -> Logbook {
 
 // Every save goes through here. Left to itself, the slot would put a first-time logbook in place of
 // a lost one.
-fn save(make_change: pure fn(edit Logbook)) {
+fn save<R: Owned>(make_change: pure fn(edit Logbook) -> R) -> R {
   if @saved.found is none { @saved.read_again() }  // A frozen tab may have missed a save.
   if @is_lost { @saved.set(@book) }
   @saved.change(make_change)
 }
 
 // This is private, so that a screen can only change the logbook through its proved methods.
-fn change(make_change: pure fn(edit Logbook, Moment, Day)) {
+fn change<R: Owned>(make_change: pure fn(edit Logbook, Moment, Day) -> R) -> R {
   follow_clock()
   (day, moment) = (@today, @now)
   save(logbook => {
@@ -70,6 +71,16 @@ pub fn replan() { change((logbook, _, _) => logbook.replan()) }
 pub fn next_visit() { change((logbook, _, _) => logbook.next_visit()) }
 
 pub fn reset_sample() { change((logbook, _, _) => logbook.reset_sample()) }
+
+pub fn add_machine(name: Text) -> Refusal? { change((logbook, _, _) => logbook.add_machine(name)) }
+
+pub fn rename_machine(id: MachineId, name: Text) -> Refusal? {
+  change((logbook, _, _) => logbook.rename_machine(id, name))
+}
+
+pub fn choose_machine(id: MachineId) { change((logbook, _, _) => logbook.choose_machine(id)) }
+
+pub fn remove_machine(id: MachineId) { change((logbook, _, _) => logbook.remove_machine(id)) }
 
 fn read_clock() {
   (@now, @steady_ms) = (DeviceClock.now(), DeviceClock.steady_ms())

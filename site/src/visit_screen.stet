@@ -90,6 +90,7 @@ view Ended() {
   fn start_next() {
     store.next_visit()
     guide.go_to(:count)
+    guide.show_route(store.book.route.machines.size > 1)
   }
 
   if store.book.history.first() is some(past) { <Record machine={past.name} visit={past.visit}/> }

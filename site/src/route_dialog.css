@@ -1,0 +1,17 @@
+.route { width: min(44rem, 100vw - 1rem); max-width: none; padding: clamp(0.75rem, 3vw, 1.5rem); background: var(--page) }
+h2 { margin: 0 }
+button { min-height: 2.75rem }
+button:not(.primary) { border: 1px solid #7d9aa888; background: var(--panel) }
+
+ul { display: grid; grid-template-columns: minmax(0, 1fr); gap: 0.5rem; margin: 0; padding: 0; list-style: none; outline: none }
+.stop { display: flex; flex-wrap: wrap; align-items: center; gap: 0.5rem 1rem; margin: 0; padding: 0.6rem 0.75rem }
+.chosen { border-color: var(--primary); box-shadow: 0 0 0 1px var(--primary) }
+.about { flex: 1 1 14rem; display: flex; flex-wrap: wrap; align-items: center; gap: 0.25rem 0.75rem; min-width: 0 }
+.buttons { display: grid; grid-template-columns: repeat(3, 1fr); gap: 0.4rem }
+.buttons button { padding-inline: 0.6rem }
+
+.naming { display: flex; flex-flow: row wrap; align-items: end; gap: 0.4rem; width: 100%; max-width: none }
+.naming label { flex: 1 1 7rem; min-width: 0 }
+.naming input { min-height: 2.75rem }
+.naming button { align-self: end }
+.refusal { width: 100%; margin: 0 }

@@ -1,0 +1,162 @@
+import widgets/dialog
+import ./guide
+import ./labels
+import ./route { Machine, MachineId, Refusal, Standing, longest_name, most_machines }
+import ./store
+
+fn why(refusal: Refusal) -> Text {
+  match refusal {
+    :blank_name => "Enter a name."
+    :long_name => "A name can have up to {longest_name} characters."
+    :taken_name => "Another machine has that name."
+    :full_route => "A route can have up to {most_machines} machines."
+    :visit_under_way =>
+      "A visit is under way. Until it ends, the route, the chosen machine, the van and the fill "
+        + "levels can't be changed."
+  }
+}
+
+pub view RouteDialog(on.close) {
+  live route = store.book.route
+
+  fn choose(id: MachineId) {
+    is_another = id != @route.chosen
+    store.choose_machine(id)
+    if @route.chosen != id { return }  // Another tab has begun a visit, or removed this machine.
+    if is_another { guide.go_to(:count) }
+    on.close()
+  }
+
+  <dialog.Dialog class="route" aria-label="Your route" on.close={on.close()}>
+    <div class="stack">
+      <div class="row">
+        <h2>"Your route"</h2>
+        <button class="end" autofocus on.click={on.close()}>"Close"</button>
+      </div>
+      if store.book.is_under_way() {
+        <p class="alert warning locked" role="alert">{why(:visit_under_way)}</p>
+      }
+      <ul aria-label="Machines" tabindex="-1">
+        for id in @route.listed() {
+          machine = @route.machines.get(id) else continue
+          <MachineRow id={id} machine={machine} on.choose={choose(id)}/>
+        }
+      </ul>
+      <NameForm label="New machine's name"/>
+    </div>
+  </dialog.Dialog>
+}
+
+view MachineRow(id: MachineId, machine: Machine, on.choose) {
+  var is_renaming = false
+  live is_chosen = id == store.book.route.chosen
+  live is_locked = store.book.is_under_way()
+
+  action remove() {
+    skip if running
+
+    detail = "Its load, its fill levels and any check that it owes are forgotten. Its records stay."
+    if await dialog.confirm(
+      "Remove {machine.name}?",
+      detail,
+      accept: "Remove it",
+      is_destructive: true,
+    ) {
+      was_at = store.book.route.chosen
+      store.remove_machine(id)
+      if store.book.route.chosen != was_at { guide.go_to(:count) }
+    }
+  }
+
+  <li class="panel stop" class.chosen={@is_chosen}>
+    <div class="about">
+      <b class="machine-name">{machine.name}</b>
+      <StandingBadge standing={machine.standing}/>
+    </div>
+    if @is_renaming {
+      <NameForm
+        label="New name"
+        renamed={id}
+        first_name={machine.name}
+        on.done={@is_renaming = false}
+      />
+    } else {
+      <div class="buttons">
+        verb = if @is_chosen { "Stay at" } else { "Choose" }
+        <button
+          class.primary={not @is_chosen}
+          aria-label="{verb} {machine.name}"
+          disabled={@is_locked}
+          on.click={on.choose()}
+        >
+          if @is_chosen { "Stay" } else { "Choose" }
+        </button>
+        <button
+          aria-label="Rename {machine.name}"
+          disabled={@is_locked}
+          on.click={@is_renaming = true}
+        >
+          "Rename"
+        </button>
+        <button
+          aria-label="Remove {machine.name}"
+          disabled={@is_locked or store.book.route.machines.size == 1}
+          on.click={remove()}
+        >
+          "Remove"
+        </button>
+      </div>
+    }
+  </li>
+}
+
+view StandingBadge(standing: Standing) {
+  match standing {
+    :unsigned(_) => <span class="badge danger">"Not signed off"</span>
+    :unvisited => <span class="badge">"Never visited"</span>
+    :due(day) if day < store.today => <span class="badge danger">
+      "Overdue, was due {labels.full_day(day)}"
+    </span>
+    :due(day) if day == store.today => <span class="badge warning">"Due today"</span>
+    :due(day) => <span class="badge success">"Due {labels.full_day(day)}"</span>
+  }
+}
+
+// It adds a machine, unless it's given one to rename.
+view NameForm(label: Str, renamed: MachineId? = none, first_name: Str = "", on.done) {
+  var name = Text(first_name)
+  var refusal: Refusal? = none
+
+  fn save() {
+    @refusal = if renamed is some(id) {
+      store.rename_machine(id, @name)
+    } else {
+      store.add_machine(@name)
+    }
+
+    if @refusal is not none { return }
+    @name = ""
+    on.done()
+  }
+
+  <form class="naming" on.submit={save()}>
+    <label>
+      {label}
+      <input
+        autocomplete="off"
+        autofocus={renamed is not none}
+        aria-invalid={@refusal is not none}
+        disabled={store.book.is_under_way()}
+        value={edit @name}
+        on.input={@refusal = none}
+      />
+    </label>
+    <button disabled={store.book.is_under_way()}>
+      if renamed is none { "Add machine" } else { "Save" }
+    </button>
+    if renamed is not none {
+      <button type="button" on.click={on.done()}>"Cancel"</button>
+    }
+    if @refusal is some(refused) { <p class="danger refusal" role="alert">{why(refused)}</p> }
+  </form>
+}
