@@ -83,7 +83,8 @@ view PrepScreen() {
 
   match (guide.current, @plan) {
     (:count, _) => <CountScreen/>
-    (:van, some(refills)) => <VanScreen plan={refills}/>
+    // Route has the van's fields too, and a slip that's left here would hide what she enters there.
+    (:van, some(refills)) => if not guide.shows_route { <VanScreen plan={refills}/> }
     (:lay_out, some(refills)) => <LayoutScreen plan={refills}/>
     else => <DateScreen/>
   }

@@ -3,9 +3,10 @@ import json { Json }
 import ./door { Door }
 import ./limits { Limits }
 import ./machine { Spiral }
-import ./prep { Entries, Prep, is_planned_from }
+import ./prep { Entries, Prep, Stock, is_planned_from }
 import ./refill { Day, Row, coils, held_in }
 import ./route { MachineId, Refusal, Route, Standing }
+import ./sample { Batch }
 import ./visit { Move, Visit, ms_between, times_the_door }
 
 pub const visits_kept = 200
@@ -68,6 +69,8 @@ pub type Logbook {
   claim every pub method except [apply] { identical(@history, old @history) }
   claim every pub method except [
     prepare,
+    set_van,
+    unconfirm_van,
     catch_up,
     apply,
     reset_sample,
@@ -78,7 +81,7 @@ pub type Logbook {
     every place, stock in @prep.stocks { stock.level == (old @prep).stocks[place].level }
   }
   // Once the van isn't a sample, only her edits, a reset or a visit's ending changes it.
-  claim every pub method except [prepare, apply, reset_sample] {
+  claim every pub method except [prepare, set_van, apply, reset_sample] {
     old @prep.is_van_sample
       or every place, stock in @prep.stocks { stock.van == (old @prep).stocks[place].van }
   }
@@ -221,6 +224,27 @@ pub fn Logbook.unsigned_door(self) -> Door? {
 
 pub fn Logbook.prepare(edit self, change: fn(edit Prep)) {
   if @visit is none { change(edit @prep) }
+}
+
+// She can edit the van at the depot too, where she may have a plan, or a record still showing.
+pub fn Logbook.set_van(edit self, spiral: Spiral, van: List<Batch>) {
+  spec was = (old @prep).stocks[Int(spiral)]
+  claim if old @is_under_way() or van == was.van {
+    identical(self, old self)
+  } else {
+    @prep.stocks == (old @prep).stocks.with_item_at(Int(spiral), Stock { ..was, van })
+      and not (@prep.is_van_checked or @prep.is_van_sample or @has_running_visit())
+  }
+
+  if @is_under_way() or van == @prep.stock(spiral).van { return }
+  @replan()
+  @prep.set_van(spiral, van)
+}
+
+pub fn Logbook.unconfirm_van(edit self) {
+  if @is_under_way() { return }
+  @replan()
+  @prep.unconfirm_van()
 }
 
 pub fn Logbook.start_visit(edit self, now: Moment) {

@@ -27,6 +27,9 @@ test "the plan, the limits and the route can change until the visit begins, and 
   expect book.add_machine("Works") == :visit_under_way
   expect book.rename_machine(1, "Works") == :visit_under_way
   book.choose_machine(1)
+  book.set_van(:a1, [])
+  book.unconfirm_van()
+  book.prepare(prep => prep.set_level(:a1, 0))
   for id in [0, 1] { book.remove_machine(id) }
   book.set_limits(Limits { warmest: 9.0 }, now)
   book.replan()

@@ -1,8 +1,10 @@
+import icons { Icon }
 import widgets/dialog
 import ./guide
 import ./labels
 import ./route { Machine, MachineId, Refusal, Standing, longest_name, most_machines }
 import ./store
+import ./van_screen { DepotVan }
 
 fn why(refusal: Refusal) -> Text {
   match refusal {
@@ -17,6 +19,20 @@ fn why(refusal: Refusal) -> Text {
 }
 
 pub view RouteDialog(on.close) {
+  var shows_van = false
+
+  <dialog.Dialog class="route" aria-label="Your route" on.close={on.close()}>
+    <div class="stack">
+      if @shows_van and not store.book.is_under_way() {
+        <DepotVan on.done={@shows_van = false}/>
+      } else {
+        <Machines on.edit_van={@shows_van = true} on.close={on.close()}/>
+      }
+    </div>
+  </dialog.Dialog>
+}
+
+view Machines(on.edit_van, on.close) {
   live route = store.book.route
 
   fn choose(id: MachineId) {
@@ -27,24 +43,23 @@ pub view RouteDialog(on.close) {
     on.close()
   }
 
-  <dialog.Dialog class="route" aria-label="Your route" on.close={on.close()}>
-    <div class="stack">
-      <div class="row">
-        <h2>"Your route"</h2>
-        <button class="end" autofocus on.click={on.close()}>"Close"</button>
-      </div>
-      if store.book.is_under_way() {
-        <p class="alert warning locked" role="alert">{why(:visit_under_way)}</p>
-      }
-      <ul aria-label="Machines" tabindex="-1">
-        for id in @route.listed() {
-          machine = @route.machines.get(id) else continue
-          <MachineRow id={id} machine={machine} on.choose={choose(id)}/>
-        }
-      </ul>
-      <NameForm label="New machine's name"/>
-    </div>
-  </dialog.Dialog>
+  <div class="row">
+    <h2>"Your route"</h2>
+    <button class="end" autofocus on.click={on.close()}>"Close"</button>
+  </div>
+  if store.book.is_under_way() {
+    <p class="alert warning locked" role="alert">{why(:visit_under_way)}</p>
+  }
+  <button disabled={store.book.is_under_way()} on.click={on.edit_van()}>
+    <Icon name={icons.truck}/>"Edit the van"
+  </button>
+  <ul aria-label="Machines" tabindex="-1">
+    for id in @route.listed() {
+      machine = @route.machines.get(id) else continue
+      <MachineRow id={id} machine={machine} on.choose={choose(id)}/>
+    }
+  </ul>
+  <NameForm label="New machine's name"/>
 }
 
 view MachineRow(id: MachineId, machine: Machine, on.choose) {

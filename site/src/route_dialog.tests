@@ -95,6 +95,7 @@ test "no tab can change the route during a visit, and each says why" {
       "Remove Library",
       "Remove Sample machine",
       "Add machine",
+      "Edit the van",
     ] {
       expect each_tab.is_disabled(button)
     }

@@ -5,9 +5,11 @@ import time
 import ./device_clock { DeviceClock }
 import ./limits { Limits }
 import ./logbook { Logbook }
+import ./machine { Spiral }
 import ./prep { Prep }
 import ./refill { Day }
 import ./route { MachineId, Refusal }
+import ./sample { Batch }
 import ./visit { Move, Visit }
 
 var now = DeviceClock.now()
@@ -55,6 +57,16 @@ fn change<R: Owned>(make_change: pure fn(edit Logbook, Moment, Day) -> R) -> R {
 pub fn prepare(make_change: pure fn(edit Prep)) {
   change((logbook, _, _) => logbook.prepare(prep => make_change(edit prep)))
 }
+
+pub fn change_van(spiral: Spiral, make_change: pure fn(edit List<Batch>)) {
+  change((logbook, _, _) => {
+    var van = copy logbook.prep.stock(spiral).van
+    make_change(edit van)
+    logbook.set_van(spiral, van)
+  })
+}
+
+pub fn unconfirm_van() { change((logbook, _, _) => logbook.unconfirm_van()) }
 
 pub fn apply(move: Move) {
   change((logbook, moment, day) => logbook.apply(move, moment, day))

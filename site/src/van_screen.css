@@ -1,4 +1,5 @@
-.crates { display: grid; grid-template-columns: repeat(auto-fill, minmax(17rem, 1fr)); gap: 0.5rem }
+.crates { display: grid; grid-template-columns: repeat(auto-fill, minmax(min(17rem, 100%), 1fr)); gap: 0.5rem }
+h2:focus { outline: none }
 .crate { display: flex; flex-direction: column; gap: 0.4rem; padding: 0.6rem }
 .batch { position: relative; display: grid; grid-template-columns: 2.75rem auto minmax(0, 1fr) auto; gap: 0.3rem; align-items: center }
 .batch input { width: 100%; min-width: 0; scroll-margin-top: 30vh }

@@ -4,6 +4,7 @@ import ./guide
 import ./labels
 import ./machine { Spiral }
 import ./parts { Actions, Heading, LongLifeWarning, MainButton, SpiralName, unless_double_tap }
+import ./prep { Stock }
 import ./refill { Refill }
 import ./sample { Batch }
 import ./slips { Field, Slips, first_to_correct, read_count, without_batch }
@@ -14,59 +15,77 @@ pub view VanScreen(plan: Plan) {
   var unread: Slips = Map()
 
   fn confirm() {
-    if first_to_correct(@unread, store.book.prep) is some(field) {
-      Window.focus(id_of(field))
-      Window.scroll_to(id_of(field))
-      return
-    }
-
+    if shows_a_slip(@unread) { return }
     store.prepare(prep => prep.confirm_van())
     guide.go_to(:lay_out)
   }
 
-  <Heading title="Check the van against its labels">
-    if store.book.prep.is_van_sample { "This is a sample delivery. " }
-    "Change any count or use-by date that differs from yours."
-  </Heading>
-  <div class="crates">
-    for spiral in Spiral.all {
-      <Crate spiral={spiral} refill={plan[Int(spiral)]} unread={edit @unread}/>
-    }
-  </div>
+  <Heading title="Check the van against its labels"><Advice/></Heading>
+  <Crates plan={copy plan} unread={edit @unread}/>
   <Actions>
     <button on.click={guide.go_to(:date)}>"Back"</button>
     <MainButton on.press={confirm()}>"The van matches"</MainButton>
   </Actions>
 }
 
+// The van by itself, with no machine counted and nothing to confirm.
+pub view DepotVan(on.done) {
+  var unread: Slips = Map()
+
+  <hgroup>
+    <h2 tabindex="-1" autofocus>"The van"</h2>
+    <p><Advice/></p>
+  </hgroup>
+  <Crates plan={none} unread={edit @unread}/>
+  <Actions>
+    <MainButton on.press={if not shows_a_slip(@unread) { on.done() }}>
+      "Back to the route"
+    </MainButton>
+  </Actions>
+}
+
+view Advice() {
+  if store.book.prep.is_van_sample { "This is a sample delivery. " }
+  "Change any count or use-by date that differs from yours."
+}
+
+view Crates(plan: Plan?, edit unread: Slips) {
+  <div class="crates">
+    for spiral in Spiral.all {
+      <Crate
+        spiral={spiral}
+        refill={plan.map(refills => refills[Int(spiral)])}
+        unread={edit @unread}
+      />
+    }
+  </div>
+}
+
 fn id_of(field: Field) -> HtmlName { "van-{field.spiral.name}-{field.batch}-{field.part.name}" }
 
-fn change_van(spiral: Spiral, change: pure fn(edit List<Batch>)) {
-  store.prepare(prep => {
-    var van = prep.stock(spiral).van
-    change(edit van)
-    prep.set_van(spiral, van)
-  })
+// Takes her to the first entry that can't be read, and returns false if there's none.
+fn shows_a_slip(unread: Slips) -> Bool {
+  field = first_to_correct(unread, store.book.prep) else return false
+  Window.focus(id_of(field))
+  Window.scroll_to(id_of(field))
+  true
 }
 
 fn set_batch(spiral: Spiral, index: Int, batch: Batch) {
-  change_van(spiral, van => if index < van.size { van[index] = batch })
+  store.change_van(spiral, van => if index < van.size { van[index] = batch })
 }
 
-view Crate(spiral: Spiral, refill: Refill, edit unread: Slips) {
+view Crate(spiral: Spiral, refill: Refill?, edit unread: Slips) {
   live stock = store.book.prep.stock(spiral)
-  live taken = refill.loaded().size
-  live too_short = @stock.van_expiring_before(refill.return_day)
-  live spare = @stock.van.sum(batch => Int(batch.count)) - @taken - @too_short
 
   fn add_batch() {
-    batch = Batch { count: 0, use_by: refill.return_day }
-    change_van(spiral, van => van.push(batch))
+    batch = Batch { count: 0, use_by: refill?.return_day else store.today }
+    store.change_van(spiral, van => van.push(batch))
   }
 
   fn remove_batch(index: Int) {
     @unread = without_batch(@unread, spiral, index)
-    change_van(spiral, van => if index < van.size { _ = van.remove(index) })
+    store.change_van(spiral, van => if index < van.size { _ = van.remove(index) })
   }
 
   <article class="panel crate crate-{spiral.name}" tabindex="-1">
@@ -82,9 +101,7 @@ view Crate(spiral: Spiral, refill: Refill, edit unread: Slips) {
       />
     }
     <div class="verdict">
-      <span class="badge" class.success={@taken > 0}>"Take {@taken}"</span>
-      if @too_short > 0 { <span class="badge danger">"{@too_short} won't last"</span> }
-      if @spare > 0 { <span class="badge">"{@spare} spare"</span> }
+      if refill is some(planned) { <Verdict stock={@stock} refill={planned}/> }
       <button
         class="small ghost end"
         aria-label="Add a batch for {spiral.label}"
@@ -94,6 +111,16 @@ view Crate(spiral: Spiral, refill: Refill, edit unread: Slips) {
       </button>
     </div>
   </article>
+}
+
+view Verdict(stock: Stock, refill: Refill) {
+  live taken = refill.loaded().size
+  live too_short = stock.van_expiring_before(refill.return_day)
+  live spare = stock.van.sum(batch => Int(batch.count)) - @taken - @too_short
+
+  <span class="badge" class.success={@taken > 0}>"Take {@taken}"</span>
+  if @too_short > 0 { <span class="badge danger">"{@too_short} won't last"</span> }
+  if @spare > 0 { <span class="badge">"{@spare} spare"</span> }
 }
 
 view BatchFields(spiral: Spiral, index: Int, batch: Batch, edit unread: Slips, on.remove) {
@@ -107,7 +134,7 @@ view BatchFields(spiral: Spiral, index: Int, batch: Batch, edit unread: Slips, o
       set_batch(spiral, index, changed)
     } else {
       @unread[field] = text
-      store.prepare(prep => prep.unconfirm_van())
+      store.unconfirm_van()
     }
   }
 
