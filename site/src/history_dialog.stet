@@ -3,21 +3,19 @@ import ./guide
 import ./labels
 import ./logbook { PastVisit, visits_kept }
 import ./record { Record }
+import ./route { MachineId }
 import ./store
 
 pub view HistoryDialog(on.close) {
   var opened: PastVisit? = none
+  var narrowed_to: MachineId? = none
 
   action reset_sample() {
     skip if running
 
-    detail = "This replaces the machine's load and the van's stock. Your records and limits stay."
-    if await dialog.confirm(
-      "Reset the sample machine?",
-      detail,
-      accept: "Reset",
-      is_destructive: true,
-    ) {
+    detail = "This replaces only the van's stock, and the load, counts and return day of "
+      + "{store.book.route.here().name}. Fill levels, other machines, records and limits stay."
+    if await dialog.confirm("Reset the sample?", detail, accept: "Reset", is_destructive: true) {
       store.reset_sample()
       guide.go_to(:count)
       await on.close()
@@ -35,7 +33,7 @@ pub view HistoryDialog(on.close) {
         <Record machine={past.name} visit={past.visit}/>
       } else {
         <h2>"Past visits"</h2>
-        <VisitList on.open={@opened = value}/>
+        <VisitList machine={edit @narrowed_to} on.open={@opened = value}/>
         <div class="row buttons">
           <button disabled={store.book.is_under_way()} on.click={reset_sample()}>
             "Reset the sample"
@@ -47,12 +45,29 @@ pub view HistoryDialog(on.close) {
   </dialog.Dialog>
 }
 
-view VisitList(on.open: PastVisit) {
+view VisitList(edit machine: MachineId?, on.open: PastVisit) {
+  live route = store.book.route
+  live records = store.book.records_of(@machine)
+
+  // Another tab may remove the machine.
+  task widen {
+    run while @machine is some(id) and not @route.machines.has(id)
+
+    @machine = none
+  }
+
+  <label>
+    "Machine"
+    <select value={edit @machine}>
+      <option value="">"All machines"</option>
+      for id in @route.listed() { <option value={id}>{@route.machines[id].name}</option> }
+    </select>
+  </label>
   <p class="muted">
-    if store.book.history.is_empty() { "There are none yet. " }
-    "This browser keeps the last {visits_kept}."
+    if @records.is_empty() { "There are none yet. " }
+    "This browser keeps the route's last {visits_kept}."
   </p>
-  for index, past in store.book.history key index {
+  for index, past in @records key index {
     <button class="plain panel past" on.click={on.open(past)}>
       <b class="machine-name">{past.name}</b>
       <span>{labels.day_with_year(past.visit.day)}</span>

@@ -222,6 +222,11 @@ pub fn Logbook.unsigned_door(self) -> Door? {
   if @route.here().standing is :unsigned(door) { door } else { none }
 }
 
+// The records of one machine, or of them all.
+pub fn Logbook.records_of(self, machine: MachineId?) -> List<PastVisit> {
+  @history.filter(past => machine is none or past.machine == machine)
+}
+
 pub fn Logbook.prepare(edit self, change: fn(edit Prep)) {
   if @visit is none { change(edit @prep) }
 }

@@ -121,3 +121,34 @@ test "the only machine stays, and when the chosen one goes, the first listed is 
   book.remove_machine(0)
   expect book.route.here().name == "gym" and book.route.machines.size == 2 and book.visit is none
 }
+
+fn visit_and_end(edit book: Logbook, id: MachineId, ending: Move) {
+  book.choose_machine(id)
+  book.next_visit()
+  book.prepare(prep => prep = ready_prep())
+  book.start_visit(now)
+  for move in [Move.open_door]
+      + List.filled(19, Move.finish_step)
+      + [:shut_door, :record(4.0), ending] {
+    book.apply(move, now, 100)
+  }
+}
+
+test "a machine's load, due day and check outlive its records" {
+  var book = Logbook(100)
+  for name in ["Works", "Library"] { expect book.add_machine(name) is none }
+  visit_and_end(edit book, 0, :abandon("Too warm"))
+  entries = book.prep.entries()
+  visit_and_end(edit book, 1, :sign_off("Ada"))
+  for _ in 0..200 { visit_and_end(edit book, 2, :sign_off("Ada")) }
+  book = json.decode_saved<Logbook>(json.encode(book))
+  expect book.records_of(2).size == 200 and book.records_of(0).is_empty()
+  expect book.route.machines[1].standing == :due(103)
+
+  book.choose_machine(0)
+  expect book.prep.entries() == entries
+  book.prepare(prep => prep = ready_prep())
+  book.start_visit(now + 1h)
+  book.apply(:open_door, now + 1h, 100)
+  expect book.visit?.door.phase() == :check_due
+}
