@@ -53,10 +53,11 @@ view Page() {
             "and no records. Enter the operator's limits again before you go on."
           </p>
         }
+        // The keys drop anything half entered for one machine when another tab chooses the next.
         if store.current_visit is some(visit) {
-          <VisitScreen visit={visit}/>
+          <VisitScreen key={store.book.route.chosen} visit={visit}/>
         } else {
-          <PrepScreen/>
+          <PrepScreen key={store.book.route.chosen}/>
         }
       </main>
       <aside aria-label="The machine">

@@ -13,9 +13,12 @@ pub view HistoryDialog(on.close) {
   action reset_sample() {
     skip if running
 
+    asked_at = store.book.route.chosen
     detail = "This replaces only the van's stock, and the load, counts and return day of "
       + "{store.book.route.here().name}. Fill levels, other machines, records and limits stay."
     if await dialog.confirm("Reset the sample?", detail, accept: "Reset", is_destructive: true) {
+      // Another tab may have chosen a different machine meanwhile.
+      if store.book.route.chosen != asked_at { return }
       store.reset_sample()
       guide.go_to(:count)
       await on.close()

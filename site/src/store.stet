@@ -54,13 +54,26 @@ fn change<R: Owned>(make_change: pure fn(edit Logbook, Moment, Day) -> R) -> R {
   })
 }
 
-pub fn prepare(make_change: pure fn(edit Prep)) {
-  change((logbook, _, _) => logbook.prepare(prep => make_change(edit prep)))
+// Another tab may have chosen a machine that this one hasn't shown her, and her press isn't for
+// that.
+fn change_here(make_change: pure fn(edit Logbook, Moment, Day)) {
+  shown = @book.route.chosen
+  change((logbook, moment, day) => if logbook.route.chosen == shown {
+    make_change(edit logbook, moment, day)
+  })
 }
 
+pub fn prepare(make_change: pure fn(edit Prep)) {
+  change_here((logbook, _, _) => logbook.prepare(prep => make_change(edit prep)))
+}
+
+// An edit to batches that another tab has changed since is dropped, as it could bring back packs
+// that have been loaded.
 pub fn change_van(spiral: Spiral, make_change: pure fn(edit List<Batch>)) {
+  shown = @book.prep.stock(spiral).van
   change((logbook, _, _) => {
     var van = copy logbook.prep.stock(spiral).van
+    if van != shown { return }
     make_change(edit van)
     logbook.set_van(spiral, van)
   })
@@ -69,20 +82,22 @@ pub fn change_van(spiral: Spiral, make_change: pure fn(edit List<Batch>)) {
 pub fn unconfirm_van() { change((logbook, _, _) => logbook.unconfirm_van()) }
 
 pub fn apply(move: Move) {
-  change((logbook, moment, day) => logbook.apply(move, moment, day))
+  change_here((logbook, moment, day) => logbook.apply(move, moment, day))
 }
 
-pub fn start_visit() { change((logbook, moment, _) => logbook.start_visit(moment)) }
+pub fn start_visit() {
+  change_here((logbook, moment, _) => logbook.start_visit(moment))
+}
 
 pub fn set_limits(limits: Limits) {
   change((logbook, moment, _) => logbook.set_limits(limits, moment))
 }
 
-pub fn replan() { change((logbook, _, _) => logbook.replan()) }
+pub fn replan() { change_here((logbook, _, _) => logbook.replan()) }
 
-pub fn next_visit() { change((logbook, _, _) => logbook.next_visit()) }
+pub fn next_visit() { change_here((logbook, _, _) => logbook.next_visit()) }
 
-pub fn reset_sample() { change((logbook, _, _) => logbook.reset_sample()) }
+pub fn reset_sample() { change_here((logbook, _, _) => logbook.reset_sample()) }
 
 pub fn add_machine(name: Text) -> Refusal? { change((logbook, _, _) => logbook.add_machine(name)) }
 

@@ -1,0 +1,68 @@
+// A press in a tab that's behind mustn't land on a machine or a batch that she isn't looking at.
+import test_tabs { BrowserTab, css, open_tab, wait }
+import ./driver {
+  at_door, at_van, chosen, go_to_new_machine, lay_out, load_and_sign, prepare, press,
+}
+
+with test_tabs
+
+fn save_of(tab: BrowserTab) -> Text? { tab.stored(:unsent, "logbook") }
+
+// It has a browser of its own, so that a test can pass its save back unheard.
+fn tab_beside(frozen: BrowserTab) -> BrowserTab {
+  other = open_tab("/", browser: "other")
+  other.store(:unsent, "logbook", save_of(frozen))
+  other.reload()
+  other
+}
+
+test "a frozen tab's press for one machine does nothing to the one that's chosen now" {
+  set_time_limit(120s)
+  button = each("Fill to in A1", "Shelf A is right", "Open the door", "Replan")
+  has_plan = button is "Open the door" | "Replan"
+  frozen = if has_plan { at_door() } else { open_tab("/") }
+  other = tab_beside(frozen)
+  go_to_new_machine(other, "Library")
+  if has_plan { prepare(other) }
+  frozen.store(:unsent, "logbook", save_of(other), is_heard: false)
+  if button == "Fill to in A1" { frozen.type(button, "0") } else { press(frozen, button) }
+  expect save_of(frozen) == save_of(other) and chosen(frozen) == "Library"
+}
+
+test "a dialog that she opened for one machine does nothing to the one that another tab chooses" {
+  (correcting, resetting, other) = (open_tab("/"), open_tab("/"), open_tab("/"))
+  correcting.click("Edit dates in A1")
+  for button in ["Records", "Reset the sample"] { resetting.click(button) }
+  go_to_new_machine(other, "Library")
+  press(resetting, "Reset")
+  wait(1s)
+  expect correcting.count(css("dialog")) == 0
+  expect other.name_of(css(".machine")) == "The machine holds 0 packs, and its door is shut"
+}
+
+test "a frozen tab can't change the route or the van once a visit has begun, and says why" {
+  set_time_limit(120s)
+  button = each("Choose Library", "Remove it", "Remove A1 batch 1")
+  frozen = at_door()
+  press(frozen, "Route")
+  driver.add_machine(frozen, "Library")
+  if button == "Remove it" { press(frozen, "Remove Sample machine") }
+  if button == "Remove A1 batch 1" { press(frozen, "Edit the van") }
+  other = tab_beside(frozen)
+  for move in ["Open the door", "Shut it early"] { press(other, move) }
+  frozen.store(:unsent, "logbook", save_of(other), is_heard: false)
+  press(frozen, button)
+  expect save_of(frozen) == save_of(other) and frozen.has_text(css(".locked"), "under way")
+}
+
+test "a frozen tab's edit of a date doesn't put loaded packs back in the van" {
+  set_time_limit(120s)
+  frozen = at_van()
+  other = tab_beside(frozen)
+  lay_out(other)
+  load_and_sign(other)
+  frozen.store(:unsent, "logbook", save_of(other), is_heard: false)
+  frozen.press_in("Use-by date of A1 batch 1", "4")
+  for button in ["Route", "Edit the van"] { press(frozen, button) }
+  expect driver.van(frozen) == driver.van_after_sample
+}
