@@ -1,12 +1,13 @@
-// Follows a model of the real machine, coil by coil, through several visits. The logbook is only
-// told how many packs are left, and the machine only changes by sales and by the steps' words.
+// Follows a model of three real machines and the van, pack by pack, through several visits. The
+// logbook is only told how many packs are left, and a machine only changes by sales and by the
+// steps' words.
 import json
 import ./instructions
 import ./labels { full_day }
 import ./logbook { Logbook }
 import ./machine { Shelf, Spiral }
 import ./obedient { obey }
-import ./refill { Day, Row }
+import ./refill { Day, Level, Row }
 import ./sample { Batch }
 import ./visit { Move }
 
@@ -36,33 +37,61 @@ fn turn_until_a_pack_drops(edit spiral: Coils) {
 type Few = Int where 0 <= it <= 4
 type Life = Int where 0 <= it <= 9
 type StepCount = Int where 0 <= it <= 24
+type Stop = Int where 0 <= it <= 2
 
-// `van` has each batch's count and days of life, or is none for the sample delivery. The spirals
-// take turns at the numbers in `sales`, which are made after the visit.
+// `van` has each batch's count and days of life, or is none if she goes on with what's left. The
+// spirals take turns at the numbers in `levels`, and at those in `sales`, which are made after the
+// visit.
 data Round {
   extra_days_away: Few,
+  stop: Stop = 0,
   van: List<(Few, Life)>? = none,
+  levels: [Level; 5]? = none,
   ends_after: StepCount? = none,
   sales: [Few; 5] = [0; 5],
+  is_last_today: Bool = true,
 }
 
-type Rounds = List<Round> where it.size <= 4
+type Rounds = List<Round> where it.size <= 6
 
-type World { book: Logbook, spirals: List<Coils> }
+type RealMachine {
+  spirals: List<Coils> = List.filled(12, coils_of([])),
+  levels: List<Level> = List.filled(12, 6),
+  due: Day? = none,
+  owes_check: Bool = false,
+}
+
+// `crates` has the date of each pack in the van, food by food.
+type World { book: Logbook, machines: List<RealMachine>, crates: List<List<Day>>, visits: Int = 0 }
+
+fn crates_of(book: Logbook) -> List<List<Day>> {
+  book.prep.stocks.map(stock => stock.van.flat_map(batch => List.filled(batch.count, batch.use_by)))
+}
 
 fn World.new() -> World {
-  book = Logbook(first_day)
-  World { spirals: book.prep.stocks.map(stock => coils_of(stock.found())), book }
+  var book = Logbook(first_day)
+  for name in ["Library", "Works"] { expect book.add_machine(name) is none }
+  first = RealMachine { spirals: book.prep.stocks.map(stock => coils_of(stock.found())) }
+  World { machines: [first, RealMachine {}, RealMachine {}], crates: crates_of(book), book }
 }
 
 fn World.prepare(edit self, round: Round) {
-  left = @spirals.map(spiral => days_in(spiral).size)
-  @book.prepare(prep => {
-    today = prep.day
+  today = @book.prep.day
+  if round.van is some(van) {
     for spiral in Spiral.all {
-      prep.set_left(spiral, left[Int(spiral)])
-      van = round.van else continue
-      prep.set_van(spiral, van.map(((count, life)) => Batch { count, use_by: today + life }))
+      @book.set_van(spiral, van.map(((count, life)) => Batch { count, use_by: today + life }))
+      @crates[Int(spiral)] = van.flat_map(((count, life)) => List.filled(count, Day(today + life)))
+    }
+  }
+
+  @book.choose_machine(round.stop)
+  edit real = @machines[round.stop]
+  if round.levels is some(levels) { real.levels = List.filled_by(12, place => levels[place % 5]) }
+  left = real.spirals.map(spiral => days_in(spiral).size)
+  @book.prepare(prep => {
+    for place, spiral in Spiral.all {
+      prep.set_left(spiral, left[place])
+      if round.levels is some(levels) { prep.set_level(spiral, levels[place % 5]) }
     }
 
     prep.set_return_day(today + 1 + round.extra_days_away)
@@ -73,30 +102,49 @@ fn World.prepare(edit self, round: Round) {
     }
   })
 
-  expect @book.prep.stocks.map(stock => coils_of(stock.found())) == @spirals
+  expect @book.prep.stocks.map(stock => coils_of(stock.found())) == real.spirals
 }
 
-fn World.visit(edit self, ends_after: StepCount?) {
-  now = Moment.epoch() + 24h * Int(@book.prep.day)
+fn World.visit(edit self, round: Round) {
+  @visits += 1
+  now = Moment.epoch() + 24h * Int(@book.prep.day) + 1h * @visits
   @book.start_visit(now)
   visit = copy @book.visit else panic("the visit didn't start")
-  if @book.history.first()?.visit.ending is some(:abandoned(_)) {
-    @book.apply(:record(4.0), now, visit.day)
-  }
+  edit real = @machines[round.stop]
+  expect visit.door.needs_check == real.owes_check
+  if real.owes_check { @book.apply(:record(4.0), now, visit.day) }
 
   @book.apply(:open_door, now, visit.day)
   for done, step in visit.steps() {
-    if ends_after == done { break }
+    if round.ends_after == done { break }
     place = Int(step.spiral)
-    obey(edit @spirals[place], instructions.lines(step.task, visit.plan[place]))
+    before = copy real.spirals[place]
+    obey(edit real.spirals[place], instructions.lines(step.task, visit.plan[place]))
+    if step.task == :load {
+      take_new_packs(edit @crates[place], before, real.spirals[place])
+      expect days_in(real.spirals[place]).size <= real.levels[place]
+    }
+
     @book.apply(:finish_step, now, visit.day)
   }
 
-  ending: Move = if ends_after is none { :sign_off("Ada") } else { :abandon("Jammed") }
-  for move in [Move.shut_door, :record(4.0), ending] { @book.apply(move, now, visit.day) }
+  real.owes_check = round.ends_after is not none
+  real.due = if real.owes_check { none } else { visit.return_day }
+  ending: Move = if real.owes_check { :abandon("Jammed") } else { :sign_off("Ada") }
+
+  // A second tab may end the visit again.
+  for move in [Move.shut_door, :record(4.0), ending, ending] { @book.apply(move, now, visit.day) }
   @book.next_visit()
   expect @book.visit is none
-  expect @book.prep.stocks.map(stock => coils_of(stock.last_load)) == @spirals
+  expect @book.prep.stocks.map(stock => coils_of(stock.last_load)) == real.spirals
+}
+
+fn take_new_packs(edit crate: List<Day>, before: Coils, after: Coils) {
+  for day in days_in(List.filled_by(6, coil => if before[coil] == "" { after[coil] } else { "" })) {
+    _ = crate.remove(
+      crate.find(day) else panic("she was told to load a pack that isn't in the van")
+    )
+  }
 }
 
 fn follow(rounds: [Round]) {
@@ -104,20 +152,28 @@ fn follow(rounds: [Round]) {
   for round in rounds {
     world.prepare(round)
     return_day = world.book.prep.day + 1 + round.extra_days_away
-    world.visit(round.ends_after)
-    for place in 0..world.spirals.size {
-      edit spiral = world.spirals[place]
+    world.visit(round)
+    edit real = world.machines[round.stop]
+    for place in 0..real.spirals.size {
+      edit spiral = real.spirals[place]
       if round.ends_after is none {
         days = days_in(spiral)
         expect days == days.sorted() and days.all(day => day >= return_day)
         expect not spiral[..days.size].has("")
+        expect days.size >= real.levels[place] or world.crates[place].all(day => day < return_day)
       }
 
       for _ in 0..round.sales[place % 5] { turn_until_a_pack_drops(edit spiral) }
     }
 
     world.book = json.decode_saved<Logbook>(json.encode(world.book))
-    world.book.catch_up(return_day)
+    if round.is_last_today { world.book.catch_up(return_day) }
+    expect crates_of(world.book) == world.crates
+    for id, other in world.machines {
+      standing = world.book.route.machines[id].standing
+      expect (standing is :unsigned(_)) == other.owes_check
+      expect other.due == (if standing is :due(day) { some(day) } else { none })
+    }
   }
 }
 
@@ -126,7 +182,7 @@ test "the sample's visit can end after any step, and the next puts the real mach
   follow([Round { extra_days_away: 2, ends_after, sales: [sold; 5] }, Round { extra_days_away: 0 }])
 }
 
-test "the logbook agrees with the real coils, whatever is sold and wherever visits end" (
+test "the logbook agrees with the real coils and van, whatever is sold and wherever visits end" (
   rounds: Rounds,
 ) {
   follow(rounds + [Round { extra_days_away: 0 }])
