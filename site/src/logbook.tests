@@ -1,5 +1,5 @@
 import json
-import ./fixtures { ready_prep }
+import ./fixtures { ready_prep, visit_and_end }
 
 const now = Moment.epoch()
 
@@ -120,18 +120,6 @@ test "the only machine stays, and when the chosen one goes, the first listed is 
   expect book.visit is not none
   book.remove_machine(0)
   expect book.route.here().name == "gym" and book.route.machines.size == 2 and book.visit is none
-}
-
-fn visit_and_end(edit book: Logbook, id: MachineId, ending: Move) {
-  book.choose_machine(id)
-  book.next_visit()
-  book.prepare(prep => prep = ready_prep())
-  book.start_visit(now)
-  for move in [Move.open_door]
-      + List.filled(19, Move.finish_step)
-      + [:shut_door, :record(4.0), ending] {
-    book.apply(move, now, 100)
-  }
 }
 
 test "a machine's load, due day and check outlive its records" {

@@ -1,0 +1,32 @@
+// The largest logbook that the limits allow.
+import json
+import test_tabs { css, open_tab }
+import ./driver { heading, load_and_sign, prepare, press, route_list }
+import ./fixtures { visit_and_end }
+import ./logbook { Logbook }
+
+with test_tabs
+
+fn name_of(number: Int) -> Text { "Machine {number} ".pad_end(40, fill: 'x') }
+
+test "with 20 machines and 200 records, a check is still owed after its record has gone" {
+  set_time_limit(120s)
+  var book = Logbook(100)
+  for number in 1..20 { expect book.add_machine(name_of(number)) is none }
+  visit_and_end(edit book, 0, :abandon("Too warm"))
+  for number in 0..200 { visit_and_end(edit book, 1 + number % 19, :sign_off("Ada")) }
+  tab = open_tab("/")
+  tab.store(:unsent, "logbook", json.encode(book))
+  tab.reload()
+  press(tab, "Route")
+  expect route_list(tab).size == 20 and route_list(tab)[0] == "Sample machine: Not signed off"
+  press(tab, "Choose Sample machine")
+  prepare(tab)
+  expect heading(tab) == "Check the temperature" and not tab.is_visible("Open the door")
+  driver.record(tab, "4.0")
+  load_and_sign(tab)
+  press(tab, "Records")
+  expect tab.count(css("dialog .past")) == 200
+  tab.type("Machine", "Sample machine")
+  expect tab.texts(css(".past .badge")) == ["Signed off"]
+}
