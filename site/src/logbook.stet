@@ -102,6 +102,15 @@ pub type Logbook {
       id == old @route.chosen or not @route.machines.has(id) or is_untouched(id, old self, self)
     }
   }
+  // Only a visit's ending changes when a machine is due, or whether it owes a check.
+  claim every pub method except [apply] {
+    every id, was in (old @route).machines {
+      if @route.machines.get(id) is some(machine) { machine.standing == was.standing }
+    }
+  }
+  claim every pub method except [choose_machine, remove_machine] {
+    @route.chosen == old @route.chosen
+  }
   claim every pub method except [remove_machine] {
     every id, _ in (old @route).machines { @route.machines.has(id) }
   }
@@ -238,6 +247,7 @@ pub fn Logbook.set_van(edit self, spiral: Spiral, van: List<Batch>) {
     identical(self, old self)
   } else {
     @prep.stocks == (old @prep).stocks.with_item_at(Int(spiral), Stock { ..was, van })
+      and @prep.return_day == old @prep.return_day
       and not (@prep.is_van_checked or @prep.is_van_sample or @has_running_visit())
   }
 
@@ -247,6 +257,9 @@ pub fn Logbook.set_van(edit self, spiral: Spiral, van: List<Batch>) {
 }
 
 pub fn Logbook.unconfirm_van(edit self) {
+  claim @prep.stocks == old @prep.stocks and @prep.return_day == old @prep.return_day
+  claim old @is_under_way() or not (@prep.is_van_checked or @has_running_visit())
+
   if @is_under_way() { return }
   @replan()
   @prep.unconfirm_van()
@@ -521,6 +534,15 @@ pub fn Logbook.choose_machine(edit self, id: MachineId) {
 
 pub fn Logbook.remove_machine(edit self, id: MachineId) {
   claim every other, _ in (old @route).machines { other == id or @route.machines.has(other) }
+  claim if id != old @route.chosen {
+    @route.chosen == old @route.chosen
+      and identical(@prep, old @prep)
+      and identical(@visit, old @visit)
+  }
+
+  claim if not old @is_under_way() and (any other, _ in (old @route).machines { other != id }) {
+    not @route.machines.has(id)
+  }
 
   if @is_under_way() { return }
   if id == @route.chosen {

@@ -133,8 +133,21 @@ fn Machine.place_in_list(self) -> (Int, Int, Text) {
   }
 }
 
+spec fn may_come_before(first: Machine, second: Machine) -> Bool {
+  is_by_name = unicode.name_key(first.name) <= unicode.name_key(second.name)
+  match (first.standing, second.standing) {
+    (:unsigned(_), :unsigned(_)) | (:unvisited, :unvisited) => is_by_name
+    (:due(day), :due(other_day)) => day < other_day or (day == other_day and is_by_name)
+    (:unsigned(_), _) | (:unvisited, :due(_)) => true
+    else => false
+  }
+}
+
 pub fn Route.listed(self) -> List<MachineId> {
   claim is_permutation(result, @machines.keys())
+  claim every place in 1..result.size {
+    may_come_before(@machines[result[place - 1]], @machines[result[place]])
+  }
 
   @machines.keys().sorted_by(id => @machines[id].place_in_list())
 }

@@ -24,6 +24,7 @@ fn take_pack(edit van: List<Batch>, use_by: Day) {
     packs_dated(van, day) == max(packs_dated(old van, day) - Int(day == use_by), 0)
   }
 
+  // Only a save that was altered by hand can lack the pack, and its visit still has to end.
   place = van.find_where(batch => batch.use_by == use_by and batch.count > 0) else return
   if van[place].count == 1 { _ = van.remove(place) } else { van[place].count -= 1 }
 }
