@@ -114,6 +114,7 @@ test "a closing reading that's over ten minutes old is asked for again, with no 
 const signed_days_later: Str = embed "golden/signed_days_later.json"
 
 test "a record that was already signed on an old reading stands" {
+  open_tab("/").close()
   wait(49h)
   tab = open_tab("/")
   tab.store(:unsent, "logbook", signed_days_later)
@@ -121,4 +122,6 @@ test "a record that was already signed on an old reading stands" {
   expect tab.is_visible("Signed off by Ada")
   for button in ["Start the next visit", "Records"] { press(tab, button) }
   expect tab.texts(css(".past .badge")) == ["Signed off"]
+  for button in ["Close", "Route"] { press(tab, button) }
+  expect driver.route_list(tab) == ["Sample machine: Due Thu 4 Mar"]
 }
