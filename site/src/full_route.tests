@@ -30,3 +30,16 @@ test "with 20 machines and 200 records, a check is still owed after its record h
   tab.type("Machine", "Sample machine")
   expect tab.texts(css(".past .badge")) == ["Signed off"]
 }
+
+test "on a phone, a long list of records opens at its top, where it can be narrowed" {
+  set_time_limit(120s)
+  var book = Logbook(100)
+  expect book.add_machine(name_of(1)) is none
+  for _ in 0..20 { visit_and_end(edit book, 1, :sign_off("Ada")) }
+  tab = open_tab("/")
+  tab.resize(340, 640)
+  tab.store(:unsent, "logbook", json.encode(book))
+  press(tab, "Records")
+  expect tab.count(css("dialog .past")) == 20 and tab.bounding_box("Machine").y >= 0.0
+  expect not tab.overflows_horizontally(css(".history"))
+}

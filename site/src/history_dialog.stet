@@ -35,13 +35,15 @@ pub view HistoryDialog(on.close) {
         </div>
         <Record machine={past.name} visit={past.visit}/>
       } else {
-        <h2>"Past visits"</h2>
+        <div class="row buttons">
+          <h2>"Past visits"</h2>
+          <button class="end" autofocus on.click={on.close()}>"Close"</button>
+        </div>
         <VisitList machine={edit @narrowed_to} on.open={@opened = value}/>
         <div class="row buttons">
           <button disabled={store.book.is_under_way()} on.click={reset_sample()}>
             "Reset the sample"
           </button>
-          <button class="end" autofocus on.click={on.close()}>"Close"</button>
         </div>
       }
     </div>

@@ -1,4 +1,6 @@
-.route { width: min(44rem, 100vw - 1rem); max-width: none; padding: clamp(0.75rem, 3vw, 1.5rem); background: var(--page) }
+.route { width: min(44rem, 100vw - 1rem); max-width: none; --edge: clamp(0.75rem, 3vw, 1.5rem); padding: var(--edge) var(--edge) 0; background: var(--page) }
+/* The van's button sticks to the dialog's foot, and its crates would show through any padding there. */
+.stack { padding-bottom: var(--edge) }
 h2 { margin: 0 }
 button { min-height: 2.75rem }
 button:not(.primary) { border: 1px solid #7d9aa888; background: var(--panel) }
