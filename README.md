@@ -1,6 +1,6 @@
 # Coldstep
 
-A timed, step-by-step guide to refilling a chilled vending machine in date order. It does the thinking before the door opens. It's a web page with no server, written in Stet, whose pages are experimental.
+A timed, step-by-step guide to refilling a route of chilled vending machines from one van, in date order. It does the thinking before the door opens. It's a web page with no server, written in Stet, whose pages are experimental.
 
     stet run --watch    # serves it, and needs Node 22.15 or later
     stet prove          # proves its claims
@@ -46,47 +46,54 @@ And these are the rest:
 
 ## Using it
 
-1. **Count** what's left in each spiral, through the glass. *Edit dates* corrects one that doesn't match its record.
+*Route*, beside the chosen machine's name, lists the machines. There you can choose, add, rename or remove one, and edit the van at the depot. At each machine:
+
+1. **Count** what's left in each spiral, through the glass. *Edit dates* corrects one that doesn't match its record, and *Fill to* sets its level.
 2. **Next visit:** pick the day, having seen how much food each choice would cost.
-3. **Van stock:** correct the sample delivery to match your labels.
+3. **Van stock:** check the van against its labels. At first it's a sample delivery.
 4. **Lay out** a tray for each shelf, as drawn.
 5. **Load.** Read ahead if you like, open the door, and follow the numbered steps. When the allowance is spent, the guide has you shut the door, wait and check the temperature.
-6. **Sign off** after the closing temperature. The record can be printed, and the next visit starts from this load.
+6. **Sign off** after the closing temperature. The record can be printed, and this machine's next visit starts from this load. With several machines, *Start the next visit* leads to Route.
 
-*Limits* has the allowance, the wait and the warmest reading allowed. They start as samples, and aren't food safety advice. To see a wait quickly, set both times to 10 seconds. *Records* has the last 50 visits, and resets the sample machine. Everything is kept in this browser only.
+*Limits* has the allowance, the wait and the warmest reading allowed. They start as samples, and aren't food safety advice. To see a wait quickly, set both times to 10 seconds. *Records* has the route's last 200 visits, can be narrowed to one machine, and resets the sample. Everything is kept in this browser only.
 
 ## The rules that it keeps
 
 These are **proved**, for every input:
 
-- No planned spiral has a later date ahead of an earlier one, a pack dated before the return day, or more than six packs. Each old pack is kept just once if it will last, and pulled just once if it won't. (`refill.stet`)
-- A visit starts if and only if its counts, return day, van stock and trays are all confirmed, and the limits aren't lost. Its plan is for those entries. It takes what's left to be the back of the last load. It loads no more packs of a date than the van's batches have, takes the earliest that last, and leaves a coil empty only when those have run out. Changing an entry takes back the confirmations that depended on it. A new day keeps her counts, and keeps the van stock unless it's unconfirmed and all the same as the sample. (`prep.stet`, `logbook.stet`)
+- No planned spiral has a later date ahead of an earlier one, a pack dated before the return day, or more than six packs, and new packs never take one past its level. Each old pack is kept just once if it will last, and pulled just once if it won't. (`refill.stet`)
+- A visit starts if and only if its counts, return day, van stock and trays are all confirmed, and the limits aren't lost. Its plan is for those entries. It takes what's left to be the back of the last load. It loads no more packs of a date than the van's batches have, takes the earliest that last, and leaves a spiral short of its level only when those have run out. Changing an entry takes back the confirmations that depended on it. A new day keeps her counts and levels. (`prep.stet`, `logbook.stet`)
+- When a visit ends, the van loses exactly the packs of each food and date in the load steps marked done, and has to be confirmed again. Once it has been confirmed or edited, nothing else changes it but her edits and a reset. An edit takes back its confirmation and any unbegun plan. Which batch of a date loses the packs is only tested. (`van.stet`, `prep.stet`, `logbook.stet`)
+- Short of removing it, nothing done at one machine changes another's load, counts, levels, due day, wait or check, or a return day that's still to come. Choosing another keeps all those for the one that she leaves, and leaves no plan and nothing confirmed. Only a visit's ending changes a machine's due day or check. (`logbook.stet`)
+- The route has 1 to 20 machines, and one of them is chosen. A name is accepted only if it has 1 to 40 characters once trimmed and no other machine has it, whatever its capitals. The list has each machine once, in the owner's order. (`route.stet`)
 - Each spiral that has packs to pull or move gets one step for that, and then one to load it if it has new packs. (`steps.stet`)
 - At each move, the door timer gains exactly the time for which the door has stood open since the last, and all of that comes off the allowance. Only opening or shutting the door starts or stops it, so going back a step doesn't, and a visit can't end with the door open. (`visit.stet`, `logbook.stet`)
-- From when the door is first opened or a reading is taken until the visit ends, no method of the logbook drops the visit, winds its timer back, or changes its plan or limits. (`logbook.stet`)
+- From when the door is first opened or a reading is taken until the visit ends, no method of the logbook drops the visit, winds its timer back, or changes its plan, its limits, the route, the chosen machine, the van or the fill levels. (`logbook.stet`)
 - A step can be marked done only with the door open and some allowance left. Within a visit, a door that's shut with its allowance spent can't be opened until a whole wait has passed and a reading is within the limit. A warm reading starts another wait. (`visit.stet`, `door.stet`)
-- After an unsigned visit, the next starts with a check due and the rest of the ended visit's wait, however often it's planned again. Its door can't be opened until that wait has passed and a reading is within its limit. After a signed visit, it starts with neither. (`logbook.stet`)
+- After an unsigned visit, the next at that machine starts with a check due and the rest of the ended visit's wait, however often it's planned again. Its door can't be opened until that wait has passed and a reading is within its limit. After a signed visit, it starts with neither. (`logbook.stet`)
 - A visit can be signed off if and only if its return day hasn't passed, every step is done, the door is shut, and the latest reading is within the limit, at most ten minutes old, and taken since the door was last open. Its limits are the ones last saved. (`visit.stet`, `door.stet`, `logbook.stet`)
 - No step can be marked done, and no visit signed off, if its plan keeps or loads a pack dated before today. (`logbook.stet`)
-- When a visit ends, even part way, the next one's last load is what the steps marked done have left, coil by coil. After a signed visit, that's in date order, has no gaps, and lasts until the return day. (`visit.stet`, `logbook.stet`)
+- When a visit ends, even part way, its machine's last load is what the steps marked done have left, coil by coil. After a signed visit, that's in date order, has no gaps, and lasts until the return day. (`visit.stet`, `logbook.stet`)
 - A logbook that replaces a lost one has no visit until its limits are saved. Noticing the loss is only tested. (`logbook.stet`)
-- Only saving the limits changes them. A record is dropped only when it's the oldest of 50 and another is added. (`logbook.stet`)
+- Only saving the limits changes them. A record is dropped only when it's the oldest of 200 and another is added. It has the name that its machine had at the ending. (`logbook.stet`)
 
 **The proofs stop** at the logbook, and are about calls that return. They take the days, times, moves and entries that they're given, and don't cover the screens, or `store.stet`, which passes those on. Time that the clock has gone back counts as none.
 
 These are **only tested**:
 
-- That doing what the steps' words say gives the planned spiral. A model driver reads them and obeys. She also works a model machine through sales and several visits that end at any step, and its coils are compared with the logbook's. (`instructions.tests`, `rounds.tests`)
+- That doing what the steps' words say gives the planned spiral. A model driver reads them and obeys. She also works three model machines and a van through sales and several visits that end at any step, and their packs are compared with the logbook's. (`instructions.tests`, `rounds.tests`)
 - That the page tells the logbook the right time, and notices a clock that's set back, whether it's open, suspended, closed or in two tabs. (`store.tests`)
 - That the page notices a save that it can't read, whenever the damage is done, and warns until the limits are saved. (`lost_limits.tests`)
-- That a logbook saved by the first release is read as it was, and that a record already signed on an old reading stands.
+- That a logbook saved by an earlier release opens as Sample machine, with its visit, records, due day and check, and that a record already signed on an old reading stands. (`one_machine_saves.tests`, `logbook.tests`, `sign_off_screen.tests`)
+- That a press in a tab that's behind doesn't land on another machine, or put loaded packs back in the van. (`two_tabs.tests`)
+- That the first listed machine follows a removed one, the narrowing of Records, and the *Short* figure.
 - That an unreadable van entry stops her, and that a step slides its shelf out just when it's in. (`van_screen.tests`, `step_screen.tests`)
 - A record's door log, and its counts of packs pulled and loaded.
 - All that the page draws and its buttons do, including reloads, two tabs at once, double taps, bad entries and what a printout holds.
 
-A saved logbook is **checked as it's read** against the claims on its types, such as a plan's order and a signature's reading. That doesn't check again that its plan is the one for its counts and van stock, or that its visit has the saved limits. One that can't be read gives way to the sample machine and limits, with a warning. Its records are lost, and with them any wait or check that was due.
+A saved logbook is **checked as it's read** against the claims on its types, such as a plan's order and a signature's reading. That doesn't check again that its plan is the one for its counts and van stock, that its visit has the saved limits, or that its names keep the rules. One that can't be read gives way to the sample machine and limits, with a warning. Its route, van and records are lost, and with them any wait or check that was due. A lost save forces no check.
 
-A visit that an earlier release planned after an unsigned one gets the wait and the check, unless she had already begun it. Limits that such a release replaced and then saved over count as saved. A rollback would forget that limits are lost, and the first release can't read a logbook that records an empty coil.
+A visit that an earlier release planned after an unsigned one gets the wait and the check, unless she had already begun it. Limits that such a release replaced and then saved over count as saved. A van that such a release put back to the sample opens as the sample. No earlier release can read a save that has a route, and one may save over it, so don't roll back, and close any tab that still runs one.
 
 No test listens to the beeps. Past its return day, a visit has no beeps or switch. The page has no sensors, so it believes what it's told about the door, the labels and the temperature. If the clock is set back while the page is closed or the device is asleep, the timer goes on from what it showed when the page was left, and may miss the time in between. So may a reading's age. If it's set back after an unsigned visit, a plan that's confirmed later may get up to the whole wait again.
 
@@ -99,10 +106,16 @@ No test listens to the beeps. Past its return day, a visit has no beeps or switc
 - Such a visit can leave gaps in a spiral. They're recorded coil by coil, and come forward as packs are sold. A count can't show a turn that sold nothing, so you're asked to check that spiral's coils, and *Edit dates* can correct them.
 - After midnight, a plan that wasn't begun keeps its entries, but has to be confirmed again. Only a sample delivery that she hasn't touched gets new dates.
 - A visit that's still under way on its return day shows a warning. After that day, it can only be ended as not signed off.
+- A name's characters are counted as she sees them, so an accented letter or an emoji is one. Names are ordered by Unicode's numbers, so *École* comes after *Zoo*.
+- Adding a machine doesn't choose it. Staying at the chosen one, or changing the rest of the route, keeps her plan.
+- Removing a machine forgets any check that it owes, and the question says so. One that's added under the same name is a new machine. A removed machine's records are only under *All machines*.
+- A batch has expired from the day after its use-by date. One that she entered with 0 packs stays until she removes it. One that's added at the depot starts with today's date.
+- A reset makes the van a sample again, and leaves the machine's due day and check.
+- If another tab has chosen a different machine, or changed the batches that she's editing, before this tab has shown that, her press does nothing but bring the tab up to date.
 - A use-by date that's entered for over three weeks away is questioned, but allowed. An entry in the van that can't be read isn't saved. If she leaves the screen, the earlier one comes back, and has to be confirmed again.
 
 ## The code
 
-In site/src, the rules have no vars or views: `refill`, `steps`, `instructions`, `door`, `visit`, `prep`, `slips` and `logbook`. `store` saves the logbook and tells it the time, which it gets from the port in `device_clock`. Each screen has a file of its own.
+In site/src, the rules have no vars or views: `refill`, `steps`, `instructions`, `door`, `visit`, `van`, `prep`, `route`, `slips` and `logbook`. `store` saves the logbook and tells it the time, which it gets from the port in `device_clock`. Each screen has a file of its own.
 
-It uses Stet's look, icons, dialogs, tabs and data table. It leaves out extra/sortable, since the order of packs is never the driver's choice, and extra/zoomable, since each drawing fits a phone. It has no toasts, because a warning has to stay until it's dealt with, and no tooltips or shortcuts, because it's worked with one thumb.
+It uses Stet's look, icons, dialogs, tabs and data table. It leaves out extra/sortable, since the order of packs is never the driver's choice, and extra/zoomable, since each drawing fits a phone. The route is a list and not a data table, since its order is fixed and each row is mostly buttons. Records is narrowed by a plain select and not a combobox or a menu, since 20 names suit a phone's own picker. It has no toasts, because a warning has to stay until it's dealt with, and no tooltips or shortcuts, because it's worked with one thumb.
