@@ -7,6 +7,10 @@ A timed, step-by-step guide to refilling a route of chilled vending machines fro
     stet test           # runs its tests, some of which need Chromium
     stet release        # writes the site to site/dist
 
+## Open question
+
+**May a visit be put off beyond the use-by date of food in the machine?** The ticket for *Move* sets no last day, but the brief says that no spiral keeps food that expires before her return, and a move pulls nothing. So for now such a day is refused, and she's told the date. The cost is that a machine with a pack dated its due day, as the sample has after a visit with a return in three days, can't be put off even if its site is shut, and goes overdue.
+
 ## The owner's rules
 
 These add to the brief in SPEC.md.
@@ -30,13 +34,18 @@ These must always hold:
 - **No pack is loaded twice or lost.** Apart from her edits and resets, a van that has been confirmed changes only by losing exactly the packs loaded, once.
 - **Nothing done at one machine changes another's** load, fill levels, due day, wait or check.
 - **Every rule about dates, the door and signing holds at every machine.**
+- **Moving a due day changes no record, no pack in a machine or the van, and no other machine's due day.**
+- **Moving a due day never lifts a wait or a check.**
 
 And these are the rest:
 
 - The route has 1 to 20 machines, with one layout and one set of limits. A name has 1 to 40 characters once trimmed, and is unique whatever its capitals. An added machine is empty. Removing one asks first, and if it was the chosen one, the first listed is chosen.
-- A machine is due on its last visit's return day, if that visit was signed. The list has those not signed off, then those never visited, then the rest by due day. Ties go by name, ignoring capitals.
+- A machine that owes a check can still be removed, since a broken one may be taken away. The warning that its check is forgotten is enough.
+- A machine is due on its last visit's return day, if that visit was signed, unless she has moved it since. The list has those not signed off, then those never visited, then the rest by due day. Ties go by name, ignoring capitals.
+- Each machine that has a due day has *Move*, whether or not it's chosen. She can bring the visit forward, as far as today, or put it off. An empty or unreadable date is refused, and so is one before today. Whenever a day is refused, she's told why, and nothing changes.
+- A move keeps the chosen machine, her entries and confirmations, and any plan that she hasn't begun. The machine's next visit sets its due day afresh. A signed record shows and prints the day that she signed for.
 - Each machine keeps its own load, counts, return day and fill levels, and its own wait and check. Choosing another takes back the confirmations and any plan that she hasn't begun.
-- From the first opening or reading until the visit ends, no tab can change the route, the chosen machine, the van or the fill levels.
+- From the first opening or reading until the visit ends, no tab can change the route, a due day, the chosen machine, the van or the fill levels.
 - There's one van, confirmed at every visit. Editing it, even from Route, takes back its confirmation and any plan that she hasn't begun.
 - When a visit ends, signed or not, the packs in the load steps marked done come off the van, from the first batch listed of their food and date. A batch that this empties disappears. Pulled packs never go in.
 - Once confirmed or edited, the van isn't a sample, and no new day changes its dates. An expired batch stays, so marked, until she removes it.
@@ -108,7 +117,8 @@ No test listens to the beeps. Past its return day, a visit has no beeps or switc
 - A visit that's still under way on its return day shows a warning. After that day, it can only be ended as not signed off.
 - A name's characters are counted as she sees them, so an accented letter or an emoji is one. Names are ordered by Unicode's numbers, so *École* comes after *Zoo*.
 - Adding a machine doesn't choose it. Staying at the chosen one, or changing the rest of the route, keeps her plan.
-- Removing a machine forgets any check that it owes, and the question says so. One that's added under the same name is a new machine. A removed machine's records are only under *All machines*.
+- A visit can be put off as far as the earliest use-by date in its machine (see the open question). That goes by her counts there, confirmed or not, so packs that she has counted as sold don't hold it back, and those that a plan has yet to pull do. Food never stops her bringing a visit forward. A later count, correction or reset doesn't move the day back.
+- A machine that's added under a removed one's name is a new machine. A removed machine's records are only under *All machines*.
 - A batch has expired from the day after its use-by date. One that she entered with 0 packs stays until she removes it. One that's added at the depot starts with today's date.
 - A reset makes the van a sample again, and leaves the machine's due day and check.
 - If another tab has chosen a different machine, or changed the batches that she's editing, before this tab has shown that, her press does nothing but bring the tab up to date.
