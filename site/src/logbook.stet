@@ -4,7 +4,7 @@ import ./door { Door }
 import ./limits { Limits }
 import ./machine { Spiral }
 import ./prep { Entries, Prep, Stock, is_planned_from }
-import ./refill { Day, Row, coils, held_in }
+import ./refill { Day, Row, coils, held_in, lasts }
 import ./route { MachineId, Refusal, Route, Standing }
 import ./sample { Batch }
 import ./visit { Move, Visit, ms_between, times_the_door }
@@ -92,20 +92,30 @@ pub type Logbook {
     apply,
     add_machine,
     rename_machine,
+    move_due_day,
     choose_machine,
     remove_machine,
   ] { identical(@route, old @route) }
   // Nothing done at one machine changes another's load, counts, fill levels, due day, wait or
-  // check.
-  claim every pub method {
+  // check. Any machine's due day can be moved, so that method claims this for the one it's given.
+  claim every pub method except [move_due_day] {
     every id, _ in (old @route).machines {
       id == old @route.chosen or not @route.machines.has(id) or is_untouched(id, old self, self)
     }
   }
-  // Only a visit's ending changes when a machine is due, or whether it owes a check.
-  claim every pub method except [apply] {
+  // Only a visit's ending or her moving the day changes when a machine is due.
+  claim every pub method except [apply, move_due_day] {
     every id, was in (old @route).machines {
       if @route.machines.get(id) is some(machine) { machine.standing == was.standing }
+    }
+  }
+  // Only a visit's ending changes whether it has a due day, or the wait and check that it owes.
+  claim every pub method except [apply] {
+    every id, was in (old @route).machines {
+      if @route.machines.get(id) is some(machine) {
+        machine.standing == was.standing
+          or (was.standing is :due(_) and machine.standing is :due(_))
+      }
     }
   }
   claim every pub method except [choose_machine, remove_machine] {
@@ -512,6 +522,54 @@ pub fn Logbook.add_machine(edit self, name: Str) -> Refusal? {
 
 pub fn Logbook.rename_machine(edit self, id: MachineId, name: Str) -> Refusal? {
   if @is_under_way() { :visit_under_way } else { @route.rename(id, name) }
+}
+
+// The machine holds no pack that's dated before that day.
+spec fn lasts_until(book: Logbook, id: MachineId, day: Day) -> Bool {
+  entries = entries_of(book, id) else return false
+  every use_by: Day { use_by >= day or not entries.holds(use_by) }
+}
+
+pub fn Logbook.move_due_day(edit self, id: MachineId, day: Day, today: Day) -> Refusal? {
+  spec is_allowed = (old @route).machines.get(id)?.standing is some(:due(due))
+    and not old @is_under_way()
+    and day >= today
+    and (day <= due or lasts_until(old self, id, day))
+  claim (result is none) == is_allowed
+  claim if result is none {
+    @route.machines.get(id)?.standing == :due(day)
+  } else {
+    identical(self, old self)
+  }
+
+  // It changes no record, pack, entry, confirmation or plan, and no other machine.
+  claim identical(self, Logbook { ..old self, route: @route })
+  claim identical(@route.set_aside, old @route.set_aside)
+  claim every other, was in (old @route).machines {
+    @route.machines.get(other) is some(machine)
+      and machine.name == was.name
+      and (other == id or machine.standing == was.standing)
+  }
+
+  // No pack that would have lasted until she was due is left to expire before she's back.
+  claim if entries_of(self, id) is some(kept)
+      and (old @route).due_day(id) is some(before)
+      and @route.due_day(id) is some(after) {
+    every use_by: Day { not (kept.holds(use_by) and before <= use_by < after) }
+  }
+
+  if @is_under_way() { return :visit_under_way }
+  due = @route.due_day(id) else return :no_due_day
+  if day < today { return :past_day }
+
+  // Moving the day pulls nothing, so she can put it off only for as long as the food lasts.
+  entries = if id == @route.chosen { @prep.entries() } else { @route.set_aside[id] }
+  if day > due and entries.earliest_use_by() is some(use_by) and not lasts(use_by, day) {
+    return :food_expires(use_by)
+  }
+
+  @route.set_due_day(id, day)
+  none
 }
 
 pub fn Logbook.choose_machine(edit self, id: MachineId) {

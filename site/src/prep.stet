@@ -83,6 +83,24 @@ pub fn Entries.of_empty_machine() -> Entries {
   }
 }
 
+pub fn SpiralEntries.found(self) -> Row {
+  Stock { last_load: @last_load, left: @left, van: [] }.found()
+}
+
+// By her counts, the machine holds a pack of that date.
+pub spec fn Entries.holds(self, use_by: Day) -> Bool {
+  any spiral in @spirals { spiral.found().has(use_by) }
+}
+
+pub fn Entries.earliest_use_by(self) -> Day? {
+  claim if result is some(earliest) { @holds(earliest) }
+  claim every use_by: Day {
+    if @holds(use_by) { result is some(earliest) and earliest <= use_by }
+  }
+
+  @spirals.flat_map(spiral => spiral.found()).filter_map(held => held).min()
+}
+
 pub type Prep {
   pub readonly day: Day,
   pub readonly stocks: List<Stock>,

@@ -12,12 +12,21 @@ pub const longest_name = 40
 pub type MachineId = Int
 
 // How a machine's last visit ended. An unsigned one may have left it warm, so its door is kept.
+// After a signed one, it's due on the return day until she moves that.
 pub type Standing = unsigned(Door) | unvisited | due(Day)
 pub Standing is Json
 
 pub data Machine is Json { name: Text, standing: Standing = :unvisited }
 
-pub type Refusal = blank_name | long_name | taken_name | full_route | visit_under_way
+pub type Refusal =
+  | blank_name
+  | long_name
+  | taken_name
+  | full_route
+  | visit_under_way
+  | no_due_day
+  | past_day
+  | food_expires(use_by: Day)
 
 pub type Route {
   pub readonly machines: Map<MachineId, Machine>,
@@ -59,6 +68,17 @@ pub fn Route.set_standing(edit self, standing: Standing) {
   claim @chosen == old @chosen and @here().standing == standing
 
   @machines[@chosen].standing = standing
+}
+
+pub fn Route.due_day(self, id: MachineId) -> Day? {
+  if @machines.get(id)?.standing is some(:due(day)) { day } else { none }
+}
+
+pub fn Route.set_due_day(edit self, id: MachineId, day: Day) {
+  // Giving an unsigned machine a due day would lift its wait and its check.
+  proved require @due_day(id) is not none
+
+  @machines[id].standing = :due(day)
 }
 
 fn Route.refusal_of(self, name: Str, owner: MachineId) -> Refusal? {

@@ -15,6 +15,11 @@ fn why(refusal: Refusal) -> Text {
     :visit_under_way =>
       "A visit is under way. Until it ends, the route, the chosen machine, the van and the fill "
         + "levels can't be changed."
+    :no_due_day => "This machine no longer has a due day to move."
+    :past_day => "That day has passed. Today is {labels.day_with_year(store.today)}."
+    :food_expires(use_by) =>
+      "This machine holds food with a use-by date of {labels.full_day(use_by)}, so its visit can't "
+        + "be put off beyond that day."
   }
 }
 
