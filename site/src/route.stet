@@ -25,6 +25,7 @@ pub type Refusal =
   | full_route
   | visit_under_way
   | no_due_day
+  | unreadable_day
   | past_day
   | food_expires(use_by: Day)
 

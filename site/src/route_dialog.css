@@ -9,11 +9,17 @@ ul { display: grid; grid-template-columns: minmax(0, 1fr); gap: 0.5rem; margin: 
 .stop { display: flex; flex-wrap: wrap; align-items: center; gap: 0.5rem 1rem; margin: 0; padding: 0.6rem 0.75rem }
 .chosen { border-color: var(--primary); box-shadow: 0 0 0 1px var(--primary) }
 .about { flex: 1 1 14rem; display: flex; flex-wrap: wrap; align-items: center; gap: 0.25rem 0.75rem; min-width: 0 }
-.buttons { display: grid; grid-template-columns: repeat(3, 1fr); gap: 0.4rem }
+.buttons { display: grid; grid-auto-flow: column; grid-auto-columns: 1fr; gap: 0.4rem }
 .buttons button { padding-inline: 0.6rem }
 
-.naming { display: flex; flex-flow: row wrap; align-items: end; gap: 0.4rem; width: 100%; max-width: none }
-.naming label { flex: 1 1 7rem; min-width: 0 }
-.naming input { min-height: 2.75rem }
-.naming button { align-self: end }
+.entry { display: flex; flex-flow: row wrap; align-items: end; gap: 0.4rem; width: 100%; max-width: none }
+.entry label { flex: 1 1 7rem; min-width: 0 }
+.entry input { min-height: 2.75rem }
+.entry button { align-self: end }
 .refusal { width: 100%; margin: 0 }
+
+/* A phone has no room for four buttons in a row, or for a whole date beside two. */
+@media (max-width: 26rem) {
+  .buttons:has(> :nth-child(4)) { flex: 1 1 100%; grid-auto-flow: row; grid-template-columns: 1fr 1fr }
+  .entry label:has([type="date"]) { flex-basis: 100% }
+}

@@ -1,7 +1,9 @@
 import icons { Icon }
+import time
 import widgets/dialog
 import ./guide
 import ./labels
+import ./refill { Day }
 import ./route { Machine, MachineId, Refusal, Standing, longest_name, most_machines }
 import ./store
 import ./van_screen { DepotVan }
@@ -16,6 +18,7 @@ fn why(refusal: Refusal) -> Text {
       "A visit is under way. Until it ends, the route, the chosen machine, the van and the fill "
         + "levels can't be changed."
     :no_due_day => "This machine no longer has a due day to move."
+    :unreadable_day => "Enter a date, with its day, month and four-digit year."
     :past_day => "That day has passed. Today is {labels.day_with_year(store.today)}."
     :food_expires(use_by) =>
       "This machine holds food with a use-by date of {labels.full_day(use_by)}, so its visit can't "
@@ -69,6 +72,9 @@ view Machines(on.edit_van, on.close) {
 
 view MachineRow(id: MachineId, machine: Machine, on.choose) {
   var is_renaming = false
+
+  // The due day when she pressed Move. If another tab takes that away, the form stays to say so.
+  var moving_from: Day? = none
   live is_chosen = id == store.book.route.chosen
   live is_locked = store.book.is_under_way()
 
@@ -100,6 +106,8 @@ view MachineRow(id: MachineId, machine: Machine, on.choose) {
         first_name={machine.name}
         on.done={@is_renaming = false}
       />
+    } else if @moving_from is some(due) {
+      <DueDayForm id={id} first_day={due} on.done={@moving_from = none}/>
     } else {
       <div class="buttons">
         verb = if @is_chosen { "Stay at" } else { "Choose" }
@@ -111,6 +119,15 @@ view MachineRow(id: MachineId, machine: Machine, on.choose) {
         >
           if @is_chosen { "Stay" } else { "Choose" }
         </button>
+        if machine.standing is :due(due) {
+          <button
+            aria-label="Move {machine.name}"
+            disabled={@is_locked}
+            on.click={@moving_from = due}
+          >
+            "Move"
+          </button>
+        }
         <button
           aria-label="Rename {machine.name}"
           disabled={@is_locked}
@@ -159,7 +176,7 @@ view NameForm(label: Str, renamed: MachineId? = none, first_name: Str = "", on.d
     on.done()
   }
 
-  <form class="naming" on.submit={save()}>
+  <form class="entry" on.submit={save()}>
     <label>
       {label}
       <input
@@ -177,6 +194,39 @@ view NameForm(label: Str, renamed: MachineId? = none, first_name: Str = "", on.d
     if renamed is not none {
       <button type="button" on.click={on.done()}>"Cancel"</button>
     }
+    if @refusal is some(refused) { <p class="danger refusal" role="alert">{why(refused)}</p> }
+  </form>
+}
+
+view DueDayForm(id: MachineId, first_day: Day, on.done) {
+  var typed = "{labels.date_of(first_day)}"
+  var refusal: Refusal? = none
+
+  fn save() {
+    @refusal = if time.Date.parse(@typed) is some(date) {
+      store.move_due_day(id, date.day_number())
+    } else {
+      :unreadable_day
+    }
+
+    if @refusal is none { on.done() }
+  }
+
+  // Without novalidate, the browser would stop a half-typed date before the page could say why.
+  <form class="entry" novalidate on.submit={save()}>
+    <label>
+      "New due day"
+      <input
+        type="date"
+        autofocus
+        aria-invalid={@refusal is not none}
+        disabled={store.book.is_under_way()}
+        value={edit @typed}
+        on.input={@refusal = none}
+      />
+    </label>
+    <button disabled={store.book.is_under_way()}>"Save"</button>
+    <button type="button" on.click={on.done()}>"Cancel"</button>
     if @refusal is some(refused) { <p class="danger refusal" role="alert">{why(refused)}</p> }
   </form>
 }

@@ -105,6 +105,10 @@ pub fn rename_machine(id: MachineId, name: Text) -> Refusal? {
   change((logbook, _, _) => logbook.rename_machine(id, name))
 }
 
+pub fn move_due_day(id: MachineId, due: Day) -> Refusal? {
+  change((logbook, _, day) => logbook.move_due_day(id, due, day))
+}
+
 pub fn choose_machine(id: MachineId) { change((logbook, _, _) => logbook.choose_machine(id)) }
 
 pub fn remove_machine(id: MachineId) { change((logbook, _, _) => logbook.remove_machine(id)) }
