@@ -25,6 +25,11 @@ test "with 20 machines and 200 records, a check is still owed after its record h
   expect heading(tab) == "Check the temperature" and not tab.is_visible("Open the door")
   driver.record(tab, "4.0")
   load_and_sign(tab)
+  for button in ["Route", "Move Sample machine"] { press(tab, button) }
+  tab.type("New due day", "2027-03-02")
+  press(tab, "Save")
+  expect route_list(tab)[19] == "Sample machine: Due Tue 2 Mar"
+  press(tab, "Close")
   press(tab, "Records")
   expect tab.count(css("dialog .past")) == 200
   tab.type("Machine", "Sample machine")

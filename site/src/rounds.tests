@@ -41,7 +41,8 @@ type Stop = Int where 0 <= it <= 2
 
 // `van` has each batch's count and days of life, or is none if she goes on with what's left. The
 // spirals take turns at the numbers in `levels`, and at those in `sales`, which are made after the
-// visit.
+// visit. She then tries each of `moves`, which has a machine and its due day, counted from
+// yesterday.
 data Round {
   extra_days_away: Few,
   stop: Stop = 0,
@@ -49,6 +50,7 @@ data Round {
   levels: [Level; 5]? = none,
   ends_after: StepCount? = none,
   sales: [Few; 5] = [0; 5],
+  moves: List<(Stop, Life)> = [],
   is_last_today: Bool = true,
 }
 
@@ -58,6 +60,8 @@ type RealMachine {
   spirals: List<Coils> = List.filled(12, coils_of([])),
   levels: List<Level> = List.filled(12, 6),
   due: Day? = none,
+  // She doesn't know what has been sold since.
+  dates_last_seen: List<Day> = [],
   owes_check: Bool = false,
 }
 
@@ -130,6 +134,7 @@ fn World.visit(edit self, round: Round) {
 
   real.owes_check = round.ends_after is not none
   real.due = if real.owes_check { none } else { visit.return_day }
+  real.dates_last_seen = real.spirals.flat_map(spiral => days_in(spiral))
   ending: Move = if real.owes_check { :abandon("Jammed") } else { :sign_off("Ada") }
 
   // A second tab may end the visit again.
@@ -137,6 +142,15 @@ fn World.visit(edit self, round: Round) {
   @book.next_visit()
   expect @book.visit is none
   expect @book.prep.stocks.map(stock => coils_of(stock.last_load)) == real.spirals
+}
+
+fn World.move_due_day(edit self, stop: Stop, day: Day) {
+  today = @book.prep.day
+  edit real = @machines[stop]
+  is_allowed =
+    real.due is not none and day >= today and real.dates_last_seen.all(use_by => use_by >= day)
+  expect (@book.move_due_day(stop, day, today) is none) == is_allowed
+  if is_allowed { real.due = day }
 }
 
 fn take_new_packs(edit crate: List<Day>, before: Coils, after: Coils) {
@@ -166,6 +180,7 @@ fn follow(rounds: [Round]) {
       for _ in 0..round.sales[place % 5] { turn_until_a_pack_drops(edit spiral) }
     }
 
+    for (stop, days) in round.moves { world.move_due_day(stop, world.book.prep.day - 1 + days) }
     world.book = json.decode_saved<Logbook>(json.encode(world.book))
     if round.is_last_today { world.book.catch_up(return_day) }
     expect crates_of(world.book) == world.crates

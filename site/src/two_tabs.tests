@@ -66,3 +66,23 @@ test "a frozen tab's edit of a date doesn't put loaded packs back in the van" {
   for button in ["Route", "Edit the van"] { press(frozen, button) }
   expect driver.van(frozen) == driver.van_after_sample
 }
+
+test "a frozen tab's move is judged by what has happened since, and it says why it's refused" {
+  set_time_limit(120s)
+  frozen = at_door()
+  load_and_sign(frozen)
+  for button in ["Start the next visit", "Route", "Move Sample machine"] { press(frozen, button) }
+  other = tab_beside(frozen)
+  driver.confirm_counts(other)
+  other.type("Next visit date", "2027-03-05")
+  press(other, "Check the van")
+  lay_out(other)
+  for button in ["Open the door", "Shut it early"] { press(other, button) }
+  has_ended = each(false, true)
+  if has_ended { driver.end_unsigned(other) }
+  frozen.store(:unsent, "logbook", save_of(other), is_heard: false)
+  frozen.type("New due day", "2027-03-02")
+  press(frozen, "Save")
+  reason = if has_ended { "no longer has a due day" } else { "A visit is under way." }
+  expect save_of(frozen) == save_of(other) and frozen.has_text(css(".refusal"), reason)
+}
