@@ -55,7 +55,7 @@ And these are the rest:
 
 ## Using it
 
-*Route*, beside the chosen machine's name, lists the machines. There you can choose, add, rename or remove one, and edit the van at the depot. At each machine:
+*Route*, beside the chosen machine's name, lists the machines. There you can choose, add, rename or remove one, *Move* its due day, and edit the van at the depot. At each machine:
 
 1. **Count** what's left in each spiral, through the glass. *Edit dates* corrects one that doesn't match its record, and *Fill to* sets its level.
 2. **Next visit:** pick the day, having seen how much food each choice would cost.
@@ -73,7 +73,8 @@ These are **proved**, for every input:
 - No planned spiral has a later date ahead of an earlier one, a pack dated before the return day, or more than six packs, and new packs never take one past its level. Each old pack is kept just once if it will last, and pulled just once if it won't. (`refill.stet`)
 - A visit starts if and only if its counts, return day, van stock and trays are all confirmed, and the limits aren't lost. Its plan is for those entries. It takes what's left to be the back of the last load. It loads no more packs of a date than the van's batches have, takes the earliest that last, and leaves a spiral short of its level only when those have run out. Changing an entry takes back the confirmations that depended on it. A new day keeps her counts and levels. (`prep.stet`, `logbook.stet`)
 - When a visit ends, the van loses exactly the packs of each food and date in the load steps marked done, and has to be confirmed again. Once it has been confirmed or edited, nothing else changes it but her edits and a reset. An edit takes back its confirmation and any unbegun plan. Which batch of a date loses the packs is only tested. (`van.stet`, `prep.stet`, `logbook.stet`)
-- Short of removing it, nothing done at one machine changes another's load, counts, levels, due day, wait or check, or a return day that's still to come. Choosing another keeps all those for the one that she leaves, and leaves no plan and nothing confirmed. Only a visit's ending changes a machine's due day or check. (`logbook.stet`)
+- Short of removing it or moving its due day, nothing done at one machine changes another's load, counts, levels, due day, wait or check, or a return day that's still to come. Choosing another keeps all those for the one that she leaves, and leaves no plan and nothing confirmed. Only a visit's ending changes the wait and check that a machine owes, and only that or *Move* changes its due day. (`logbook.stet`)
+- A due day is moved if and only if the machine has one, no visit is under way, the new day isn't before today, and, if it's later than the old one, no pack that her counts leave in the machine is dated before it. That changes no record, pack, entry, confirmation, plan, wait or check, no other machine, and not which one is chosen. A refused day changes nothing. Reading the date that she types, and the reason that she's given, are only tested. (`prep.stet`, `logbook.stet`)
 - The route has 1 to 20 machines, and one of them is chosen. A name is accepted only if it has 1 to 40 characters once trimmed and no other machine has it, whatever its capitals. The list has each machine once, in the owner's order. (`route.stet`)
 - Each spiral that has packs to pull or move gets one step for that, and then one to load it if it has new packs. (`steps.stet`)
 - At each move, the door timer gains exactly the time for which the door has stood open since the last, and all of that comes off the allowance. Only opening or shutting the door starts or stops it, so going back a step doesn't, and a visit can't end with the door open. (`visit.stet`, `logbook.stet`)
@@ -90,11 +91,12 @@ These are **proved**, for every input:
 
 These are **only tested**:
 
-- That doing what the steps' words say gives the planned spiral. A model driver reads them and obeys. She also works three model machines and a van through sales and several visits that end at any step, and their packs are compared with the logbook's. (`instructions.tests`, `rounds.tests`)
+- That doing what the steps' words say gives the planned spiral. A model driver reads them and obeys. She also works three model machines and a van through sales, moved due days and several visits that end at any step, and their packs and due days are compared with the logbook's. (`instructions.tests`, `rounds.tests`)
 - That the page tells the logbook the right time, and notices a clock that's set back, whether it's open, suspended, closed or in two tabs. (`store.tests`)
 - That the page notices a save that it can't read, whenever the damage is done, and warns until the limits are saved. (`lost_limits.tests`)
 - That a logbook saved by an earlier release opens as Sample machine, with its visit, records, due day and check, and that a record already signed on an old reading stands. (`one_machine_saves.tests`, `logbook.tests`, `sign_off_screen.tests`)
-- That a press in a tab that's behind doesn't land on another machine, or put loaded packs back in the van. (`two_tabs.tests`)
+- That a route saved before there was *Move* opens as it was, and that a moved day shows after a reload and in other tabs, but not on a record. (`move.tests`)
+- That a press in a tab that's behind doesn't land on another machine, put loaded packs back in the van, or move a due day that has since been locked or lost. (`two_tabs.tests`)
 - That the first listed machine follows a removed one, the narrowing of Records, and the *Short* figure.
 - That an unreadable van entry stops her, and that a step slides its shelf out just when it's in. (`van_screen.tests`, `step_screen.tests`)
 - A record's door log, and its counts of packs pulled and loaded.
