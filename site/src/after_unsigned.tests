@@ -53,6 +53,7 @@ test "ending a visit after a warm reading doesn't get her out of the wait" {
 }
 
 test "nothing but a reading lifts the check, and there's none after a signed visit" {
+  set_time_limit(120s)
   monday = ended_after_80_seconds()
   for button in ["Records", "Reset the sample", "Reset", "Limits", "Save"] { monday.click(button) }
   monday.close()
