@@ -1,0 +1,24 @@
+# Reviews
+
+## 8 January 2027, at eef075b (after *Move*)
+
+I read the rules and the screens, and drove the built site in Chromium with touches and keys, at five sizes from 360 to 1280 px wide. I tried whole visits at two machines, moves at their edges, double taps on Route and in the dialogs, odd temperatures, dates and names, two tabs, a new day, other time zones, a clock set back, a save cut short, full storage, and 200 records on a slowed processor. I found one bug. Every case below starts on Monday 1 March 2027.
+
+### Bug: on a slow phone, a double tap on *Done* also marks the next step done
+
+- **Input.** A logbook with 200 records (I repeated one real record), at 390 × 844, with Chromium's CPU throttling at 10×. Prepare the sample for a return on 4 March and open the door. At step 1, "Pull 2 from A1, and move 2", tap *Done* twice, 150 ms apart. Send the taps by the clock, without waiting for the page to handle the first.
+- **Right answer.** Step 2, "Load 4 into A1". A double tap is to do what one tap does, as it does at full speed. README.md lists double taps as tested, and says that no pack is lost.
+- **What it did.** It went to step 3, in 4 tries of 4, with no warning. *Back* shows step 2 as "Already done", which can't be undone. The visit was then signed off. Its record says that 4 packs went into A1, and the van has 2 of its 6 left, though she was never given time to read that step. A step that pulls expired food has the same button.
+- **How often.** In the release build, with taps 150 or 250 ms apart and throttling at 6×, it happened in 3 of 16 double taps with 200 records, and in 1 of 16 with none. It never did at 4× or at full speed, in 64. I had no real phone to try.
+
+### For the owner to decide
+
+README.md names the first five, or the rule behind them. Each could still hurt someone.
+
+1. **An overdue machine with expired food can't be moved to any day.** On Friday 5 March, Sample machine (due 4 March) refuses today, since it "can't be put off beyond" 4 March, and refuses 4 March, since that "has passed". This is part of README.md's open question.
+2. **A count that's put right leaves a visit due after its food expires.** In the ticket's setting, count Town hall's A1 down to 0, move it to 6 March, and count A1 back up to 2. Route shows "Due Sat 6 Mar" with no warning, though A1's packs are dated 5 March.
+3. **A clock that's set back while the page is closed hides the time away.** I left the page, let 30 minutes pass and set the clock back an hour, and it still offered to sign for the old closing reading. Done the same way, 3 minutes with the door open added nothing to the timer.
+4. **A lost save lifts a check.** End a visit unsigned and cut the save short. Once the limits are saved again, the door opens with no wait or reading. The warning mentions the limits and records, but not the check, the route or the van.
+5. **A visit that has begun can go on days later, on its old counts.** Open the door and shut it on Monday, with a return on Saturday. On Wednesday the steps go on with no warning that packs may have been sold, and the signed record says only "Visited Mon 1 Mar 2027".
+6. **Dates are shown without their year, so a mistyped one is hard to see.** An empty machine that's moved to 4 March 2028 shows "Due Sat 4 Mar". A van date typed as 03/05/27 is saved as the year 27, and shows "Expired on Fri 5 Mar" four days before that.
+7. **A Limits form that was left open undoes another tab's change.** Open it in two tabs. Save a limit of 3 °C in one, and then change only the wait in the other. The limit is back to the 5.0 °C that this form still showed.
