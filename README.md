@@ -68,30 +68,57 @@ And these are the rest:
 
 ## The rules that it keeps
 
-These are **proved**, for every input:
+The *logbook* is all that the page saves: the route, the van, the limits, the visit and the records. A visit is *under way* from when its door is first opened or a reading is taken, until it ends.
 
-- No planned spiral has a later date ahead of an earlier one, a pack dated before the return day, or more than six packs, and new packs never take one past its level. Each old pack is kept just once if it will last, and pulled just once if it won't. (`refill.stet`)
-- A visit starts if and only if its counts, return day, van stock and trays are all confirmed, and the limits aren't lost. Its plan is for those entries. It takes what's left to be the back of the last load. It loads no more packs of a date than the van's batches have, takes the earliest that last, and leaves a spiral short of its level only when those have run out. Changing an entry takes back the confirmations that depended on it. A new day keeps her counts and levels. (`prep.stet`, `logbook.stet`)
-- When a visit ends, the van loses exactly the packs of each food and date in the load steps marked done, and has to be confirmed again. Once it has been confirmed or edited, nothing else changes it but her edits and a reset. An edit takes back its confirmation and any unbegun plan. Which batch of a date loses the packs is only tested. (`van.stet`, `prep.stet`, `logbook.stet`)
-- Short of removing it or moving its due day, nothing done at one machine changes another's load, counts, levels, due day, wait or check, or a return day that's still to come. Choosing another keeps all those for the one that she leaves, and leaves no plan and nothing confirmed. Only a visit's ending changes the wait and check that a machine owes, and only that or *Move* changes its due day. (`logbook.stet`)
-- A due day is moved if and only if the machine has one, no visit is under way, the new day isn't before today, and, if it's later than the old one, no pack that her counts leave in the machine is dated before it. That changes no record, pack, entry, confirmation, plan, wait or check, no other machine, and not which one is chosen. A refused day changes nothing. Reading the date that she types, and the reason that she's given, are only tested. (`prep.stet`, `logbook.stet`)
-- The route has 1 to 20 machines, and one of them is chosen. A name is accepted only if it has 1 to 40 characters once trimmed and no other machine has it, whatever its capitals. The list has each machine once, in the owner's order. (`route.stet`)
-- Each spiral that has packs to pull or move gets one step for that, and then one to load it if it has new packs. (`steps.stet`)
-- At each move, the door timer gains exactly the time for which the door has stood open since the last, and all of that comes off the allowance. Only opening or shutting the door starts or stops it, so going back a step doesn't, and a visit can't end with the door open. (`visit.stet`, `logbook.stet`)
-- From when the door is first opened or a reading is taken until the visit ends, no method of the logbook drops the visit, winds its timer back, or changes its plan, its limits, the route, the chosen machine, the van or the fill levels. (`logbook.stet`)
-- A step can be marked done only with the door open and some allowance left. Within a visit, a door that's shut with its allowance spent can't be opened until a whole wait has passed and a reading is within the limit. A warm reading starts another wait. (`visit.stet`, `door.stet`)
-- After an unsigned visit, the next at that machine starts with a check due and the rest of the ended visit's wait, however often it's planned again. Its door can't be opened until that wait has passed and a reading is within its limit. After a signed visit, it starts with neither. (`logbook.stet`)
-- A visit can be signed off if and only if its return day hasn't passed, every step is done, the door is shut, and the latest reading is within the limit, at most ten minutes old, and taken since the door was last open. Its limits are the ones last saved. (`visit.stet`, `door.stet`, `logbook.stet`)
-- No step can be marked done, and no visit signed off, if its plan keeps or loads a pack dated before today. (`logbook.stet`)
-- When a visit ends, even part way, its machine's last load is what the steps marked done have left, coil by coil. After a signed visit, that's in date order, has no gaps, and lasts until the return day. (`visit.stet`, `logbook.stet`)
-- A logbook that replaces a lost one has no visit until its limits are saved. Noticing the loss is only tested. (`logbook.stet`)
-- Only saving the limits changes them. A record is dropped only when it's the oldest of 200 and another is added. It has the name that its machine had at the ending. (`logbook.stet`)
+These are **proved** of the logbook, for every input.
 
-**The proofs stop** at the logbook, and are about calls that return. They take the days, times, moves and entries that they're given, and don't cover the screens, or `store.stet`, which passes those on. Time that the clock has gone back counts as none.
+**The plan** (`refill.stet`, `steps.stet`, `prep.stet`, `logbook.stet`)
+
+- No planned spiral has a later date ahead of an earlier one, a pack dated before the return day, or more than six packs. New packs never take one past its fill level.
+- Each old pack is kept just once if it will last, and pulled just once if it won't. The old packs are taken to be the back of the last load, as many as she counted.
+- A plan loads no more packs of a date than the van has, and takes the earliest that last. It leaves a spiral short of its level only when those have run out.
+- A spiral gets one step to pull or move old packs, if it needs that, and then one to load new packs, if it has any.
+- A visit starts if and only if its counts, return day, van stock and trays are all confirmed, and the limits aren't lost. Its plan is for those entries.
+- Changing an entry takes back the confirmations that depended on it. A new day keeps her counts and levels.
+
+**The door and signing** (`door.stet`, `visit.stet`, `logbook.stet`)
+
+- The door timer gains exactly the time for which the door stands open, and all of that comes off the allowance. Only opening or shutting the door starts or stops it, so going back a step doesn't. A visit can't end with the door open.
+- While a visit is under way, nothing drops it or winds its timer back. Nothing changes its plan, its limits, the route, the chosen machine, the van or the fill levels.
+- A step can be marked done only with the door open and some allowance left.
+- A door that's shut with its allowance spent can't be opened again in that visit until a whole wait has passed and a reading is within the limit. A warm reading starts another wait.
+- After an unsigned visit, the next at that machine can't open the door until the ended visit's wait has passed and a reading is within the new visit's limit, however often she replans. After a signed visit, the next starts with no wait or check.
+- A visit can be signed off if and only if its return day hasn't passed, every step is done, the door is shut, and the latest reading is within the limit, at most ten minutes old, and taken since the door was last open.
+- No step can be marked done, and no visit signed off, if its plan keeps or loads a pack dated before today.
+
+**What a visit leaves** (`visit.stet`, `van.stet`, `prep.stet`, `logbook.stet`)
+
+- When a visit ends, even part way, its machine's last load is what the steps marked done have left, coil by coil. After a signed visit, that's in date order, has no gaps, and lasts until the return day that she signed for.
+- The van then loses exactly the packs of each food and date in the load steps marked done, and has to be confirmed again. Which batch of a date loses them is only tested.
+- Once the van has been confirmed or edited, only a visit's ending, her edits or a reset changes it. An edit takes back its confirmation and any plan that she hasn't begun.
+- A record has the name that its machine had when the visit ended. It's dropped only when it's the oldest of 200 and another is added.
+
+**The route** (`route.stet`, `prep.stet`, `logbook.stet`)
+
+- The route has 1 to 20 machines, and one of them is chosen. The list has each once, in the order that the owner's rules give.
+- A name is accepted only if it has 1 to 40 characters once trimmed and no other machine has it, whatever its capitals.
+- Only *Remove* and *Move* can change a machine that isn't chosen. Otherwise it keeps its load, counts, levels, due day, wait and check, and a return day that's still to come.
+- Choosing another machine keeps all those for the one that she leaves, and leaves no plan and nothing confirmed.
+- Only a visit's ending changes the wait and check that a machine owes. Only that or *Move* changes its due day.
+- *Move* accepts a day if and only if the machine has a due day, no visit is under way, and the new day isn't before today. To put a visit off, the packs that were found in the machine must also last until the new day. Finding them from her counts is only tested. They're checked just when she saves the day, so it isn't proved that a machine's food always lasts until it's due.
+- *Move* changes that one due day and nothing else, and a refused day changes nothing.
+
+**The limits** (`logbook.stet`)
+
+- Only saving the limits changes them, and a visit runs by the ones last saved.
+- A logbook that replaces a lost one has no visit until its limits are saved.
+
+**The proofs stop** at the logbook, and say nothing of code that crashes or hangs. They believe the days, times, presses and entries that it's given. The screens and `store.stet`, which read those, pass them on and show the answers, aren't proved. Time that the clock has gone back counts as none.
 
 These are **only tested**:
 
 - That doing what the steps' words say gives the planned spiral. A model driver reads them and obeys. She also works three model machines and a van through sales, moved due days and several visits that end at any step, and their packs and due days are compared with the logbook's. (`instructions.tests`, `rounds.tests`)
+- That a machine's counts start at its whole load when a visit ends. *Move* goes by those until she counts again. (`move.tests`)
 - That the page tells the logbook the right time, and notices a clock that's set back, whether it's open, suspended, closed or in two tabs. (`store.tests`)
 - That the page notices a save that it can't read, whenever the damage is done, and warns until the limits are saved. (`lost_limits.tests`)
 - That a logbook saved by an earlier release opens as Sample machine, with its visit, records, due day and check, and that a record already signed on an old reading stands. (`one_machine_saves.tests`, `logbook.tests`, `sign_off_screen.tests`)
