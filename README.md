@@ -102,7 +102,7 @@ These are **proved** of the logbook, for every input.
 
 - The route has 1 to 20 machines, and one of them is chosen. The list has each once, in the order that the owner's rules give.
 - A name is accepted only if it has 1 to 40 characters once trimmed and no other machine has it, whatever its capitals.
-- Only *Remove* and *Move* can change a machine that isn't chosen. Otherwise it keeps its load, counts, levels, due day, wait and check, and a return day that's still to come.
+- A machine that isn't chosen keeps its load, counts, levels, due day, wait and check, and a return day that's still to come, unless she removes it or moves its due day.
 - Choosing another machine keeps all those for the one that she leaves, and leaves no plan and nothing confirmed.
 - Only a visit's ending changes the wait and check that a machine owes. Only that or *Move* changes its due day.
 - *Move* accepts a day if and only if the machine has a due day, no visit is under way, and the new day isn't before today. To put a visit off, the packs that were found in the machine must also last until the new day. Finding them from her counts is only tested. They're checked just when she saves the day, so it isn't proved that a machine's food always lasts until it's due.
