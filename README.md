@@ -7,10 +7,6 @@ A timed, step-by-step guide to refilling a route of chilled vending machines fro
     stet test           # runs its tests, some of which need Chromium
     stet release        # writes the site to site/dist
 
-## Open question
-
-**May a visit be put off beyond the use-by date of food in the machine?** The ticket for *Move* sets no last day, but the brief says that no spiral keeps food that expires before her return, and a move pulls nothing. So for now such a day is refused, and she's told the date. The cost is that a machine with a pack dated its due day, as the sample has after a visit with a return in three days, can't be put off even if its site is shut, and goes overdue.
-
 ## The owner's rules
 
 These add to the brief in SPEC.md.
@@ -22,6 +18,7 @@ These add to the brief in SPEC.md.
 - **Whenever she reopens the door,** the step that she's to do next begins by sliding its shelf out.
 - **The beeps' switch shows with the door open or shut.** It's off after a reload.
 - **Nothing may be sold between the count and the end of the visit.** The page can't know if something is, and its steps would then be wrong, so it tells her on the count screen and the wait screen.
+- **A visit may not be put off beyond the earliest use-by date in its machine.**
 - A visit can't be signed after its return day, so a forgotten signature leaves it recorded as not signed off.
 - There's no lower limit, so a reading of -9 °C passes.
 - A clock that's set forward is believed. It ends a wait, though the temperature check is still due.
@@ -146,7 +143,7 @@ No test listens to the beeps. Past its return day, a visit has no beeps or switc
 - A visit that's still under way on its return day shows a warning. After that day, it can only be ended as not signed off.
 - A name's characters are counted as she sees them, so an accented letter or an emoji is one. Names are ordered by Unicode's numbers, so *École* comes after *Zoo*.
 - Adding a machine doesn't choose it. Staying at the chosen one, or changing the rest of the route, keeps her plan.
-- A visit can be put off as far as the earliest use-by date in its machine (see the open question). That goes by her counts there, confirmed or not, so packs that she has counted as sold don't hold it back, and those that a plan has yet to pull do. Food never stops her bringing a visit forward. A later count, correction or reset doesn't move the day back.
+- How far a visit can be put off goes by her counts at its machine, confirmed or not, so packs that she has counted as sold don't hold it back, and those that a plan has yet to pull do. Food never stops her bringing a visit forward. A later count, correction or reset doesn't move the day back.
 - A machine that's added under a removed one's name is a new machine. A removed machine's records are only under *All machines*.
 - A batch has expired from the day after its use-by date. One that she entered with 0 packs stays until she removes it. One that's added at the depot starts with today's date.
 - A reset makes the van a sample again, and leaves the machine's due day and check.
