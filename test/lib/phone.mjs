@@ -151,7 +151,7 @@ export async function withPhone(site, use) {
     await phone.send("Emulation.setTouchEmulationEnabled", { enabled: true })
     await phone.resize(390, 844)
     await phone.load()
-    await use(phone)
+    return await use(phone)
   } finally {
     send("Browser.close")
     await once(chromium, "exit")
