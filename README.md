@@ -5,6 +5,7 @@ A timed, step-by-step guide to refilling a route of chilled vending machines fro
     stet run --watch    # serves it, and needs Node 22.15 or later
     stet prove          # proves its claims
     stet test           # runs its tests, some of which need Chromium
+    stet test --scripts # also taps the built site on a slowed phone
     stet release        # writes the site to site/dist
 
 ## The owner's rules
@@ -16,6 +17,7 @@ These add to the brief in SPEC.md.
 - **No visit starts on sample limits that replaced lost ones.** After an unreadable save, the warning stays until someone saves the limits, even unchanged.
 - **The van can't be confirmed** while a count or a date is empty or can't be read. She's shown the field.
 - **Whenever she reopens the door,** the step that she's to do next begins by sliding its shelf out.
+- **A double tap does what one tap does,** however slow the phone, on every button that confirms or removes something. A tap on a step that has shown for a second always counts.
 - **The beeps' switch shows with the door open or shut.** It's off after a reload.
 - **Nothing may be sold between the count and the end of the visit.** The page can't know if something is, and its steps would then be wrong, so it tells her on the count screen and the wait screen.
 - **A visit may not be put off beyond the earliest use-by date in its machine.**
@@ -124,7 +126,8 @@ These are **only tested**:
 - That the first listed machine follows a removed one, the narrowing of Records, and the *Short* figure.
 - That an unreadable van entry stops her, and that a step slides its shelf out just when it's in. (`van_screen.tests`, `step_screen.tests`)
 - A record's door log, and its counts of packs pulled and loaded.
-- All that the page draws and its buttons do, including reloads, two tabs at once, double taps, bad entries and what a printout holds.
+- That a double tap does what one tap does, in Chromium with the processor slowed or stalled. No real phone was tried. (`test/slow_phone.mjs`, `test/double_taps.mjs`, `parts.tests`)
+- All that the page draws and its buttons do, including reloads, two tabs at once, bad entries and what a printout holds.
 
 A saved logbook is **checked as it's read** against the claims on its types, such as a plan's order and a signature's reading. That doesn't check again that its plan is the one for its counts and van stock, that its visit has the saved limits, or that its names keep the rules. One that can't be read gives way to the sample machine and limits, with a warning. Its route, van and records are lost, and with them any wait or check that was due. A lost save forces no check.
 
@@ -152,6 +155,6 @@ No test listens to the beeps. Past its return day, a visit has no beeps or switc
 
 ## The code
 
-In site/src, the rules have no vars or views: `refill`, `steps`, `instructions`, `door`, `visit`, `van`, `prep`, `route`, `slips` and `logbook`. `store` saves the logbook and tells it the time, which it gets from the port in `device_clock`. Each screen has a file of its own.
+In site/src, the rules have no vars or views: `refill`, `steps`, `instructions`, `door`, `visit`, `van`, `prep`, `route`, `slips` and `logbook`. `store` saves the logbook and tells it the time, which it gets from the port in `device_clock`. `double_tap` says which presses to drop. Each screen has a file of its own.
 
 It uses Stet's look, icons, dialogs, tabs and data table. It leaves out extra/sortable, since the order of packs is never the driver's choice, and extra/zoomable, since each drawing fits a phone. The route is a list and not a data table, since its order is fixed and each row is mostly buttons. Records is narrowed by a plain select and not a combobox or a menu, since 20 names suit a phone's own picker. It has no toasts, because a warning has to stay until it's dealt with, and no tooltips or shortcuts, because it's worked with one thumb.

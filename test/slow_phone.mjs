@@ -31,6 +31,16 @@ await withPhone(process.env.SITE, async phone => {
     deepEqual(await progress(phone), [1, "Open", "Load 4 into A1"])
     await phone.press("Done")
     deepEqual(await progress(phone), [2, "Open", "Move 2 in A2"])
+
+    // She taps again, since the next step is slow to show.
+    await phone.press("Done", [0, 150, 450])
+    deepEqual(await progress(phone), [3, "Open", "Load 4 into A2"])
     await phone.slowBy(1)
   }
+
+  // Quick taps on a counter are meant, and all count.
+  await phone.loadWith({ ...planned, visit: null, prep: { ...planned.prep, counted: [] } })
+  await phone.slowBy(20)
+  await phone.press("One fewer in A1", [0, 150, 300])
+  deepEqual(await phone.texts("output"), ["1 left", "2 left", "0 left"])
 })

@@ -1,6 +1,7 @@
 // Small views that several screens share.
 import icons { Icon }
 import widgets/tabs
+import ./double_tap { unless_double_tap }
 import ./machine { Shelf, Spiral }
 
 pub view Heading(title: Str, children: view()) {
@@ -60,21 +61,8 @@ pub view Actions(children: view()) {
   <footer class="actions">children()</footer>
 }
 
-const double_tap = 350ms
-
-var last_press: MonotonicTime? = none
-
-// This is for a button that stands for something else once it's pressed. A double tap would
-// otherwise confirm or remove something that she hasn't seen.
-pub fn unless_double_tap(act: fn()) {
-  now = Clock.monotonic()
-  if @last_press is some(before) and now - before < double_tap { return }
-  @last_press = now
-  act()
-}
-
 pub view MainButton(on.press, children: view(), disabled: Bool = false) {
-  <button class="primary" disabled={disabled} on.click={unless_double_tap(() => on.press())}>
+  <button class="primary" disabled={disabled} on.click={unless_double_tap(event, () => on.press())}>
     children()
   </button>
 }

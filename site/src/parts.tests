@@ -34,6 +34,18 @@ test "a double tap does what one tap does, on each button that confirms or remov
   expect step_number(twice).starts_with("3 of")
 }
 
+test "Enter, pressed twice on Done, marks one step" {
+  tab = driver.at_door()
+  driver.press(tab, "Open the door")
+  wait(1s)
+  for _ in 0..2 {
+    tab.press_in("Done", "enter")
+    wait(150ms)
+  }
+
+  expect step_number(tab) == "2 of 19"
+}
+
 test "each field for a use-by date questions one that's over three weeks away, and no other" {
   tab = at_van()
   field = each("Use-by date of A1 batch 1", "Use-by date of D3 batch 2", "Coil 1", "Coil 6")

@@ -1,9 +1,10 @@
 import icons { Icon }
 import time
+import ./double_tap { unless_double_tap }
 import ./guide
 import ./labels
 import ./machine { Spiral }
-import ./parts { Actions, Heading, LongLifeWarning, MainButton, SpiralName, unless_double_tap }
+import ./parts { Actions, Heading, LongLifeWarning, MainButton, SpiralName }
 import ./prep { Stock }
 import ./refill { Refill }
 import ./sample { Batch }
@@ -169,7 +170,7 @@ view BatchFields(spiral: Spiral, index: Int, batch: Batch, edit unread: Slips, o
       type="button"
       class="icon ghost"
       aria-label="Remove {@name}"
-      on.click={unless_double_tap(() => on.remove())}
+      on.click={unless_double_tap(event, () => on.remove())}
     >
       <Icon name={icons.x}/>
     </button>
