@@ -1,6 +1,11 @@
 // Dates that are typed a key at a time, month first.
-import test_tabs { BrowserTab, css }
+import json
+import test_tabs { BrowserTab, css, open_tab, wait }
+import time
 import ./driver { at_van, heading, press }
+import ./logbook { Logbook }
+import ./machine { Shelf, Spiral }
+import ./refill { Day }
 
 with test_tabs
 
@@ -48,4 +53,98 @@ test "if she leaves a van date that doesn't exist, the earlier one comes back to
   expect tab.value(a1_date) == "2027-03-05"
     and heading(tab) == on_van
     and tab.is_disabled("Lay out")
+}
+
+table Place  | field: Str                  | way_on: Str         | way_out: Str {
+  van        | "Use-by date of B1 batch 1" | "The van matches"   | "Back"
+  depot      | "Use-by date of B1 batch 1" | "Back to the route" | "escape"
+  next_visit | "Next visit date"           | "Check the van"     | "Back"
+  coil       | "Coil 1"                    | "Save"              | "Cancel"
+  move       | "New due day"               | "Save"              | "Cancel"
+}
+
+table way_in(place: Place) -> List<Text> {
+  :van        => []
+  :depot      => ["Route", "Edit the van"]
+  :next_visit => ["Back"]
+  :coil       => ["Count", "Edit dates in A1"]
+  :move       => ["Route", "Move Town hall"]
+}
+
+fn saved_day(tab: BrowserTab, place: Place) -> Day? {
+  book = json.decode_saved<Logbook>(tab.stored(:unsent, "logbook") else panic("nothing was saved"))
+  match place {
+    :van | :depot => book.prep.stock(:b1).van[0].use_by
+    :next_visit => book.prep.return_day
+    :coil => book.prep.stock(:a1).found().first() else none
+    :move => book.route.due_day(book.route.chosen)
+  }
+}
+
+const two_visits: Str = embed "golden/two_visits.json"
+
+// She's at the van for Town hall, which is due, and has only a pack that would let any day through.
+fn at_town_hall() -> Text {
+  var book = json.decode_saved<Logbook>(two_visits)
+  book.prepare(prep => {
+    for spiral in Spiral.all { prep.set_left(spiral, 0) }
+    prep.correct(:a1, [prep.day + 400])
+    for shelf in Shelf.all { prep.confirm_count(shelf) }
+    prep.set_return_day(prep.day + 3)
+  })
+
+  json.encode(book)
+}
+
+// They stop in each part of a date, and at days and years that don't exist.
+const entries: List<Text> = ["0", "04", "040", "040\t", "0431", "04050", "04052027", "040520271"]
+
+test "each date field saves a day that she finished, and none that she didn't" {
+  set_time_limit(180s)
+  (tab, place, goes_on) = (open_tab("/"), Place.all[each(0..Place.all.size)], each(true, false))
+  for keys in entries {
+    tab.store(:unsent, "logbook", at_town_hall(), is_heard: false)
+    tab.reload()
+    for button in way_in(place) { press(tab, button) }
+    earlier = saved_day(tab, place)
+    type_over(tab, place.field, keys.replace("\t", ""))
+    shown = time.Date.parse(tab.value(place.field))?.day_number()
+    if keys.has('\t') { tab.press("tab") }
+    if not goes_on {
+      if place == :depot { tab.press("escape") } else { press(tab, place.way_out) }
+    } else if tab.is_enabled(place.way_on) {
+      press(tab, place.way_on)
+    }
+
+    if shown is none {
+      // She has no return day until she gives one.
+      expect saved_day(tab, place) == (if place == :next_visit { none } else { earlier })
+      expect not goes_on or tab.is_visible(place.field)
+    } else {
+      is_canceled = not goes_on and place.way_out == "Cancel"
+      expect saved_day(tab, place) == (if is_canceled { earlier } else { shown })
+    }
+  }
+}
+
+test "a tab that's behind can't confirm a van date that it hasn't shown her" {
+  frozen = at_van()
+  other = open_tab("/", browser: "other")
+  other.store(:unsent, "logbook", frozen.stored(:unsent, "logbook"))
+  other.reload()
+  other.type(a1_date, "2027-03-09")
+  other.press("enter")
+  frozen.store(:unsent, "logbook", other.stored(:unsent, "logbook"), is_heard: false)
+  press(frozen, "The van matches")
+  expect heading(frozen) == on_van and frozen.value(a1_date) == "2027-03-09"
+}
+
+test "a field that she's still in shows a date that another tab has given its batch" {
+  set_time_limit(120s)
+  (tab, other) = (at_van(), open_tab("/"))
+  type_over(tab, a1_date, each("", "0308"))
+  other.type(a1_date, "2027-03-09")
+  other.press("enter")
+  wait(1s)
+  expect tab.value(a1_date) == "2027-03-09"
 }
