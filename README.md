@@ -15,7 +15,8 @@ These add to the brief in SPEC.md.
 - **After a visit that ends unsigned, that machine's door stays shut** until a whole wait has passed and a reading is within the limit. That wait is as long as the ended visit's, and runs from its ending, even while she prepares or the page is closed. The reading is judged by the new visit's limit and goes on its record, and a warm one starts another wait. She can replan until she takes it. Replanning, saving the limits, resetting the sample, reloading, visits elsewhere or a new day never lifts the check.
 - **A closing reading is good for ten minutes,** and exactly ten passes. After that she's told why and asked for it again, with no wait first. Records that are already signed stand.
 - **No visit starts on sample limits that replaced lost ones.** After an unreadable save, the warning stays until someone saves the limits, even unchanged.
-- **The van can't be confirmed** while a count or a date is empty or can't be read. She's shown the field.
+- **The van can't be confirmed** while a count or a date is empty or can't be read. She's shown the field. It's never confirmed with a date other than the one that its field showed.
+- **No date field keeps a day that it only passed through** on the way to an unreadable one.
 - **Whenever she reopens the door,** the step that she's to do next begins by sliding its shelf out.
 - **A double tap does what one tap does,** however slow the phone, on every button that confirms or removes something. A tap on a step that has shown for a second always counts.
 - **The beeps' switch shows with the door open or shut.** It's off after a reload.
@@ -125,6 +126,7 @@ These are **only tested**:
 - That a press in a tab that's behind doesn't land on another machine, put loaded packs back in the van, or move a due day that has since been locked or lost. (`two_tabs.tests`)
 - That the first listed machine follows a removed one, the narrowing of Records, and the *Short* figure.
 - That an unreadable van entry stops her, and that a step slides its shelf out just when it's in. (`van_screen.tests`, `step_screen.tests`)
+- That no date field saves a day that she didn't finish typing, in Chromium, and that the van is confirmed only as it's shown. (`date_fields.tests`)
 - A record's door log, and its counts of packs pulled and loaded.
 - That a double tap does what one tap does, in Chromium with the processor slowed or stalled. No real phone was tried. (`test/slow_phone.mjs`, `test/double_taps.mjs`, `parts.tests`)
 - All that the page draws and its buttons do, including reloads, two tabs at once, bad entries and what a printout holds.
@@ -150,11 +152,12 @@ No test listens to the beeps. Past its return day, a visit has no beeps or switc
 - A machine that's added under a removed one's name is a new machine. A removed machine's records are only under *All machines*.
 - A batch has expired from the day after its use-by date. One that she entered with 0 packs stays until she removes it. One that's added at the depot starts with today's date.
 - A reset makes the van a sample again, and leaves the machine's due day and check.
-- If another tab has chosen a different machine, or changed the batches that she's editing, before this tab has shown that, her press does nothing but bring the tab up to date.
-- A use-by date that's entered for over three weeks away is questioned, but allowed. An entry in the van that can't be read isn't saved. If she leaves the screen, the earlier one comes back, and has to be confirmed again.
+- If another tab has chosen a different machine, or changed the batches that she's editing or confirming, before this tab has shown that, her press does nothing but bring the tab up to date.
+- A use-by date that's entered for over three weeks away is questioned, but allowed. An entry in the van that can't be read isn't saved. If she leaves the screen, the earlier one comes back, and has to be confirmed again. For a date, that's the one from when she last left the field or pressed Enter in it.
+- A date that she leaves with a part at 0 is emptied, where the browser would make that a 1. In *Edit dates*, it then has to be entered again, or deleted with Backspace if the coil is empty. An unreadable *Next visit date* leaves her with no return day.
 
 ## The code
 
-In site/src, the rules have no vars or views: `refill`, `steps`, `instructions`, `door`, `visit`, `van`, `prep`, `route`, `slips` and `logbook`. `store` saves the logbook and tells it the time, which it gets from the port in `device_clock`. `double_tap` says which presses to drop. Each screen has a file of its own.
+In site/src, the rules have no vars or views: `refill`, `steps`, `instructions`, `door`, `visit`, `van`, `prep`, `route`, `slips` and `logbook`. `store` saves the logbook and tells it the time, which it gets from the port in `device_clock`. `double_tap` says which presses to drop, and `date_fields` which dates. Each screen has a file of its own.
 
 It uses Stet's look, icons, dialogs, tabs and data table. It leaves out extra/sortable, since the order of packs is never the driver's choice, and extra/zoomable, since each drawing fits a phone. The route is a list and not a data table, since its order is fixed and each row is mostly buttons. Records is narrowed by a plain select and not a combobox or a menu, since 20 names suit a phone's own picker. It has no toasts, because a warning has to stay until it's dealt with, and no tooltips or shortcuts, because it's worked with one thumb.

@@ -1,6 +1,7 @@
 import icons { Icon }
 import widgets/dialog
 import ./count_screen { CountScreen }
+import ./date_fields { DateGuard }
 import ./date_screen { DateScreen }
 import ./device_clock { DeviceClock, BrowserClock }
 import ./double_tap { DoubleTapGuard }
@@ -70,6 +71,7 @@ view Page() {
     if @shows_history { <HistoryDialog on.close={@shows_history = false}/> }
     if guide.shows_route { <RouteDialog on.close={guide.show_route(false)}/> }
     <dialog.ConfirmDialog/>
+    <DateGuard/>
   </DoubleTapGuard>
 }
 

@@ -32,7 +32,10 @@ test "a half-typed van date stops her at its field, and she can then finish it" 
   }
 
   type_over(tab, a1_date, each("040", "030"))
-  for _ in 0..2 {
+
+  // She presses again as it is, and then stops short a second time.
+  for more_keys in ["", "", "04050"] {
+    type_keys(tab, more_keys)
     press(tab, way_on)
     expect tab.is_visible(way_on) and tab.is_focused(a1_date)
     expect tab.attribute(a1_date, "aria-invalid") == "true" and tab.value(a1_date) == ""
@@ -147,4 +150,25 @@ test "a field that she's still in shows a date that another tab has given its ba
   other.press("enter")
   wait(1s)
   expect tab.value(a1_date) == "2027-03-09"
+}
+
+test "a half-typed coil isn't saved as empty unless she then deletes it" {
+  tab = open_tab("/")
+  press(tab, "Edit dates in A1")
+  type_over(tab, "Coil 1", "040")
+  for _ in 0..2 { press(tab, "Save") }
+  expect tab.is_focused("Coil 1") and tab.texts(css("output"))[0] == "4 left"
+  tab.press("backspace")
+  press(tab, "Save")
+  expect tab.texts(css("output"))[0] == "3 left"
+}
+
+test "the date that comes back is the last that she finished" {
+  set_time_limit(120s)
+  tab = at_van()
+  type_over(tab, a1_date, "0308")
+  if each(true, false) { tab.press("enter") } else { tab.focus("Back") }
+  tab.press_in(a1_date, "backspace")
+  for button in ["Back", "Check the van"] { press(tab, button) }
+  expect tab.value(a1_date) == "2027-03-08"
 }

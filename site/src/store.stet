@@ -79,6 +79,12 @@ pub fn change_van(spiral: Spiral, make_change: pure fn(edit List<Batch>)) {
   })
 }
 
+// She vouches only for the batches that this tab has shown her.
+pub fn confirm_van() {
+  shown = @book.prep.stocks.map(stock => stock.van)
+  prepare(prep => if prep.stocks.map(stock => stock.van) == shown { prep.confirm_van() })
+}
+
 pub fn unconfirm_van() { change((logbook, _, _) => logbook.unconfirm_van()) }
 
 pub fn apply(move: Move) {

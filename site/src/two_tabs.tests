@@ -62,7 +62,7 @@ test "a frozen tab's edit of a date doesn't put loaded packs back in the van" {
   lay_out(other)
   load_and_sign(other)
   frozen.store(:unsent, "logbook", save_of(other), is_heard: false)
-  frozen.press_in("Use-by date of A1 batch 1", "4")
+  frozen.press_in("Use-by date of A1 batch 1", each("4", "0"))
   for button in ["Route", "Edit the van"] { press(frozen, button) }
   expect driver.van(frozen) == driver.van_after_sample
 }

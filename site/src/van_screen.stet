@@ -6,7 +6,7 @@ import ./labels
 import ./machine { Spiral }
 import ./parts { Actions, Heading, LongLifeWarning, MainButton, SpiralName }
 import ./prep { Stock }
-import ./refill { Refill }
+import ./refill { Day, Refill }
 import ./sample { Batch }
 import ./slips { Field, Slips, first_to_correct, read_count, without_batch }
 import ./steps { Plan }
@@ -17,7 +17,7 @@ pub view VanScreen(plan: Plan) {
 
   fn confirm() {
     if shows_a_slip(@unread) { return }
-    store.prepare(prep => prep.confirm_van())
+    store.confirm_van()
     guide.go_to(:lay_out)
   }
 
@@ -124,6 +124,8 @@ view Verdict(stock: Stock, refill: Refill) {
   if @spare > 0 { <span class="badge">"{@spare} spare"</span> }
 }
 
+data Typing { earlier: Day, saved: Day }
+
 view BatchFields(spiral: Spiral, index: Int, batch: Batch, edit unread: Slips, on.remove) {
   live name = "{spiral.label} batch {index + 1}"
   live count_field = Field { spiral, batch: index, part: :count }
@@ -137,6 +139,27 @@ view BatchFields(spiral: Spiral, index: Int, batch: Batch, edit unread: Slips, o
       @unread[field] = text
       store.unconfirm_van()
     }
+  }
+
+  // The date is saved at each key, so the one that she's typing over is kept until she leaves.
+  var typing: Typing? = none
+
+  // A field that she's typing in keeps its text, so it's replaced when another tab changes the day.
+  var outside_changes = 0
+
+  task follow_saved_day {
+    run while @typing is some(ours) and ours.saved != batch.use_by
+
+    @typing = none
+    @outside_changes += 1
+  }
+
+  fn enter_date(text: Str) {
+    earlier = @typing?.earlier else batch.use_by
+    day = time.Date.parse(text)?.day_number()
+    @typing = Typing { earlier, saved: day else earlier }
+    if day is none { set_batch(spiral, index, Batch { ..batch, use_by: earlier }) }
+    enter(@date_field, text, day.map(use_by => Batch { ..batch, use_by }))
   }
 
   // Outside a form, leaving a half-typed date brings up a notice that covers the main button.
@@ -156,12 +179,14 @@ view BatchFields(spiral: Spiral, index: Int, batch: Batch, edit unread: Slips, o
     "×"
     <input
       id={id_of(@date_field)}
+      key={@outside_changes}
       type="date"
       aria-label="Use-by date of {@name}"
       aria-invalid={@unread.has(@date_field)}
       value={@unread.get(@date_field) else "{labels.date_of(batch.use_by)}"}
-      on.change={enter(@date_field, value, time.Date.parse(value)
-        .map(date => Batch { ..batch, use_by: date.day_number() }))}
+      on.change={enter_date(value)}
+      on.blur={@typing = none}
+      on.keydown.enter={@typing = none}
     />
     if @unread.has(@date_field) {
       <small class="slip" role="alert">"Enter the date on the label."</small>
