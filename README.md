@@ -19,6 +19,7 @@ These add to the brief in SPEC.md.
 - **No date field keeps a day that it only passed through** on the way to an unreadable one.
 - **Whenever she reopens the door,** the step that she's to do next begins by sliding its shelf out.
 - **A double tap does what one tap does,** however slow the phone, on every button that confirms or removes something. A tap on a step that has shown for a second always counts.
+- **With the door open, a step's words come before *Done*.** At 390 × 664 and 375 × 553, each of the sample's steps shows its title, all its lines, the timer and *Done* without scrolling, and at 390 × 664 its drawing too. Where the words can't fit, she has to pass the last line to reach *Done*.
 - **The beeps' switch shows with the door open or shut.** It's off after a reload.
 - **Nothing may be sold between the count and the end of the visit.** The page can't know if something is, and its steps would then be wrong, so it tells her on the count screen and the wait screen.
 - **A visit may not be put off beyond the earliest use-by date in its machine.**
@@ -127,6 +128,7 @@ These are **only tested**:
 - That the first listed machine follows a removed one, the narrowing of Records, and the *Short* figure.
 - That an unreadable van entry stops her, and that a step slides its shelf out just when it's in. (`van_screen.tests`, `step_screen.tests`)
 - That no date field saves a day that she didn't finish typing, in Chromium, and that the van is confirmed only as it's shown. (`date_fields.tests`)
+- That a step's words show on a small screen, in Chromium. (`small_screens.tests`)
 - A record's door log, and its counts of packs pulled and loaded.
 - That a double tap does what one tap does, in Chromium with the processor slowed or stalled. No real phone was tried. (`test/slow_phone.mjs`, `test/double_taps.mjs`, `parts.tests`)
 - All that the page draws and its buttons do, including reloads, two tabs at once, bad entries and what a printout holds.
@@ -142,6 +144,7 @@ No test listens to the beeps. Past its return day, a visit has no beeps or switc
 - Food may be sold on its use-by day, so a pack dated the day of the return stays. The return has to be after today.
 - A reading exactly at the limit passes. There's no lower limit, but one outside -10 to 50 °C is refused as a slip.
 - The timer runs until you say that the door is shut, even with the page closed. Shutting it early holds the timer, but earns no new allowance.
+- While she's on a step with the door open, a small screen has the machine's name, *Route* and the stages below the step.
 - A visit that can't be finished can be ended with a reason. It's recorded as *not* signed off, and only the steps marked done count toward the machine's load.
 - Such a visit can leave gaps in a spiral. They're recorded coil by coil, and come forward as packs are sold. A count can't show a turn that sold nothing, so you're asked to check that spiral's coils, and *Edit dates* can correct them.
 - After midnight, a plan that wasn't begun keeps its entries, but has to be confirmed again. Only a sample delivery that she hasn't touched gets new dates.

@@ -28,7 +28,7 @@ fn are_in_view(tab: BrowserTab, selector: Str, height: Int) -> Bool {
 
 test "on an ordinary phone, each of the sample's steps shows whole, and Done stays in one place" {
   set_time_limit(120s)
-  (width, height) = each((390, 664), (375, 553))
+  (width, height) = each((390, 664), (375, 553), (390, 844), (1280, 800))
   tab = open_at(width, height)
   done = tab.bounding_box("Done")
   for step in 1..=19 {

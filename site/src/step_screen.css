@@ -6,7 +6,7 @@
   min-height: 27rem;
 }
 
-header { grid-area: title; display: flex; align-items: center; gap: 0.75rem }
+header { grid-area: title; display: flex; align-items: center; gap: 0.75rem; scroll-margin-top: 6rem }
 h2, p { margin: 0 }
 .step-number {
   flex: none;
@@ -22,7 +22,7 @@ h2, p { margin: 0 }
 .step-number b { display: block; font-size: 1.75rem }
 
 .action { grid-area: action; display: grid; align-items: center; border-radius: 8px; background: var(--interior) }
-.result { grid-area: result; margin: 0 }
+.result { grid-area: result; align-self: end; margin: 0 }
 figcaption { margin: 0 0 0.25rem }
 
 .lines { grid-area: lines; display: grid; gap: 0.4rem; align-content: start; margin: 0; padding: 0 }
@@ -34,7 +34,20 @@ li :global(svg) { flex: none; width: 1.4rem; height: 1.4rem; padding: 0.2rem; bo
 .to-move { --tone: var(--move) }
 .to-load { --tone: var(--load) }
 
+/* The buttons stick to the foot of the screen. With the door open they can't leave their track, which starts after the last line. */
+.step-screen, .track { display: contents }
+.door-open { flex: 1; display: grid; grid-template: auto auto minmax(min-content, 1fr) 4.5rem / minmax(0, 1fr); row-gap: 0.75rem; min-height: 32.25rem }
+.door-open .step { grid-area: 1 / 1 / -2; grid-template-rows: subgrid; row-gap: normal }
+.door-open .track { grid-area: 3 / 1 / -1; display: flex; flex-direction: column; pointer-events: none }
+.track > :global(*) { pointer-events: auto }
+
 @media (max-width: 44rem) {
-  .step { grid-template: "title" "action" "lines" 1fr "result" / minmax(0, 1fr); padding: 0.6rem }
+  .step { grid-template: "title" "lines" "action" "result" 1fr / minmax(0, 1fr); padding: 0.6rem }
   .result { max-width: 19rem }
+  .door-open { grid-template-rows: auto auto auto 1fr 4.5rem; row-gap: 0.4rem }
+}
+
+@media (max-width: 62rem) and (max-height: 52rem) {
+  .door-open { min-height: calc(100svh - 4rem) }
+  .door-open .action :global(.cutaway) { max-height: max(23svh, 9.5rem) }
 }

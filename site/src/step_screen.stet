@@ -17,18 +17,30 @@ pub view StepScreen(visit: Visit) {
     )
   }
 
-  <StepCard visit={visit} index={visit.showing}/>
-  <Actions>
-    <BackButton visit={visit}/>
-    if @is_shut {
-      <button disabled={not visit.can_go_forward()} on.click={store.apply(:forward)}>
-        "Read on"
-      </button>
-    }
-    <MainButton on.press={go_on()}>
-      if @is_shut { "Open the door" } else if @is_next_to_do { "Done" } else { "Next" }
-    </MainButton>
-  </Actions>
+  // She may have scrolled to reach the last button that she pressed.
+  task show_from_the_top {
+    run while not @is_shut
+    restart on visit.showing
+
+    Window.scroll_into_view("step-header")
+  }
+
+  <div class="step-screen" class.door-open={not @is_shut}>
+    <StepCard visit={visit} index={visit.showing}/>
+    <div class="track">
+      <Actions>
+        <BackButton visit={visit}/>
+        if @is_shut {
+          <button disabled={not visit.can_go_forward()} on.click={store.apply(:forward)}>
+            "Read on"
+          </button>
+        }
+        <MainButton on.press={go_on()}>
+          if @is_shut { "Open the door" } else if @is_next_to_do { "Done" } else { "Next" }
+        </MainButton>
+      </Actions>
+    </div>
+  </div>
 }
 
 pub view BackButton(visit: Visit) {
@@ -52,7 +64,7 @@ pub view StepCard(visit: Visit, index: Int) {
   shelf = step.spiral.shelf
 
   <article class="panel step">
-    <header aria-live="polite" aria-atomic="true">
+    <header id="step-header" aria-live="polite" aria-atomic="true">
       <p class="step-number"><b>{index + 1}</b>" of {@steps.size}"</p>
       <div>
         <h2 class="step-title">{instructions.title(step, refill)}</h2>
