@@ -42,11 +42,13 @@ pub type Logbook {
         and identical(after.plan, before.plan)
     }
   }
-  // Only a move does a step, renews the allowance, takes a reading or ends the visit.
+  // Only a move does or answers for a step, renews the allowance, takes a reading or ends the
+  // visit.
   claim every pub method except [apply] {
     if old @visit is some(before) and old @is_under_way() {
       @visit is some(after)
         and after.done == before.done
+        and after.owes_answer == before.owes_answer
         and after.door.allowance_used >= before.door.allowance_used
         and after.door.reading == before.door.reading
         and (after.door.reading_age() else 0) >= (before.door.reading_age() else 0)
@@ -367,10 +369,27 @@ pub fn Logbook.apply(edit self, move: Move, now: Moment, today: Day) {
   }
 
   // The move is passed on as it is, so all that Visit.apply claims is true here too. But after the
-  // return day, a step or a signature only brings the timer up to date.
+  // return day, a step or a signature only brings the timer up to date. Until then, so does ending
+  // the visit while she owes an answer.
   claim if old @visit is some(before) {
-    is_refused = today > before.return_day and move is :finish_step | :sign_off(_)
+    is_refused = if today > before.return_day {
+      move is :finish_step | :answer(_) | :sign_off(_)
+    } else {
+      before.owes_answer and move is :abandon(_)
+    }
+
     @visit == before.after(if is_refused { :tick } else { move }, now)
+  }
+
+  // The van and the machine are never settled over a step that she may have finished, unless it's
+  // too late to ask.
+  claim if old @has_running_visit() and @visit is some(ended) and ended.ending is not none {
+    not ended.owes_answer or today > ended.return_day
+  }
+
+  // Her answer leaves the timer, the wait and the check just where the clock has brought them.
+  claim if old @visit is some(before) and move is :answer(_) {
+    @visit is some(after) and after.door == before.after(:tick, now).door
   }
 
   // She never opens a machine that an unsigned visit may have left warm.

@@ -16,6 +16,7 @@ pub type Move =
   | finish_step
   | open_door
   | shut_door
+  | answer(is_finished: Bool)
   | record(Celsius)
   | sign_off(driver: Text)
   | abandon(reason: Text)
@@ -31,6 +32,8 @@ pub type Visit {
   pub readonly done_at_opening: Int = 0,
   // The step that she's looking at. One past the last is the closing check.
   pub readonly showing: Int = 0,
+  // She shut the door with the allowance spent, and hasn't said whether she finished the next step.
+  pub readonly owes_answer: Bool = false,
   pub readonly ending: Ending? = none,
 }
   claim every refill in @plan { refill.return_day == @return_day }
@@ -151,17 +154,24 @@ pub fn Visit.apply(edit self, move: Move, now: Moment) {
       and @done == old @done
   }
 
-  // Steps are done one at a time, and only with the door open and some allowance left.
-  claim if @done != old @done {
-    @done == old @done + 1
-      and @door.is_open
-      and @door.allowance_used < @door.limits.allowance * 1000
+  // She's asked once each time that she shuts the door with the allowance spent and a step to do.
+  // Only her answer or reopening the door settles it.
+  spec has_allowance = was.allowance_used + ms_between(was.clock, now) < was.limits.allowance * 1000
+  spec is_asked = move == :shut_door
+    and was.is_open
+    and not has_allowance
+    and old @done < steps_for(old @plan).size
+  claim if is_running {
+    @owes_answer
+      == (is_asked or (old @owes_answer and move is not :answer(_) and not @door.is_open))
   }
 
-  claim if move == :finish_step
-      and @door.is_open
-      and @door.allowance_used < was.limits.allowance * 1000
-      and old @showing == old @done {
+  // Steps are done one at a time, and only when she says so: with the door open and some allowance
+  // left, or in answer to that question.
+  spec says_done =
+    move == :finish_step and was.is_open and has_allowance and old @showing == old @done
+  spec says_yes = is_running and move == :answer(true) and old @owes_answer
+  claim if says_done or says_yes {
     @done == min(old @done + 1, steps_for(@plan).size)
   } else {
     @done == old @done
@@ -188,6 +198,7 @@ pub fn Visit.apply(edit self, move: Move, now: Moment) {
     :finish_step => @finish_step()
     :open_door => @open_door()
     :shut_door => @door.shut()
+    :answer(_) => {}
     :record(celsius) => @door.record(celsius)
     :sign_off(driver) => if @can_sign_off() { @ending = :signed(driver) }
     :abandon(reason) => if @can_abandon() { @ending = :abandoned(reason) }
