@@ -469,7 +469,8 @@ pub fn Logbook.apply(edit self, move: Move, now: Moment, today: Day) {
 
   edit visit = @visit else return
   if visit.ending is not none { return }
-  if visit.has_lapsed(today) and move is :finish_step | :sign_off(_) {
+  is_too_late = visit.has_lapsed(today) and move is :finish_step | :answer(_) | :sign_off(_)
+  if is_too_late or (visit.is_asking(today) and move is :abandon(_)) {
     visit.apply(:tick, now)
     return
   }

@@ -42,13 +42,15 @@ type Stop = Int where 0 <= it <= 2
 // `van` has each batch's count and days of life, or is none if she goes on with what's left. The
 // spirals take turns at the numbers in `levels`, and at those in `sales`, which are made after the
 // visit. She then tries each of `moves`, which has a machine and its due day, counted from
-// yesterday.
+// yesterday. The allowance runs out just as she finishes a step that's in `late_steps`, or before
+// she starts it if the visit ends there.
 data Round {
   extra_days_away: Few,
   stop: Stop = 0,
   van: List<(Few, Life)>? = none,
   levels: [Level; 5]? = none,
   ends_after: StepCount? = none,
+  late_steps: List<StepCount> = [],
   sales: [Few; 5] = [0; 5],
   moves: List<(Stop, Life)> = [],
   is_last_today: Bool = true,
@@ -111,16 +113,28 @@ fn World.prepare(edit self, round: Round) {
 
 fn World.visit(edit self, round: Round) {
   @visits += 1
-  now = Moment.epoch() + 24h * Int(@book.prep.day) + 1h * @visits
+  var now = Moment.epoch() + 24h * Int(@book.prep.day) + 1h * @visits
   @book.start_visit(now)
   visit = copy @book.visit else panic("the visit didn't start")
   edit real = @machines[round.stop]
   expect visit.door.needs_check == real.owes_check
   if real.owes_check { @book.apply(:record(4.0), now, visit.day) }
 
-  @book.apply(:open_door, now, visit.day)
   for done, step in visit.steps() {
-    if round.ends_after == done { break }
+    @book.apply(:open_door, now, visit.day)
+    is_late = round.late_steps.has(done)
+    if is_late {
+      now += 90s
+      for move in [Move.finish_step, :shut_door, :abandon("Too soon")] {
+        @book.apply(move, now, visit.day)
+      }
+    }
+
+    if round.ends_after == done {
+      if is_late { @book.apply(:answer(false), now, visit.day) }
+      break
+    }
+
     place = Int(step.spiral)
     before = copy real.spirals[place]
     obey(edit real.spirals[place], instructions.lines(step.task, visit.plan[place]))
@@ -129,7 +143,14 @@ fn World.visit(edit self, round: Round) {
       expect days_in(real.spirals[place]).size <= real.levels[place]
     }
 
-    @book.apply(:finish_step, now, visit.day)
+    if is_late {
+      // A second tab may answer again.
+      for _ in 0..2 { @book.apply(:answer(true), now, visit.day) }
+      now += 60s
+      @book.apply(:record(4.0), now, visit.day)
+    } else {
+      @book.apply(:finish_step, now, visit.day)
+    }
   }
 
   real.owes_check = round.ends_after is not none
@@ -195,6 +216,15 @@ fn follow(rounds: [Round]) {
 test "the sample's visit can end after any step, and the next puts the real machine right" {
   (ends_after, sold) = (each(0..=19), each(0..=1))
   follow([Round { extra_days_away: 2, ends_after, sales: [sold; 5] }, Round { extra_days_away: 0 }])
+}
+
+test "the allowance can run out on any step of the sample, whether or not she finishes it" {
+  step = each(0..=18)
+  ends_after: StepCount? = each(some(step), some(step + 1), none)
+  follow([
+    Round { extra_days_away: 2, ends_after, late_steps: [step] },
+    Round { extra_days_away: 0 },
+  ])
 }
 
 test "the logbook agrees with the real coils and van, whatever is sold and wherever visits end" (

@@ -38,6 +38,7 @@ pub type Visit {
 }
   claim every refill in @plan { refill.return_day == @return_day }
   claim 0 <= @done <= steps_for(@plan).size and 0 <= @showing <= steps_for(@plan).size
+  claim if @owes_answer { not @door.is_open and @done < steps_for(@plan).size }
   // The timer stops when a visit ends, so it can't end with the door open.
   claim if @ending is not none { not @door.is_open }
   // A signed visit has every step done, and a cold enough reading from after the door last shut.
@@ -65,6 +66,9 @@ pub fn Visit.has_begun(self) -> Bool { not @door.log.is_empty() }
 
 // The plan only makes sure that food lasts until the return day.
 pub fn Visit.has_lapsed(self, today: Day) -> Bool { today > @return_day }
+
+// Past the return day no step can be marked done, so there's nothing to ask.
+pub fn Visit.is_asking(self, today: Day) -> Bool { @owes_answer and not @has_lapsed(today) }
 
 // The door only shuts with every shelf in, so this is the step that finds them so.
 pub fn Visit.first_step_of_opening(self) -> Int {
@@ -197,8 +201,8 @@ pub fn Visit.apply(edit self, move: Move, now: Moment) {
     :forward => if @can_go_forward() { @showing += 1 }
     :finish_step => @finish_step()
     :open_door => @open_door()
-    :shut_door => @door.shut()
-    :answer(_) => {}
+    :shut_door => @shut_door()
+    :answer(is_finished) => @answer(is_finished)
     :record(celsius) => @door.record(celsius)
     :sign_off(driver) => if @can_sign_off() { @ending = :signed(driver) }
     :abandon(reason) => if @can_abandon() { @ending = :abandoned(reason) }
@@ -219,9 +223,21 @@ fn Visit.finish_step(edit self) {
 fn Visit.open_door(edit self) {
   proved require @ending is none
 
-  if @door.phase() == :ready { @done_at_opening = @done }
+  if @door.phase() == :ready { (@done_at_opening, @owes_answer) = (@done, false) }
   @door.open()
   @showing = min(@showing, @done)
+}
+
+fn Visit.shut_door(edit self) {
+  was_cut_short = @door.phase() == :overdue and not @is_all_done()
+  @door.shut()
+  if was_cut_short { @owes_answer = true }
+}
+
+fn Visit.answer(edit self, is_finished: Bool) {
+  if not @owes_answer { return }
+  @owes_answer = false
+  if is_finished { (@done, @showing) = (@done + 1, @done + 1) }
 }
 
 // What has really happened to a spiral, going by the steps that are done.
