@@ -17,6 +17,8 @@ These add to the brief in SPEC.md.
 - **No visit starts on sample limits that replaced lost ones.** After an unreadable save, the warning stays until someone saves the limits, even unchanged.
 - **The van can't be confirmed** while a count or a date is empty or can't be read. She's shown the field. It's never confirmed with a date other than the one that its field showed.
 - **No date field keeps a day that it only passed through** on the way to an unreadable one.
+- **Once she has shut the door with the allowance spent, she's asked whether she finished the step that was next.** Yes marks that one step done. No leaves it to do, and so does reopening the door. Ending the visit needs an answer first. She answers once for each such shutting, and isn't asked after shutting it early, or past the return day. If that was the last step, a good reading after the wait serves as the closing one. This is the only exception to marking steps with the door open and allowance left.
+- **A step is marked done only when she says so,** and one press marks one at most. Her answer about a step never changes the door timer, a wait or a check.
 - **Whenever she reopens the door,** the step that she's to do next begins by sliding its shelf out.
 - **A double tap does what one tap does,** however slow the phone, on every button that confirms or removes something. A tap on a step that has shown for a second always counts.
 - **With the door open, a step's words come before *Done*.** At 390 × 664 and 375 × 553, each of the sample's steps shows its title, all its lines, the timer and *Done* without scrolling, and at 390 × 664 its drawing too. Where the words can't fit, she has to pass the last line to reach *Done*.
@@ -62,7 +64,7 @@ And these are the rest:
 2. **Next visit:** pick the day, having seen how much food each choice would cost.
 3. **Van stock:** check the van against its labels. At first it's a sample delivery.
 4. **Lay out** a tray for each shelf, as drawn.
-5. **Load.** Read ahead if you like, open the door, and follow the numbered steps. When the allowance is spent, the guide has you shut the door, wait and check the temperature.
+5. **Load.** Read ahead if you like, open the door, and follow the numbered steps. When the allowance is spent, the guide has you shut the door, say whether you finished the step, wait and check the temperature.
 6. **Sign off** after the closing temperature. The record can be printed, and this machine's next visit starts from this load. With several machines, *Start the next visit* leads to Route.
 
 *Limits* has the allowance, the wait and the warmest reading allowed. They start as samples, and aren't food safety advice. To see a wait quickly, set both times to 10 seconds. *Records* has the route's last 200 visits, can be narrowed to one machine, and resets the sample. Everything is kept in this browser only.
@@ -86,7 +88,9 @@ These are **proved** of the logbook, for every input.
 
 - The door timer gains exactly the time for which the door stands open, and all of that comes off the allowance. Only opening or shutting the door starts or stops it, so going back a step doesn't. A visit can't end with the door open.
 - While a visit is under way, nothing drops it or winds its timer back. Nothing changes its plan, its limits, the route, the chosen machine, the van or the fill levels.
-- A step can be marked done only with the door open and some allowance left.
+- A step is marked done only by *Done*, with the door open and some allowance left, or by a yes that she owes. Either marks just the next step.
+- She owes an answer from when she shuts the door with the allowance spent and a step to do, until she gives it or reopens the door, and at no other time. Up to its return day, a visit can't end while she owes one. After that day, an answer does nothing.
+- An answer leaves the door timer, the wait, the check and the reading as they would be without it.
 - A door that's shut with its allowance spent can't be opened again in that visit until a whole wait has passed and a reading is within the limit. A warm reading starts another wait.
 - After an unsigned visit, the next at that machine can't open the door until the ended visit's wait has passed and a reading is within the new visit's limit, however often she replans. After a signed visit, the next starts with no wait or check.
 - A visit can be signed off if and only if its return day hasn't passed, every step is done, the door is shut, and the latest reading is within the limit, at most ten minutes old, and taken since the door was last open.
@@ -118,7 +122,7 @@ These are **proved** of the logbook, for every input.
 
 These are **only tested**:
 
-- That doing what the steps' words say gives the planned spiral. A model driver reads them and obeys. She also works three model machines and a van through sales, moved due days and several visits that end at any step, and their packs and due days are compared with the logbook's. (`instructions.tests`, `rounds.tests`)
+- That doing what the steps' words say gives the planned spiral. A model driver reads them and obeys. She also works three model machines and a van through sales, moved due days, spent allowances and several visits that end at any step, and their packs and due days are compared with the logbook's. (`instructions.tests`, `rounds.tests`)
 - That a machine's counts start at its whole load when a visit ends. *Move* goes by those until she counts again. (`move.tests`)
 - That the page tells the logbook the right time, and notices a clock that's set back, whether it's open, suspended, closed or in two tabs. (`store.tests`)
 - That the page notices a save that it can't read, whenever the damage is done, and warns until the limits are saved. (`lost_limits.tests`)
@@ -128,6 +132,7 @@ These are **only tested**:
 - That the first listed machine follows a removed one, the narrowing of Records, and the *Short* figure.
 - That an unreadable van entry stops her, and that a step slides its shelf out just when it's in. (`van_screen.tests`, `step_screen.tests`)
 - That no date field saves a day that she didn't finish typing, in Chromium, and that the van is confirmed only as it's shown. (`date_fields.tests`)
+- That she's asked about a step just when she owes an answer, up to the return day. (`late_step.tests`)
 - That a step's words show on a small screen, in Chromium. (`small_screens.tests`)
 - A record's door log, and its counts of packs pulled and loaded.
 - That a double tap does what one tap does, in Chromium with the processor slowed or stalled. No real phone was tried. (`test/slow_phone.mjs`, `test/double_taps.mjs`, `parts.tests`)
@@ -135,7 +140,7 @@ These are **only tested**:
 
 A saved logbook is **checked as it's read** against the claims on its types, such as a plan's order and a signature's reading. That doesn't check again that its plan is the one for its counts and van stock, that its visit has the saved limits, or that its names keep the rules. One that can't be read gives way to the sample machine and limits, with a warning. Its route, van and records are lost, and with them any wait or check that was due. A lost save forces no check.
 
-A visit that an earlier release planned after an unsigned one gets the wait and the check, unless she had already begun it. Limits that such a release replaced and then saved over count as saved. A van that such a release put back to the sample opens as the sample. No earlier release can read a save that has a route, and one may save over it, so don't roll back, and close any tab that still runs one.
+A visit that an earlier release planned after an unsigned one gets the wait and the check, unless she had already begun it. A door that such a release had shut leaves no answer owing. Limits that such a release replaced and then saved over count as saved. A van that such a release put back to the sample opens as the sample. No earlier release can read a save that has a route, and one may save over it, so don't roll back, and close any tab that still runs one.
 
 No test listens to the beeps. Past its return day, a visit has no beeps or switch. The page has no sensors, so it believes what it's told about the door, the labels and the temperature. If the clock is set back while the page is closed or the device is asleep, the timer goes on from what it showed when the page was left, and may miss the time in between. So may a reading's age. If it's set back after an unsigned visit, a plan that's confirmed later may get up to the whole wait again.
 

@@ -16,6 +16,13 @@ const skipTo = step => async phone => {
   await phone.loadWith(logbook)
 }
 
+// That's enough to spend the allowance, or to end a wait.
+const skip90Seconds = async phone => {
+  const logbook = await phone.logbook()
+  logbook.visit.door.clock = new Date(Date.parse(logbook.visit.door.clock) - 90_000).toISOString()
+  await phone.loadWith(logbook)
+}
+
 const toVan = [
   ...shelves.map(shelf => `Shelf ${shelf} is right`),
   enter("Next visit date", "2027-03-04"), "Check the van",
@@ -26,13 +33,15 @@ const toStep1 = [
 
 const journeys = [
   [
-    ...toVan, "Remove A2 batch 1", "Add a batch for A1", ...toStep1, "Done", "Done", "Shut it early",
-    "Can't finish this visit?", enter("What went wrong?", "Jammed"), "End the visit",
+    ...toVan, "Remove A2 batch 1", "Add a batch for A1", ...toStep1, "Done",
+    "Shut it early", "Open the door", skip90Seconds, "The door is shut", "Can't finish this visit?",
+    "No, it's still to do", enter("What went wrong?", "Jammed"), "End the visit",
     "Start the next visit",
   ],
   [
-    ...toVan, ...toStep1, skipTo(19), "Done", "The door is shut", enter("Temperature in °C", "4"),
-    "Record it", enter("Your name", "Ada"), "Sign the record", "Route", "Move Sample machine", "Save",
+    ...toVan, ...toStep1, skipTo(19), skip90Seconds, "The door is shut", "Yes, I finished it",
+    skip90Seconds, enter("Temperature in °C", "4"), "Record it", enter("Your name", "Ada"),
+    "Sign the record", "Route", "Move Sample machine", "Save",
   ],
   [
     "Edit dates in A1", "Save", "Limits", "Save", "Records", "Reset the sample", "Reset", "Route",
@@ -46,7 +55,7 @@ function stall() {
   for (const end = performance.now() + 600; performance.now() < end;);
 }
 
-const times = new Set(["clock", "elapsed", "total_open", "allowance_used", "wait_left", "at", "late"])
+const times = new Set(["clock", "elapsed", "total_open", "allowance_used", "wait_left", "at", "shut"])
 
 async function state(phone) {
   const shown = await phone.run(() => document.body.innerText.replace(/\d+:\d\d/g, "").split("\n"))

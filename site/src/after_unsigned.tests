@@ -25,7 +25,7 @@ test "ending a visit after a warm reading doesn't get her out of the wait" {
   tab = at_door()
   press(tab, "Open the door")
   wait(90s)
-  press(tab, "The door is shut")
+  for button in ["The door is shut", "No, it's still to do"] { press(tab, button) }
   wait(61s)
   record(tab, "12")
   end_unsigned(tab)

@@ -1,10 +1,13 @@
 // What she sees between the steps: shutting the door, waiting, and taking a temperature.
 import icons { Icon }
 import ./door { Door, minutes_a_reading_lasts }
+import ./double_tap { unless_double_tap }
+import ./instructions
 import ./labels
 import ./limits { Celsius }
 import ./parts { Heading, MainButton, NoSalesNote }
 import ./store
+import ./visit { Visit }
 
 // Its button is well away from Done, which she may be about to press when this appears.
 pub view ShutScreen(is_all_done: Bool) {
@@ -17,12 +20,29 @@ pub view ShutScreen(is_all_done: Bool) {
         </Heading>
       } else {
         <Heading title="Shut the door now">
-          "Your allowance is spent. Slide the shelf in first. You'll come back to this step."
+          "Your allowance is spent. Slide the shelf in first. You'll be asked about this step."
         </Heading>
       }
       <MainButton on.press={store.apply(:shut_door)}>"The door is shut"</MainButton>
     </div>
   </article>
+}
+
+pub view StepQuestion(visit: Visit) {
+  fn answer(press: PointerEvent, is_finished: Bool) {
+    unless_double_tap(press, () => store.apply(:answer(is_finished)))
+  }
+
+  step = visit.steps().get(visit.done) else return
+  title = instructions.title(step, visit.plan[Int(step.spiral)])
+
+  <section class="panel question" role="alert">
+    <h2>"Did you finish step {visit.done + 1}, “{title}”?"</h2>
+    <div class="answers">
+      <button on.click={answer(event, true)}>"Yes, I finished it"</button>
+      <button on.click={answer(event, false)}>"No, it's still to do"</button>
+    </div>
+  </section>
 }
 
 // `length` is the whole wait, in milliseconds.

@@ -1,11 +1,12 @@
 // The two ways in which a visit ends.
 import icons { Icon }
 import widgets/dialog
-import ./door_screens { CheckScreen }
+import ./door_screens { CheckScreen, StepQuestion }
 import ./labels
 import ./limits { Celsius }
 import ./parts { Heading }
 import ./store
+import ./visit { Visit }
 
 pub view SignOffScreen(reading: Celsius, limit: Celsius, is_too_old: Bool) {
   var driver = ""
@@ -30,25 +31,33 @@ pub view SignOffScreen(reading: Celsius, limit: Celsius, is_too_old: Bool) {
 }
 
 // A machine that won't cool down can never be signed off, and she still has to be able to leave.
-pub view AbandonButton() {
-  var is_asking = false
+pub view AbandonButton(visit: Visit) {
+  var shows_dialog = false
   var reason = ""
 
-  <p><button class="link" on.click={@is_asking = true}>"Can't finish this visit?"</button></p>
-  if @is_asking {
-    <dialog.Dialog aria-label="End without signing off" on.close={@is_asking = false}>
-      <form on.submit={store.apply(:abandon(@reason.trim()))}>
-        <h2>"End without signing off"</h2>
-        <p>
-          "The record will say that this visit wasn't signed off. If the machine is too warm, or "
-          "still holds food that had to be pulled, take it out of service and tell the operator."
-        </p>
-        <label>"What went wrong?" <input maxlength="200" value={edit @reason}/></label>
-        <footer>
-          <button type="button" on.click={@is_asking = false}>"Carry on"</button>
-          <button class="danger" disabled={@reason.is_blank()}>"End the visit"</button>
-        </footer>
-      </form>
+  <p><button class="link" on.click={@shows_dialog = true}>"Can't finish this visit?"</button></p>
+  if @shows_dialog {
+    <dialog.Dialog aria-label="End without signing off" on.close={@shows_dialog = false}>
+      if visit.is_asking(store.today) {
+        <div class="stack">
+          <h2>"Before you end the visit"</h2>
+          <StepQuestion visit={visit}/>
+          <button autofocus on.click={@shows_dialog = false}>"Carry on"</button>
+        </div>
+      } else {
+        <form on.submit={store.apply(:abandon(@reason.trim()))}>
+          <h2>"End without signing off"</h2>
+          <p>
+            "The record will say that this visit wasn't signed off. If the machine is too warm, or "
+            "still holds food that had to be pulled, take it out of service and tell the operator."
+          </p>
+          <label>"What went wrong?" <input maxlength="200" autofocus value={edit @reason}/></label>
+          <footer>
+            <button type="button" on.click={@shows_dialog = false}>"Carry on"</button>
+            <button class="danger" disabled={@reason.is_blank()}>"End the visit"</button>
+          </footer>
+        </form>
+      }
     </dialog.Dialog>
   }
 }

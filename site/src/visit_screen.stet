@@ -1,7 +1,7 @@
 // Chooses what she sees during a visit. The door comes first, whichever step she's on.
 import ./alarm { Alarm }
 import ./door_bar { DoorBar }
-import ./door_screens { CheckScreen, ShutScreen, WaitScreen }
+import ./door_screens { CheckScreen, ShutScreen, StepQuestion, WaitScreen }
 import ./guide
 import ./labels
 import ./parts { Actions, MainButton }
@@ -37,6 +37,7 @@ view UnderWay(visit: Visit) {
       "The last visit wasn't signed off, so the door stays shut until the temperature is checked."
     </p>
   }
+  if visit.is_asking(store.today) { <StepQuestion visit={visit}/> }
   match @phase {
     :ready | :open if @is_on_a_step => {
       if visit.door.openings() == 0 { <Briefing visit={visit}/> }
@@ -46,7 +47,13 @@ view UnderWay(visit: Visit) {
     :waiting => {
       <WaitScreen door={visit.door} length={@unsigned_door?.wait() else visit.door.wait()}/>
       if not visit.is_all_done() {
-        <p class="muted">"While you wait, here's the step that you'll do next."</p>
+        <p class="muted">
+          if visit.owes_answer {
+            "Here's the step that you were on."
+          } else {
+            "While you wait, here's the step that you'll do next."
+          }
+        </p>
         <StepCard visit={visit} index={visit.done}/>
       }
     }
@@ -66,7 +73,7 @@ view UnderWay(visit: Visit) {
   if @unsigned_door is not none or (not @is_on_a_step and @phase is :ready | :open) {
     <Actions><BackButton visit={visit}/></Actions>
   }
-  if visit.has_begun() and not visit.door.is_open { <AbandonButton/> }
+  if visit.has_begun() and not visit.door.is_open { <AbandonButton visit={visit}/> }
 }
 
 view Lapsed(visit: Visit) {
@@ -75,7 +82,7 @@ view Lapsed(visit: Visit) {
   if visit.door.is_open {
     <MainButton on.press={store.apply(:shut_door)}>"The door is shut"</MainButton>
   } else {
-    <AbandonButton/>
+    <AbandonButton visit={visit}/>
   }
 }
 
