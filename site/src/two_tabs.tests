@@ -86,3 +86,27 @@ test "a frozen tab's move is judged by what has happened since, and it says why 
   reason = if has_ended { "no longer has a due day" } else { "A visit is under way." }
   expect save_of(frozen) == save_of(other) and frozen.has_text(css(".refusal"), reason)
 }
+
+test "a frozen tab's Done or yes doesn't mark a later step than the one that it shows" {
+  set_time_limit(120s)
+  (frozen, button) = (at_door(), each("Done", "Yes, I finished it"))
+  press(frozen, "Open the door")
+  if button != "Done" {
+    wait(90s)
+    press(frozen, "The door is shut")
+  }
+
+  other = tab_beside(frozen)
+  press(other, button)
+  if button != "Done" and each(false, true) {
+    wait(60s)
+    driver.record(other, "4")
+    press(other, "Open the door")
+    wait(90s)
+    press(other, "The door is shut")
+  }
+
+  frozen.store(:unsent, "logbook", save_of(other), is_heard: false)
+  press(frozen, button)
+  expect driver.step_number(frozen) == "2 of 19"
+}
