@@ -128,7 +128,7 @@ These are **only tested**:
 - That the page notices a save that it can't read, whenever the damage is done, and warns until the limits are saved. (`lost_limits.tests`)
 - That a logbook saved by an earlier release opens as Sample machine, with its visit, records, due day and check, and that a record already signed on an old reading stands. (`one_machine_saves.tests`, `logbook.tests`, `sign_off_screen.tests`)
 - That a route saved before there was *Move* opens as it was, and that a moved day shows after a reload and in other tabs, but not on a record. (`move.tests`)
-- That a press in a tab that's behind doesn't land on another machine, put loaded packs back in the van, or move a due day that has since been locked or lost. (`two_tabs.tests`)
+- That a press in a tab that's behind doesn't land on another machine or step, put loaded packs back in the van, or move a due day that has since been locked or lost. (`two_tabs.tests`)
 - That the first listed machine follows a removed one, the narrowing of Records, and the *Short* figure.
 - That an unreadable van entry stops her, and that a step slides its shelf out just when it's in. (`van_screen.tests`, `step_screen.tests`)
 - That no date field saves a day that she didn't finish typing, in Chromium, and that the van is confirmed only as it's shown. (`date_fields.tests`)
@@ -160,7 +160,7 @@ No test listens to the beeps. Past its return day, a visit has no beeps or switc
 - A machine that's added under a removed one's name is a new machine. A removed machine's records are only under *All machines*.
 - A batch has expired from the day after its use-by date. One that she entered with 0 packs stays until she removes it. One that's added at the depot starts with today's date.
 - A reset makes the van a sample again, and leaves the machine's due day and check.
-- If another tab has chosen a different machine, or changed the batches that she's editing or confirming, before this tab has shown that, her press does nothing but bring the tab up to date.
+- If another tab has chosen a different machine, done the step that she's on, or changed the batches that she's editing or confirming, before this tab has shown that, her press does nothing but bring the tab up to date.
 - A use-by date that's entered for over three weeks away is questioned, but allowed. An entry in the van that can't be read isn't saved. If she leaves the screen, the earlier one comes back, and has to be confirmed again. For a date, that's the one from when she last left the field or pressed Enter in it.
 - A date that she leaves with a part at 0 is emptied, where the browser would make that a 1. In *Edit dates*, it then has to be entered again, or deleted with Backspace if the coil is empty. An unreadable *Next visit date* leaves her with no return day.
 

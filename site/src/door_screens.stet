@@ -30,7 +30,7 @@ pub view ShutScreen(is_all_done: Bool) {
 
 pub view StepQuestion(visit: Visit) {
   fn answer(press: PointerEvent, is_finished: Bool) {
-    unless_double_tap(press, () => store.apply(:answer(is_finished)))
+    unless_double_tap(press, () => store.apply_to_step(:answer(is_finished)))
   }
 
   step = visit.steps().get(visit.done) else return

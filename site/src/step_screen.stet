@@ -12,7 +12,7 @@ pub view StepScreen(visit: Visit) {
   live is_shut = not visit.door.is_open
 
   fn go_on() {
-    store.apply(
+    store.apply_to_step(
       if @is_shut { :open_door } else if @is_next_to_do { :finish_step } else { :forward }
     )
   }

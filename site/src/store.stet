@@ -10,6 +10,7 @@ import ./prep { Prep }
 import ./refill { Day }
 import ./route { MachineId, Refusal }
 import ./sample { Batch }
+import ./steps { Plan }
 import ./visit { Move, Visit }
 
 var now = DeviceClock.now()
@@ -89,6 +90,18 @@ pub fn unconfirm_van() { change((logbook, _, _) => logbook.unconfirm_van()) }
 
 pub fn apply(move: Move) {
   change_here((logbook, moment, day) => logbook.apply(move, moment, day))
+}
+
+// Her word is for the step that this tab has shown her, which another tab may have gone past.
+pub fn apply_to_step(move: Move) {
+  shown = next_step_of(@book)
+  change_here((logbook, moment, day) => if next_step_of(logbook) == shown {
+    logbook.apply(move, moment, day)
+  })
+}
+
+fn next_step_of(logbook: Logbook) -> (Plan, Int)? {
+  logbook.visit.map(visit => (visit.plan, visit.done))
 }
 
 pub fn start_visit() {
