@@ -213,3 +213,49 @@ test "on a small phone, Move and its form fit, and a half-typed date is refused"
   press(tab, "Save")
   expect route_list(tab)[0] == "Town hall: Due Tue 2 Mar"
 }
+
+// Each machine that's marked for its food, and what the mark says.
+fn marks(tab: BrowserTab) -> List<Text> {
+  (names, notes) = (tab.texts(css(".stop:has(.expiry) b")), tab.texts(css(".expiry")))
+  List.filled_by(names.size, i => "{names[i]}: {notes[i]}")
+}
+
+test "a machine is marked if a corrected count leaves it with food that won't last until it's due" {
+  set_time_limit(120s)
+  tab = after_two_visits()
+  expect marks(tab).is_empty()
+  for button in ["Close", "One fewer in A1", "One fewer in A1", "Route"] { press(tab, button) }
+  move(tab, "Town hall", "2027-03-06")
+  expect marks(tab).is_empty()
+  for button in ["Close", "One more in A1", "One more in A1", "Route"] { press(tab, button) }
+  listed: List<Text> = ["Sample machine: Due Thu 4 Mar", "Town hall: Due Sat 6 Mar"]
+  marked: List<Text> = ["Town hall: Holds food with a use-by date of Fri 5 Mar, before it's due."]
+  expect route_list(tab) == listed and marks(tab) == marked
+  tab.reload()
+  press(tab, "Route")
+  expect marks(tab) == marked
+  for button in ["Choose Sample machine", "Route"] { press(tab, button) }
+  expect route_list(tab) == listed and marks(tab) == marked
+  move(tab, "Town hall", "2027-03-05")
+  expect marks(tab).is_empty()
+}
+
+test "a machine whose food has expired is marked, and Move says that it needs a visit" {
+  set_time_limit(120s)
+  with_older_save().close()
+  wait(96h)
+  tab = at_route()
+  overdue: List<Text> = [
+    "Town hall: Overdue, was due Wed 3 Mar",
+    "Sample machine: Overdue, was due Thu 4 Mar",
+  ]
+  expect route_list(tab) == overdue
+  expect marks(tab) == ["Sample machine: Holds food that expired on Thu 4 Mar."]
+  move(tab, "Sample machine", "2027-03-05")
+  expect refusal(tab)
+    == "This machine's food has expired, so it needs a visit, which can't be put off."
+  expect route_list(tab) == overdue
+  press(tab, "Cancel")
+  move(tab, "Town hall", "2027-03-05")
+  expect route_list(tab) == ["Sample machine: Overdue, was due Thu 4 Mar", "Town hall: Due today"]
+}
