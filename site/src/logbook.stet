@@ -550,6 +550,23 @@ spec fn lasts_until(book: Logbook, id: MachineId, day: Day) -> Bool {
   every use_by: Day { use_by >= day or not entries.holds(use_by) }
 }
 
+// The earliest use-by date in a machine that has a due day, if that's before the day or has passed.
+pub fn Logbook.expiring_food(self, id: MachineId, today: Day) -> Day? {
+  // However its counts, dates or due day came about, a machine is left unmarked just when its food
+  // lasts.
+  claim if @route.machines.get(id)?.standing is some(:due(due)) {
+    (result is none) == (lasts_until(self, id, due) and lasts_until(self, id, today))
+  } else {
+    result is none
+  }
+
+  claim if result is some(use_by) {
+    entries_of(self, id) is some(kept) and kept.holds(use_by) and lasts_until(self, id, use_by)
+  }
+
+  none
+}
+
 pub fn Logbook.move_due_day(edit self, id: MachineId, day: Day, today: Day) -> Refusal? {
   spec is_allowed = (old @route).machines.get(id)?.standing is some(:due(due))
     and not old @is_under_way()
@@ -561,6 +578,14 @@ pub fn Logbook.move_due_day(edit self, id: MachineId, day: Day, today: Day) -> R
   } else {
     identical(self, old self)
   }
+
+  // A last day that she's given is one that she can pick. Otherwise she's told that food has
+  // expired.
+  claim if result is some(:food_expires(last_day)) {
+    last_day >= today and lasts_until(old self, id, last_day)
+  }
+
+  claim if result == :food_expired { not lasts_until(old self, id, today) }
 
   // It changes no record, pack, entry, confirmation or plan, and no other machine.
   claim identical(self, Logbook { ..old self, route: @route })

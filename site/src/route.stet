@@ -28,6 +28,7 @@ pub type Refusal =
   | unreadable_day
   | past_day
   | food_expires(use_by: Day)
+  | food_expired
 
 pub type Route {
   pub readonly machines: Map<MachineId, Machine>,

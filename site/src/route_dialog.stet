@@ -23,6 +23,7 @@ fn why(refusal: Refusal) -> Text {
     :food_expires(use_by) =>
       "This machine holds food with a use-by date of {labels.full_day(use_by)}, so its visit can't "
         + "be put off beyond that day."
+    :food_expired => "This machine's food has expired, so it needs a visit, which can't be put off."
   }
 }
 
