@@ -45,7 +45,8 @@ And these are the rest:
 - The route has 1 to 20 machines, with one layout and one set of limits. A name has 1 to 40 characters once trimmed, and is unique whatever its capitals. An added machine is empty. Removing one asks first, and if it was the chosen one, the first listed is chosen.
 - A machine that owes a check can still be removed, since a broken one may be taken away. The warning that its check is forgotten is enough.
 - A machine is due on its last visit's return day, if that visit was signed, unless she has moved it since. The list has those not signed off, then those never visited, then the rest by due day. Ties go by name, ignoring capitals.
-- Each machine that has a due day has *Move*, whether or not it's chosen. She can bring the visit forward, as far as today, or put it off. An empty or unreadable date is refused, and so is one before today. Whenever a day is refused, she's told why, and nothing changes.
+- A machine that has a due day is marked if, by her counts and dates, it holds a pack dated before that day or before today. The mark gives the earliest date, and says if it has passed. It changes no due day, nor the list's order.
+- Each machine that has a due day has *Move*, whether or not it's chosen. She can bring the visit forward, as far as today, or put it off. An empty or unreadable date is refused, and so is one before today. Whenever a day is refused, she's told why, and nothing changes. If that's for food that has already expired, she's told that the machine needs a visit.
 - A move keeps the chosen machine, her entries and confirmations, and any plan that she hasn't begun. The machine's next visit sets its due day afresh. A signed record shows and prints the day that she signed for.
 - Each machine keeps its own load, counts, return day and fill levels, and its own wait and check. Choosing another takes back the confirmations and any plan that she hasn't begun.
 - From the first opening or reading until the visit ends, no tab can change the route, a due day, the chosen machine, the van or the fill levels.
@@ -58,7 +59,7 @@ And these are the rest:
 
 ## Using it
 
-*Route*, beside the chosen machine's name, lists the machines. There you can choose, add, rename or remove one, *Move* its due day, and edit the van at the depot. At each machine:
+*Route*, beside the chosen machine's name, lists the machines, and marks any whose food won't last. There you can choose, add, rename or remove one, *Move* its due day, and edit the van at the depot. At each machine:
 
 1. **Count** what's left in each spiral, through the glass. *Edit dates* corrects one that doesn't match its record, and *Fill to* sets its level.
 2. **Next visit:** pick the day, having seen how much food each choice would cost.
@@ -111,6 +112,8 @@ These are **proved** of the logbook, for every input.
 - Choosing another machine keeps all those for the one that she leaves, and leaves no plan and nothing confirmed.
 - Only a visit's ending changes the wait and check that a machine owes. Only that or *Move* changes its due day.
 - *Move* accepts a day if and only if the machine has a due day, no visit is under way, and the new day isn't before today. To put a visit off, the packs that were found in the machine must also last until the new day. Finding them from her counts is only tested. They're checked just when she saves the day, so it isn't proved that a machine's food always lasts until it's due.
+- When *Move* names a last day, that isn't before today, and the packs that were found last until it. It says that food has expired only if one of them has.
+- A machine is marked if and only if it has a due day, and a pack that was found in it is dated before that day or before today. The mark has the earliest date.
 - *Move* changes that one due day and nothing else, and a refused day changes nothing.
 
 **The limits** (`logbook.stet`)
@@ -123,7 +126,7 @@ These are **proved** of the logbook, for every input.
 These are **only tested**:
 
 - That doing what the steps' words say gives the planned spiral. A model driver reads them and obeys. She also works three model machines and a van through sales, moved due days, spent allowances and several visits that end at any step, and their packs and due days are compared with the logbook's. (`instructions.tests`, `rounds.tests`)
-- That a machine's counts start at its whole load when a visit ends. *Move* goes by those until she counts again. (`move.tests`)
+- That a machine's counts start at its whole load when a visit ends. *Move* and the marks go by those until she counts again. (`move.tests`)
 - That the page tells the logbook the right time, and notices a clock that's set back, whether it's open, suspended, closed or in two tabs. (`store.tests`)
 - That the page notices a save that it can't read, whenever the damage is done, and warns until the limits are saved. (`lost_limits.tests`)
 - That a logbook saved by an earlier release opens as Sample machine, with its visit, records, due day and check, and that a record already signed on an old reading stands. (`one_machine_saves.tests`, `logbook.tests`, `sign_off_screen.tests`)
@@ -156,7 +159,7 @@ No test listens to the beeps. Past its return day, a visit has no beeps or switc
 - A visit that's still under way on its return day shows a warning. After that day, it can only be ended as not signed off.
 - A name's characters are counted as she sees them, so an accented letter or an emoji is one. Names are ordered by Unicode's numbers, so *École* comes after *Zoo*.
 - Adding a machine doesn't choose it. Staying at the chosen one, or changing the rest of the route, keeps her plan.
-- How far a visit can be put off goes by her counts at its machine, confirmed or not, so packs that she has counted as sold don't hold it back, and those that a plan has yet to pull do. Food never stops her bringing a visit forward. A later count, correction or reset doesn't move the day back.
+- How far a visit can be put off goes by her counts at its machine, confirmed or not, so packs that she has counted as sold don't hold it back, and those that a plan has yet to pull do. Food never stops her bringing a visit forward. A later count, correction or reset doesn't move the day back, but may get the machine marked.
 - A machine that's added under a removed one's name is a new machine. A removed machine's records are only under *All machines*.
 - A batch has expired from the day after its use-by date. One that she entered with 0 packs stays until she removes it. One that's added at the depot starts with today's date.
 - A reset makes the van a sample again, and leaves the machine's due day and check.

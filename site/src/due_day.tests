@@ -77,5 +77,19 @@ test "a machine whose food has expired can be brought forward, but not put off e
   var book = served()
   book.reset_sample()
   for day in [103, 102] { expect book.move_due_day(0, day, 100) is none }
-  expect book.move_due_day(0, 103, 103) == :food_expires(99)
+  expect book.move_due_day(0, 103, 103) == :food_expired
+}
+
+test "a machine is marked for food that's dated before its due day or today, and not on that day" {
+  var book = served()
+  book.prepare(prep => {
+    for spiral in Spiral.all { prep.set_left(spiral, 0) }
+  })
+
+  expect book.expiring_food(0, 999) is none and book.move_due_day(0, 105, 100) is none
+  (use_by, today, mark) = each((105, 105, none), (104, 100, some(104)), (106, 107, some(106)))
+  book.prepare(prep => prep.correct(:d3, [109, none, use_by, 108]))
+  book.choose_machine(each(0, 1))
+  expect book.expiring_food(0, today) == mark
+  expect [1, 2, 3].all(id => book.expiring_food(id, 999) is none)
 }

@@ -550,6 +550,11 @@ spec fn lasts_until(book: Logbook, id: MachineId, day: Day) -> Bool {
   every use_by: Day { use_by >= day or not entries.holds(use_by) }
 }
 
+fn Logbook.earliest_use_by(self, id: MachineId) -> Day? {
+  entries = if id == @route.chosen { @prep.entries() } else { @route.set_aside[id] }
+  entries.earliest_use_by()
+}
+
 // The earliest use-by date in a machine that has a due day, if that's before the day or has passed.
 pub fn Logbook.expiring_food(self, id: MachineId, today: Day) -> Day? {
   // However its counts, dates or due day came about, a machine is left unmarked just when its food
@@ -564,7 +569,9 @@ pub fn Logbook.expiring_food(self, id: MachineId, today: Day) -> Day? {
     entries_of(self, id) is some(kept) and kept.holds(use_by) and lasts_until(self, id, use_by)
   }
 
-  none
+  due = try @route.due_day(id)
+  use_by = try @earliest_use_by(id)
+  if lasts(use_by, max(due, today)) { none } else { use_by }
 }
 
 pub fn Logbook.move_due_day(edit self, id: MachineId, day: Day, today: Day) -> Refusal? {
@@ -608,9 +615,8 @@ pub fn Logbook.move_due_day(edit self, id: MachineId, day: Day, today: Day) -> R
   if day < today { return :past_day }
 
   // Moving the day pulls nothing, so she can put it off only for as long as the food lasts.
-  entries = if id == @route.chosen { @prep.entries() } else { @route.set_aside[id] }
-  if day > due and entries.earliest_use_by() is some(use_by) and not lasts(use_by, day) {
-    return :food_expires(use_by)
+  if day > due and @earliest_use_by(id) is some(use_by) and not lasts(use_by, day) {
+    return if lasts(use_by, today) { :food_expires(use_by) } else { :food_expired }
   }
 
   @route.set_due_day(id, day)

@@ -208,6 +208,11 @@ fn follow(rounds: [Round]) {
     for id, other in world.machines {
       standing = world.book.route.machines[id].standing
       expect (standing is :unsigned(_)) == other.owes_check
+      earliest = other.dates_last_seen.min()
+      is_marked =
+        other.due is some(due) and earliest is some(day) and day < max(due, world.book.prep.day)
+      expect world.book.expiring_food(id, world.book.prep.day)
+        == (if is_marked { earliest } else { none })
       expect other.due == (if standing is :due(day) { some(day) } else { none })
     }
   }

@@ -9,6 +9,8 @@ ul { display: grid; grid-template-columns: minmax(0, 1fr); gap: 0.5rem; margin: 
 .stop { display: flex; flex-wrap: wrap; align-items: center; gap: 0.5rem 1rem; margin: 0; padding: 0.6rem 0.75rem }
 .chosen { border-color: var(--primary); box-shadow: 0 0 0 1px var(--primary) }
 .about { flex: 1 1 14rem; display: flex; flex-wrap: wrap; align-items: center; gap: 0.25rem 0.75rem; min-width: 0 }
+.expiry { flex-basis: 100%; display: flex; gap: 0.4rem; margin: 0; font-weight: 600 }
+.expiry :global(svg) { flex: none; margin-top: 0.2em }
 .buttons { display: grid; grid-auto-flow: column; grid-auto-columns: 1fr; gap: 0.4rem }
 .buttons button { padding-inline: 0.6rem }
 

@@ -99,6 +99,7 @@ view MachineRow(id: MachineId, machine: Machine, on.choose) {
     <div class="about">
       <b class="machine-name">{machine.name}</b>
       <StandingBadge standing={machine.standing}/>
+      if store.book.expiring_food(id, store.today) is some(use_by) { <Expiry use_by={use_by}/> }
     </div>
     if @is_renaming {
       <NameForm
@@ -158,6 +159,19 @@ view StandingBadge(standing: Standing) {
     :due(day) if day == store.today => <span class="badge warning">"Due today"</span>
     :due(day) => <span class="badge success">"Due {labels.full_day(day)}"</span>
   }
+}
+
+view Expiry(use_by: Day) {
+  live has_passed = use_by < store.today
+
+  <p class="expiry" class.danger={@has_passed} class.warning={not @has_passed}>
+    <Icon name={icons.triangle_alert}/>
+    if @has_passed {
+      "Holds food that expired on {labels.full_day(use_by)}."
+    } else {
+      "Holds food with a use-by date of {labels.full_day(use_by)}, before it's due."
+    }
+  </p>
 }
 
 // It adds a machine, unless it's given one to rename.
