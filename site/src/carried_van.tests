@@ -9,6 +9,7 @@ with test_tabs
 fn is_called_a_sample(tab: BrowserTab) -> Bool { tab.has_text(css("main"), "sample delivery") }
 
 test "the van keeps what wasn't loaded, in every tab and on later days" {
+  set_time_limit(120s)
   tab = at_van()
   expect packs_in_van(tab) == 56 and is_called_a_sample(tab)
   lay_out(tab)

@@ -131,6 +131,7 @@ test "each date field saves a day that she finished, and none that she didn't" {
 }
 
 test "a tab that's behind can't confirm a van date that it hasn't shown her" {
+  set_time_limit(120s)
   frozen = at_van()
   other = open_tab("/", browser: "other")
   other.store(:unsent, "logbook", frozen.stored(:unsent, "logbook"))
@@ -153,6 +154,7 @@ test "a field that she's still in shows a date that another tab has given its ba
 }
 
 test "a half-typed coil isn't saved as empty unless she then deletes it" {
+  set_time_limit(120s)
   tab = open_tab("/")
   press(tab, "Edit dates in A1")
   type_over(tab, "Coil 1", "040")

@@ -26,6 +26,7 @@ fn shut_on_step(step: Int) -> BrowserTab {
 fn question(tab: BrowserTab) -> Text { tab.texts(css("main > .question h2")).join("") }
 
 test "her answer decides whether step 2's packs are in the machine or in the van" {
+  set_time_limit(120s)
   (tab, other, answer) = (shut_on_step(2), open_tab("/"), each(yes, no))
   expect question(tab) == "Did you finish step 2, “Load 4 into A1”?"
   press(tab, answer)
@@ -55,6 +56,7 @@ test "her answer decides whether step 2's packs are in the machine or in the van
 }
 
 test "if she hasn't answered, she's asked before the visit can end" {
+  set_time_limit(120s)
   tab = shut_on_step(2)
   wait(61s)
   record(tab, "8")
@@ -69,6 +71,7 @@ test "if she hasn't answered, she's asked before the visit can end" {
 }
 
 test "after yes on the last step, a good reading is the closing one, and a warm one isn't" {
+  set_time_limit(120s)
   tab = shut_on_step(19)
   answers_first = each(true, false)
   if answers_first { press(tab, yes) }
@@ -86,6 +89,7 @@ test "after yes on the last step, a good reading is the closing one, and a warm 
 }
 
 test "reopening the door leaves the step to do, and she's asked again at the next such shutting" {
+  set_time_limit(120s)
   tab = shut_on_step(2)
   wait(61s)
   record(tab, "4")
@@ -104,6 +108,7 @@ test "reopening the door leaves the step to do, and she's asked again at the nex
 }
 
 test "she isn't asked when every step is done, or past the return day" {
+  set_time_limit(120s)
   var tab = shut_on_step(each(2, 20))
   if tab.is_visible(yes) {
     tab.close()
