@@ -165,7 +165,7 @@ No test listens to the beeps. Past its return day, a visit has no beeps or switc
 - A reset makes the van a sample again, and leaves the machine's due day and check.
 - If another tab has chosen a different machine, done the step that she's on, or changed the batches that she's editing or confirming, before this tab has shown that, her press does nothing but bring the tab up to date.
 - A use-by date that's entered for over three weeks away is questioned, but allowed. An entry in the van that can't be read isn't saved. If she leaves the screen, the earlier one comes back, and has to be confirmed again. For a date, that's the one from when she last left the field or pressed Enter in it.
-- A date that she leaves with a part at 0 is emptied, where the browser would make that a 1. In *Edit dates*, it then has to be entered again, or deleted with Backspace if the coil is empty. An unreadable *Next visit date* leaves her with no return day.
+- A date that's whole but for a part at 0 is emptied as she leaves that part, where the browser would make it a 1. In *Edit dates*, it then has to be entered again, or deleted with Backspace if the coil is empty. An unreadable *Next visit date* leaves her with no return day.
 
 ## The code
 

@@ -29,7 +29,7 @@ fn refuse_guess(event: Event) {
   if field.value == "" { return }
 
   // The guess comes as she leaves that part for the next, or for another control or tab.
-  has_focus = document.active_element == field and field.matches(":focus")
+  has_focus = document.has_focus() and document.active_element == field
   is_guess = @typing_in == field and not has_focus
   if is_guess { field.value = "" }
 

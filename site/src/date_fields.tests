@@ -174,3 +174,16 @@ test "the date that comes back is the last that she finished" {
   for button in ["Back", "Check the van"] { press(tab, button) }
   expect tab.value(a1_date) == "2027-03-08"
 }
+
+test "a day that she picks from the browser's calendar is kept, after she has typed in the field" {
+  set_time_limit(120s)
+  tab = open_tab("/")
+  press(tab, "Edit dates in A1")
+  type_over(tab, "Coil 1", "0410\t")
+  for key in ["space", "right", "enter"] {
+    tab.press(key)
+    wait(500ms)
+  }
+
+  expect tab.value("Coil 1") == "2027-04-11"
+}
