@@ -1,5 +1,7 @@
 # Reviews
 
+The ticket *Five faults from the reviews* has since dealt with the three bugs below, the first review's questions 1 and 2, and the second's 1 and 3. The owner is leaving the other questions as they are.
+
 ## 8 January 2027, at eef075b (after *Move*)
 
 I read the rules and the screens, and drove the built site in Chromium with touches and keys, at five sizes from 360 to 1280 px wide. I tried whole visits at two machines, moves at their edges, double taps on Route and in the dialogs, odd temperatures, dates and names, two tabs, a new day, other time zones, a clock set back, a save cut short, full storage, and 200 records on a slowed processor. I found one bug. Every case below starts on Monday 1 March 2027.
