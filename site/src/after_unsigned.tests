@@ -3,6 +3,7 @@ import test_tabs { BrowserTab, css, open_tab, wait }
 import ./driver {
   at_door, do_steps, door_bar, end_unsigned, heading, prepare, press, record, sign, wait_left,
 }
+import ./saves { open_on }
 
 with test_tabs
 
@@ -96,10 +97,7 @@ test "the wait is as long as the ended visit's, and the new visit's limits judge
 const planned_after_unsigned: Str = embed "golden/planned_after_unsigned.json"
 
 test "a visit that an earlier release planned, and she hasn't begun, gets the wait too" {
-  tab = open_tab("/")
-  wait(42s)
-  tab.store(:unsent, "logbook", planned_after_unsigned)
-  tab.reload()
+  tab = open_on(planned_after_unsigned, after: 42s)
   expect wait_left(tab) == "0:30" and tab.is_visible("Replan")
   wait(31s)
   record(tab, "4")

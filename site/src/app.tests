@@ -1,5 +1,6 @@
 import test_tabs { css, open_blank_tab, open_tab, wait }
 import ./driver { at_closing, at_door, at_van, confirm_counts, lay_out, press, record, sign }
+import ./saves { put_save, save_of }
 
 with test_tabs
 
@@ -40,8 +41,8 @@ test "a saved record whose signature breaks the limit isn't believed" {
   tab = at_closing()
   record(tab, "4.2")
   sign(tab)
-  saved = tab.stored(:unsent, "logbook") else panic("nothing was saved")
-  tab.store(:unsent, "logbook", saved.replace(`"reading":4.2`, `"reading":9.2`))
+  saved = save_of(tab) else panic("nothing was saved")
+  put_save(tab, saved.replace(`"reading":4.2`, `"reading":9.2`))
   tab.reload()
   expect tab.is_visible(
     "What was saved couldn't be read, so this is the sample machine again, with sample limits "

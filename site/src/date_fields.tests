@@ -6,6 +6,7 @@ import ./driver { at_van, heading, press }
 import ./logbook { Logbook }
 import ./machine { Shelf, Spiral }
 import ./refill { Day }
+import ./saves { fall_behind, logbook_of, put_save, tab_beside, two_visits }
 
 with test_tabs
 
@@ -75,7 +76,7 @@ table way_in(place: Place) -> List<Text> {
 }
 
 fn saved_day(tab: BrowserTab, place: Place) -> Day? {
-  book = json.decode_saved<Logbook>(tab.stored(:unsent, "logbook") else panic("nothing was saved"))
+  book = logbook_of(tab)
   match place {
     :van | :depot => book.prep.stock(:b1).van[0].use_by
     :next_visit => book.prep.return_day
@@ -83,8 +84,6 @@ fn saved_day(tab: BrowserTab, place: Place) -> Day? {
     :move => book.route.due_day(book.route.chosen)
   }
 }
-
-const two_visits: Str = embed "golden/two_visits.json"
 
 // She's at the van for Town hall, which is due, and has only a pack that would let any day through.
 fn at_town_hall() -> Text {
@@ -106,7 +105,7 @@ test "each date field saves a day that she finished, and none that she didn't" {
   set_time_limit(180s)
   (tab, place, goes_on) = (open_tab("/"), Place.all[each(0..Place.all.size)], each(true, false))
   for keys in entries {
-    tab.store(:unsent, "logbook", at_town_hall(), is_heard: false)
+    put_save(tab, at_town_hall(), is_heard: false)
     tab.reload()
     for button in way_in(place) { press(tab, button) }
     earlier = saved_day(tab, place)
@@ -133,12 +132,10 @@ test "each date field saves a day that she finished, and none that she didn't" {
 test "a tab that's behind can't confirm a van date that it hasn't shown her" {
   set_time_limit(120s)
   frozen = at_van()
-  other = open_tab("/", browser: "other")
-  other.store(:unsent, "logbook", frozen.stored(:unsent, "logbook"))
-  other.reload()
+  other = tab_beside(frozen)
   other.type(a1_date, "2027-03-09")
   other.press("enter")
-  frozen.store(:unsent, "logbook", other.stored(:unsent, "logbook"), is_heard: false)
+  fall_behind(frozen, other)
   press(frozen, "The van matches")
   expect heading(frozen) == on_van and frozen.value(a1_date) == "2027-03-09"
 }

@@ -4,6 +4,7 @@ import test_tabs { css, open_tab }
 import ./driver { heading, load_and_sign, prepare, press, route_list }
 import ./fixtures { visit_and_end }
 import ./logbook { Logbook }
+import ./saves { open_on }
 
 with test_tabs
 
@@ -15,9 +16,7 @@ test "with 20 machines and 200 records, a check is still owed after its record h
   for number in 1..20 { expect book.add_machine(name_of(number)) is none }
   visit_and_end(edit book, 0, :abandon("Too warm"))
   for number in 0..200 { visit_and_end(edit book, 1 + number % 19, :sign_off("Ada")) }
-  tab = open_tab("/")
-  tab.store(:unsent, "logbook", json.encode(book))
-  tab.reload()
+  tab = open_on(json.encode(book))
   press(tab, "Route")
   expect route_list(tab).size == 20 and route_list(tab)[0] == "Sample machine: Not signed off"
   press(tab, "Choose Sample machine")
@@ -41,9 +40,8 @@ test "on a phone, a long list of records opens at its top, where it can be narro
   var book = Logbook(100)
   expect book.add_machine(name_of(1)) is none
   for _ in 0..20 { visit_and_end(edit book, 1, :sign_off("Ada")) }
-  tab = open_tab("/")
+  tab = open_on(json.encode(book))
   tab.resize(340, 640)
-  tab.store(:unsent, "logbook", json.encode(book))
   press(tab, "Records")
   expect tab.count(css("dialog .past")) == 20 and tab.bounding_box("Machine").y >= 0.0
   expect not tab.overflows_horizontally(css(".history"))

@@ -1,5 +1,6 @@
 import test_tabs { BrowserTab, css, open_tab, wait }
 import ./driver { at_door, door_bar, press, record }
+import ./saves { put_save }
 
 with test_tabs
 
@@ -50,7 +51,7 @@ test "she's told when a logbook that can't be read has taken the operator's limi
   tab = open_tab("/")
   fill_in(tab, "20", "15", "3")
   tab.click("Save")
-  tab.store(:unsent, "logbook", "damaged")
+  put_save(tab, "damaged")
   tab.reload()
   expect shown_limits(tab) == ["1:30", "1:00", "5.0 °C"]
   expect tab.has_text(css("main .alert"), "Enter the operator's limits again")

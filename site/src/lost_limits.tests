@@ -1,18 +1,12 @@
 // What follows a save that can't be read, which takes the operator's limits with it.
 import test_tabs { BrowserTab, css, open_tab, wait }
 import ./driver { at_door, end_unsigned, prepare, press }
+import ./saves { fall_behind, open_on, put_save, tab_beside }
 
 with test_tabs
 
 fn warns(tab: BrowserTab) -> Bool {
   tab.has_text(css("main"), "Enter the operator's limits again")
-}
-
-fn after_damage() -> BrowserTab {
-  tab = open_tab("/")
-  tab.store(:unsent, "logbook", "damaged")
-  tab.reload()
-  tab
 }
 
 fn save_limit_of_3(tab: BrowserTab) {
@@ -22,7 +16,7 @@ fn save_limit_of_3(tab: BrowserTab) {
 }
 
 test "the warning stays, and no visit starts, until the limits are saved" {
-  tab = after_damage()
+  tab = open_on("damaged")
   tab.click("One fewer in A1")
   press(tab, "Shelf A is right")
   expect warns(tab)
@@ -42,7 +36,7 @@ test "the warning stays, and no visit starts, until the limits are saved" {
 }
 
 test "resetting the sample doesn't end the warning, and saving the limits unchanged does" {
-  tab = after_damage()
+  tab = open_on("damaged")
   for button in ["Records", "Reset the sample", "Reset", "Limits", "Cancel"] { tab.click(button) }
   expect warns(tab)
   for button in ["Limits", "Save"] { tab.click(button) }
@@ -58,7 +52,7 @@ test "whenever a save is damaged, she's warned for just as long as the sample li
   tab = if stage == 0 { open_tab("/") } else { at_door() }
   save_limit_of_3(tab)
   if stage == 2 { press(tab, "Open the door") }
-  tab.store(:unsent, "logbook", "damaged", is_heard: is_heard)
+  put_save(tab, "damaged", is_heard: is_heard)
   for is_press in [presses_first, not presses_first, presses_first] {
     if is_press { press(tab, css(".actions .primary")) } else { tab.reload() }
     expect warns(tab) == (tab.texts(css("aside dd"))[2] != "3.0 °C")
@@ -67,15 +61,16 @@ test "whenever a save is damaged, she's warned for just as long as the sample li
 
 test "a tab that has never read a logbook notices a damaged one before it saves" {
   tab = open_tab("/")
-  tab.store(:unsent, "logbook", "damaged", is_heard: false)
+  put_save(tab, "damaged", is_heard: false)
   press(tab, "Shelf A is right")
   expect warns(tab)
 }
 
 test "a frozen tab that still shows the warning keeps the limits that another has saved" {
-  (frozen, other) = (after_damage(), open_tab("/", browser: "other"))
+  frozen = open_on("damaged")
+  other = tab_beside(frozen)
   save_limit_of_3(other)
-  frozen.store(:unsent, "logbook", other.stored(:unsent, "logbook"), is_heard: false)
+  fall_behind(frozen, other)
   press(frozen, "Shelf A is right")
   expect not warns(frozen) and frozen.texts(css("aside dd"))[2] == "3.0 °C"
 }

@@ -4,6 +4,7 @@ import ./driver {
   add_machine, at_door, chosen, confirm_counts, go_to_new_machine, heading, lay_out, load_and_sign,
   press, route_list, step_number,
 }
+import ./saves { open_on, two_visits }
 
 with test_tabs
 
@@ -28,18 +29,7 @@ fn after_two_visits() -> BrowserTab {
   tab
 }
 
-// The page saved this after those visits, before it had Move.
-const two_visits: Str = embed "golden/two_visits.json"
-
-fn with_older_save() -> BrowserTab {
-  tab = open_tab("/")
-  tab.store(:unsent, "logbook", two_visits, is_heard: false)
-  tab.close()
-  at_route()
-}
-
-fn at_route() -> BrowserTab {
-  tab = open_tab("/")
+fn at_route(tab: BrowserTab) -> BrowserTab {
   press(tab, "Route")
   tab
 }
@@ -58,8 +48,8 @@ fn refusal(tab: BrowserTab) -> Text { tab.texts(css(".refusal")).join("") }
 
 test "the list follows a move in every tab, and the van and the record don't" {
   set_time_limit(120s)
-  tab = if each(true, false) { after_two_visits() } else { with_older_save() }
-  other = at_route()
+  tab = if each(true, false) { after_two_visits() } else { at_route(open_on(two_visits)) }
+  other = at_route(open_tab("/"))
   expect route_list(tab) == at_first
   move(tab, "Sample machine", "2027-03-02")
   moved: List<Text> = ["Sample machine: Due Tue 2 Mar", "Town hall: Due Wed 3 Mar"]
@@ -84,7 +74,7 @@ test "the list follows a move in every tab, and the van and the record don't" {
 
 test "a record prints the day that she signed for" {
   set_time_limit(120s)
-  tab = with_older_save()
+  tab = at_route(open_on(two_visits))
   move(tab, "Town hall", "2027-03-05")
   for button in ["Close", "Records"] { press(tab, button) }
   tab.type("Machine", "Town hall")
@@ -114,7 +104,7 @@ test "an overdue machine can be moved to today, but not to a past day or an unre
   set_time_limit(120s)
   after_two_visits().close()
   wait(72h)
-  tab = at_route()
+  tab = at_route(open_tab("/"))
   press(tab, "Move Town hall")
   has_passed = "That day has passed. Today is Thu 4 Mar 2027."
   for (date, reason) in [
@@ -132,7 +122,7 @@ test "an overdue machine can be moved to today, but not to a past day or an unre
   expect route_list(tab) == ["Sample machine: Due today", "Town hall: Due today"]
   tab.close()
   wait(24h)
-  expect route_list(at_route())
+  expect route_list(at_route(open_tab("/")))
     == ["Sample machine: Overdue, was due Thu 4 Mar", "Town hall: Overdue, was due Thu 4 Mar"]
 }
 
@@ -169,7 +159,7 @@ test "a move keeps a plan that she hasn't begun, and that visit then sets the du
 
 test "no tab can move a day during a visit, and a later move lifts no wait or check" {
   set_time_limit(120s)
-  (tab, other) = (after_two_visits(), at_route())
+  (tab, other) = (after_two_visits(), at_route(open_tab("/")))
   add_machine(tab, "Library")
   expect tab.is_visible("Move Town hall") and not tab.is_visible("Move Library")
   press(other, "Move Sample machine")
@@ -198,7 +188,7 @@ test "no tab can move a day during a visit, and a later move lifts no wait or ch
 
 test "on a small phone, Move and its form fit, and a half-typed date is refused" {
   set_time_limit(120s)
-  tab = with_older_save()
+  tab = at_route(open_on(two_visits))
   tab.resize(340, 640)
   press(tab, "Move Town hall")
   tab.press_in("New due day", "backspace")
@@ -242,9 +232,7 @@ test "a machine is marked if a corrected count leaves it with food that won't la
 
 test "a machine whose food has expired is marked, and Move says that it needs a visit" {
   set_time_limit(120s)
-  with_older_save().close()
-  wait(96h)
-  tab = at_route()
+  tab = at_route(open_on(two_visits, after: 96h))
   overdue: List<Text> = [
     "Town hall: Overdue, was due Wed 3 Mar",
     "Sample machine: Overdue, was due Thu 4 Mar",

@@ -4,6 +4,7 @@ import ./driver {
   do_steps, door_bar, go_to_van, heading, prepare, press, record, sign, step_number, van,
   van_after_sample, wait_left,
 }
+import ./saves { open_on }
 
 with test_tabs
 
@@ -13,16 +14,8 @@ const mid_visit: Str = embed "golden/one_machine_mid_visit.json"
 // That visit, ended unsigned at 14 seconds.
 const unsigned: Str = embed "golden/one_machine_unsigned.json"
 
-fn opened_with(save: Str, after: Duration) -> BrowserTab {
-  tab = open_tab("/")
-  tab.store(:unsent, "logbook", save, is_heard: false)
-  tab.close()
-  wait(after)
-  open_tab("/")
-}
-
 test "a visit that was under way goes on, and all that it loaded comes off the van" {
-  tab = opened_with(mid_visit, 20_500ms)
+  tab = open_on(mid_visit, after: 20_500ms)
   expect step_number(tab) == "3 of 19" and door_bar(tab) == ["0:09", "Open", "1:21 left"]
   do_steps(tab, 17)
   press(tab, "The door is shut")
@@ -40,14 +33,14 @@ test "a saved van is still a sample only if she had neither confirmed nor edited
     (unsigned.replace(`"is_van_checked":false`, `"is_van_checked":true`), "A1 6 of 05", false),
     (unsigned.replace(`"count":6`, `"count":7`), "A1 7 of 05", false),
   )
-  tab = opened_with(save, 24h)
+  tab = open_on(save, after: 24h)
   press(tab, "Start the next visit")
   go_to_van(tab)
   expect van(tab)[0] == first_batch and tab.has_text(css("main"), "sample delivery") == is_sample
 }
 
 test "a last visit that ended unsigned is Sample machine's, and still owes its wait and check" {
-  tab = opened_with(unsigned, 23_500ms)
+  tab = open_on(unsigned, after: 23_500ms)
   expect tab.texts(css(".verdict :is(h2, b)")) == ["Not signed off", "Sample machine"]
   press(tab, "Start the next visit")
   prepare(tab)

@@ -1,15 +1,9 @@
-import json
 import test_tabs { BrowserTab, css, open_tab, wait }
 import ./driver { at_van, step_number }
-import ./logbook { Logbook }
 import ./machine { Shelf, Spiral }
-import ./prep { Prep }
+import ./saves { logbook_of }
 
 with test_tabs
-
-fn saved_prep(tab: BrowserTab) -> Prep {
-  json.decode<Logbook>(tab.stored(:unsent, "logbook") else panic("nothing was saved")).prep
-}
 
 test "a double tap does what one tap does, on each button that confirms or removes something" {
   set_time_limit(120s)
@@ -28,7 +22,8 @@ test "a double tap does what one tap does, on each button that confirms or remov
     wait(400ms)
     once.click(button)
     twice.double_click(button)
-    expect saved_prep(twice) == saved_prep(once) and step_number(twice) == step_number(once)
+    expect logbook_of(twice).prep == logbook_of(once).prep
+      and step_number(twice) == step_number(once)
   }
 
   expect step_number(twice).starts_with("3 of")

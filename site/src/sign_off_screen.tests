@@ -2,6 +2,7 @@ import test_tabs { css, open_tab, wait }
 import ./driver {
   prepare, at_closing, at_door, do_steps, figures, heading, press, record, sign, wait_left,
 }
+import ./saves { open_on }
 
 with test_tabs
 
@@ -114,11 +115,7 @@ test "a closing reading that's over ten minutes old is asked for again, with no 
 const signed_days_later: Str = embed "golden/signed_days_later.json"
 
 test "a record that was already signed on an old reading stands" {
-  open_tab("/").close()
-  wait(49h)
-  tab = open_tab("/")
-  tab.store(:unsent, "logbook", signed_days_later)
-  tab.reload()
+  tab = open_on(signed_days_later, after: 49h)
   expect tab.is_visible("Signed off by Ada")
   for button in ["Start the next visit", "Records"] { press(tab, button) }
   expect tab.texts(css(".past .badge")) == ["Signed off"]

@@ -1,6 +1,7 @@
 import test_tabs { BrowserTab, css, open_tab, wait }
 import ./device_clock { DeviceClock }
 import ./driver { at_door, door_bar, end_unsigned, heading, press, step_number, wait_left }
+import ./saves { fall_behind, tab_beside }
 
 with test_tabs, DeviceClock = HandClock {}
 
@@ -77,14 +78,12 @@ test "two tabs that both see the clock set back don't add the jump to the timer"
   expect door_bar(tab) == ["0:45", "Open", "0:45 left"] and door_bar(other) == door_bar(tab)
 }
 
-// The other tab has a browser of its own here, so that the test can pass on its save unheard.
 test "a frozen tab doesn't add a jump that another tab has already dealt with" {
   frozen = open_for_40_seconds()
-  other = open_tab("/", browser: "other")
-  other.store(:unsent, "logbook", frozen.stored(:unsent, "logbook"))
+  other = tab_beside(frozen)
   DeviceClock.set_back(1h)
   other.click("Done")
-  frozen.store(:unsent, "logbook", other.stored(:unsent, "logbook"), is_heard: false)
+  fall_behind(frozen, other)
   pass(5s)
   expect door_bar(frozen) == ["0:45", "Open", "0:45 left"] and step_number(frozen) == "2 of 19"
 }

@@ -3,18 +3,9 @@ import test_tabs { BrowserTab, css, open_tab, wait }
 import ./driver {
   at_door, at_van, chosen, go_to_new_machine, lay_out, load_and_sign, prepare, press,
 }
+import ./saves { fall_behind, save_of, tab_beside }
 
 with test_tabs
-
-fn save_of(tab: BrowserTab) -> Text? { tab.stored(:unsent, "logbook") }
-
-// It has a browser of its own, so that a test can pass its save back unheard.
-fn tab_beside(frozen: BrowserTab) -> BrowserTab {
-  other = open_tab("/", browser: "other")
-  other.store(:unsent, "logbook", save_of(frozen))
-  other.reload()
-  other
-}
 
 test "a frozen tab's press for one machine does nothing to the one that's chosen now" {
   set_time_limit(120s)
@@ -24,7 +15,7 @@ test "a frozen tab's press for one machine does nothing to the one that's chosen
   other = tab_beside(frozen)
   go_to_new_machine(other, "Library")
   if has_plan { prepare(other) }
-  frozen.store(:unsent, "logbook", save_of(other), is_heard: false)
+  fall_behind(frozen, other)
   if button == "Fill to in A1" { frozen.type(button, "0") } else { press(frozen, button) }
   expect save_of(frozen) == save_of(other) and chosen(frozen) == "Library"
 }
@@ -50,7 +41,7 @@ test "a frozen tab can't change the route or the van once a visit has begun, and
   if button == "Remove A1 batch 1" { press(frozen, "Edit the van") }
   other = tab_beside(frozen)
   for move in ["Open the door", "Shut it early"] { press(other, move) }
-  frozen.store(:unsent, "logbook", save_of(other), is_heard: false)
+  fall_behind(frozen, other)
   press(frozen, button)
   expect save_of(frozen) == save_of(other) and frozen.has_text(css(".locked"), "under way")
 }
@@ -61,7 +52,7 @@ test "a frozen tab's edit of a date doesn't put loaded packs back in the van" {
   other = tab_beside(frozen)
   lay_out(other)
   load_and_sign(other)
-  frozen.store(:unsent, "logbook", save_of(other), is_heard: false)
+  fall_behind(frozen, other)
   frozen.press_in("Use-by date of A1 batch 1", each("4", "0"))
   for button in ["Route", "Edit the van"] { press(frozen, button) }
   expect driver.van(frozen) == driver.van_after_sample
@@ -80,7 +71,7 @@ test "a frozen tab's move is judged by what has happened since, and it says why 
   for button in ["Open the door", "Shut it early"] { press(other, button) }
   has_ended = each(false, true)
   if has_ended { driver.end_unsigned(other) }
-  frozen.store(:unsent, "logbook", save_of(other), is_heard: false)
+  fall_behind(frozen, other)
   frozen.type("New due day", "2027-03-02")
   press(frozen, "Save")
   reason = if has_ended { "no longer has a due day" } else { "A visit is under way." }
@@ -106,7 +97,7 @@ test "a frozen tab's Done or yes doesn't mark a later step than the one that it 
     press(other, "The door is shut")
   }
 
-  frozen.store(:unsent, "logbook", save_of(other), is_heard: false)
+  fall_behind(frozen, other)
   press(frozen, button)
   expect driver.step_number(frozen) == "2 of 19"
 }

@@ -3,6 +3,7 @@ import test_tabs { BrowserTab, css, open_tab, wait }
 import ./driver { at_closing, at_door, heading, prepare, press, record, sign }
 import ./logbook { Logbook }
 import ./machine { Spiral }
+import ./saves { open_on }
 
 with test_tabs
 
@@ -59,7 +60,7 @@ test "she can go back and recount when the plan has no steps" {
 const first_of_march = 20_878
 
 // Each spiral that has sold out takes one step, and the rest are full of food that lasts.
-fn with_sold_out(spirals: Int) -> BrowserTab {
+fn sold_out(spirals: Int) -> Logbook {
   var book = Logbook(first_of_march)
   book.prepare(prep => {
     for place, spiral in Spiral.all {
@@ -68,15 +69,12 @@ fn with_sold_out(spirals: Int) -> BrowserTab {
     }
   })
 
-  tab = open_tab("/")
-  tab.store(:unsent, "logbook", json.encode(book))
-  tab.reload()
-  tab
+  book
 }
 
 test "until the door opens, she can get back to her counts from anywhere in any plan" {
   (step_count, steps_read) = (each(0..=3), each(0..=2))
-  tab = with_sold_out(step_count)
+  tab = open_on(json.encode(sold_out(step_count)))
   counts = tab.texts(css("output"))
   prepare(tab)
   for button in ["Read on", "Back"] {
