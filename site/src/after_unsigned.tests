@@ -1,7 +1,8 @@
 // The wait and the temperature check that follow a visit that ended unsigned.
 import test_tabs { BrowserTab, css, open_tab, wait }
 import ./driver {
-  at_door, do_steps, door_bar, end_unsigned, heading, prepare, press, record, sign, wait_left,
+  at_door, days_later, do_steps, door_bar, end_unsigned, heading, load_and_sign, prepare, press,
+  record, reset_sample, run_out_and_shut, sign, wait_left,
 }
 import ./saves { open_on }
 
@@ -25,8 +26,8 @@ fn prepare_next(tab: BrowserTab) {
 test "ending a visit after a warm reading doesn't get her out of the wait" {
   tab = at_door()
   press(tab, "Open the door")
-  wait(90s)
-  for button in ["The door is shut", "No, it's still to do"] { press(tab, button) }
+  run_out_and_shut(tab)
+  press(tab, "No, it's still to do")
   wait(61s)
   record(tab, "12")
   end_unsigned(tab)
@@ -56,20 +57,15 @@ test "ending a visit after a warm reading doesn't get her out of the wait" {
 test "nothing but a reading lifts the check, and there's none after a signed visit" {
   set_time_limit(120s)
   monday = ended_after_80_seconds()
-  for button in ["Records", "Reset the sample", "Reset", "Limits", "Save"] { monday.click(button) }
-  monday.close()
-  wait(24h)
-  tab = open_tab("/")
+  reset_sample(monday)
+  for button in ["Limits", "Save"] { monday.click(button) }
+  tab = days_later(monday, 1)
   prepare(tab)
   expect heading(tab) == "Check the temperature" and not tab.is_visible("Open the door")
   for button in ["Replan", "Tray A is laid out"] { press(tab, button) }
   expect heading(tab) == "Check the temperature"
   record(tab, "4.0")
-  press(tab, "Open the door")
-  while tab.is_visible("Done") { do_steps(tab, 1) }
-  press(tab, "The door is shut")
-  record(tab, "4.0")
-  sign(tab)
+  load_and_sign(tab)
   press(tab, "Start the next visit")
   tab.click("One fewer in A1")
   prepare(tab)

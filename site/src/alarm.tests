@@ -1,5 +1,5 @@
 import test_tabs { wait }
-import ./driver { at_door, do_steps, door_bar, press, record }
+import ./driver { at_door, do_steps, door_bar, press, record, run_out_and_shut }
 
 with test_tabs
 
@@ -24,8 +24,7 @@ test "the switch shows at each turn of a visit, with the door open or shut" {
     () => tab.is_visible(beeps),
     () => {
       press(tab, "Open the door")
-      wait(90s)
-      press(tab, "The door is shut")
+      run_out_and_shut(tab)
       wait(61s)
       record(tab, "4")
       press(tab, "Open the door")

@@ -1,5 +1,7 @@
 import test_tabs { css, open_blank_tab, open_tab, wait }
-import ./driver { at_closing, at_door, at_van, confirm_counts, lay_out, press, record, sign }
+import ./driver {
+  at_closing, at_door, at_van, confirm_counts, days_later, lay_out, press, record, sign,
+}
 import ./saves { put_save, save_of }
 
 with test_tabs
@@ -23,18 +25,14 @@ test "today is the driver's own day" {
 }
 
 test "a plan that was left overnight has to be confirmed again" {
-  at_door().close()
-  wait(24h)
-  expect open_tab("/").is_visible("Shelf A is right")
+  expect days_later(at_door(), 1).is_visible("Shelf A is right")
 }
 
 test "a visit that was left until its return day says that it's out of date" {
   tab = at_door()
   press(tab, "Open the door")
   expect tab.count(css(".stale")) == 0
-  tab.close()
-  wait(72h)
-  expect open_tab("/").count(css(".stale")) == 1
+  expect days_later(tab, 3).count(css(".stale")) == 1
 }
 
 test "a saved record whose signature breaks the limit isn't believed" {

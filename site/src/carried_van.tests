@@ -1,7 +1,7 @@
 // What's left in the van from one visit to the next.
 import test_tabs { BrowserTab, css, open_tab, wait }
 import ./driver {
-  at_van, go_to_van, lay_out, load_and_sign, packs_in_van, press, van, van_after_sample,
+  at_van, days_later, go_to_van, lay_out, load_and_sign, packs_in_van, press, van, van_after_sample,
 }
 
 with test_tabs
@@ -41,9 +41,7 @@ test "a van that's edited and put back is no longer a sample" {
     tab.press("enter")
   }
 
-  tab.close()
-  wait(24h)
-  tuesday = open_tab("/")
+  tuesday = days_later(tab, 1)
   go_to_van(tuesday)
   expect van(tuesday) == before and not is_called_a_sample(tuesday)
 }

@@ -2,7 +2,7 @@
 import json
 import test_tabs { BrowserTab, css, open_tab, wait }
 import time
-import ./driver { at_van, heading, press }
+import ./driver { at_van, go_to_depot, heading, press }
 import ./logbook { Logbook }
 import ./machine { Shelf, Spiral }
 import ./refill { Day }
@@ -28,9 +28,7 @@ test "a half-typed van date stops her at its field, and she can then finish it" 
   set_time_limit(120s)
   (tab, is_at_depot) = (at_van(), each(false, true))
   way_on = if is_at_depot { "Back to the route" } else { "The van matches" }
-  if is_at_depot {
-    for button in ["Route", "Edit the van"] { press(tab, button) }
-  }
+  if is_at_depot { go_to_depot(tab) }
 
   type_over(tab, a1_date, each("040", "030"))
 

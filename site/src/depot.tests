@@ -1,15 +1,11 @@
 // Editing the van from Route.
-import test_tabs { BrowserTab, css, open_tab }
+import test_tabs { BrowserTab, css, open_tab, wait }
 import ./driver {
-  add_machine, at_door, at_van, do_steps, end_unsigned, heading, load_and_sign, prepare, press,
-  record, route_list, van,
+  add_machine, at_door, at_van, do_steps, end_unsigned, go_to_depot, heading, load_and_sign,
+  prepare, press, record, route_list, van, van_after_sample, wait_left,
 }
 
 with test_tabs
-
-fn go_to_depot(tab: BrowserTab) {
-  for button in ["Route", "Edit the van"] { press(tab, button) }
-}
 
 test "an unsigned visit takes just what it loaded from the van, and only its machine owes a check" {
   set_time_limit(120s)
@@ -40,8 +36,8 @@ test "an unsigned visit takes just what it loaded from the van, and only its mac
   prepare(tab)
 
   // All that has taken her 40 presses, of a second each.
-  expect driver.wait_left(tab) == "0:20"
-  test_tabs.wait(21s)
+  expect wait_left(tab) == "0:20"
+  wait(21s)
   expect heading(tab) == "Check the temperature" and not tab.is_visible("Open the door")
   record(tab, "4.0")
   expect tab.is_visible("Open the door")
@@ -66,7 +62,7 @@ test "the van can be edited while the last visit's record is showing" {
   tab.reload()
   expect tab.is_visible("Signed off by Ada")
   go_to_depot(tab)
-  expect van(tab) == driver.van_after_sample[1..]
+  expect van(tab) == van_after_sample[1..]
 }
 
 test "an entry that can't be read stops her at the depot too, and is brought into view" {

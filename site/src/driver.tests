@@ -21,10 +21,11 @@ pub fn confirm_counts(tab: BrowserTab) {
   for shelf in ["A", "B", "C", "D"] { press(tab, "Shelf {shelf} is right") }
 }
 
-// She'll be back on Thursday 4 March.
-pub fn go_to_van(tab: BrowserTab) {
+const thursday = "2027-03-04"
+
+pub fn go_to_van(tab: BrowserTab, return_day: Str = thursday) {
   confirm_counts(tab)
-  tab.type("Next visit date", "2027-03-04")
+  tab.type("Next visit date", return_day)
   press(tab, "Check the van")
 }
 
@@ -33,8 +34,8 @@ pub fn lay_out(tab: BrowserTab) {
   for shelf in ["A", "B", "C", "D"] { press(tab, "Tray {shelf} is laid out") }
 }
 
-pub fn prepare(tab: BrowserTab) {
-  go_to_van(tab)
+pub fn prepare(tab: BrowserTab, return_day: Str = thursday) {
+  go_to_van(tab, return_day: return_day)
   lay_out(tab)
 }
 
@@ -48,6 +49,11 @@ pub fn at_door() -> BrowserTab {
   tab = open_tab("/")
   prepare(tab)
   tab
+}
+
+pub fn run_out_and_shut(tab: BrowserTab) {
+  wait(90s)
+  press(tab, "The door is shut")
 }
 
 pub fn do_steps(tab: BrowserTab, count: Int) {
@@ -86,10 +92,25 @@ pub fn load_and_sign(tab: BrowserTab) {
   sign(tab)
 }
 
-pub fn end_unsigned(tab: BrowserTab) {
+pub fn end_unsigned(tab: BrowserTab, reason: Str = "Too warm") {
   tab.click("Can't finish this visit?")
-  tab.type("What went wrong?", "Too warm")
+  end_for(tab, reason)
+}
+
+// The dialog that ends a visit has to be open.
+pub fn end_for(tab: BrowserTab, reason: Str) {
+  tab.type("What went wrong?", reason)
   tab.click("End the visit")
+}
+
+pub fn days_later(tab: BrowserTab, days: Int) -> BrowserTab {
+  tab.close()
+  wait(24h * days)
+  open_tab("/")
+}
+
+pub fn reset_sample(tab: BrowserTab) {
+  for button in ["Records", "Reset the sample", "Reset"] { tab.click(button) }
 }
 
 pub fn wait_left(tab: BrowserTab) -> Text { tab.texts(css(".ring text")).join("") }
@@ -115,6 +136,10 @@ pub fn packs_in_van(tab: BrowserTab) -> Int {
 }
 
 pub fn chosen(tab: BrowserTab) -> Text { tab.texts(css(".here b")).join("") }
+
+pub fn go_to_depot(tab: BrowserTab) {
+  for button in ["Route", "Edit the van"] { press(tab, button) }
+}
 
 // Route has to be open.
 pub fn add_machine(tab: BrowserTab, name: Str) {

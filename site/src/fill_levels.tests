@@ -1,7 +1,7 @@
 import test_tabs { BrowserTab, css, open_tab }
 import ./driver {
-  at_door, confirm_counts, figures, go_to_van, lay_out, load_and_sign, packs_in_van, press,
-  step_number,
+  at_door, confirm_counts, figures, go_to_new_machine, go_to_van, lay_out, load_and_sign,
+  packs_in_van, press, reset_sample, step_number,
 }
 
 with test_tabs
@@ -35,10 +35,10 @@ test "new packs stop at each spiral's level, which is remembered" {
   expect levels_on_shelf_a(tab) == ["0", "3", "2"]
   go_to_van(tab)
   expect packs_in_van(tab) == 28
-  driver.go_to_new_machine(tab, "Library")
+  go_to_new_machine(tab, "Library")
   expect levels_on_shelf_a(tab) == ["6", "6", "6"]
   for button in ["Route", "Choose Sample machine"] { press(tab, button) }
-  for button in ["Records", "Reset the sample", "Reset"] { tab.click(button) }
+  reset_sample(tab)
   tab.reload()
   expect levels_on_shelf_a(tab) == ["0", "3", "2"]
 }

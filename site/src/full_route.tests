@@ -1,7 +1,7 @@
 // The largest logbook that the limits allow.
 import json
 import test_tabs { css, open_tab }
-import ./driver { heading, load_and_sign, prepare, press, route_list }
+import ./driver { heading, load_and_sign, prepare, press, record, route_list }
 import ./fixtures { visit_and_end }
 import ./logbook { Logbook }
 import ./saves { open_on }
@@ -22,7 +22,7 @@ test "with 20 machines and 200 records, a check is still owed after its record h
   press(tab, "Choose Sample machine")
   prepare(tab)
   expect heading(tab) == "Check the temperature" and not tab.is_visible("Open the door")
-  driver.record(tab, "4.0")
+  record(tab, "4.0")
   load_and_sign(tab)
   for button in ["Route", "Move Sample machine"] { press(tab, button) }
   tab.type("New due day", "2027-03-02")

@@ -1,7 +1,8 @@
-import test_tabs { css }
+import test_tabs { css, open_tab }
 import ./driver {
-  add_machine, at_closing, at_door, chosen, figures, go_to_new_machine, heading, load_and_sign,
-  prepare, press, record, sign,
+  add_machine, at_closing, at_door, chosen, figures, go_to_depot, go_to_new_machine, heading,
+  load_and_sign, packs_in_van, prepare, press, record, reset_sample, route_list, sign, van,
+  van_after_sample,
 }
 
 with test_tabs
@@ -37,7 +38,7 @@ test "resetting the sample asks first, and keeps the records" {
   sign(tab)
   for button in ["Records", "Reset the sample", "Cancel", "Close"] { tab.click(button) }
   expect tab.is_visible("Signed off by Ada")
-  for button in ["Records", "Reset the sample", "Reset"] { tab.click(button) }
+  reset_sample(tab)
   expect tab.name_of(css(".machine")) == "The machine holds 39 packs, and its door is shut"
   tab.click("Records")
   expect tab.count(css("dialog .past")) == 1
@@ -69,7 +70,7 @@ test "a record keeps the name that its machine had, and outlives it" {
   for button in ["Remove Station", "Cancel"] { press(tab, button) }
   expect chosen(tab) == "Station"
   for button in ["Remove Station", "Remove it", "Edit the van"] { press(tab, button) }
-  expect chosen(tab) == "Library" and driver.van(tab) == driver.van_after_sample
+  expect chosen(tab) == "Library" and van(tab) == van_after_sample
 
   press(tab, "Back to the route")
   add_machine(tab, "Sample machine")
@@ -89,7 +90,7 @@ test "records are narrowed to one machine, until another tab removes it" {
   press(tab, "Records")
   tab.type("Machine", "Library")
   expect tab.texts(css("dialog .past b")) == ["Library"]
-  other = test_tabs.open_tab("/")
+  other = open_tab("/")
   for button in ["Route", "Remove Library", "Remove it", "Close"] { press(other, button) }
   expect tab.texts(css("dialog .past b")) == ["Library", "Sample machine"]
 }
@@ -105,10 +106,10 @@ test "resetting the sample replaces only the van and the chosen machine's load, 
   )
   press(tab, "Reset")
   expect tab.name_of(css(".machine")) == "The machine holds 39 packs, and its door is shut"
-  for button in ["Route", "Edit the van"] { press(tab, button) }
-  expect driver.packs_in_van(tab) == 56 and tab.has_text(css("dialog"), "sample delivery")
+  go_to_depot(tab)
+  expect packs_in_van(tab) == 56 and tab.has_text(css("dialog"), "sample delivery")
   press(tab, "Back to the route")
-  expect driver.route_list(tab) == ["Library: Never visited", "Sample machine: Due Thu 4 Mar"]
+  expect route_list(tab) == ["Library: Never visited", "Sample machine: Due Thu 4 Mar"]
   press(tab, "Choose Sample machine")
   expect tab.name_of(css(".machine")) == "The machine holds 70 packs, and its door is shut"
 }

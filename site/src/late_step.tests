@@ -1,19 +1,14 @@
 // The step that she was on when the allowance ran out.
 import test_tabs { BrowserTab, css, open_tab, wait }
 import ./driver {
-  at_door, do_steps, door_bar, end_unsigned, figures, press, record, sign, step_number, van,
-  wait_left,
+  at_door, days_later, do_steps, door_bar, end_for, end_unsigned, figures, go_to_depot, press,
+  record, run_out_and_shut, sign, step_number, van, wait_left,
 }
 
 with test_tabs
 
 const yes = "Yes, I finished it"
 const no = "No, it's still to do"
-
-fn run_out_and_shut(tab: BrowserTab) {
-  wait(90s)
-  press(tab, "The door is shut")
-}
 
 fn shut_on_step(step: Int) -> BrowserTab {
   tab = at_door()
@@ -51,7 +46,7 @@ test "her answer decides whether step 2's packs are in the machine or in the van
   expect tab.is_visible("Ended after {done} of 19 steps: Too warm")
   expect figures(tab)[3..] == ["Pulled 2", "Loaded {loaded}"]
   expect tab.texts(css("tbody tr:first-child td")).last() == holds
-  for button in ["Route", "Edit the van"] { press(tab, button) }
+  go_to_depot(tab)
   expect van(tab)[0] == "A1 {left} of 05"
 }
 
@@ -65,8 +60,8 @@ test "if she hasn't answered, she's asked before the visit can end" {
   expect tab.has_text(css("dialog"), "Did you finish step 2")
     and not tab.is_visible("End the visit")
   press(tab, css("dialog button", text: yes))
-  tab.type("What went wrong?", "Too warm")
-  press(tab, "End the visit")
+  wait(1s)
+  end_for(tab, "Too warm")
   expect tab.is_visible("Ended after 2 of 19 steps: Too warm")
 }
 
@@ -110,12 +105,7 @@ test "reopening the door leaves the step to do, and she's asked again at the nex
 test "she isn't asked when every step is done, or past the return day" {
   set_time_limit(120s)
   var tab = shut_on_step(each(2, 20))
-  if tab.is_visible(yes) {
-    tab.close()
-    wait(96h)
-    tab = open_tab("/")
-  }
-
+  if tab.is_visible(yes) { tab = days_later(tab, 4) }
   expect question(tab) == ""
   end_unsigned(tab)
   expect tab.is_visible("Not signed off")

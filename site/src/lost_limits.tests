@@ -1,6 +1,6 @@
 // What follows a save that can't be read, which takes the operator's limits with it.
 import test_tabs { BrowserTab, css, open_tab, wait }
-import ./driver { at_door, end_unsigned, prepare, press }
+import ./driver { at_door, end_unsigned, prepare, press, reset_sample }
 import ./saves { fall_behind, open_on, put_save, tab_beside }
 
 with test_tabs
@@ -37,7 +37,8 @@ test "the warning stays, and no visit starts, until the limits are saved" {
 
 test "resetting the sample doesn't end the warning, and saving the limits unchanged does" {
   tab = open_on("damaged")
-  for button in ["Records", "Reset the sample", "Reset", "Limits", "Cancel"] { tab.click(button) }
+  reset_sample(tab)
+  for button in ["Limits", "Cancel"] { tab.click(button) }
   expect warns(tab)
   for button in ["Limits", "Save"] { tab.click(button) }
   tab.reload()

@@ -1,8 +1,8 @@
 // Moving a due day from Route.
 import test_tabs { BrowserTab, css, open_tab, wait }
 import ./driver {
-  add_machine, at_door, chosen, confirm_counts, go_to_new_machine, heading, lay_out, load_and_sign,
-  press, route_list, step_number,
+  add_machine, at_door, chosen, confirm_counts, days_later, end_unsigned, go_to_new_machine,
+  heading, lay_out, load_and_sign, prepare, press, route_list, step_number, van, wait_left,
 }
 import ./saves { open_on, two_visits }
 
@@ -11,19 +11,12 @@ with test_tabs
 const at_first: List<Text> = ["Town hall: Due Wed 3 Mar", "Sample machine: Due Thu 4 Mar"]
 const unreadable = "Enter a date, with its day, month and four-digit year."
 
-fn prepare_for(tab: BrowserTab, return_day: Str) {
-  confirm_counts(tab)
-  tab.type("Next visit date", return_day)
-  press(tab, "Check the van")
-  lay_out(tab)
-}
-
 // Town hall is chosen, and Route is open.
 fn after_two_visits() -> BrowserTab {
   tab = at_door()
   load_and_sign(tab)
   go_to_new_machine(tab, "Town hall")
-  prepare_for(tab, "2027-03-03")
+  prepare(tab, return_day: "2027-03-03")
   load_and_sign(tab)
   press(tab, "Start the next visit")
   tab
@@ -59,7 +52,7 @@ test "the list follows a move in every tab, and the van and the record don't" {
   expect route_list(tab) == moved and chosen(tab) == "Town hall"
 
   press(other, "Edit the van")
-  expect driver.van(other) == ["B1 2 of 02"]
+  expect van(other) == ["B1 2 of 02"]
   for button in ["Back to the route", "Close", "Records"] { press(other, button) }
   expect other.texts(css(".past .badge")) == ["Signed off", "Signed off"]
   other.type("Machine", "Sample machine")
@@ -102,9 +95,7 @@ test "the field starts at the present due day, and canceling changes nothing" {
 
 test "an overdue machine can be moved to today, but not to a past day or an unreadable one" {
   set_time_limit(120s)
-  after_two_visits().close()
-  wait(72h)
-  tab = at_route(open_tab("/"))
+  tab = at_route(days_later(after_two_visits(), 3))
   press(tab, "Move Town hall")
   has_passed = "That day has passed. Today is Thu 4 Mar 2027."
   for (date, reason) in [
@@ -120,9 +111,7 @@ test "an overdue machine can be moved to today, but not to a past day or an unre
 
   save_day(tab, "2027-03-04")
   expect route_list(tab) == ["Sample machine: Due today", "Town hall: Due today"]
-  tab.close()
-  wait(24h)
-  expect route_list(at_route(open_tab("/")))
+  expect route_list(at_route(days_later(tab, 1)))
     == ["Sample machine: Overdue, was due Thu 4 Mar", "Town hall: Overdue, was due Thu 4 Mar"]
 }
 
@@ -146,7 +135,7 @@ test "a move keeps a plan that she hasn't begun, and that visit then sets the du
   set_time_limit(120s)
   tab = after_two_visits()
   press(tab, "Stay at Town hall")
-  prepare_for(tab, "2027-03-06")
+  prepare(tab, return_day: "2027-03-06")
   press(tab, "Route")
   move(tab, "Town hall", "2027-03-02")
   expect route_list(tab)[0] == "Town hall: Due Tue 2 Mar"
@@ -164,24 +153,24 @@ test "no tab can move a day during a visit, and a later move lifts no wait or ch
   expect tab.is_visible("Move Town hall") and not tab.is_visible("Move Library")
   press(other, "Move Sample machine")
   press(tab, "Stay at Town hall")
-  prepare_for(tab, "2027-03-06")
+  prepare(tab, return_day: "2027-03-06")
   for button in ["Open the door", "Shut it early", "Route"] { press(tab, button) }
   expect other.is_disabled("New due day") and other.is_disabled("Save")
   press(other, "Cancel")
   expect tab.is_disabled("Move Sample machine") and other.is_disabled("Move Sample machine")
 
   press(tab, "Close")
-  driver.end_unsigned(tab)
+  end_unsigned(tab)
   press(tab, "Start the next visit")
   expect not tab.is_visible("Move Town hall")
   move(tab, "Sample machine", "2027-03-03")
   expect route_list(tab)
     == ["Town hall: Not signed off", "Library: Never visited", "Sample machine: Due Wed 3 Mar"]
   press(tab, "Stay at Town hall")
-  prepare_for(tab, "2027-03-06")
+  prepare(tab, return_day: "2027-03-06")
 
   // Her 14 presses since the ending took a second each.
-  expect driver.wait_left(tab) == "0:46"
+  expect wait_left(tab) == "0:46"
   wait(46s)
   expect heading(tab) == "Check the temperature" and not tab.is_visible("Open the door")
 }

@@ -1,5 +1,5 @@
 import test_tabs { BrowserTab, css, open_tab, wait }
-import ./driver { at_van, step_number }
+import ./driver { at_door, at_van, press, step_number }
 import ./machine { Shelf, Spiral }
 import ./saves { logbook_of }
 
@@ -30,8 +30,8 @@ test "a double tap does what one tap does, on each button that confirms or remov
 }
 
 test "Enter, pressed twice on Done, marks one step" {
-  tab = driver.at_door()
-  driver.press(tab, "Open the door")
+  tab = at_door()
+  press(tab, "Open the door")
   wait(1s)
   for _ in 0..2 {
     tab.press_in("Done", "enter")

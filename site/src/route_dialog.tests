@@ -1,7 +1,8 @@
 import test_tabs { css, open_tab, wait }
 import ./driver {
-  add_machine, at_door, chosen, confirm_counts, door_bar, figures, go_to_new_machine, go_to_van,
-  lay_out, load_and_sign, prepare, press, route_list, step_number, van,
+  add_machine, at_door, chosen, confirm_counts, days_later, door_bar, end_unsigned, figures,
+  go_to_new_machine, go_to_van, lay_out, load_and_sign, prepare, press, route_list, step_number,
+  van,
 }
 
 with test_tabs
@@ -36,9 +37,7 @@ test "a second machine gets what's left in the van, and the list says when each 
   go_to_van(tab)
   expect van(tab) == ["B1 2 of 02"]
 
-  tab.close()
-  wait(72h)
-  thursday = open_tab("/")
+  thursday = days_later(tab, 3)
   thursday.click("Route")
   expect route_list(thursday)[2..]
     == ["Town hall: Overdue, was due Wed 3 Mar", "Sample machine: Due today"]
@@ -103,7 +102,7 @@ test "no tab can change the route during a visit, and each says why" {
 
   press(tab, "Close")
   expect door_bar(tab) == ["0:01", "Shut", "1:29 left"]
-  driver.end_unsigned(tab)
+  end_unsigned(tab)
   press(other, "Choose Library")
   wait(1s)
   expect chosen(tab) == "Library"

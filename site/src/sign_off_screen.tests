@@ -1,6 +1,7 @@
 import test_tabs { css, open_tab, wait }
 import ./driver {
-  prepare, at_closing, at_door, do_steps, figures, heading, press, record, sign, wait_left,
+  at_closing, at_door, do_steps, end_for, end_unsigned, figures, heading, prepare, press, record,
+  route_list, sign, wait_left,
 }
 import ./saves { open_on }
 
@@ -51,8 +52,7 @@ test "a visit that she can't finish is recorded as not signed off" {
   tab.click("Shut it early")
   tab.click("Can't finish this visit?")
   expect tab.is_disabled("End the visit")
-  tab.type("What went wrong?", "Shelf jammed")
-  tab.click("End the visit")
+  end_for(tab, "Shelf jammed")
   expect tab.is_visible("Not signed off")
     and tab.is_visible("Ended after 1 of 19 steps: Shelf jammed")
   expect figures(tab)
@@ -64,9 +64,8 @@ test "after a visit that ended part way, the next finds each pack in the coil wh
   tab = at_door()
   press(tab, "Open the door")
   do_steps(tab, 3)
-  for button in ["Shut it early", "Can't finish this visit?"] { tab.click(button) }
-  tab.type("What went wrong?", "Shelf jammed")
-  tab.click("End the visit")
+  tab.click("Shut it early")
+  end_unsigned(tab, reason: "Shelf jammed")
   expect tab.texts(css("tbody tr:nth-child(2) :is(th, td)"))
     == ["A2 Ham and cheddar", "0", "0", "2 empty, 2 × 5 Mar"]
 
@@ -120,5 +119,5 @@ test "a record that was already signed on an old reading stands" {
   for button in ["Start the next visit", "Records"] { press(tab, button) }
   expect tab.texts(css(".past .badge")) == ["Signed off"]
   for button in ["Close", "Route"] { press(tab, button) }
-  expect driver.route_list(tab) == ["Sample machine: Due Thu 4 Mar"]
+  expect route_list(tab) == ["Sample machine: Due Thu 4 Mar"]
 }

@@ -1,5 +1,5 @@
 import test_tabs { BrowserTab, css, open_tab, wait }
-import ./driver { at_door, do_steps, door_bar, press, record, step_number }
+import ./driver { at_door, do_steps, door_bar, press, record, run_out_and_shut, step_number }
 
 with test_tabs
 
@@ -98,8 +98,7 @@ test "after a wait, she's told to slide the shelf out again" {
   tab = at_door()
   press(tab, "Open the door")
   do_steps(tab, 1)
-  wait(90s)
-  press(tab, "The door is shut")
+  run_out_and_shut(tab)
   step_2: List<Text> = [
     "Slide shelf A out.",
     "Load 4 dated Fri 5 Mar into coils 3–6, behind the Thu 4 Mar pack.",

@@ -1,6 +1,8 @@
 import test_tabs { BrowserTab, css, open_tab, wait }
 import ./device_clock { DeviceClock }
-import ./driver { at_door, door_bar, end_unsigned, heading, press, step_number, wait_left }
+import ./driver {
+  at_closing, at_door, door_bar, end_unsigned, heading, press, record, sign, step_number, wait_left,
+}
 import ./saves { fall_behind, tab_beside }
 
 with test_tabs, DeviceClock = HandClock {}
@@ -97,7 +99,7 @@ test "setting the clock back under two tabs doesn't cut a wait short" {
   DeviceClock.set_back(1h)
   pass(0s)
   pass(5s)
-  for each_tab in [tab, other] { expect each_tab.texts(css(".ring text")) == ["0:45"] }
+  for each_tab in [tab, other] { expect wait_left(each_tab) == "0:45" }
 }
 
 test "a clock that's set forward ends a wait, but doesn't skip the temperature check" {
@@ -136,8 +138,8 @@ test "a clock that's set back while she prepares costs her no more than a whole 
 }
 
 test "setting the clock back doesn't keep a closing reading fresh" {
-  tab = driver.at_closing()
-  driver.record(tab, "4")
+  tab = at_closing()
+  record(tab, "4")
   pass(9m)
   DeviceClock.set_back(1h)
   pass(1m)
@@ -145,6 +147,6 @@ test "setting the clock back doesn't keep a closing reading fresh" {
 
   // She presses before the page has seen that the ten minutes are up.
   DeviceClock.run(1ms)
-  driver.sign(tab)
+  sign(tab)
   expect heading(tab) == "Take the closing temperature"
 }

@@ -1,7 +1,8 @@
 // A press in a tab that's behind mustn't land on a machine or a batch that she isn't looking at.
 import test_tabs { BrowserTab, css, open_tab, wait }
 import ./driver {
-  at_door, at_van, chosen, go_to_new_machine, lay_out, load_and_sign, prepare, press,
+  add_machine, at_door, at_van, chosen, end_unsigned, go_to_depot, go_to_new_machine, lay_out,
+  load_and_sign, prepare, press, record, run_out_and_shut, step_number, van, van_after_sample,
 }
 import ./saves { fall_behind, save_of, tab_beside }
 
@@ -36,7 +37,7 @@ test "a frozen tab can't change the route or the van once a visit has begun, and
   button = each("Choose Library", "Remove it", "Remove A1 batch 1")
   frozen = at_door()
   press(frozen, "Route")
-  driver.add_machine(frozen, "Library")
+  add_machine(frozen, "Library")
   if button == "Remove it" { press(frozen, "Remove Sample machine") }
   if button == "Remove A1 batch 1" { press(frozen, "Edit the van") }
   other = tab_beside(frozen)
@@ -54,8 +55,8 @@ test "a frozen tab's edit of a date doesn't put loaded packs back in the van" {
   load_and_sign(other)
   fall_behind(frozen, other)
   frozen.press_in("Use-by date of A1 batch 1", each("4", "0"))
-  for button in ["Route", "Edit the van"] { press(frozen, button) }
-  expect driver.van(frozen) == driver.van_after_sample
+  go_to_depot(frozen)
+  expect van(frozen) == van_after_sample
 }
 
 test "a frozen tab's move is judged by what has happened since, and it says why it's refused" {
@@ -64,13 +65,10 @@ test "a frozen tab's move is judged by what has happened since, and it says why 
   load_and_sign(frozen)
   for button in ["Start the next visit", "Route", "Move Sample machine"] { press(frozen, button) }
   other = tab_beside(frozen)
-  driver.confirm_counts(other)
-  other.type("Next visit date", "2027-03-05")
-  press(other, "Check the van")
-  lay_out(other)
+  prepare(other, return_day: "2027-03-05")
   for button in ["Open the door", "Shut it early"] { press(other, button) }
   has_ended = each(false, true)
-  if has_ended { driver.end_unsigned(other) }
+  if has_ended { end_unsigned(other) }
   fall_behind(frozen, other)
   frozen.type("New due day", "2027-03-02")
   press(frozen, "Save")
@@ -82,22 +80,17 @@ test "a frozen tab's Done or yes doesn't mark a later step than the one that it 
   set_time_limit(120s)
   (frozen, button) = (at_door(), each("Done", "Yes, I finished it"))
   press(frozen, "Open the door")
-  if button != "Done" {
-    wait(90s)
-    press(frozen, "The door is shut")
-  }
-
+  if button != "Done" { run_out_and_shut(frozen) }
   other = tab_beside(frozen)
   press(other, button)
   if button != "Done" and each(false, true) {
     wait(60s)
-    driver.record(other, "4")
+    record(other, "4")
     press(other, "Open the door")
-    wait(90s)
-    press(other, "The door is shut")
+    run_out_and_shut(other)
   }
 
   fall_behind(frozen, other)
   press(frozen, button)
-  expect driver.step_number(frozen) == "2 of 19"
+  expect step_number(frozen) == "2 of 19"
 }

@@ -1,5 +1,5 @@
 import test_tabs { BrowserTab, css, open_tab, wait }
-import ./driver { at_van, confirm_counts, heading, press }
+import ./driver { at_van, confirm_counts, days_later, heading, press }
 
 with test_tabs
 
@@ -53,9 +53,7 @@ test "a use-by date that she has matched to its label is the same the next morni
   tab = at_van()
   expect tab.value("Use-by date of A2 batch 1") == "2027-03-04"
   press(tab, "The van matches")
-  tab.close()
-  wait(24h)
-  again = open_tab("/")
+  again = days_later(tab, 1)
   confirm_counts(again)
   press(again, "Check the van")
   expect again.value("Use-by date of A2 batch 1") == "2027-03-04"

@@ -1,17 +1,13 @@
 import json
 import test_tabs { BrowserTab, css, open_tab, wait }
-import ./driver { at_closing, at_door, heading, prepare, press, record, sign }
+import ./driver {
+  at_closing, at_door, days_later, end_unsigned, heading, prepare, press, record, sign,
+}
 import ./logbook { Logbook }
 import ./machine { Spiral }
 import ./saves { open_on }
 
 with test_tabs
-
-fn days_later(tab: BrowserTab, days: Int) -> BrowserTab {
-  tab.close()
-  wait(24h * days)
-  open_tab("/")
-}
 
 // Some of the packs in her plan are dated Thursday, which is three days on.
 test "a visit can still be signed on its return day" {
@@ -27,9 +23,7 @@ test "after its return day, a visit can only be ended as not signed off" {
   expect monday.is_visible("Sign the record")
   tab = days_later(monday, 4)
   expect tab.count(css(".stale")) == 1 and not tab.is_visible("Sign the record")
-  tab.click("Can't finish this visit?")
-  tab.type("What went wrong?", "Called away")
-  tab.click("End the visit")
+  end_unsigned(tab, reason: "Called away")
   expect tab.is_visible("Not signed off")
 }
 
