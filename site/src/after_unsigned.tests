@@ -1,10 +1,9 @@
 // The wait and the temperature check that follow a visit that ended unsigned.
-import test_tabs { BrowserTab, css, open_tab, wait }
+import test_tabs { BrowserTab, css, wait }
 import ./driver {
-  at_door, days_later, do_steps, door_bar, end_unsigned, heading, load_and_sign, prepare, press,
-  record, reset_sample, run_out_and_shut, sign, wait_left,
+  at_door, days_later, door_bar, end_unsigned, heading, load_and_sign, prepare, press, record,
+  reset_sample, run_out_and_shut, wait_left,
 }
-import ./saves { open_on }
 
 with test_tabs
 
@@ -87,16 +86,4 @@ test "the wait is as long as the ended visit's, and the new visit's limits judge
   wait(46s)
   record(tab, "4")
   expect wait_left(tab) == "0:10" and tab.is_visible("4.0 °C is above the limit of 3.0 °C.")
-}
-
-// A release that had no such check saved this, after a visit that ended 12 seconds into the test.
-const planned_after_unsigned: Str = embed "golden/planned_after_unsigned.json"
-
-test "a visit that an earlier release planned, and she hasn't begun, gets the wait too" {
-  tab = open_on(planned_after_unsigned, after: 42s)
-  expect wait_left(tab) == "0:30" and tab.is_visible("Replan")
-  wait(31s)
-  record(tab, "4")
-  press(tab, "Open the door")
-  expect door_bar(tab) == ["0:00", "Open", "1:30 left"]
 }

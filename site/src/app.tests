@@ -1,8 +1,5 @@
-import test_tabs { css, open_blank_tab, open_tab, wait }
-import ./driver {
-  at_closing, at_door, at_van, confirm_counts, days_later, lay_out, press, record, sign,
-}
-import ./saves { put_save, save_of }
+import test_tabs { css, open_blank_tab, open_tab }
+import ./driver { at_closing, at_door, at_van, confirm_counts, days_later, lay_out, press }
 
 with test_tabs
 
@@ -33,19 +30,6 @@ test "a visit that was left until its return day says that it's out of date" {
   press(tab, "Open the door")
   expect tab.count(css(".stale")) == 0
   expect days_later(tab, 3).count(css(".stale")) == 1
-}
-
-test "a saved record whose signature breaks the limit isn't believed" {
-  tab = at_closing()
-  record(tab, "4.2")
-  sign(tab)
-  saved = save_of(tab) else panic("nothing was saved")
-  put_save(tab, saved.replace(`"reading":4.2`, `"reading":9.2`))
-  tab.reload()
-  expect tab.is_visible(
-    "What was saved couldn't be read, so this is the sample machine again, with sample limits "
-      + "and no records. Enter the operator's limits again before you go on."
-  )
 }
 
 test "the page fits a small phone" {

@@ -22,12 +22,6 @@ test "a count stays between nothing and the last load" {
   expect tab.is_disabled("One more in A1")
 }
 
-test "a double tap confirms only one shelf" {
-  tab = open_tab("/")
-  tab.double_click("Shelf A is right")
-  expect tab.is_visible("Shelf B is right")
-}
-
 test "she's told that nothing may be sold after the count" {
   expect open_tab("/").is_visible("Nothing may be sold between the count and the end of the visit.")
 }

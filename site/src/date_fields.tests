@@ -6,7 +6,7 @@ import ./driver { at_van, go_to_depot, heading, press }
 import ./logbook { Logbook }
 import ./machine { Shelf, Spiral }
 import ./refill { Day }
-import ./saves { fall_behind, logbook_of, put_save, tab_beside, two_visits }
+import ./saves { logbook_of, put_save, two_visits }
 
 with test_tabs
 
@@ -127,17 +127,6 @@ test "each date field saves a day that she finished, and none that she didn't" {
   }
 }
 
-test "a tab that's behind can't confirm a van date that it hasn't shown her" {
-  set_time_limit(120s)
-  frozen = at_van()
-  other = tab_beside(frozen)
-  other.type(a1_date, "2027-03-09")
-  other.press("enter")
-  fall_behind(frozen, other)
-  press(frozen, "The van matches")
-  expect heading(frozen) == on_van and frozen.value(a1_date) == "2027-03-09"
-}
-
 test "a field that she's still in shows a date that another tab has given its batch" {
   set_time_limit(120s)
   (tab, other) = (at_van(), open_tab("/"))
@@ -181,4 +170,21 @@ test "a day that she picks from the browser's calendar is kept, after she has ty
   }
 
   expect tab.value("Coil 1") == "2027-04-11"
+}
+
+test "each field for a use-by date questions one that's over three weeks away, and no other" {
+  tab = at_van()
+  field = each("Use-by date of A1 batch 1", "Use-by date of D3 batch 2", "Coil 1", "Coil 6")
+  if field.starts_with("Coil") {
+    for button in ["Count", "Edit dates in A1"] { tab.click(button) }
+  }
+
+  for (date, days) in [
+    ("2027-03-23", 22), ("2027-03-22", 21), ("2028-03-01", 366), ("2027-02-28", -1),
+  ] {
+    tab.type(field, date)
+    tab.focus(if field.starts_with("Coil") { "Cancel" } else { "Back" })
+    questions: List<Text> = if days > 21 { ["That's {days} days away. Is it right?"] } else { [] }
+    expect tab.texts(css("small.warning")) == questions
+  }
 }

@@ -1,5 +1,5 @@
 // Editing the van from Route.
-import test_tabs { BrowserTab, css, open_tab, wait }
+import test_tabs { css, open_tab, wait }
 import ./driver {
   add_machine, at_door, at_van, do_steps, end_unsigned, go_to_depot, heading, load_and_sign,
   prepare, press, record, route_list, van, van_after_sample, wait_left,

@@ -157,3 +157,31 @@ pub fn route_list(tab: BrowserTab) -> List<Text> {
   (names, standings) = (tab.texts(css(".stop b")), tab.texts(css(".stop .badge")))
   List.filled_by(names.size, i => "{names[i]}: {standings[i]}")
 }
+
+pub fn at_route(tab: BrowserTab) -> BrowserTab {
+  press(tab, "Route")
+  tab
+}
+
+// Town hall is chosen, and Route is open.
+pub fn after_two_visits() -> BrowserTab {
+  tab = at_door()
+  load_and_sign(tab)
+  go_to_new_machine(tab, "Town hall")
+  prepare(tab, return_day: "2027-03-03")
+  load_and_sign(tab)
+  press(tab, "Start the next visit")
+  tab
+}
+
+pub fn save_day(tab: BrowserTab, date: Str) {
+  tab.type("New due day", date)
+  press(tab, "Save")
+}
+
+pub fn move(tab: BrowserTab, machine: Str, date: Str) {
+  press(tab, "Move {machine}")
+  save_day(tab, date)
+}
+
+pub fn refusal(tab: BrowserTab) -> Text { tab.texts(css(".refusal")).join("") }

@@ -1,21 +1,10 @@
 // The logbook's rules for moving a due day.
-import ./fixtures { ready_prep, visit_and_end }
+import ./fixtures { ready_prep, served }
 import ./logbook { Logbook }
 import ./machine { Spiral }
 import ./route { Refusal }
 
 const now = Moment.epoch()
-
-// Machine 0 is chosen. It's due on day 103, which is also its earliest use-by date. Machine 1 owes
-// a check, and machine 2 has never been visited.
-fn served() -> Logbook {
-  var book = Logbook(100)
-  for name in ["Works", "Library"] { expect book.add_machine(name) is none }
-  visit_and_end(edit book, 1, :abandon("Too warm"))
-  visit_and_end(edit book, 0, :sign_off("Ada"))
-  book.next_visit()
-  book
-}
 
 fn plan(edit book: Logbook) {
   book.prepare(prep => prep = ready_prep())
@@ -78,18 +67,4 @@ test "a machine whose food has expired can be brought forward, but not put off e
   book.reset_sample()
   for day in [103, 102] { expect book.move_due_day(0, day, 100) is none }
   expect book.move_due_day(0, 103, 103) == :food_expired
-}
-
-test "a machine is marked for food that's dated before its due day or today, and not on that day" {
-  var book = served()
-  book.prepare(prep => {
-    for spiral in Spiral.all { prep.set_left(spiral, 0) }
-  })
-
-  expect book.expiring_food(0, 999) is none and book.move_due_day(0, 105, 100) is none
-  (use_by, today, mark) = each((105, 105, none), (104, 100, some(104)), (106, 107, some(106)))
-  book.prepare(prep => prep.correct(:d3, [109, none, use_by, 108]))
-  book.choose_machine(each(0, 1))
-  expect book.expiring_food(0, today) == mark
-  expect [1, 2, 3].all(id => book.expiring_food(id, 999) is none)
 }

@@ -30,3 +30,14 @@ pub fn visit_and_end(edit book: Logbook, id: MachineId, ending: Move) {
     book.apply(move, now, 100)
   }
 }
+
+// Machine 0 is chosen. It's due on day 103, which is also its earliest use-by date. Machine 1 owes
+// a check, and machine 2 has never been visited.
+pub fn served() -> Logbook {
+  var book = Logbook(100)
+  for name in ["Works", "Library"] { expect book.add_machine(name) is none }
+  visit_and_end(edit book, 1, :abandon("Too warm"))
+  visit_and_end(edit book, 0, :sign_off("Ada"))
+  book.next_visit()
+  book
+}

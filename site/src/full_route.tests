@@ -1,6 +1,6 @@
 // The largest logbook that the limits allow.
 import json
-import test_tabs { css, open_tab }
+import test_tabs { css }
 import ./driver { heading, load_and_sign, prepare, press, record, route_list }
 import ./fixtures { visit_and_end }
 import ./logbook { Logbook }

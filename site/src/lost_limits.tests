@@ -1,7 +1,7 @@
 // What follows a save that can't be read, which takes the operator's limits with it.
-import test_tabs { BrowserTab, css, open_tab, wait }
-import ./driver { at_door, end_unsigned, prepare, press, reset_sample }
-import ./saves { fall_behind, open_on, put_save, tab_beside }
+import test_tabs { BrowserTab, css, open_tab }
+import ./driver { at_closing, at_door, end_unsigned, prepare, press, record, reset_sample, sign }
+import ./saves { fall_behind, open_on, put_save, save_of, tab_beside }
 
 with test_tabs
 
@@ -74,4 +74,17 @@ test "a frozen tab that still shows the warning keeps the limits that another ha
   fall_behind(frozen, other)
   press(frozen, "Shelf A is right")
   expect not warns(frozen) and frozen.texts(css("aside dd"))[2] == "3.0 °C"
+}
+
+test "a saved record whose signature breaks the limit isn't believed" {
+  tab = at_closing()
+  record(tab, "4.2")
+  sign(tab)
+  saved = save_of(tab) else panic("nothing was saved")
+  put_save(tab, saved.replace(`"reading":4.2`, `"reading":9.2`))
+  tab.reload()
+  expect tab.is_visible(
+    "What was saved couldn't be read, so this is the sample machine again, with sample limits "
+      + "and no records. Enter the operator's limits again before you go on."
+  )
 }

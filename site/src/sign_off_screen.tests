@@ -1,9 +1,8 @@
 import test_tabs { css, open_tab, wait }
 import ./driver {
   at_closing, at_door, do_steps, end_for, end_unsigned, figures, heading, prepare, press, record,
-  route_list, sign, wait_left,
+  sign, wait_left,
 }
-import ./saves { open_on }
 
 with test_tabs
 
@@ -108,16 +107,4 @@ test "a closing reading that's over ten minutes old is asked for again, with no 
     record(tab, "6.0")
     expect wait_left(tab) == "1:00"
   }
-}
-
-// A release that let her do so saved this, two days after its reading.
-const signed_days_later: Str = embed "golden/signed_days_later.json"
-
-test "a record that was already signed on an old reading stands" {
-  tab = open_on(signed_days_later, after: 49h)
-  expect tab.is_visible("Signed off by Ada")
-  for button in ["Start the next visit", "Records"] { press(tab, button) }
-  expect tab.texts(css(".past .badge")) == ["Signed off"]
-  for button in ["Close", "Route"] { press(tab, button) }
-  expect route_list(tab) == ["Sample machine: Due Thu 4 Mar"]
 }

@@ -1,4 +1,4 @@
-import test_tabs { BrowserTab, css, open_tab, wait }
+import test_tabs { BrowserTab, open_tab, wait }
 import ./device_clock { DeviceClock }
 import ./driver {
   at_closing, at_door, door_bar, end_unsigned, heading, press, record, sign, step_number, wait_left,

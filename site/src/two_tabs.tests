@@ -1,8 +1,9 @@
 // A press in a tab that's behind mustn't land on a machine or a batch that she isn't looking at.
-import test_tabs { BrowserTab, css, open_tab, wait }
+import test_tabs { css, open_tab, wait }
 import ./driver {
-  add_machine, at_door, at_van, chosen, end_unsigned, go_to_depot, go_to_new_machine, lay_out,
-  load_and_sign, prepare, press, record, run_out_and_shut, step_number, van, van_after_sample,
+  add_machine, at_door, at_van, chosen, end_unsigned, go_to_depot, go_to_new_machine, heading,
+  lay_out, load_and_sign, prepare, press, record, run_out_and_shut, step_number, van,
+  van_after_sample,
 }
 import ./saves { fall_behind, save_of, tab_beside }
 
@@ -93,4 +94,16 @@ test "a frozen tab's Done or yes doesn't mark a later step than the one that it 
   fall_behind(frozen, other)
   press(frozen, button)
   expect step_number(frozen) == "2 of 19"
+}
+
+test "a tab that's behind can't confirm a van date that it hasn't shown her" {
+  set_time_limit(120s)
+  frozen = at_van()
+  other = tab_beside(frozen)
+  other.type("Use-by date of A1 batch 1", "2027-03-09")
+  other.press("enter")
+  fall_behind(frozen, other)
+  press(frozen, "The van matches")
+  expect heading(frozen) == "Check the van against its labels"
+  expect frozen.value("Use-by date of A1 batch 1") == "2027-03-09"
 }

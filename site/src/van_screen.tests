@@ -1,4 +1,4 @@
-import test_tabs { BrowserTab, css, open_tab, wait }
+import test_tabs { BrowserTab, css }
 import ./driver { at_van, confirm_counts, days_later, heading, press }
 
 with test_tabs
@@ -57,13 +57,6 @@ test "a use-by date that she has matched to its label is the same the next morni
   confirm_counts(again)
   press(again, "Check the van")
   expect again.value("Use-by date of A2 batch 1") == "2027-03-04"
-}
-
-test "a double tap removes only one batch" {
-  tab = at_van()
-  wait(1s)
-  tab.double_click("Remove B1 batch 1")
-  expect verdict(tab) == ["Take 4"]
 }
 
 const on_van = "Check the van against its labels"

@@ -1,5 +1,5 @@
 import json
-import test_tabs { BrowserTab, css, open_tab, wait }
+import test_tabs { css }
 import ./driver {
   at_closing, at_door, days_later, end_unsigned, heading, prepare, press, record, sign,
 }

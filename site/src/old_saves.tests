@@ -1,8 +1,8 @@
-// Saves that the page made when it knew only one machine.
-import test_tabs { BrowserTab, css, open_tab, wait }
+// Saves that earlier releases made, when the page knew only one machine.
+import test_tabs { css, wait }
 import ./driver {
-  do_steps, door_bar, go_to_van, heading, prepare, press, record, sign, step_number, van,
-  van_after_sample, wait_left,
+  do_steps, door_bar, go_to_van, heading, prepare, press, record, route_list, sign, step_number,
+  van, van_after_sample, wait_left,
 }
 import ./saves { open_on }
 
@@ -47,4 +47,28 @@ test "a last visit that ended unsigned is Sample machine's, and still owes its w
   expect wait_left(tab) == "0:40"
   wait(40s)
   expect heading(tab) == "Check the temperature" and not tab.is_visible("Open the door")
+}
+
+// A release that had no such check saved this, after a visit that ended 12 seconds into the test.
+const planned_after_unsigned: Str = embed "golden/planned_after_unsigned.json"
+
+test "a visit that an earlier release planned, and she hasn't begun, gets the wait too" {
+  tab = open_on(planned_after_unsigned, after: 42s)
+  expect wait_left(tab) == "0:30" and tab.is_visible("Replan")
+  wait(31s)
+  record(tab, "4")
+  press(tab, "Open the door")
+  expect door_bar(tab) == ["0:00", "Open", "1:30 left"]
+}
+
+// A release that let her do so saved this, two days after its reading.
+const signed_days_later: Str = embed "golden/signed_days_later.json"
+
+test "a record that was already signed on an old reading stands" {
+  tab = open_on(signed_days_later, after: 49h)
+  expect tab.is_visible("Signed off by Ada")
+  for button in ["Start the next visit", "Records"] { press(tab, button) }
+  expect tab.texts(css(".past .badge")) == ["Signed off"]
+  for button in ["Close", "Route"] { press(tab, button) }
+  expect route_list(tab) == ["Sample machine: Due Thu 4 Mar"]
 }

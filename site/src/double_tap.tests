@@ -1,4 +1,5 @@
-import test_tabs { BrowserTab, css, open_tab, wait }
+// The scripts in test/ try double taps on a slow phone too.
+import test_tabs { css, open_tab, wait }
 import ./driver { at_door, at_van, press, step_number }
 import ./machine { Shelf, Spiral }
 import ./saves { logbook_of }
@@ -41,19 +42,15 @@ test "Enter, pressed twice on Done, marks one step" {
   expect step_number(tab) == "2 of 19"
 }
 
-test "each field for a use-by date questions one that's over three weeks away, and no other" {
-  tab = at_van()
-  field = each("Use-by date of A1 batch 1", "Use-by date of D3 batch 2", "Coil 1", "Coil 6")
-  if field.starts_with("Coil") {
-    for button in ["Count", "Edit dates in A1"] { tab.click(button) }
-  }
+test "a double tap confirms only one shelf" {
+  tab = open_tab("/")
+  tab.double_click("Shelf A is right")
+  expect tab.is_visible("Shelf B is right")
+}
 
-  for (date, days) in [
-    ("2027-03-23", 22), ("2027-03-22", 21), ("2028-03-01", 366), ("2027-02-28", -1),
-  ] {
-    tab.type(field, date)
-    tab.focus(if field.starts_with("Coil") { "Cancel" } else { "Back" })
-    questions: List<Text> = if days > 21 { ["That's {days} days away. Is it right?"] } else { [] }
-    expect tab.texts(css("small.warning")) == questions
-  }
+test "a double tap removes only one batch" {
+  tab = at_van()
+  wait(1s)
+  tab.double_click("Remove B1 batch 1")
+  expect tab.texts(css(".crate-b1 .badge")) == ["Take 4"]
 }

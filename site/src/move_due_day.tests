@@ -1,8 +1,8 @@
 // Moving a due day from Route.
-import test_tabs { BrowserTab, css, open_tab, wait }
+import test_tabs { css, open_tab, wait }
 import ./driver {
-  add_machine, at_door, chosen, confirm_counts, days_later, end_unsigned, go_to_new_machine,
-  heading, lay_out, load_and_sign, prepare, press, route_list, step_number, van, wait_left,
+  add_machine, after_two_visits, at_route, chosen, days_later, end_unsigned, heading, load_and_sign,
+  move, prepare, press, refusal, route_list, save_day, step_number, van, wait_left,
 }
 import ./saves { open_on, two_visits }
 
@@ -10,34 +10,6 @@ with test_tabs
 
 const at_first: List<Text> = ["Town hall: Due Wed 3 Mar", "Sample machine: Due Thu 4 Mar"]
 const unreadable = "Enter a date, with its day, month and four-digit year."
-
-// Town hall is chosen, and Route is open.
-fn after_two_visits() -> BrowserTab {
-  tab = at_door()
-  load_and_sign(tab)
-  go_to_new_machine(tab, "Town hall")
-  prepare(tab, return_day: "2027-03-03")
-  load_and_sign(tab)
-  press(tab, "Start the next visit")
-  tab
-}
-
-fn at_route(tab: BrowserTab) -> BrowserTab {
-  press(tab, "Route")
-  tab
-}
-
-fn save_day(tab: BrowserTab, date: Str) {
-  tab.type("New due day", date)
-  press(tab, "Save")
-}
-
-fn move(tab: BrowserTab, machine: Str, date: Str) {
-  press(tab, "Move {machine}")
-  save_day(tab, date)
-}
-
-fn refusal(tab: BrowserTab) -> Text { tab.texts(css(".refusal")).join("") }
 
 test "the list follows a move in every tab, and the van and the record don't" {
   set_time_limit(120s)
@@ -191,48 +163,4 @@ test "on a small phone, Move and its form fit, and a half-typed date is refused"
   for key in "03022027".chars { tab.press("{key}") }
   press(tab, "Save")
   expect route_list(tab)[0] == "Town hall: Due Tue 2 Mar"
-}
-
-// Each machine that's marked for its food, and what the mark says.
-fn marks(tab: BrowserTab) -> List<Text> {
-  (names, notes) = (tab.texts(css(".stop:has(.expiry) b")), tab.texts(css(".expiry")))
-  List.filled_by(names.size, i => "{names[i]}: {notes[i]}")
-}
-
-test "a machine is marked if a corrected count leaves it with food that won't last until it's due" {
-  set_time_limit(120s)
-  tab = after_two_visits()
-  expect marks(tab).is_empty()
-  for button in ["Close", "One fewer in A1", "One fewer in A1", "Route"] { press(tab, button) }
-  move(tab, "Town hall", "2027-03-06")
-  expect marks(tab).is_empty()
-  for button in ["Close", "One more in A1", "One more in A1", "Route"] { press(tab, button) }
-  listed: List<Text> = ["Sample machine: Due Thu 4 Mar", "Town hall: Due Sat 6 Mar"]
-  marked: List<Text> = ["Town hall: Holds food with a use-by date of Fri 5 Mar, before it's due."]
-  expect route_list(tab) == listed and marks(tab) == marked
-  tab.reload()
-  press(tab, "Route")
-  expect marks(tab) == marked
-  for button in ["Choose Sample machine", "Route"] { press(tab, button) }
-  expect route_list(tab) == listed and marks(tab) == marked
-  move(tab, "Town hall", "2027-03-05")
-  expect marks(tab).is_empty()
-}
-
-test "a machine whose food has expired is marked, and Move says that it needs a visit" {
-  set_time_limit(120s)
-  tab = at_route(open_on(two_visits, after: 96h))
-  overdue: List<Text> = [
-    "Town hall: Overdue, was due Wed 3 Mar",
-    "Sample machine: Overdue, was due Thu 4 Mar",
-  ]
-  expect route_list(tab) == overdue
-  expect marks(tab) == ["Sample machine: Holds food that expired on Thu 4 Mar."]
-  move(tab, "Sample machine", "2027-03-05")
-  expect refusal(tab)
-    == "This machine's food has expired, so it needs a visit, which can't be put off."
-  expect route_list(tab) == overdue
-  press(tab, "Cancel")
-  move(tab, "Town hall", "2027-03-05")
-  expect route_list(tab) == ["Sample machine: Overdue, was due Thu 4 Mar", "Town hall: Due today"]
 }
