@@ -1,8 +1,8 @@
 // The wait and the temperature check that follow a visit that ended unsigned.
 import test_tabs { BrowserTab, css, wait }
 import ./driver {
-  at_door, days_later, door_bar, end_unsigned, heading, load_and_sign, prepare, press, record,
-  reset_sample, run_out_and_shut, wait_left,
+  add_machine, at_door, days_later, door_bar, end_unsigned, heading, load_and_sign, prepare, press,
+  record, reset_sample, route_list, run_out_and_shut, step_number, wait_left,
 }
 
 with test_tabs
@@ -86,4 +86,25 @@ test "the wait is as long as the ended visit's, and the new visit's limits judge
   wait(46s)
   record(tab, "4")
   expect wait_left(tab) == "0:10" and tab.is_visible("4.0 °C is above the limit of 3.0 °C.")
+}
+
+test "a machine that's removed and added again is a new one, which owes no wait or check" {
+  set_time_limit(120s)
+  tab = at_door()
+  for button in ["Open the door", "Done", "Shut it early"] { press(tab, button) }
+  end_unsigned(tab)
+  press(tab, "Route")
+  add_machine(tab, "Library")
+  press(tab, "Remove Sample machine")
+  expect tab.has_text(css("dialog.confirm"), "any check that it owes are forgotten")
+  press(tab, "Remove it")
+  add_machine(tab, "Sample machine")
+  expect route_list(tab) == ["Library: Never visited", "Sample machine: Never visited"]
+  press(tab, "Choose Sample machine")
+  prepare(tab)
+  press(tab, "Open the door")
+  expect door_bar(tab) == ["0:00", "Open", "1:30 left"]
+  expect step_number(tab) == "1 of 12" and tab.is_visible("Load 6 into A1")
+  press(tab, "Records")
+  expect tab.texts(css("dialog .past :is(b, .badge)")) == ["Sample machine", "Not signed off"]
 }

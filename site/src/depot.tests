@@ -1,8 +1,8 @@
 // Editing the van from Route.
-import test_tabs { css, open_tab, wait }
+import test_tabs { BrowserTab, css, open_tab, wait }
 import ./driver {
-  add_machine, at_door, at_van, do_steps, end_unsigned, go_to_depot, heading, load_and_sign,
-  prepare, press, record, route_list, van, van_after_sample, wait_left,
+  add_machine, at_door, at_van, do_steps, end_unsigned, go_to_depot, go_to_van, heading, lay_out,
+  load_and_sign, prepare, press, record, route_list, van, van_after_sample, wait_left,
 }
 
 with test_tabs
@@ -82,4 +82,25 @@ test "an entry that can't be read stops her at the depot too, and is brought int
   tab.type(field, "1")
   for button in ["Back to the route", "Close"] { press(tab, button) }
   expect tab.value(field) == "1"
+}
+
+fn batches_for_a3(tab: BrowserTab) -> List<Text> {
+  van(tab).filter(batch => batch.starts_with("A3"))
+}
+
+test "a new batch is empty, is dated today or her return day, and outlasts a visit" {
+  set_time_limit(120s)
+  tab = open_tab("/")
+  go_to_depot(tab)
+  press(tab, "Add a batch for A3")
+  expect batches_for_a3(tab) == ["A3 6 of 05", "A3 0 of 01"] and tab.count(css(".expired")) == 0
+  for button in ["Back to the route", "Close"] { press(tab, button) }
+  go_to_van(tab)
+  press(tab, "Add a batch for A3")
+  expect batches_for_a3(tab) == ["A3 6 of 05", "A3 0 of 01", "A3 0 of 04"]
+  expect tab.texts(css(".crate-a3 .badge")) == ["Take 6"]
+  lay_out(tab)
+  load_and_sign(tab)
+  go_to_depot(tab)
+  expect batches_for_a3(tab) == ["A3 0 of 01", "A3 0 of 04"]
 }

@@ -1,9 +1,15 @@
 // Route's marks on the machines whose food won't last.
 import test_tabs { BrowserTab, css }
-import ./driver { after_two_visits, at_route, move, press, refusal, route_list }
+import ./driver {
+  after_two_visits, at_door, at_route, load_and_sign, move, press, refusal, reset_sample,
+  route_list, save_day,
+}
 import ./fixtures { served }
 import ./machine { Spiral }
 import ./saves { open_on, two_visits }
+
+const needs_a_visit =
+  "This machine's food has expired, so it needs a visit, which can't be put off."
 
 test "a machine is marked for food that's dated before its due day or today, and not on that day" {
   var book = served()
@@ -57,10 +63,26 @@ test "a machine whose food has expired is marked, and Move says that it needs a 
   expect route_list(tab) == overdue
   expect marks(tab) == ["Sample machine: Holds food that expired on Thu 4 Mar."]
   move(tab, "Sample machine", "2027-03-05")
-  expect refusal(tab)
-    == "This machine's food has expired, so it needs a visit, which can't be put off."
+  expect refusal(tab) == needs_a_visit
   expect route_list(tab) == overdue
   press(tab, "Cancel")
   move(tab, "Town hall", "2027-03-05")
   expect route_list(tab) == ["Sample machine: Overdue, was due Thu 4 Mar", "Town hall: Due today"]
+}
+
+test "after a reset brings back expired food, the visit can only be brought forward"
+    with test_tabs {
+  set_time_limit(120s)
+  tab = at_door()
+  load_and_sign(tab)
+  reset_sample(tab)
+  press(tab, "Route")
+  marked: List<Text> = ["Sample machine: Holds food that expired on Sun 28 Feb."]
+  expect route_list(tab) == ["Sample machine: Due Thu 4 Mar"] and marks(tab) == marked
+  move(tab, "Sample machine", "2027-03-05")
+  expect refusal(tab) == needs_a_visit and route_list(tab) == ["Sample machine: Due Thu 4 Mar"]
+  save_day(tab, "2027-03-02")
+  expect route_list(tab) == ["Sample machine: Due Tue 2 Mar"] and marks(tab) == marked
+  move(tab, "Sample machine", "2027-03-03")
+  expect refusal(tab) == needs_a_visit and route_list(tab) == ["Sample machine: Due Tue 2 Mar"]
 }

@@ -102,6 +102,20 @@ test "reopening the door leaves the step to do, and she's asked again at the nex
   expect step_number(tab) == "4 of 19"
 }
 
+test "on the return day she's still asked, and her yes counts" {
+  set_time_limit(120s)
+  tab = days_later(shut_on_step(2), 3)
+  expect tab.has_text(css(".stale"), "made for a return on Thu 4 Mar, so it's out of date")
+  expect question(tab) == "Did you finish step 2, “Load 4 into A1”?"
+  press(tab, yes)
+  wait(1s)
+  end_unsigned(tab)
+  expect tab.is_visible("Ended after 2 of 19 steps: Too warm")
+  expect figures(tab)[3..] == ["Pulled 2", "Loaded 4"]
+  go_to_depot(tab)
+  expect van(tab).filter(batch => batch.starts_with("A1")) == ["A1 2 of 05"]
+}
+
 test "she isn't asked when every step is done, or past the return day" {
   set_time_limit(120s)
   var tab = shut_on_step(each(2, 20))

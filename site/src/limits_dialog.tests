@@ -37,6 +37,24 @@ test "limits that are out of range or half filled in aren't saved" {
   }
 }
 
+test "an allowance or a wait can be from 10 to 1800 seconds" {
+  tab = open_tab("/")
+  (allowance, closed_wait, shown) = each(("10", "1800", "0:10 30:00"), ("1800", "10", "30:00 0:10"))
+  fill_in(tab, allowance, closed_wait, "5")
+  tab.click("Save")
+  expect tab.count(css("dialog")) == 0 and shown_limits(tab)[..2].join(" ") == shown
+}
+
+test "an allowance of 9 seconds or a wait of 1801 leaves the form open" {
+  tab = open_tab("/")
+  (allowance, closed_wait) = each(("9", "60"), ("90", "1801"))
+  fill_in(tab, allowance, closed_wait, "5")
+  tab.click("Save")
+  expect tab.is_visible("Save")
+  tab.click("Cancel")
+  expect shown_limits(tab) == ["1:30", "1:00", "5.0 °C"]
+}
+
 test "the limits lock when the door opens, even in a form that another tab has open" {
   tab = at_door()
   other = open_tab("/")

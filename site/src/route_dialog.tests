@@ -131,3 +131,13 @@ test "the longest name fits a small phone" {
   for button in ["Route", "Rename Sample machine", "Remove {name}"] { press(tab, button) }
   for part in [".route", "dialog.confirm"] { expect not tab.overflows_horizontally(css(part)) }
 }
+
+test "names are listed in Unicode's order, and adding a machine doesn't choose it" {
+  tab = open_tab("/")
+  press(tab, "Route")
+  for name in ["École", "Zoo", "Machine 2", "Machine 10"] { add_machine(tab, name) }
+  expect tab.texts(css(".stop b")) == ["Machine 10", "Machine 2", "Sample machine", "Zoo", "École"]
+  expect tab.texts(css(".stop.chosen b")) == ["Sample machine"]
+  press(tab, "Close")
+  expect chosen(tab) == "Sample machine"
+}

@@ -3,6 +3,7 @@ import ./driver {
   at_closing, at_door, do_steps, end_for, end_unsigned, figures, heading, prepare, press, record,
   sign, wait_left,
 }
+import ./saves { logbook_of }
 
 with test_tabs
 
@@ -106,5 +107,24 @@ test "a closing reading that's over ten minutes old is asked for again, with no 
   } else {
     record(tab, "6.0")
     expect wait_left(tab) == "1:00"
+  }
+}
+
+test "a closing reading from -10 to 50 is recorded, and none outside that" {
+  set_time_limit(120s)
+  tab = at_closing()
+  for slip in ["-10.1", "50.1"] {
+    record(tab, slip)
+    expect heading(tab) == "Take the closing temperature"
+    expect logbook_of(tab).visit?.door.reading is none
+  }
+
+  if each(true, false) {
+    record(tab, "-10")
+    expect tab.has_text(css("main"), "The closing temperature is -10.0 °C, within the limit")
+    expect tab.is_visible("Sign the record")
+  } else {
+    record(tab, "50")
+    expect tab.is_visible("50.0 °C is above the limit of 5.0 °C.") and wait_left(tab) == "1:00"
   }
 }
