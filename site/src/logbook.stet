@@ -6,7 +6,7 @@ import ./machine { Spiral }
 import ./prep { Entries, Prep, Stock, is_planned_from }
 import ./refill { Day, Row, coils, held_in, lasts }
 import ./route { MachineId, Refusal, Route, Standing }
-import ./sample { Batch }
+import ./van { Batch }
 import ./visit { Move, Visit, ms_between, times_the_door }
 
 pub const visits_kept = 200

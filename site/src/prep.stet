@@ -3,9 +3,9 @@
 import json { Json }
 import ./machine { Shelf, Spiral, spiral_count }
 import ./refill { Day, Level, Refill, Row, coils, count_new, lasts, pack_count }
-import ./sample { Batch }
+import ./sample
 import ./steps { Plan }
-import ./van { left_after_loading, packs_dated }
+import ./van { Batch, left_after_loading, packs_dated }
 import ./visit { Outcome }
 
 // What's known about one spiral, and the van's stock of its food.

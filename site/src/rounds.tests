@@ -8,7 +8,7 @@ import ./logbook { Logbook }
 import ./machine { Shelf, Spiral }
 import ./obedient { obey }
 import ./refill { Day, Level, Row }
-import ./sample { Batch }
+import ./van { Batch }
 import ./visit { Move }
 
 const first_day = 100

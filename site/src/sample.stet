@@ -1,11 +1,7 @@
 // The sample machine's last load, and the van's sample delivery. Days are counted from today.
-import json { Json }
 import ./machine { Spiral }
 import ./refill { Day, Row }
-
-pub type Quantity = Int where 0 <= it <= 99, "Enter from 0 to 99 packs."
-
-pub data Batch is Json { count: Quantity, use_by: Day }
+import ./van { Batch, Quantity }
 
 data Sample { load: List<Int>, left: Int, van: List<(Quantity, Int)> }
 

@@ -2,7 +2,7 @@
 import unicode
 import ./machine { Spiral }
 import ./prep { Prep }
-import ./sample { Quantity }
+import ./van { Quantity }
 
 pub type Part = count | use_by
 

@@ -9,8 +9,8 @@ import ./machine { Spiral }
 import ./prep { Prep }
 import ./refill { Day }
 import ./route { MachineId, Refusal }
-import ./sample { Batch }
 import ./steps { Plan }
+import ./van { Batch }
 import ./visit { Move, Visit }
 
 var now = DeviceClock.now()

@@ -1,6 +1,10 @@
 // The van's batches of one food, and how loading takes packs off them.
+import json { Json }
 import ./refill { Day, Pack }
-import ./sample { Batch }
+
+pub type Quantity = Int where 0 <= it <= 99, "Enter from 0 to 99 packs."
+
+pub data Batch is Json { count: Quantity, use_by: Day }
 
 pub spec fn packs_dated(van: [Batch], day: Day) -> Int {
   van.sum(batch => if batch.use_by == day { Int(batch.count) } else { 0 })

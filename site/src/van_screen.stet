@@ -7,10 +7,10 @@ import ./machine { Spiral }
 import ./parts { Actions, Heading, LongLifeWarning, MainButton, SpiralName }
 import ./prep { Stock }
 import ./refill { Day, Refill }
-import ./sample { Batch }
 import ./slips { Field, Slips, first_to_correct, read_count, without_batch }
 import ./steps { Plan }
 import ./store
+import ./van { Batch }
 
 pub view VanScreen(plan: Plan) {
   var unread: Slips = Map()
