@@ -108,7 +108,7 @@ view Machine() {
     />
   } else {
     lit: List<Spiral> = if guide.current is :count | :lay_out { guide.shelf.spirals() } else { [] }
-    <MachineFront rows={store.book.prep.stocks.map(stock => stock.found())} lit={lit}/>
+    <MachineFront rows={store.book.prep.stocks.map(stock => stock.entries().found())} lit={lit}/>
   }
 }
 

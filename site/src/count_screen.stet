@@ -35,12 +35,12 @@ pub view CountScreen() {
 
 view SpiralCount(spiral: Spiral) {
   var is_correcting = false
-  live stock = store.book.prep.stock(spiral)
-  live has_gap = @stock.found()[..@stock.left].has(none)
+  live entries = store.book.prep.stock(spiral).entries()
+  live has_gap = @entries.found()[..@entries.left].has(none)
 
   fn add(packs: Int) {
     counted = spiral
-    store.prepare(prep => prep.set_left(counted, prep.stock(counted).left + packs))
+    store.prepare(prep => prep.set_left(counted, prep.stock(counted).entries().left + packs))
   }
 
   fn fill_to(packs: Int) {
@@ -51,7 +51,7 @@ view SpiralCount(spiral: Spiral) {
   <article class="panel spiral">
     <div class="about">
       <SpiralName spiral={spiral}/>
-      <p class="muted sold">"{@stock.sold()} of {pack_count(@stock.last_load)} sold"</p>
+      <p class="muted sold">"{@entries.sold()} of {pack_count(@entries.last_load)} sold"</p>
       // A spiral can turn an empty coil past the front and sell nothing, which no count shows.
       if @has_gap {
         <p class="warning gaps">"It was left with gaps. Is each pack in the coil shown?"</p>
@@ -67,15 +67,15 @@ view SpiralCount(spiral: Spiral) {
     <div class="counter">
       <button
         aria-label="One fewer in {spiral.label}"
-        disabled={@stock.left == 0}
+        disabled={@entries.left == 0}
         on.click={add(-1)}
       >
         <Icon name={icons.minus}/>
       </button>
-      <output><b>{@stock.left}</b>" left"</output>
+      <output><b>{@entries.left}</b>" left"</output>
       <button
         aria-label="One more in {spiral.label}"
-        disabled={@stock.sold() == 0}
+        disabled={@entries.sold() == 0}
         on.click={add(1)}
       >
         <Icon name={icons.plus}/>
@@ -85,17 +85,17 @@ view SpiralCount(spiral: Spiral) {
       "Fill to"
       <select
         aria-label="Fill to in {spiral.label}"
-        value={Int(@stock.level)}
+        value={Int(@entries.level)}
         on.change={fill_to(value)}
       >
         for level in 0..=coils { <option value={level}>"{level}"</option> }
       </select>
     </label>
     <div class="drawing">
-      <Cutaway spiral={spiral} packs={scenes.standing(@stock.found(), turns: @stock.turns())}/>
+      <Cutaway spiral={spiral} packs={scenes.standing(@entries.found(), turns: @entries.turns())}/>
     </div>
     if @is_correcting {
-      <CorrectionDialog spiral={spiral} found={@stock.found()} on.close={@is_correcting = false}/>
+      <CorrectionDialog spiral={spiral} found={@entries.found()} on.close={@is_correcting = false}/>
     }
   </article>
 }

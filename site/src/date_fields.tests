@@ -78,7 +78,7 @@ fn saved_day(tab: BrowserTab, place: Place) -> Day? {
   match place {
     :van | :depot => book.prep.stock(:b1).van[0].use_by
     :next_visit => book.prep.return_day
-    :coil => book.prep.stock(:a1).found().first() else none
+    :coil => book.prep.stock(:a1).entries().found().first() else none
     :move => book.route.due_day(book.route.chosen)
   }
 }

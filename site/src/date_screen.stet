@@ -17,9 +17,7 @@ pub view DateScreen() {
   task follow_saved_day {
     restart on @prep.return_day
 
-    entered = @typed?.day_number()
-    accepted = if entered is some(day) and day > @prep.day { entered } else { none }
-    if accepted == @prep.return_day { return }
+    if @prep.as_return_day(@typed?.day_number()) == @prep.return_day { return }
     @typed = @prep.return_day.map(day => labels.date_of(day))
     @outside_changes += 1
   }

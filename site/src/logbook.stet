@@ -1,9 +1,10 @@
 // Everything that the page remembers, and how one visit leads to the next.
 import json { Json }
 import ./door { Door }
+import ./entries { Entries }
 import ./limits { Limits }
 import ./machine { Spiral }
-import ./prep { Entries, Prep, Stock, is_planned_from }
+import ./prep { Prep, Stock, is_planned_from }
 import ./refill { Day, Row, coils, held_in, lasts }
 import ./route { MachineId, Refusal, Route, Standing }
 import ./van { Batch }
@@ -80,7 +81,9 @@ pub type Logbook {
     remove_machine,
   ] { identical(@prep, old @prep) }
   claim every pub method except [prepare, choose_machine, remove_machine] {
-    every place, stock in @prep.stocks { stock.level == (old @prep).stocks[place].level }
+    every place, stock in @prep.stocks {
+      stock.entries().level == (old @prep).stocks[place].entries().level
+    }
   }
   // Once the van isn't a sample, only her edits, a reset or a visit's ending changes it.
   claim every pub method except [prepare, set_van, apply, reset_sample] {
@@ -331,8 +334,8 @@ pub fn Logbook.set_limits(edit self, limits: Limits, now: Moment) {
 pub fn Logbook.catch_up(edit self, today: Day) {
   claim every place, stock in @prep.stocks {
     was = (old @prep).stocks[place]
-    stock.last_load == was.last_load
-      and stock.left == was.left
+    stock.entries().last_load == was.entries().last_load
+      and stock.entries().left == was.entries().left
       and (stock.van == was.van or old @prep.is_van_sample)
   }
 
@@ -412,7 +415,7 @@ pub fn Logbook.apply(edit self, move: Move, now: Moment, today: Day) {
   claim if was_running and @visit is some(ended) and ended.ending is not none {
     @prep.counted.is_empty() and every spiral: Spiral {
       every coil in 0..coils {
-        held_in(@prep.stocks[Int(spiral)].last_load, coil) == ended.left_in(spiral, coil)
+        held_in(@prep.stocks[Int(spiral)].entries().last_load, coil) == ended.left_in(spiral, coil)
       }
     }
   } else {
@@ -452,7 +455,9 @@ pub fn Logbook.apply(edit self, move: Move, now: Moment, today: Day) {
 
   // She never signs for a machine that would sell food out of order or out of date.
   claim if was_running and @visit is some(ended) and ended.ending is some(:signed(_)) {
-    every stock in @prep.stocks { is_safe_until(stock.last_load, max(ended.return_day, today)) }
+    every stock in @prep.stocks {
+      is_safe_until(stock.entries().last_load, max(ended.return_day, today))
+    }
   }
 
   // Nor for a temperature that was taken over ten minutes ago.

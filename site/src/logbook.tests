@@ -56,7 +56,7 @@ test "the next visit starts from what this one left, and signing twice makes one
 
   book.next_visit()
   expect book.visit is none and book.history.size == 1
-  expect book.prep.stock(:a2).found() == [103, 103, 104, 104, 105, 105]
+  expect book.prep.stock(:a2).entries().found() == [103, 103, 104, 104, 105, 105]
 }
 
 test "only the latest 200 visits are kept" {

@@ -1,36 +1,24 @@
 // All that she settles while the door is still shut. Changing something takes back each
 // confirmation that depended on it.
+import format { Flat }
 import json { Json }
+import ./entries { Entries, SpiralEntries }
 import ./machine { Shelf, Spiral, spiral_count }
-import ./refill { Day, Level, Refill, Row, coils, count_new, lasts, pack_count }
+import ./refill { Day, Level, Refill, Row, count_new, lasts, pack_count }
 import ./sample
 import ./steps { Plan }
 import ./van { Batch, left_after_loading, packs_dated }
 import ./visit { Outcome }
 
-// What's known about one spiral, and the van's stock of its food.
-pub data Stock is Json { last_load: Row, left: Int, van: List<Batch>, level: Level = coils }
-  where 0 <= left <= pack_count(last_load)
+// Her entries for one spiral, and the van's stock of its food. A save has the entries' fields
+// beside `van`, so they're Flat.
+pub data Stock is Json { flat_entries: Flat<SpiralEntries>, van: List<Batch> }
 
-// A spiral sells from the front, so what's left is the back of its last load.
-pub fn Stock.found(self) -> Row {
-  spec gone = @last_load.size - result.size
-  claim result.count(held => held is not none) == @left
-  claim gone >= 0 and result == @last_load[gone..]
-  claim gone == 0 or @last_load[gone - 1] is not none
-
-  @last_load[@turns()..]
+pub fn Stock.new(entries: SpiralEntries, van: List<Batch>) -> Stock {
+  Stock { flat_entries: Flat(entries), van }
 }
 
-// Each turn brings everything forward by a coil, gaps and all, until the last pack sold has
-// dropped.
-pub fn Stock.turns(self) -> Int {
-  var turns = 0
-  while pack_count(@last_load[turns..]) > @left { turns += 1 }
-  turns
-}
-
-pub fn Stock.sold(self) -> Int { pack_count(@last_load) - @left }
+pub fn Stock.entries(self) -> read SpiralEntries { @flat_entries.value }
 
 pub fn Stock.van_expiring_before(self, day: Day) -> Int {
   @van.filter(batch => not lasts(batch.use_by, day)).sum(batch => Int(batch.count))
@@ -46,11 +34,11 @@ pub spec fn Stock.good_in_van(self, return_day: Day) -> Int {
 // takes the earliest that last, and stops at the level, or short of it when those have run out.
 pub spec fn is_planned_from(refill: Refill, stock: Stock, return_day: Day) -> Bool {
   good_found = refill.found.count(held => held is some(day) and day >= return_day)
-  refill.found == stock.found()
+  refill.found == stock.entries().found()
     and refill.return_day == return_day
-    and refill.level == stock.level
+    and refill.level == stock.entries().level
     and refill.packs.size
-      == max(good_found, min(stock.level, good_found + stock.good_in_van(return_day)))
+      == max(good_found, min(stock.entries().level, good_found + stock.good_in_van(return_day)))
     and (every day: Day { count_new(refill.packs, day) <= stock.in_van(day) })
     and every pack in refill.packs {
       every day: Day {
@@ -67,38 +55,7 @@ fn Stock.plan_for(self, return_day: Day) -> Refill {
   packs = @van.flat_map(batch => List.filled(batch.count, batch.use_by))
   prove every day: Day { packs.count(other => other == day) == @in_van(day) }
   prove packs.count(day => day >= return_day) == @good_in_van(return_day)
-  Refill(@found(), packs, return_day, level: @level)
-}
-
-// What a machine keeps while she's at another: its part of a Prep, without the confirmations.
-pub data Entries is Json { spirals: List<SpiralEntries>, return_day: Day? = none }
-  where spirals.size == spiral_count
-
-pub data SpiralEntries is Json { last_load: Row, left: Int, level: Level }
-  where 0 <= left <= pack_count(last_load)
-
-pub fn Entries.of_empty_machine() -> Entries {
-  Entries {
-    spirals: List.filled(spiral_count, SpiralEntries { last_load: [], left: 0, level: coils }),
-  }
-}
-
-pub fn SpiralEntries.found(self) -> Row {
-  Stock { last_load: @last_load, left: @left, van: [] }.found()
-}
-
-// By her counts, the machine holds a pack of that date.
-pub spec fn Entries.holds(self, use_by: Day) -> Bool {
-  any spiral in @spirals { spiral.found().has(use_by) }
-}
-
-pub fn Entries.earliest_use_by(self) -> Day? {
-  claim if result is some(earliest) { @holds(earliest) }
-  claim every use_by: Day {
-    if @holds(use_by) { result is some(earliest) and earliest <= use_by }
-  }
-
-  @spirals.flat_map(spiral => spiral.found()).filter_map(held => held).min()
+  Refill(@entries().found(), packs, return_day, level: @entries().level)
 }
 
 pub type Prep {
@@ -134,19 +91,26 @@ pub type Prep {
   // Only she changes what's known to be in the machine.
   claim every pub method except [set_left, correct] {
     every place, stock in @stocks {
-      stock.last_load == (old @stocks)[place].last_load and stock.left == (old @stocks)[place].left
+      stock.entries().last_load == (old @stocks)[place].entries().last_load
+        and stock.entries().left == (old @stocks)[place].entries().left
     }
   }
   claim every pub method except [set_level] {
-    every place, stock in @stocks { stock.level == (old @stocks)[place].level }
+    every place, stock in @stocks {
+      stock.entries().level == (old @stocks)[place].entries().level
+    }
   }
 
 pub spec fn is_as_confirmed(before: Prep, after: Prep, spiral: Spiral) -> Bool {
   (was, now) = (before.stocks[Int(spiral)], after.stocks[Int(spiral)])
-  same_count = after.day == before.day and now.last_load == was.last_load and now.left == was.left
+  same_count = after.day == before.day
+    and now.entries().last_load == was.entries().last_load
+    and now.entries().left == was.entries().left
   same_van = after.day == before.day and now.van == was.van
-  same_plan =
-    same_count and same_van and after.return_day == before.return_day and now.level == was.level
+  same_plan = same_count
+    and same_van
+    and after.return_day == before.return_day
+    and now.entries().level == was.entries().level
   (same_count or not after.counted.has(spiral.shelf))
     and (same_van or not after.is_van_checked)
     and (same_plan or not after.laid_out.has(spiral.shelf))
@@ -187,21 +151,26 @@ pub PrepV1 is Json
 pub fn Prep.of_sample(today: Day) -> Prep {
   claim result.day == today and result.counted.is_empty() and not result.is_van_checked
 
-  stocks = Spiral.all.map(spiral => Stock {
-    last_load: sample.last_load(spiral, today),
-    left: sample.left(spiral),
-    van: sample.delivery(spiral, today),
-  })
-
+  stocks =
+    Spiral.all.map(spiral => Stock(sample.entries(spiral, today), sample.delivery(spiral, today)))
   Prep { day: today, stocks, is_van_sample: true }
 }
 
 // The sample again, but with her fill levels.
 pub fn Prep.reset(self) -> Prep {
-  claim every place, stock in result.stocks { stock.level == @stocks[place].level }
+  claim every place, stock in result.stocks {
+    stock.entries().level == @stocks[place].entries().level
+  }
 
-  fresh = Prep.of_sample(@day)
-  stocks = Spiral.all.map(spiral => Stock { ..fresh.stock(spiral), level: @stock(spiral).level })
+  stocks = Spiral.all.map(spiral => {
+    entries = SpiralEntries {
+      ..sample.entries(spiral, @day),
+      level: @stock(spiral).entries().level,
+    }
+
+    Stock(entries, sample.delivery(spiral, @day))
+  })
+
   Prep { day: @day, stocks, is_van_sample: true }
 }
 
@@ -210,18 +179,19 @@ pub fn Prep.after_visit(self, outcomes: [Outcome]) -> Prep {
   proved require outcomes.size == spiral_count
   claim every place, stock in result.stocks {
     (was, outcome) = (@stocks[place], outcomes[place])
-    stock.last_load == outcome.row and stock.level == was.level and every day: Day {
-      stock.in_van(day)
-        == max(was.in_van(day) - outcome.loaded.count(pack => pack.use_by == day), 0)
-    }
+    stock.entries().last_load == outcome.row
+      and stock.entries().level == was.entries().level
+      and every day: Day {
+        stock.in_van(day)
+          == max(was.in_van(day) - outcome.loaded.count(pack => pack.use_by == day), 0)
+      }
   }
 
   claim result.day == @day and result.counted.is_empty() and not result.is_van_checked
 
   stocks = List.filled_by(spiral_count, place => {
     (was, outcome) = (@stocks[place], outcomes[place])
-    van = left_after_loading(was.van, outcome.loaded)
-    Stock { ..was, last_load: outcome.row, left: pack_count(outcome.row), van }
+    Stock(was.entries().holding(outcome.row), left_after_loading(was.van, outcome.loaded))
   })
 
   Prep { day: @day, stocks, is_van_sample: false }
@@ -229,18 +199,9 @@ pub fn Prep.after_visit(self, outcomes: [Outcome]) -> Prep {
 
 pub fn Prep.entries(self) -> Entries {
   claim result.return_day == @return_day
-  claim every place, stock in @stocks {
-    kept = result.spirals[place]
-    kept.last_load == stock.last_load and kept.left == stock.left and kept.level == stock.level
-  }
+  claim every place, stock in @stocks { result.spirals[place] == stock.entries() }
 
-  spirals = @stocks.map(stock => SpiralEntries {
-    last_load: stock.last_load,
-    left: stock.left,
-    level: stock.level,
-  })
-
-  Entries { spirals, return_day: @return_day }
+  Entries { spirals: @stocks.map(stock => stock.entries()), return_day: @return_day }
 }
 
 // The same van at another machine, with nothing confirmed. A return day that has come is dropped.
@@ -256,17 +217,8 @@ pub fn Prep.with_entries(self, entries: Entries) -> Prep {
   claim result.day == @day and result.is_van_sample == @is_van_sample
   claim result.counted.is_empty() and not result.is_van_checked and result.laid_out.is_empty()
 
-  stocks = List.filled_by(spiral_count, place => {
-    kept = entries.spirals[place]
-    Stock { last_load: kept.last_load, left: kept.left, level: kept.level, van: @stocks[place].van }
-  })
-
-  return_day = if entries.return_day is some(day) and day > @day {
-    entries.return_day
-  } else {
-    none
-  }
-
+  stocks = List.filled_by(spiral_count, place => Stock(entries.spirals[place], @stocks[place].van))
+  return_day = @as_return_day(entries.return_day)
   Prep { day: @day, stocks, return_day, is_van_sample: @is_van_sample }
 }
 
@@ -274,33 +226,39 @@ pub fn Prep.stock(self, spiral: Spiral) -> read Stock { @stocks[Int(spiral)] }
 
 pub fn Prep.set_left(edit self, spiral: Spiral, left: Int) {
   spec was = old @stocks[Int(spiral)]
-  claim if 0 <= left <= was.last_load.count(held => held is not none) {
-    @stocks == (old @stocks).with_item_at(Int(spiral), Stock { ..was, left })
+  claim if 0 <= left <= was.entries().last_load.count(held => held is not none) {
+    @stocks == (old @stocks).with_item_at(
+      Int(spiral),
+      Stock(SpiralEntries { ..was.entries(), left }, was.van),
+    )
   } else {
     identical(self, old self)
   }
 
-  if not (0 <= left <= pack_count(@stock(spiral).last_load)) { return }
-  @stocks[Int(spiral)].left = left
+  if not (0 <= left <= pack_count(@stock(spiral).entries().last_load)) { return }
+  @stocks[Int(spiral)].flat_entries.value.left = left
   @recount(spiral.shelf)
 }
 
 // This is for a spiral that doesn't hold what its record says.
 pub fn Prep.correct(edit self, spiral: Spiral, found: Row) {
-  claim @stocks[Int(spiral)].found() == found
+  claim @stocks[Int(spiral)].entries().found() == found
   claim every place, stock in @stocks { place == Int(spiral) or stock == (old @stocks)[place] }
 
-  @stocks[Int(spiral)] = Stock { ..@stock(spiral), last_load: found, left: pack_count(found) }
+  @stocks[Int(spiral)] = Stock(@stock(spiral).entries().holding(found), @stock(spiral).van)
   @recount(spiral.shelf)
 }
 
 pub fn Prep.set_level(edit self, spiral: Spiral, level: Level) {
   spec was = old @stocks[Int(spiral)]
-  claim @stocks == (old @stocks).with_item_at(Int(spiral), Stock { ..was, level })
+  claim @stocks == (old @stocks).with_item_at(
+    Int(spiral),
+    Stock(SpiralEntries { ..was.entries(), level }, was.van),
+  )
   claim @counted == old @counted and @is_van_checked == old @is_van_checked
 
-  if level == @stock(spiral).level { return }
-  @stocks[Int(spiral)].level = level
+  if level == @stock(spiral).entries().level { return }
+  @stocks[Int(spiral)].flat_entries.value.level = level
   @laid_out.retain(shelf => shelf != spiral.shelf)
 }
 
@@ -318,11 +276,15 @@ pub fn Prep.confirm_count(edit self, shelf: Shelf) {
 }
 
 // A day that isn't after today leaves her with no return day.
+pub fn Prep.as_return_day(self, wanted: Day?) -> Day? {
+  if wanted is some(day) and day > @day { wanted } else { none }
+}
+
 pub fn Prep.set_return_day(edit self, wanted: Day?) {
   claim if wanted is some(day) and day > @day { @return_day == day } else { @return_day is none }
   claim identical(@stocks, old @stocks)
 
-  return_day = if wanted is some(day) and day > @day { wanted } else { none }
+  return_day = @as_return_day(wanted)
   if return_day != @return_day { @laid_out.clear() }
   @return_day = return_day
 }

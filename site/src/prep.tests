@@ -6,18 +6,20 @@ test "what's left is the back of the last load, and can't be more than was loade
   prep.set_left(:a1, 3)
   prep.set_left(:a1, 7)
   prep.set_left(:a1, -1)
-  expect prep.stock(:a1).found() == [101, 103, 103]
+  expect prep.stock(:a1).entries().found() == [101, 103, 103]
 }
 
 test "gaps come forward with the packs, and aren't counted as packs" {
   var prep = Prep.of_sample(100)
   prep.correct(:a1, [none, 101, none, 102, 103])
   prep.set_left(:a1, 4)
-  expect prep.stock(:a1).left == 3 and prep.stock(:a1).found() == [none, 101, none, 102, 103]
+  expect prep.stock(:a1).entries().left == 3
+    and prep.stock(:a1).entries().found() == [none, 101, none, 102, 103]
   prep.set_left(:a1, 2)
-  expect prep.stock(:a1).sold() == 1 and prep.stock(:a1).found() == [none, 102, 103]
+  expect prep.stock(:a1).entries().sold() == 1
+    and prep.stock(:a1).entries().found() == [none, 102, 103]
   prep.set_left(:a1, 1)
-  expect prep.stock(:a1).found() == [103]
+  expect prep.stock(:a1).entries().found() == [103]
 }
 
 test "the sample's plan for three days adds up as it does by hand" {

@@ -77,7 +77,7 @@ fn crates_of(book: Logbook) -> List<List<Day>> {
 fn World.new() -> World {
   var book = Logbook(first_day)
   for name in ["Library", "Works"] { expect book.add_machine(name) is none }
-  first = RealMachine { spirals: book.prep.stocks.map(stock => coils_of(stock.found())) }
+  first = RealMachine { spirals: book.prep.stocks.map(stock => coils_of(stock.entries().found())) }
   World { machines: [first, RealMachine {}, RealMachine {}], crates: crates_of(book), book }
 }
 
@@ -108,7 +108,7 @@ fn World.prepare(edit self, round: Round) {
     }
   })
 
-  expect @book.prep.stocks.map(stock => coils_of(stock.found())) == real.spirals
+  expect @book.prep.stocks.map(stock => coils_of(stock.entries().found())) == real.spirals
 }
 
 fn World.visit(edit self, round: Round) {
@@ -162,7 +162,7 @@ fn World.visit(edit self, round: Round) {
   for move in [Move.shut_door, :record(4.0), ending, ending] { @book.apply(move, now, visit.day) }
   @book.next_visit()
   expect @book.visit is none
-  expect @book.prep.stocks.map(stock => coils_of(stock.last_load)) == real.spirals
+  expect @book.prep.stocks.map(stock => coils_of(stock.entries().last_load)) == real.spirals
 }
 
 fn World.move_due_day(edit self, stop: Stop, day: Day) {

@@ -2,7 +2,7 @@
 import json { Json }
 import unicode
 import ./door { Door }
-import ./prep { Entries }
+import ./entries { Entries }
 import ./refill { Day }
 
 pub const most_machines = 20

@@ -1,6 +1,7 @@
 // The sample machine's last load, and the van's sample delivery. Days are counted from today.
+import ./entries { SpiralEntries }
 import ./machine { Spiral }
-import ./refill { Day, Row }
+import ./refill { Day }
 import ./van { Batch, Quantity }
 
 data Sample { load: List<Int>, left: Int, van: List<(Quantity, Int)> }
@@ -20,11 +21,10 @@ table sample(spiral: Spiral) -> Sample {
   :d3 => Sample { load: [3, 3, 7, 7, 7, 7], left: 3, van: [(2, 5), (2, 9)] }
 }
 
-pub fn last_load(spiral: Spiral, today: Day) -> Row {
-  sample(spiral).load.map(days => some(Day(today + days)))
+pub fn entries(spiral: Spiral, today: Day) -> SpiralEntries {
+  last_load = sample(spiral).load.map(days => some(Day(today + days)))
+  SpiralEntries { last_load, left: sample(spiral).left }
 }
-
-pub fn left(spiral: Spiral) -> Int { sample(spiral).left }
 
 pub fn delivery(spiral: Spiral, today: Day) -> List<Batch> {
   sample(spiral).van.map(((count, days)) => Batch { count, use_by: today + days })
