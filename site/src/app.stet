@@ -10,9 +10,9 @@ import ./history_dialog { HistoryDialog }
 import ./labels
 import ./layout_screen { LayoutScreen }
 import ./limits_dialog { LimitsDialog }
-import ./machine { Spiral }
 import ./machine_front { MachineFront }
 import ./route_dialog { RouteDialog }
+import ./shelves { Spiral }
 import ./stage_list { StageList }
 import ./store
 import ./van_screen { VanScreen }
@@ -63,7 +63,7 @@ view Page() {
         }
       </main>
       <aside aria-label="The machine">
-        <Machine/>
+        <MachinePicture/>
         <LimitsSummary/>
       </aside>
     </div>
@@ -94,7 +94,7 @@ view PrepScreen() {
   }
 }
 
-view Machine() {
+view MachinePicture() {
   if store.book.visit is some(visit) {
     lit: List<Spiral> = if visit.steps().get(visit.showing) is some(step) {
       [step.spiral]

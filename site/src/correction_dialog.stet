@@ -3,10 +3,10 @@ import time
 import widgets/dialog
 import ./cutaway { Cutaway }
 import ./labels
-import ./machine { Spiral }
 import ./parts { LongLifeWarning }
 import ./refill { Row, coils }
 import ./scenes
+import ./shelves { Spiral }
 import ./store
 
 pub view CorrectionDialog(spiral: Spiral, found: Row, on.close) {

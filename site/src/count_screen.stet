@@ -2,10 +2,10 @@ import icons { Icon }
 import ./correction_dialog { CorrectionDialog }
 import ./cutaway { Cutaway }
 import ./guide
-import ./machine { Spiral }
 import ./parts { Actions, Heading, MainButton, NoSalesNote, ShelfTabs, SpiralName }
 import ./refill { Level, coils, pack_count }
 import ./scenes
+import ./shelves { Spiral }
 import ./store
 
 pub view CountScreen() {

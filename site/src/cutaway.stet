@@ -1,9 +1,9 @@
 // One spiral from the side, with the glass on the left and the motor on the right.
 import ./labels
-import ./machine { Spiral }
 import ./pack_art { DateLabel, Food }
 import ./refill { coils }
 import ./scenes { Drawn, Look }
+import ./shelves { Spiral }
 
 const pitch = 74
 

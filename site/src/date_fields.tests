@@ -4,9 +4,9 @@ import test_tabs { BrowserTab, css, open_tab, wait }
 import time
 import ./driver { at_van, go_to_depot, heading, press }
 import ./logbook { Logbook }
-import ./machine { Shelf, Spiral }
 import ./refill { Day }
 import ./saves { logbook_of, put_save, two_visits }
+import ./shelves { Shelf, Spiral }
 
 with test_tabs
 

@@ -8,7 +8,7 @@ pub const minutes_a_reading_lasts = 10
 pub type Happening = opened | shut(late: Int) | reading(Celsius)
 
 // `at` is how long after the visit began, in milliseconds.
-pub data Entry is Json { at: Int, what: Happening }
+pub data LogItem is Json { at: Int, what: Happening }
 pub Happening is Json
 
 pub type Phase =
@@ -31,7 +31,7 @@ pub type Door {
   pub readonly needs_check: Bool = false,
   // The latest reading since the door was last open.
   pub readonly reading: Celsius? = none,
-  pub readonly log: List<Entry> = [],
+  pub readonly log: List<LogItem> = [],
 }
   claim 0 <= @allowance_used <= @total_open <= @elapsed and @wait_left >= 0
   claim if @is_open { not @needs_check and @reading is none }
@@ -73,12 +73,12 @@ pub fn Door.is_running_low(self) -> Bool {
   @phase() == :open and @allowance_left() <= @allowance() / 6
 }
 
-pub fn Door.openings(self) -> Int { @log.count(entry => entry.what == :opened) }
+pub fn Door.openings(self) -> Int { @log.count(item => item.what == :opened) }
 
 // While there's a reading, it's the last thing in the log.
 pub fn Door.reading_age(self) -> Int? {
   if @reading is none { return none }
-  @log.last().map(entry => @elapsed - entry.at)
+  @log.last().map(item => @elapsed - item.at)
 }
 
 pub fn Door.has_fresh_reading(self) -> Bool {
@@ -109,7 +109,7 @@ pub fn Door.open(edit self) {
   if @phase() != :ready { return }
   @is_open = true
   @reading = none
-  @log.push(Entry { at: @elapsed, what: :opened })
+  @log.push(LogItem { at: @elapsed, what: :opened })
 }
 
 // Shutting the door early stops the timer, but earns no new allowance.
@@ -122,7 +122,7 @@ pub fn Door.shut(edit self) {
   if not @is_open { return }
   if @allowance_left() <= 0 { (@wait_left, @needs_check) = (@wait(), true) }
   @is_open = false
-  @log.push(Entry { at: @elapsed, what: :shut(max(-@allowance_left(), 0)) })
+  @log.push(LogItem { at: @elapsed, what: :shut(max(-@allowance_left(), 0)) })
 }
 
 // A cold reading after a wait earns a new allowance, and a warm one starts another wait.
@@ -138,5 +138,5 @@ pub fn Door.record(edit self, celsius: Celsius) {
   if is_too_warm { @wait_left = @wait() } else if @needs_check { @allowance_used = 0 }
   @needs_check = is_too_warm
   @reading = celsius
-  @log.push(Entry { at: @elapsed, what: :reading(celsius) })
+  @log.push(LogItem { at: @elapsed, what: :reading(celsius) })
 }

@@ -1,4 +1,4 @@
-// Reads the door's log back for the record. Times are counted from its first entry.
+// Reads the door's log back for the record. Times are counted from its first item.
 import ./door { Door, Happening }
 import ./labels
 import ./limits { Celsius }
@@ -30,11 +30,8 @@ pub data Line { time: Text, text: Text }
 
 pub fn lines(door: Door) -> List<Line> {
   start = door.log.first()?.at else return []
-  door.log.map(entry => {
-    Line {
-      time: labels.stopwatch(entry.at - start),
-      text: describe(entry.what, door.limits.warmest),
-    }
+  door.log.map(item => {
+    Line { time: labels.stopwatch(item.at - start), text: describe(item.what, door.limits.warmest) }
   })
 }
 

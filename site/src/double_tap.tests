@@ -1,8 +1,8 @@
 // The scripts in test/ try double taps on a slow phone too.
 import test_tabs { css, open_tab, wait }
 import ./driver { at_door, at_van, press, step_number }
-import ./machine { Shelf, Spiral }
 import ./saves { logbook_of }
+import ./shelves { Shelf, Spiral }
 
 with test_tabs
 

@@ -1,6 +1,6 @@
 // What a driver does and sees, for the page tests. Their clock starts on Monday 1 March 2027.
 import test_tabs { BrowserTab, css, open_tab, wait }
-import ./machine { Spiral }
+import ./shelves { Spiral }
 
 pub fn heading(tab: BrowserTab) -> Text { tab.texts(css("#heading")).join("") }
 

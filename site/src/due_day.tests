@@ -1,8 +1,8 @@
 // The logbook's rules for moving a due day.
 import ./fixtures { ready_prep, served }
 import ./logbook { Logbook }
-import ./machine { Spiral }
 import ./route { Refusal }
+import ./shelves { Spiral }
 
 const now = Moment.epoch()
 

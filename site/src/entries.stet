@@ -1,7 +1,7 @@
 // What she has entered about a machine, which it keeps while she's at another.
 import json { Json }
-import ./machine { spiral_count }
 import ./refill { Day, Level, Row, coils, pack_count }
+import ./shelves { spiral_count }
 
 pub data SpiralEntries is Json { last_load: Row, left: Int, level: Level = coils }
   where 0 <= left <= pack_count(last_load)

@@ -1,8 +1,8 @@
 import ./logbook { Logbook }
-import ./machine { Shelf }
 import ./prep { Prep }
 import ./route { MachineId }
-import ./visit { Move }
+import ./shelves { Shelf }
+import ./visit { VisitEvent }
 
 // The sample on day 100, with a return on day 103 and everything confirmed.
 pub fn ready_prep() -> Prep {
@@ -18,16 +18,16 @@ pub fn ready_prep() -> Prep {
 }
 
 // She does the sample's 19 steps at that machine.
-pub fn visit_and_end(edit book: Logbook, id: MachineId, ending: Move) {
+pub fn visit_and_end(edit book: Logbook, id: MachineId, ending: VisitEvent) {
   now = Moment.epoch()
   book.choose_machine(id)
   book.next_visit()
   book.prepare(prep => prep = ready_prep())
   book.start_visit(now)
-  for move in [Move.open_door]
-      + List.filled(19, Move.finish_step)
+  for event in [VisitEvent.open_door]
+      + List.filled(19, VisitEvent.finish_step)
       + [:shut_door, :record(4.0), ending] {
-    book.apply(move, now, 100)
+    book.apply(event, now, 100)
   }
 }
 

@@ -5,8 +5,8 @@ import ./driver {
   route_list, save_day,
 }
 import ./fixtures { served }
-import ./machine { Spiral }
 import ./saves { open_on, two_visits }
+import ./shelves { Spiral }
 
 const needs_a_visit =
   "This machine's food has expired, so it needs a visit, which can't be put off."

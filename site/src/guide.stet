@@ -1,5 +1,5 @@
 // Where she is in the guide. This isn't saved, since a reload goes to the first thing left to do.
-import ./machine { Shelf }
+import ./shelves { Shelf }
 import ./stage { Stage, nearest_allowed }
 import ./store
 

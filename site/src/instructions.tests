@@ -1,6 +1,6 @@
-import ./machine { spiral_count }
 import ./obedient { obey }
 import ./refill { coils }
+import ./shelves { spiral_count }
 import ./steps { steps_for }
 
 const monday = 20_829

@@ -3,12 +3,12 @@ import json { Json }
 import ./door { Door }
 import ./entries { Entries }
 import ./limits { Limits }
-import ./machine { Spiral }
 import ./prep { Prep, Stock, is_planned_from }
 import ./refill { Day, Row, coils, held_in, lasts }
 import ./route { MachineId, Refusal, Route, Standing }
+import ./shelves { Spiral }
 import ./van { Batch }
-import ./visit { Move, Visit, ms_between, times_the_door }
+import ./visit { Visit, VisitEvent, ms_between, times_the_door }
 
 pub const visits_kept = 200
 
@@ -43,7 +43,7 @@ pub type Logbook {
         and identical(after.plan, before.plan)
     }
   }
-  // Only a move does or answers for a step, renews the allowance, takes a reading or ends the
+  // Only an event does or answers for a step, renews the allowance, takes a reading or ends the
   // visit.
   claim every pub method except [apply] {
     if old @visit is some(before) and old @is_under_way() {
@@ -345,7 +345,7 @@ pub fn Logbook.catch_up(edit self, today: Day) {
   if @is_under_way() { return }
   if today != @prep.day {
     @replan()
-    @prep.move_to(today)
+    @prep.start_day(today)
   } else if @visit is some(visit) and not visit.door.needs_check and @unsigned_door() is not none {
     // An earlier release may have planned this one, without the check.
     planned_at = visit.door.clock
@@ -362,26 +362,26 @@ spec fn is_safe_until(row: Row, return_day: Day) -> Bool {
   }
 }
 
-pub fn Logbook.apply(edit self, move: Move, now: Moment, today: Day) {
+pub fn Logbook.apply(edit self, event: VisitEvent, now: Moment, today: Day) {
   claim if old @visit is some(before) {
     @visit is some(after) and after.door.total_open >= before.door.total_open
   }
 
   claim if old @visit is some(before) and before.ending is none {
-    @visit is some(after) and times_the_door(before.door, move, now, after.door)
+    @visit is some(after) and times_the_door(before.door, event, now, after.door)
   }
 
-  // The move is passed on as it is, so all that Visit.apply claims is true here too. But after the
+  // The event is passed on as it is, so all that Visit.apply claims is true here too. But after the
   // return day, a step or a signature only brings the timer up to date. Until then, so does ending
   // the visit while she owes an answer.
   claim if old @visit is some(before) {
     is_refused = if today > before.return_day {
-      move is :finish_step | :answer(_) | :sign_off(_)
+      event is :finish_step | :answer(_) | :sign_off(_)
     } else {
-      before.owes_answer and move is :abandon(_)
+      before.owes_answer and event is :abandon(_)
     }
 
-    @visit == before.after(if is_refused { :tick } else { move }, now)
+    @visit == before.after(if is_refused { :tick } else { event }, now)
   }
 
   // The van and the machine are never settled over a step that she may have finished, unless it's
@@ -391,7 +391,7 @@ pub fn Logbook.apply(edit self, move: Move, now: Moment, today: Day) {
   }
 
   // Her answer leaves the timer, the wait and the check just where the clock has brought them.
-  claim if old @visit is some(before) and move is :answer(_) {
+  claim if old @visit is some(before) and event is :answer(_) {
     @visit is some(after) and after.door == before.after(:tick, now).door
   }
 
@@ -402,7 +402,7 @@ pub fn Logbook.apply(edit self, move: Move, now: Moment, today: Day) {
       and before.ending is none
       and before.door.log.is_empty() {
     has_waited = ms_between(before.door.clock, now) >= before.door.wait_left
-    is_cold = move is :record(celsius) and celsius <= before.door.limits.warmest
+    is_cold = event is :record(celsius) and celsius <= before.door.limits.warmest
     @visit is some(after)
       and not after.door.is_open
       and after.door.needs_check == not (has_waited and is_cold)
@@ -474,13 +474,13 @@ pub fn Logbook.apply(edit self, move: Move, now: Moment, today: Day) {
 
   edit visit = @visit else return
   if visit.ending is not none { return }
-  is_too_late = visit.has_lapsed(today) and move is :finish_step | :answer(_) | :sign_off(_)
-  if is_too_late or (visit.is_asking(today) and move is :abandon(_)) {
+  is_too_late = visit.has_lapsed(today) and event is :finish_step | :answer(_) | :sign_off(_)
+  if is_too_late or (visit.is_asking(today) and event is :abandon(_)) {
     visit.apply(:tick, now)
     return
   }
 
-  visit.apply(move, now)
+  visit.apply(event, now)
   if visit.ending is none { return }
 
   @prep = @prep.after_visit(visit.outcomes())

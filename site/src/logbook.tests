@@ -22,7 +22,7 @@ test "the plan, the limits and the route can change until the visit begins, and 
   expect book.visit?.door.limits == Limits { warmest: 3.0 }
   expect book.add_machine("Library") is none and book.visit is not none
 
-  book.apply(each(Move.open_door, :record(4.0)), now, 100)
+  book.apply(each(VisitEvent.open_door, :record(4.0)), now, 100)
   before = book
   expect book.add_machine("Works") == :visit_under_way
   expect book.rename_machine(1, "Works") == :visit_under_way
@@ -50,8 +50,8 @@ test "the next visit starts from what this one left, and signing twice makes one
   var book = started()
   book.apply(:open_door, now, 100)
   for _ in 0..24 { book.apply(:finish_step, now, 100) }
-  for move in [Move.shut_door, :record(4.0), :sign_off("Ada"), :sign_off("Bo")] {
-    book.apply(move, now, 100)
+  for event in [VisitEvent.shut_door, :record(4.0), :sign_off("Ada"), :sign_off("Bo")] {
+    book.apply(event, now, 100)
   }
 
   book.next_visit()
@@ -87,7 +87,10 @@ test "a visit that the first release left under way is read as it was" {
 // The screens don't offer this, but a frozen tab may still show the last visit's End the visit.
 test "ending the next visit before it has begun doesn't swap a long wait for a short one" {
   var book = started()
-  for move in [Move.open_door, :shut_door, :abandon("Too warm")] { book.apply(move, now, 100) }
+  for event in [VisitEvent.open_door, :shut_door, :abandon("Too warm")] {
+    book.apply(event, now, 100)
+  }
+
   book.set_limits(Limits { wait: 10 }, now)
   for _ in 0..2 {
     book.next_visit()

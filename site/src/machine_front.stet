@@ -1,7 +1,7 @@
 // The whole machine from the front, with a dot for each pack in the color of its day.
-import ./machine { Shelf, Spiral, spirals_per_shelf }
 import ./pack_art { DateLabel, Food, day_color }
 import ./refill { Row, coils, pack_count }
+import ./shelves { Shelf, Spiral, spirals_per_shelf }
 
 // `rows` has a row for each spiral, and `lit` has the spirals that she's working on.
 pub view MachineFront(rows: List<Row>, lit: List<Spiral> = [], is_open: Bool = false) {

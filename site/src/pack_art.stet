@@ -1,7 +1,7 @@
 // Draws one pack of food, 60 wide and about 95 high, standing on the origin.
 import ./labels
-import ./machine { Spiral }
 import ./refill { Day }
+import ./shelves { Spiral }
 
 // These are the colors of the day dots that kitchens use, starting on Monday.
 const day_colors: [Literal; 7] = [

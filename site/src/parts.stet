@@ -2,7 +2,7 @@
 import icons { Icon }
 import widgets/tabs
 import ./double_tap { unless_double_tap }
-import ./machine { Shelf, Spiral }
+import ./shelves { Shelf, Spiral }
 
 pub view Heading(title: Str, children: view()) {
   <hgroup>

@@ -3,9 +3,9 @@
 import format { Flat }
 import json { Json }
 import ./entries { Entries, SpiralEntries }
-import ./machine { Shelf, Spiral, spiral_count }
 import ./refill { Day, Level, Refill, Row, count_new, lasts, pack_count }
 import ./sample
+import ./shelves { Shelf, Spiral, spiral_count }
 import ./steps { Plan }
 import ./van { Batch, left_after_loading, packs_dated }
 import ./visit { Outcome }
@@ -313,7 +313,7 @@ pub fn Prep.confirm_tray(edit self, shelf: Shelf) {
 }
 
 // On another day, more may have been sold. So her entries are kept, but have to be confirmed again.
-pub fn Prep.move_to(edit self, today: Day) {
+pub fn Prep.start_day(edit self, today: Day) {
   claim @day == today
 
   var stocks = copy @stocks

@@ -48,19 +48,19 @@ test "the return has to be after today" {
 test "on a later day her own entries stay, but not her confirmations or a return that has come" {
   var prep = ready_prep()
   prep.set_van(:a2, [Batch { count: 1, use_by: 120 }])
-  prep.move_to(102)
+  prep.start_day(102)
   expect prep.return_day == 103 and prep.counted.is_empty() and not prep.is_van_checked
   expect prep.stock(:a1).van == [Batch { count: 6, use_by: 104 }]
   expect prep.stock(:a2).van == [Batch { count: 1, use_by: 120 }]
-  prep.move_to(103)
+  prep.start_day(103)
   expect prep.return_day is none
 }
 
 test "the van's dates move on with the day only while it's an untouched sample" {
   var prep = Prep.of_sample(100)
-  prep.move_to(101)
+  prep.start_day(101)
   expect prep.stock(:a1).van == [Batch { count: 6, use_by: 105 }]
   if each(true, false) { prep.confirm_van() } else { prep.set_van(:d3, []) }
-  for day in [102, 103] { prep.move_to(day) }
+  for day in [102, 103] { prep.start_day(day) }
   expect prep.stock(:a1).van == [Batch { count: 6, use_by: 105 }]
 }

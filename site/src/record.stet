@@ -5,8 +5,8 @@ import extra/data_table
 import ./door { Door }
 import ./door_log { State }
 import ./labels
-import ./machine { Spiral }
 import ./parts { Figure, Figures }
+import ./shelves { Spiral }
 import ./visit { Outcome, Visit }
 
 pub view Record(machine: Str, visit: Visit) {

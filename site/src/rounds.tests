@@ -5,11 +5,11 @@ import json
 import ./instructions
 import ./labels { full_day }
 import ./logbook { Logbook }
-import ./machine { Shelf, Spiral }
 import ./obedient { obey }
 import ./refill { Day, Level, Row }
+import ./shelves { Shelf, Spiral }
 import ./van { Batch }
-import ./visit { Move }
+import ./visit { VisitEvent }
 
 const first_day = 100
 
@@ -125,8 +125,8 @@ fn World.visit(edit self, round: Round) {
     is_late = round.late_steps.has(done)
     if is_late {
       now += 90s
-      for move in [Move.finish_step, :shut_door, :abandon("Too soon")] {
-        @book.apply(move, now, visit.day)
+      for event in [VisitEvent.finish_step, :shut_door, :abandon("Too soon")] {
+        @book.apply(event, now, visit.day)
       }
     }
 
@@ -156,10 +156,13 @@ fn World.visit(edit self, round: Round) {
   real.owes_check = round.ends_after is not none
   real.due = if real.owes_check { none } else { visit.return_day }
   real.dates_last_seen = real.spirals.flat_map(spiral => days_in(spiral))
-  ending: Move = if real.owes_check { :abandon("Jammed") } else { :sign_off("Ada") }
+  ending: VisitEvent = if real.owes_check { :abandon("Jammed") } else { :sign_off("Ada") }
 
   // A second tab may end the visit again.
-  for move in [Move.shut_door, :record(4.0), ending, ending] { @book.apply(move, now, visit.day) }
+  for event in [VisitEvent.shut_door, :record(4.0), ending, ending] {
+    @book.apply(event, now, visit.day)
+  }
+
   @book.next_visit()
   expect @book.visit is none
   expect @book.prep.stocks.map(stock => coils_of(stock.entries().last_load)) == real.spirals

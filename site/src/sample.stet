@@ -1,7 +1,7 @@
 // The sample machine's last load, and the van's sample delivery. Days are counted from today.
 import ./entries { SpiralEntries }
-import ./machine { Spiral }
 import ./refill { Day }
+import ./shelves { Spiral }
 import ./van { Batch, Quantity }
 
 data Sample { load: List<Int>, left: Int, van: List<(Quantity, Int)> }

@@ -1,7 +1,7 @@
 // What she has typed for the van that can't be read. The logbook only holds entries that can.
 import unicode
-import ./machine { Spiral }
 import ./prep { Prep }
+import ./shelves { Spiral }
 import ./van { Quantity }
 
 pub type Part = count | use_by

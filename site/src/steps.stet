@@ -1,6 +1,6 @@
 // Turns the plans for the spirals into the steps that are taken with the door open.
-import ./machine { Spiral, spiral_count }
 import ./refill { Refill }
+import ./shelves { Spiral, spiral_count }
 
 // One refill for each spiral, in the machine's order.
 pub type Plan = List<Refill> where it.size == spiral_count

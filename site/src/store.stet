@@ -5,13 +5,13 @@ import time
 import ./device_clock { DeviceClock }
 import ./limits { Limits }
 import ./logbook { Logbook }
-import ./machine { Spiral }
 import ./prep { Prep }
 import ./refill { Day }
 import ./route { MachineId, Refusal }
+import ./shelves { Spiral }
 import ./steps { Plan }
 import ./van { Batch }
-import ./visit { Move, Visit }
+import ./visit { Visit, VisitEvent }
 
 var now = DeviceClock.now()
 var steady_ms = DeviceClock.steady_ms()
@@ -88,15 +88,15 @@ pub fn confirm_van() {
 
 pub fn unconfirm_van() { change((logbook, _, _) => logbook.unconfirm_van()) }
 
-pub fn apply(move: Move) {
-  change_here((logbook, moment, day) => logbook.apply(move, moment, day))
+pub fn apply(event: VisitEvent) {
+  change_here((logbook, moment, day) => logbook.apply(event, moment, day))
 }
 
 // Her word is for the step that this tab has shown her, which another tab may have gone past.
-pub fn apply_to_step(move: Move) {
+pub fn apply_to_step(event: VisitEvent) {
   shown = next_step_of(@book)
   change_here((logbook, moment, day) => if next_step_of(logbook) == shown {
-    logbook.apply(move, moment, day)
+    logbook.apply(event, moment, day)
   })
 }
 

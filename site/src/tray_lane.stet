@@ -1,7 +1,7 @@
 // One lane of a tray. It mirrors its spiral, with a gap wherever an old pack will be.
-import ./machine { Spiral }
 import ./pack_art { DateLabel, Food }
 import ./refill { Refill, coils }
+import ./shelves { Spiral }
 
 pub view TrayLane(spiral: Spiral, refill: Refill) {
   // The words beside the drawing say all that it does.

@@ -42,7 +42,7 @@ test "a frozen tab can't change the route or the van once a visit has begun, and
   if button == "Remove it" { press(frozen, "Remove Sample machine") }
   if button == "Remove A1 batch 1" { press(frozen, "Edit the van") }
   other = tab_beside(frozen)
-  for move in ["Open the door", "Shut it early"] { press(other, move) }
+  for next in ["Open the door", "Shut it early"] { press(other, next) }
   fall_behind(frozen, other)
   press(frozen, button)
   expect save_of(frozen) == save_of(other) and frozen.has_text(css(".locked"), "under way")

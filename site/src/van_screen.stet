@@ -3,10 +3,10 @@ import time
 import ./double_tap { unless_double_tap }
 import ./guide
 import ./labels
-import ./machine { Spiral }
 import ./parts { Actions, Heading, LongLifeWarning, MainButton, SpiralName }
 import ./prep { Stock }
 import ./refill { Day, Refill }
+import ./shelves { Spiral }
 import ./slips { Field, Slips, first_to_correct, read_count, without_batch }
 import ./steps { Plan }
 import ./store

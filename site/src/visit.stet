@@ -2,14 +2,15 @@
 import json { Json }
 import ./door { Door }
 import ./limits { Celsius }
-import ./machine { Spiral, spiral_count }
 import ./refill { Day, Pack, Refill, Row, coils, count_new, held_in }
-import ./steps { Plan, Step, Task, is_needed, rank, steps_for }
+import ./shelves { Spiral, spiral_count }
+import ./steps { Plan, Step, Task, is_needed, steps_for }
 
 pub type Ending = signed(driver: Text) | abandoned(reason: Text)
 pub Ending is Json
 
-pub type Move =
+// What she does during a visit, or just time passing.
+pub type VisitEvent =
   | tick
   | back
   | forward
@@ -91,11 +92,11 @@ fn Visit.can_abandon(self) -> Bool { not @door.is_open and (@has_begun() or @doo
 // A clock that has gone back counts as no time.
 pub spec fn ms_between(from: Moment, to: Moment) -> Int { max((to - from).ms(), 0) }
 
-// The timer gains just the time for which the door has stood open since the last move, and the next
-// move counts from this one. Only she opens or shuts the door.
-pub spec fn times_the_door(before: Door, move: Move, now: Moment, after: Door) -> Bool {
+// The timer gains just the time for which the door has stood open since the last event, and the
+// next event counts from this one. Only she opens or shuts the door.
+pub spec fn times_the_door(before: Door, event: VisitEvent, now: Moment, after: Door) -> Bool {
   stood_open = if before.is_open { ms_between(before.clock, now) } else { 0 }
-  is_open = match move {
+  is_open = match event {
     :open_door => not before.needs_check
     :shut_door => false
     else => before.is_open
@@ -112,23 +113,23 @@ spec fn ages_the_reading(before: Door, after: Door) -> Bool {
   before.reading_age() is some(was) and age == was + ms_between(before.clock, after.clock)
 }
 
-// The only way to change a visit. A move that isn't allowed just now only brings the timer up to
+// The only way to change a visit. An event that isn't allowed just now only brings the timer up to
 // date.
-pub fn Visit.apply(edit self, move: Move, now: Moment) {
+pub fn Visit.apply(edit self, event: VisitEvent, now: Moment) {
   // Nothing winds the timer back, or changes the limits or the plan.
   claim @door.total_open >= old @door.total_open
   claim @door.limits == old @door.limits and identical(@plan, old @plan)
 
   spec was = old @door
   spec is_running = old @ending is none
-  claim if is_running { times_the_door(was, move, now, @door) }
+  claim if is_running { times_the_door(was, event, now, @door) }
 
   // All of that time comes off the allowance. Only a cold reading after a whole wait renews it.
   spec has_waited = ms_between(was.clock, now) >= was.wait_left
   spec has_recovered = is_running
     and was.needs_check
     and has_waited
-    and move is :record(celsius)
+    and event is :record(celsius)
     and celsius <= was.limits.warmest
   claim if has_recovered {
     @door.allowance_used == 0 and not @door.needs_check
@@ -141,7 +142,7 @@ pub fn Visit.apply(edit self, move: Move, now: Moment) {
   claim @door.wait_left >= was.wait_left - ms_between(was.clock, now)
 
   // The reading is the latest that she entered with the door shut and no wait left.
-  claim if is_running and not was.is_open and has_waited and move is :record(celsius) {
+  claim if is_running and not was.is_open and has_waited and event is :record(celsius) {
     @door.reading == celsius
       and @door.reading_age() == 0
       and (celsius <= was.limits.warmest or @door.wait_left == was.limits.wait * 1000)
@@ -151,7 +152,7 @@ pub fn Visit.apply(edit self, move: Move, now: Moment) {
   }
 
   // Going back leaves the timer running, and gives back none of the allowance.
-  claim if move == :back {
+  claim if event == :back {
     @door.is_open == old @door.is_open
       and @door.allowance_used >= old @door.allowance_used
       and @door.needs_check == old @door.needs_check
@@ -161,20 +162,20 @@ pub fn Visit.apply(edit self, move: Move, now: Moment) {
   // She's asked once each time that she shuts the door with the allowance spent and a step to do.
   // Only her answer or reopening the door settles it.
   spec has_allowance = was.allowance_used + ms_between(was.clock, now) < was.limits.allowance * 1000
-  spec is_asked = move == :shut_door
+  spec is_asked = event == :shut_door
     and was.is_open
     and not has_allowance
     and old @done < steps_for(old @plan).size
   claim if is_running {
     @owes_answer
-      == (is_asked or (old @owes_answer and move is not :answer(_) and not @door.is_open))
+      == (is_asked or (old @owes_answer and event is not :answer(_) and not @door.is_open))
   }
 
   // Steps are done one at a time, and only when she says so: with the door open and some allowance
   // left, or in answer to that question.
   spec says_done =
-    move == :finish_step and was.is_open and has_allowance and old @showing == old @done
-  spec says_yes = is_running and move == :answer(true) and old @owes_answer
+    event == :finish_step and was.is_open and has_allowance and old @showing == old @done
+  spec says_yes = is_running and event == :answer(true) and old @owes_answer
   claim if says_done or says_yes {
     @done == min(old @done + 1, steps_for(@plan).size)
   } else {
@@ -188,14 +189,14 @@ pub fn Visit.apply(edit self, move: Move, now: Moment) {
     and was.reading_age() is some(age)
     and age + ms_between(was.clock, now) <= 10 * 60 * 1000
   claim if is_running {
-    (@ending is some(:signed(_))) == (move is :sign_off(_) and is_fit_to_sign)
+    (@ending is some(:signed(_))) == (event is :sign_off(_) and is_fit_to_sign)
   }
 
   claim if old @ending is not none { identical(self, old self) }
 
   if @ending is not none { return }
   @door.tick(now)
-  match move {
+  match event {
     :tick => {}
     :back => @showing = max(@showing - 1, 0)
     :forward => if @can_go_forward() { @showing += 1 }
@@ -209,8 +210,8 @@ pub fn Visit.apply(edit self, move: Move, now: Moment) {
   }
 }
 
-pub fn Visit.after(take self, move: Move, now: Moment) -> Visit {
-  @apply(move, now)
+pub fn Visit.after(take self, event: VisitEvent, now: Moment) -> Visit {
+  @apply(event, now)
   self
 }
 

@@ -1,6 +1,6 @@
 import json
 import ./limits { Limits }
-import ./machine { spiral_count }
+import ./shelves { spiral_count }
 
 fn at(seconds: Int) -> Moment { Moment.from_seconds(seconds) }
 
@@ -12,13 +12,15 @@ fn short_visit() -> Visit {
   Visit(8, 10, plan, Door(Limits { allowance: 30, wait: 20, warmest: 5.0 }, at(0)))
 }
 
-fn after(moves: [Move]) -> Visit {
+fn after(events: [VisitEvent]) -> Visit {
   var visit = short_visit()
-  for second, move in moves { visit.apply(move, at(second)) }
+  for second, event in events { visit.apply(event, at(second)) }
   visit
 }
 
-const all_steps: List<Move> = [:open_door, :finish_step, :finish_step, :finish_step, :shut_door]
+const all_steps: List<VisitEvent> = [
+  :open_door, :finish_step, :finish_step, :finish_step, :shut_door,
+]
 
 test "going back and forward again neither resets the timer nor undoes a step" {
   visit = after([:open_door, :finish_step, :back, :back, :forward, :forward])
@@ -32,7 +34,7 @@ test "reading ahead does no steps, and opening the door returns to the first tha
 }
 
 test "signing off takes every step and then a cold reading" {
-  sign = Move.sign_off("Ada")
+  sign = VisitEvent.sign_off("Ada")
   expect after(all_steps + [:record(5.0), sign]).ending == :signed("Ada")
   expect after(all_steps + [sign]).ending is none
   expect after(all_steps + [:record(5.1), sign]).ending is none
@@ -54,13 +56,13 @@ test "a visit that's abandoned records only what was done" {
 type Pause = Int where 0 <= it <= 25
 
 test "the timer agrees with a stopwatch, and the visit can be saved, whatever she does" (
-  moves: List<(Pause, Move)>,
+  events: List<(Pause, VisitEvent)>,
 ) {
   var visit = short_visit(), now = 0, stopwatch = 0
-  for (pause, move) in moves {
+  for (pause, event) in events {
     now += pause
     if visit.door.is_open { stopwatch += pause }
-    visit.apply(move, at(now))
+    visit.apply(event, at(now))
     expect visit.door.total_open == stopwatch * 1000
   }
 

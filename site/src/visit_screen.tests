@@ -4,8 +4,8 @@ import ./driver {
   at_closing, at_door, days_later, end_unsigned, heading, prepare, press, record, sign,
 }
 import ./logbook { Logbook }
-import ./machine { Spiral }
 import ./saves { open_on }
+import ./shelves { Spiral }
 
 with test_tabs
 

@@ -1,4 +1,4 @@
-// The sample machine: four shelves of three spirals, each of which sells one food.
+// Every machine has this layout: four shelves of three spirals, each of which sells one food.
 import json { Json }
 
 pub const spirals_per_shelf = 3
