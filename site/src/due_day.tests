@@ -1,7 +1,6 @@
 // The logbook's rules for moving a due day.
 import ./fixtures { ready_prep, served }
-import ./logbook { Logbook }
-import ./route { Refusal }
+import ./logbook { DueDayRefusal, Logbook }
 import ./shelves { Spiral }
 
 const now = Moment.epoch()
@@ -25,7 +24,7 @@ test "a day that's refused has its reason, and changes nothing" {
   book.choose_machine(each(0, 2))
   before = book
   (id, day, refusal) = each(
-    (0, 99, Refusal.past_day),
+    (0, 99, DueDayRefusal.past_day),
     (0, 104, :food_expires(103)),
     (1, 101, :no_due_day),
     (2, 101, :no_due_day),

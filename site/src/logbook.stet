@@ -5,7 +5,7 @@ import ./entries { Entries }
 import ./limits { Limits }
 import ./prep { Prep, Stock, is_planned_from }
 import ./refill { Day, Row, coils, held_in, lasts }
-import ./route { MachineId, Refusal, Route, Standing }
+import ./route { MachineId, NameRefusal, Route, Standing }
 import ./shelves { Spiral }
 import ./van { Batch }
 import ./visit { Visit, VisitEvent, ms_between, times_the_door }
@@ -541,11 +541,11 @@ pub fn Logbook.reset_sample(edit self) {
   @prep = @prep.reset()
 }
 
-pub fn Logbook.add_machine(edit self, name: Str) -> Refusal? {
+pub fn Logbook.add_machine(edit self, name: Str) -> NameRefusal? {
   if @is_under_way() { :visit_under_way } else { @route.add(name) }
 }
 
-pub fn Logbook.rename_machine(edit self, id: MachineId, name: Str) -> Refusal? {
+pub fn Logbook.rename_machine(edit self, id: MachineId, name: Str) -> NameRefusal? {
   if @is_under_way() { :visit_under_way } else { @route.rename(id, name) }
 }
 
@@ -579,7 +579,14 @@ pub fn Logbook.expiring_food(self, id: MachineId, today: Day) -> Day? {
   if lasts(use_by, max(due, today)) { none } else { use_by }
 }
 
-pub fn Logbook.move_due_day(edit self, id: MachineId, day: Day, today: Day) -> Refusal? {
+pub type DueDayRefusal =
+  | visit_under_way
+  | no_due_day
+  | past_day
+  | food_expires(use_by: Day)
+  | food_expired
+
+pub fn Logbook.move_due_day(edit self, id: MachineId, day: Day, today: Day) -> DueDayRefusal? {
   spec is_allowed = (old @route).machines.get(id)?.standing is some(:due(due))
     and not old @is_under_way()
     and day >= today

@@ -18,17 +18,8 @@ pub Standing is Json
 
 pub data Machine is Json { name: Text, standing: Standing = :unvisited }
 
-pub type Refusal =
-  | blank_name
-  | long_name
-  | taken_name
-  | full_route
-  | visit_under_way
-  | no_due_day
-  | unreadable_day
-  | past_day
-  | food_expires(use_by: Day)
-  | food_expired
+// Why a machine can't be added or renamed.
+pub type NameRefusal = blank_name | long_name | taken_name | full_route | visit_under_way
 
 pub type Route {
   pub readonly machines: Map<MachineId, Machine>,
@@ -83,7 +74,7 @@ pub fn Route.set_due_day(edit self, id: MachineId, day: Day) {
   @machines[id].standing = :due(day)
 }
 
-fn Route.refusal_of(self, name: Str, owner: MachineId) -> Refusal? {
+fn Route.refusal_of(self, name: Str, owner: MachineId) -> NameRefusal? {
   claim (result is none) == is_good_name(name, self, owner)
 
   (length, key) = (unicode.grapheme_count(name), unicode.name_key(name))
@@ -96,7 +87,7 @@ fn Route.refusal_of(self, name: Str, owner: MachineId) -> Refusal? {
   none
 }
 
-pub fn Route.add(edit self, typed: Str) -> Refusal? {
+pub fn Route.add(edit self, typed: Str) -> NameRefusal? {
   spec id = old @next_id
   claim (result is none)
     == (old @machines.size < 20 and is_good_name(unicode.trim(typed), old self, id))
@@ -116,7 +107,7 @@ pub fn Route.add(edit self, typed: Str) -> Refusal? {
   none
 }
 
-pub fn Route.rename(edit self, id: MachineId, typed: Str) -> Refusal? {
+pub fn Route.rename(edit self, id: MachineId, typed: Str) -> NameRefusal? {
   claim (result is none) == is_good_name(unicode.trim(typed), old self, id)
   claim if result is none and @machines.has(id) {
     @machines[id].name == unicode.trim(typed)

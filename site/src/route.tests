@@ -8,10 +8,10 @@ test "a name is trimmed, has 1 to 40 characters, and is unique whatever its capi
   expect route.machines[1].name == "Café"
   before = route
   (name, refusal) = each(
-    (Text(" CAFÉ "), Refusal.taken_name),
+    (Text(" CAFÉ "), NameRefusal.taken_name),
     ("cafe\u{301}", :taken_name),
     (" \u{3000}", :blank_name),
-    ("x".repeat(41), Refusal.long_name),
+    ("x".repeat(41), NameRefusal.long_name),
   )
   expect route.add(name) == refusal and route.rename(0, name) == refusal and route == before
   expect route.rename(1, "CAFÉ ") is none and route.machines[1].name == "CAFÉ"

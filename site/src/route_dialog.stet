@@ -3,22 +3,30 @@ import time
 import widgets/dialog
 import ./guide
 import ./labels
+import ./logbook { DueDayRefusal }
 import ./refill { Day }
-import ./route { Machine, MachineId, Refusal, Standing, longest_name, most_machines }
+import ./route { Machine, MachineId, NameRefusal, Standing, longest_name, most_machines }
 import ./store
 import ./van_screen { DepotVan }
 
-fn why(refusal: Refusal) -> Text {
+const visit_under_way =
+  "A visit is under way. Until it ends, the route, the chosen machine, the van and the fill "
+    + "levels can't be changed."
+
+fn why_not_that_name(refusal: NameRefusal) -> Text {
   match refusal {
     :blank_name => "Enter a name."
     :long_name => "A name can have up to {longest_name} characters."
     :taken_name => "Another machine has that name."
     :full_route => "A route can have up to {most_machines} machines."
-    :visit_under_way =>
-      "A visit is under way. Until it ends, the route, the chosen machine, the van and the fill "
-        + "levels can't be changed."
+    :visit_under_way => visit_under_way
+  }
+}
+
+fn why_not_that_day(refusal: DueDayRefusal) -> Text {
+  match refusal {
+    :visit_under_way => visit_under_way
     :no_due_day => "This machine no longer has a due day to move."
-    :unreadable_day => "Enter a date, with its day, month and four-digit year."
     :past_day => "That day has passed. Today is {labels.day_with_year(store.today)}."
     :food_expires(use_by) =>
       "This machine holds food with a use-by date of {labels.full_day(use_by)}, so its visit can't "
@@ -57,7 +65,7 @@ view Machines(on.edit_van, on.close) {
     <button class="end" autofocus on.click={on.close()}>"Close"</button>
   </div>
   if store.book.is_under_way() {
-    <p class="alert warning locked" role="alert">{why(:visit_under_way)}</p>
+    <p class="alert warning locked" role="alert">{visit_under_way}</p>
   }
   <button disabled={store.book.is_under_way()} on.click={on.edit_van()}>
     <Icon name={icons.truck}/>"Edit the van"
@@ -177,7 +185,7 @@ view Expiry(use_by: Day) {
 // It adds a machine, unless it's given one to rename.
 view NameForm(label: Str, renamed: MachineId? = none, first_name: Str = "", on.done) {
   var name = Text(first_name)
-  var refusal: Refusal? = none
+  var refusal: NameRefusal? = none
 
   fn save() {
     @refusal = if renamed is some(id) {
@@ -209,22 +217,26 @@ view NameForm(label: Str, renamed: MachineId? = none, first_name: Str = "", on.d
     if renamed is not none {
       <button type="button" on.click={on.done()}>"Cancel"</button>
     }
-    if @refusal is some(refused) { <p class="danger refusal" role="alert">{why(refused)}</p> }
+    if @refusal is some(refused) {
+      <p class="danger refusal" role="alert">{why_not_that_name(refused)}</p>
+    }
   </form>
 }
 
+type DayProblem = unreadable | refused(DueDayRefusal)
+
 view DueDayForm(id: MachineId, first_day: Day, on.done) {
   var typed = "{labels.date_of(first_day)}"
-  var refusal: Refusal? = none
+  var problem: DayProblem? = none
 
   fn save() {
-    @refusal = if time.Date.parse(@typed) is some(date) {
-      store.move_due_day(id, date.day_number())
+    @problem = if time.Date.parse(@typed) is some(date) {
+      store.move_due_day(id, date.day_number()).map(refusal => DayProblem.refused(refusal))
     } else {
-      :unreadable_day
+      :unreadable
     }
 
-    if @refusal is none { on.done() }
+    if @problem is none { on.done() }
   }
 
   // Without novalidate, the browser would stop a half-typed date before the page could say why.
@@ -234,14 +246,21 @@ view DueDayForm(id: MachineId, first_day: Day, on.done) {
       <input
         type="date"
         autofocus
-        aria-invalid={@refusal is not none}
+        aria-invalid={@problem is not none}
         disabled={store.book.is_under_way()}
         value={edit @typed}
-        on.input={@refusal = none}
+        on.input={@problem = none}
       />
     </label>
     <button disabled={store.book.is_under_way()}>"Save"</button>
     <button type="button" on.click={on.done()}>"Cancel"</button>
-    if @refusal is some(refused) { <p class="danger refusal" role="alert">{why(refused)}</p> }
+    if @problem is some(problem) {
+      <p class="danger refusal" role="alert">
+        match problem {
+          :unreadable => "Enter a date, with its day, month and four-digit year."
+          :refused(refusal) => "{why_not_that_day(refusal)}"
+        }
+      </p>
+    }
   </form>
 }

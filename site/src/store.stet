@@ -4,10 +4,10 @@ import storage
 import time
 import ./device_clock { DeviceClock }
 import ./limits { Limits }
-import ./logbook { Logbook }
+import ./logbook { DueDayRefusal, Logbook }
 import ./prep { Prep }
 import ./refill { Day }
-import ./route { MachineId, Refusal }
+import ./route { MachineId, NameRefusal }
 import ./shelves { Spiral }
 import ./steps { Plan }
 import ./van { Batch }
@@ -118,13 +118,15 @@ pub fn next_visit() { change_here((logbook, _, _) => logbook.next_visit()) }
 
 pub fn reset_sample() { change_here((logbook, _, _) => logbook.reset_sample()) }
 
-pub fn add_machine(name: Text) -> Refusal? { change((logbook, _, _) => logbook.add_machine(name)) }
+pub fn add_machine(name: Text) -> NameRefusal? {
+  change((logbook, _, _) => logbook.add_machine(name))
+}
 
-pub fn rename_machine(id: MachineId, name: Text) -> Refusal? {
+pub fn rename_machine(id: MachineId, name: Text) -> NameRefusal? {
   change((logbook, _, _) => logbook.rename_machine(id, name))
 }
 
-pub fn move_due_day(id: MachineId, due: Day) -> Refusal? {
+pub fn move_due_day(id: MachineId, due: Day) -> DueDayRefusal? {
   change((logbook, _, day) => logbook.move_due_day(id, due, day))
 }
 
