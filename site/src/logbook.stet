@@ -10,6 +10,8 @@ import ./shelves { Spiral }
 import ./van { Batch }
 import ./visit { Visit, VisitEvent, ms_between, times_the_door }
 
+part logbook/due_days, logbook/events, logbook/machines, logbook/old_saves, logbook/timer
+
 pub const visits_kept = 200
 
 // `name` is the one that the machine had when the visit ended.
@@ -187,44 +189,6 @@ pub spec fn starts_after(visit: Visit, standing: Standing) -> Bool {
   not door.needs_check
 }
 
-pub Logbook is Json {
-  is_saved = true
-  version = 2
-
-  fn upgrade(take old: LogbookV1) -> Logbook {
-    var route = Route.of_sample()
-    if old.history.first() is some(last) { route.set_standing(standing_after(last)) }
-    Logbook {
-      limits: old.limits,
-      prep: old.prep,
-      visit: old.visit,
-      history: old.history.map(visit => record_of(visit, route)),
-      route,
-      has_lost_limits: old.has_lost_limits,
-    }
-  }
-}
-
-// This was saved when the page knew only one machine.
-type LogbookV1 {
-  limits: Limits = Limits {},
-  prep: Prep,
-  visit: Visit? = none,
-  history: List<Visit> = [],
-  has_lost_limits: Bool = false,
-}
-  claim if @has_lost_limits { @visit is none }
-
-pub LogbookV1 is Json
-
-fn standing_after(ended: Visit) -> Standing {
-  if ended.ending is some(:signed(_)) { :due(ended.return_day) } else { :unsigned(ended.door) }
-}
-
-fn record_of(visit: Visit, route: Route) -> PastVisit {
-  PastVisit { machine: route.chosen, name: route.here().name, visit }
-}
-
 pub fn Logbook.new(today: Day) -> Logbook {
   Logbook { route: Route.of_sample(), prep: Prep.of_sample(today) }
 }
@@ -354,178 +318,6 @@ pub fn Logbook.catch_up(edit self, today: Day) {
   }
 }
 
-spec fn is_safe_until(row: Row, return_day: Day) -> Bool {
-  every coil, held in row {
-    held is some(day)
-      and day >= return_day
-      and every ahead in 0..coil { row[ahead] is some(sold_first) and sold_first <= day }
-  }
-}
-
-pub fn Logbook.apply(edit self, event: VisitEvent, now: Moment, today: Day) {
-  claim if old @visit is some(before) {
-    @visit is some(after) and after.door.total_open >= before.door.total_open
-  }
-
-  claim if old @visit is some(before) and before.ending is none {
-    @visit is some(after) and times_the_door(before.door, event, now, after.door)
-  }
-
-  // The event is passed on as it is, so all that Visit.apply claims is true here too. But after the
-  // return day, a step or a signature only brings the timer up to date. Until then, so does ending
-  // the visit while she owes an answer.
-  claim if old @visit is some(before) {
-    is_refused = if today > before.return_day {
-      event is :finish_step | :answer(_) | :sign_off(_)
-    } else {
-      before.owes_answer and event is :abandon(_)
-    }
-
-    @visit == before.after(if is_refused { :tick } else { event }, now)
-  }
-
-  // The van and the machine are never settled over a step that she may have finished, unless it's
-  // too late to ask.
-  claim if old @has_running_visit() and @visit is some(ended) and ended.ending is not none {
-    not ended.owes_answer or today > ended.return_day
-  }
-
-  // Her answer leaves the timer, the wait and the check just where the clock has brought them.
-  claim if old @visit is some(before) and event is :answer(_) {
-    @visit is some(after) and after.door == before.after(:tick, now).door
-  }
-
-  // She never opens a machine that an unsigned visit may have left warm.
-  claim if keeps_check(old self)
-      and (old @route).here().standing is :unsigned(_)
-      and old @visit is some(before)
-      and before.ending is none
-      and before.door.log.is_empty() {
-    has_waited = ms_between(before.door.clock, now) >= before.door.wait_left
-    is_cold = event is :record(celsius) and celsius <= before.door.limits.warmest
-    @visit is some(after)
-      and not after.door.is_open
-      and after.door.needs_check == not (has_waited and is_cold)
-      and (has_waited or after.ending is none)
-  }
-
-  // When a visit ends, the next one's last load is what it left, coil by coil, and has to be
-  // counted.
-  spec was_running = old @visit is some(before) and before.ending is none
-  claim if was_running and @visit is some(ended) and ended.ending is not none {
-    @prep.counted.is_empty() and every spiral: Spiral {
-      every coil in 0..coils {
-        held_in(@prep.stocks[Int(spiral)].entries().last_load, coil) == ended.left_in(spiral, coil)
-      }
-    }
-  } else {
-    identical(@prep, old @prep)
-      and identical(@history, old @history)
-      and identical(@route, old @route)
-  }
-
-  // The machine is then due on the return day, or else owes a check. The record has its name.
-  claim if was_running and @visit is some(ended) and ended.ending is some(ending) {
-    here = @route.here()
-    (if ending is :signed(_) {
-      here.standing == :due(ended.return_day)
-    } else {
-      here.standing == :unsigned(ended.door)
-    }) and @history.first() == PastVisit { machine: @route.chosen, name: here.name, visit: ended }
-  }
-
-  // The van loses just the packs that she loaded, and has to be confirmed again.
-  claim if follows_prep(old self)
-      and was_running
-      and @visit is some(ended)
-      and ended.ending is not none {
-    not @prep.is_van_checked and every spiral: Spiral {
-      every day: Day {
-        @prep.stocks[Int(spiral)].in_van(day)
-          == (old @prep).stocks[Int(spiral)].in_van(day) - ended.loaded_into(spiral, day)
-      }
-    }
-  }
-
-  // A new record pushes out only the oldest, and only when 200 are kept already.
-  claim if was_running and @visit is some(ended) and ended.ending is not none {
-    @history.size == min(old @history.size + 1, 200)
-      and every place in 1..@history.size { @history[place] == (old @history)[place - 1] }
-  }
-
-  // She never signs for a machine that would sell food out of order or out of date.
-  claim if was_running and @visit is some(ended) and ended.ending is some(:signed(_)) {
-    every stock in @prep.stocks {
-      is_safe_until(stock.entries().last_load, max(ended.return_day, today))
-    }
-  }
-
-  // Nor for a temperature that was taken over ten minutes ago.
-  claim if was_running and @visit is some(ended) and ended.ending is some(:signed(_)) {
-    ended.door.clock == now and ended.door.reading_age() is some(age) and age <= 10 * 60 * 1000
-  }
-
-  // Nor does she do a step of a plan that keeps or loads food that has already expired.
-  claim if old @visit is some(before) and @visit is some(after) and after.done != before.done {
-    every refill in after.plan {
-      every pack in refill.packs { pack.use_by >= today }
-    }
-  }
-
-  edit visit = @visit else return
-  if visit.ending is not none { return }
-  is_too_late = visit.has_lapsed(today) and event is :finish_step | :answer(_) | :sign_off(_)
-  if is_too_late or (visit.is_asking(today) and event is :abandon(_)) {
-    visit.apply(:tick, now)
-    return
-  }
-
-  visit.apply(event, now)
-  if visit.ending is none { return }
-
-  @prep = @prep.after_visit(visit.outcomes())
-  @route.set_standing(standing_after(visit))
-  @history.insert(0, record_of(visit, @route))
-  @history.truncate(visits_kept)
-}
-
-fn Logbook.tick(edit self, now: Moment) {
-  if edit @visit is some(visit) { visit.apply(:tick, now) }
-}
-
-// Brings the timer up to a time that one tab saw, when the door's clock stood at `door_clock`. If
-// that has moved, another tab has saved since, perhaps after the device's clock was set back. Going
-// by `seen` would then count the whole jump as time that had passed.
-pub fn Logbook.keep_time_seen(edit self, door_clock: Moment, seen: Moment) {
-  claim if old @visit is some(before) {
-    @visit is some(after)
-      and after.door.wait_left >= before.door.wait_left - ms_between(before.door.clock, seen)
-  }
-
-  if @visit?.door.clock == door_clock { @tick(seen) }
-}
-
-// The device's clock says `new_time`, and would say `old_time` if it hadn't been set back.
-pub fn Logbook.set_clock_back(edit self, door_clock: Moment, old_time: Moment, new_time: Moment) {
-  // The timer gains the time up to the change, never the jump, and goes on from the new time.
-  claim if old @visit is some(before) and before.door.is_open and new_time <= old_time {
-    until = if before.door.clock == door_clock { old_time } else { new_time }
-    @visit is some(after)
-      and after.door.clock == new_time
-      and after.door.total_open == before.door.total_open + ms_between(before.door.clock, until)
-  }
-
-  // Nor does the jump come off a wait.
-  claim if old @visit is some(before) and new_time <= old_time {
-    until = if before.door.clock == door_clock { old_time } else { new_time }
-    @visit is some(after)
-      and after.door.wait_left >= before.door.wait_left - ms_between(before.door.clock, until)
-  }
-
-  @keep_time_seen(door_clock, old_time)
-  @tick(new_time)
-}
-
 pub fn Logbook.next_visit(edit self) {
   claim identical(@prep, old @prep)
   claim if old @is_under_way() { identical(self, old self) }
@@ -539,137 +331,4 @@ pub fn Logbook.reset_sample(edit self) {
   if @is_under_way() { return }
   @visit = none
   @prep = @prep.reset()
-}
-
-pub fn Logbook.add_machine(edit self, name: Str) -> NameRefusal? {
-  if @is_under_way() { :visit_under_way } else { @route.add(name) }
-}
-
-pub fn Logbook.rename_machine(edit self, id: MachineId, name: Str) -> NameRefusal? {
-  if @is_under_way() { :visit_under_way } else { @route.rename(id, name) }
-}
-
-// The machine holds no pack that's dated before that day.
-spec fn lasts_until(book: Logbook, id: MachineId, day: Day) -> Bool {
-  entries = entries_of(book, id) else return false
-  every use_by: Day { use_by >= day or not entries.holds(use_by) }
-}
-
-fn Logbook.earliest_use_by(self, id: MachineId) -> Day? {
-  entries = if id == @route.chosen { @prep.entries() } else { @route.set_aside[id] }
-  entries.earliest_use_by()
-}
-
-// The earliest use-by date in a machine that has a due day, if that's before the day or has passed.
-pub fn Logbook.expiring_food(self, id: MachineId, today: Day) -> Day? {
-  // However its counts, dates or due day came about, a machine is left unmarked just when its food
-  // lasts.
-  claim if @route.machines.get(id)?.standing is some(:due(due)) {
-    (result is none) == (lasts_until(self, id, due) and lasts_until(self, id, today))
-  } else {
-    result is none
-  }
-
-  claim if result is some(use_by) {
-    entries_of(self, id) is some(kept) and kept.holds(use_by) and lasts_until(self, id, use_by)
-  }
-
-  due = try @route.due_day(id)
-  use_by = try @earliest_use_by(id)
-  if lasts(use_by, max(due, today)) { none } else { use_by }
-}
-
-pub type DueDayRefusal =
-  | visit_under_way
-  | no_due_day
-  | past_day
-  | food_expires(use_by: Day)
-  | food_expired
-
-pub fn Logbook.move_due_day(edit self, id: MachineId, day: Day, today: Day) -> DueDayRefusal? {
-  spec is_allowed = (old @route).machines.get(id)?.standing is some(:due(due))
-    and not old @is_under_way()
-    and day >= today
-    and (day <= due or lasts_until(old self, id, day))
-  claim (result is none) == is_allowed
-  claim if result is none {
-    @route.machines.get(id)?.standing == :due(day)
-  } else {
-    identical(self, old self)
-  }
-
-  // A last day that she's given is one that she can pick. Otherwise she's told that food has
-  // expired.
-  claim if result is some(:food_expires(last_day)) {
-    last_day >= today and lasts_until(old self, id, last_day)
-  }
-
-  claim if result == :food_expired { not lasts_until(old self, id, today) }
-
-  // It changes no record, pack, entry, confirmation or plan, and no other machine.
-  claim identical(self, Logbook { ..old self, route: @route })
-  claim identical(@route.set_aside, old @route.set_aside)
-  claim every other, was in (old @route).machines {
-    @route.machines.get(other) is some(machine)
-      and machine.name == was.name
-      and (other == id or machine.standing == was.standing)
-  }
-
-  // No pack that would have lasted until she was due is left to expire before she's back.
-  claim if entries_of(self, id) is some(kept)
-      and (old @route).due_day(id) is some(before)
-      and @route.due_day(id) is some(after) {
-    every use_by: Day { not (kept.holds(use_by) and before <= use_by < after) }
-  }
-
-  if @is_under_way() { return :visit_under_way }
-  due = @route.due_day(id) else return :no_due_day
-  if day < today { return :past_day }
-
-  // Moving the day pulls nothing, so she can put it off only for as long as the food lasts.
-  if day > due and @earliest_use_by(id) is some(use_by) and not lasts(use_by, day) {
-    return if lasts(use_by, today) { :food_expires(use_by) } else { :food_expired }
-  }
-
-  @route.set_due_day(id, day)
-  none
-}
-
-pub fn Logbook.choose_machine(edit self, id: MachineId) {
-  claim if not old @is_under_way() and id != old @route.chosen and (old @route).machines.has(id) {
-    @route.chosen == id
-      and is_untouched(old @route.chosen, old self, self)
-      and @visit is none
-      and @prep.counted.is_empty()
-      and not @prep.is_van_checked
-      and @prep.laid_out.is_empty()
-  } else {
-    identical(self, old self)
-  }
-
-  if @is_under_way() { return }
-  entries = @route.choose(id, @prep.entries()) else return
-  @visit = none
-  @prep = @prep.with_entries(entries)
-}
-
-pub fn Logbook.remove_machine(edit self, id: MachineId) {
-  claim every other, _ in (old @route).machines { other == id or @route.machines.has(other) }
-  claim if id != old @route.chosen {
-    @route.chosen == old @route.chosen
-      and identical(@prep, old @prep)
-      and identical(@visit, old @visit)
-  }
-
-  claim if not old @is_under_way() and (any other, _ in (old @route).machines { other != id }) {
-    not @route.machines.has(id)
-  }
-
-  if @is_under_way() { return }
-  if id == @route.chosen {
-    next = @route.listed().first_where(other => other != id) else return
-    @choose_machine(next)
-  }
-
-  @route.remove(id)
 }

@@ -1,7 +1,4 @@
-// The logbook's rules for moving a due day.
-import ./fixtures { ready_prep, served }
-import ./logbook { DueDayRefusal, Logbook }
-import ./shelves { Spiral }
+import ../fixtures { ready_prep, served }
 
 const now = Moment.epoch()
 
