@@ -1,4 +1,5 @@
-// Everything that the page remembers, and how one visit leads to the next.
+// Everything that the page remembers, and how one visit leads to the next. Its parts are in
+// logbook/, and brief.stet states the brief's three rules.
 import json { Json }
 import ./door { Door }
 import ./entries { Entries }
@@ -10,7 +11,12 @@ import ./shelves { Spiral }
 import ./van { Batch }
 import ./visit { Visit, VisitEvent, ms_between, times_the_door }
 
-part logbook/due_days, logbook/events, logbook/machines, logbook/old_saves, logbook/timer
+part logbook/due_days
+part logbook/ending
+part logbook/events
+part logbook/machines
+part logbook/old_saves
+part logbook/timer
 
 pub const visits_kept = 200
 

@@ -1,11 +1,19 @@
-// What she does during a visit, and what its ending leaves in the logbook.
+// Passes on what she does during a visit.
 part of logbook
 
-pub fn Logbook.apply(edit self, event: VisitEvent, now: Moment, today: Day) {
-  claim if old @visit is some(before) {
-    @visit is some(after) and after.door.total_open >= before.door.total_open
-  }
+// Returns what the visit is told. An event that's refused only brings the timer up to date.
+fn unless_refused(event: VisitEvent, visit: Visit, today: Day) -> VisitEvent {
+  match event {
+    // The plan's food may have expired.
+    :finish_step | :answer(_) | :sign_off(_) if visit.has_lapsed(today) => :tick
 
+    // Her answer decides whether that step's packs are in the machine or in the van.
+    :abandon(_) if visit.is_asking(today) => :tick
+    else => event
+  }
+}
+
+pub fn Logbook.apply(edit self, event: VisitEvent, now: Moment, today: Day) {
   claim if old @visit is some(before) and before.ending is none {
     @visit is some(after) and times_the_door(before.door, event, now, after.door)
   }
@@ -21,12 +29,6 @@ pub fn Logbook.apply(edit self, event: VisitEvent, now: Moment, today: Day) {
     }
 
     @visit == before.after(if is_refused { :tick } else { event }, now)
-  }
-
-  // The van and the machine are never settled over a step that she may have finished, unless it's
-  // too late to ask.
-  claim if old @has_running_visit() and @visit is some(ended) and ended.ending is not none {
-    not ended.owes_answer or today > ended.return_day
   }
 
   // Her answer leaves the timer, the wait and the check just where the clock has brought them.
@@ -48,98 +50,40 @@ pub fn Logbook.apply(edit self, event: VisitEvent, now: Moment, today: Day) {
       and (has_waited or after.ending is none)
   }
 
-  // When a visit ends, the next one's last load is what it left, coil by coil, and has to be
-  // counted.
-  spec was_running = old @visit is some(before) and before.ending is none
-  claim if was_running and @visit is some(ended) and ended.ending is not none {
-    @prep.counted.is_empty() and every spiral: Spiral {
-      every coil in 0..coils {
-        held_in(@prep.stocks[Int(spiral)].entries().last_load, coil) == ended.left_in(spiral, coil)
-      }
-    }
-  } else {
-    identical(@prep, old @prep)
-      and identical(@history, old @history)
-      and identical(@route, old @route)
-  }
-
-  // The machine is then due on the return day, or else owes a check. The record has its name.
-  claim if was_running and @visit is some(ended) and ended.ending is some(ending) {
-    here = @route.here()
-    (if ending is :signed(_) {
-      here.standing == :due(ended.return_day)
-    } else {
-      here.standing == :unsigned(ended.door)
-    }) and @history.first() == PastVisit { machine: @route.chosen, name: here.name, visit: ended }
-  }
-
-  // The van loses just the packs that she loaded, and has to be confirmed again.
-  claim if follows_prep(old self)
-      and was_running
-      and @visit is some(ended)
-      and ended.ending is not none {
-    not @prep.is_van_checked and every spiral: Spiral {
-      every day: Day {
-        @prep.stocks[Int(spiral)].in_van(day)
-          == (old @prep).stocks[Int(spiral)].in_van(day) - ended.loaded_into(spiral, day)
-      }
-    }
-  }
-
-  // A new record pushes out only the oldest, and only when 200 are kept already.
-  claim if was_running and @visit is some(ended) and ended.ending is not none {
-    @history.size == min(old @history.size + 1, 200)
-      and every place in 1..@history.size { @history[place] == (old @history)[place - 1] }
-  }
-
-  // She never signs for a machine that would sell food out of order or out of date.
-  claim if was_running and @visit is some(ended) and ended.ending is some(:signed(_)) {
-    every stock in @prep.stocks {
-      is_safe_until(stock.entries().last_load, max(ended.return_day, today))
-    }
-  }
-
-  // Nor for a temperature that was taken over ten minutes ago.
-  claim if was_running and @visit is some(ended) and ended.ending is some(:signed(_)) {
-    ended.door.clock == now and ended.door.reading_age() is some(age) and age <= 10 * 60 * 1000
-  }
-
-  // Nor does she do a step of a plan that keeps or loads food that has already expired.
+  // She never does a step of a plan that keeps or loads food that has already expired.
   claim if old @visit is some(before) and @visit is some(after) and after.done != before.done {
     every refill in after.plan {
       every pack in refill.packs { pack.use_by >= today }
     }
   }
 
+  // Only an ending changes anything but the visit. ending.stet says what each of these means.
+  claim if just_ended(old self, self) is some(ended) {
+    has_the_load_left_by(ended, @prep)
+  } else {
+    identical(@prep, old @prep)
+      and identical(@history, old @history)
+      and identical(@route, old @route)
+  }
+
+  claim if just_ended(old self, self) is some(ended) { has_recorded(ended, self) }
+  claim if just_ended(old self, self) is not none { keeps_older_records(old @history, @history) }
+  claim if just_ended(old self, self) is some(ended) and follows_prep(old self) {
+    is_off_the_van(ended, old @prep, @prep)
+  }
+
+  claim if just_ended(old self, self) is some(ended) and ended.ending is some(:signed(_)) {
+    is_safe_to_sign_for(ended, @prep, now, today)
+  }
+
+  // The van and the machine are never settled over a step that she may have finished, unless it's
+  // too late to ask.
+  claim if just_ended(old self, self) is some(ended) {
+    not ended.owes_answer or today > ended.return_day
+  }
+
   edit visit = @visit else return
   if visit.ending is not none { return }
-  is_too_late = visit.has_lapsed(today) and event is :finish_step | :answer(_) | :sign_off(_)
-  if is_too_late or (visit.is_asking(today) and event is :abandon(_)) {
-    visit.apply(:tick, now)
-    return
-  }
-
-  visit.apply(event, now)
-  if visit.ending is none { return }
-
-  @prep = @prep.after_visit(visit.outcomes())
-  @route.set_standing(standing_after(visit))
-  @history.insert(0, record_of(visit, @route))
-  @history.truncate(visits_kept)
-}
-
-fn standing_after(ended: Visit) -> Standing {
-  if ended.ending is some(:signed(_)) { :due(ended.return_day) } else { :unsigned(ended.door) }
-}
-
-fn record_of(visit: Visit, route: Route) -> PastVisit {
-  PastVisit { machine: route.chosen, name: route.here().name, visit }
-}
-
-spec fn is_safe_until(row: Row, return_day: Day) -> Bool {
-  every coil, held in row {
-    held is some(day)
-      and day >= return_day
-      and every ahead in 0..coil { row[ahead] is some(sold_first) and sold_first <= day }
-  }
+  visit.apply(unless_refused(event, visit, today), now)
+  if visit.ending is not none { @settle(copy visit) }
 }
