@@ -82,7 +82,7 @@ pub type Logbook {
     prepare,
     set_van,
     unconfirm_van,
-    catch_up,
+    catch_up_and_repair,
     apply,
     reset_sample,
     choose_machine,
@@ -300,8 +300,9 @@ pub fn Logbook.set_limits(edit self, limits: Limits, now: Moment) {
   }
 }
 
-// A plan that was made on another day, and never begun, has to be confirmed again.
-pub fn Logbook.catch_up(edit self, today: Day) {
+// The page does this to each logbook that it reads. A plan that was made on another day, and never
+// begun, has to be confirmed again. One that an earlier release made gets any check that it lacks.
+pub fn Logbook.catch_up_and_repair(edit self, today: Day) {
   claim every place, stock in @prep.stocks {
     was = (old @prep).stocks[place]
     stock.entries().last_load == was.entries().last_load
@@ -316,12 +317,9 @@ pub fn Logbook.catch_up(edit self, today: Day) {
   if today != @prep.day {
     @replan()
     @prep.start_day(today)
-  } else if @visit is some(visit) and not visit.door.needs_check and @unsigned_door() is not none {
-    // An earlier release may have planned this one, without the check.
-    planned_at = visit.door.clock
-    @replan()
-    @start_visit(planned_at)
   }
+
+  @repair_missing_check()
 }
 
 pub fn Logbook.next_visit(edit self) {

@@ -35,14 +35,14 @@ test "the plan, the limits and the route can change until the visit begins, and 
   book.replan()
   book.reset_sample()
   book.next_visit()
-  book.catch_up(101)
+  book.catch_up_and_repair(101)
   book.prepare(prep => prep.set_left(:a1, 0))
   expect book == before
 }
 
 test "yesterday's plan is dropped if the door was never opened" {
   var book = started()
-  book.catch_up(101)
+  book.catch_up_and_repair(101)
   expect book.visit is none and not book.prep.is_ready()
 }
 
@@ -108,7 +108,7 @@ test "a machine keeps its entries while she's at another, but not its confirmati
   book.choose_machine(1)
   expect book.visit is none and book.prep.entries() == Entries.of_empty_machine()
   today = each(100, 102, 103)
-  book.catch_up(today)
+  book.catch_up_and_repair(today)
   book.choose_machine(0)
   expect book.prep.entries().spirals == entries.spirals and book.prep.counted.is_empty()
   expect book.prep.return_day == (if today < 103 { entries.return_day } else { none })

@@ -206,7 +206,7 @@ fn follow(rounds: [Round]) {
 
     for (stop, days) in round.moves { world.move_due_day(stop, world.book.prep.day - 1 + days) }
     world.book = json.decode_saved<Logbook>(json.encode(world.book))
-    if round.is_last_today { world.book.catch_up(return_day) }
+    if round.is_last_today { world.book.catch_up_and_repair(return_day) }
     expect crates_of(world.book) == world.crates
     for id, other in world.machines {
       standing = world.book.route.machines[id].standing

@@ -33,7 +33,7 @@ pub live book = if @is_lost {
 pub live current_visit = @book.visit.map(saved_visit => saved_visit.after(:tick, @now))
 
 fn caught_up(take logbook: Logbook, day: Day) -> Logbook {
-  logbook.catch_up(day)
+  logbook.catch_up_and_repair(day)
   logbook
 }
 
@@ -50,7 +50,7 @@ fn change<R: Owned>(make_change: pure fn(edit Logbook, Moment, Day) -> R) -> R {
   follow_clock()
   (day, moment) = (@today, @now)
   save(logbook => {
-    logbook.catch_up(day)
+    logbook.catch_up_and_repair(day)
     make_change(edit logbook, moment, day)
   })
 }

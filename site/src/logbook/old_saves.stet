@@ -30,3 +30,12 @@ type LogbookV1 {
   claim if @has_lost_limits { @visit is none }
 
 pub LogbookV1 is Json
+
+// An earlier release planned the visit after an unsigned one with no wait or check.
+fn Logbook.repair_missing_check(edit self) {
+  visit = @visit else return
+  if visit.door.needs_check or @unsigned_door() is none { return }
+  planned_at = visit.door.clock
+  @replan()
+  @start_visit(planned_at)
+}
