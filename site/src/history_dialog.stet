@@ -4,6 +4,7 @@ import ./labels
 import ./logbook { PastVisit, visits_kept }
 import ./record { Record }
 import ./route { MachineId }
+import ./seen
 import ./store
 
 pub view HistoryDialog(on.close) {
@@ -13,12 +14,11 @@ pub view HistoryDialog(on.close) {
   action reset_sample() {
     skip if running
 
-    asked_at = store.book.route.chosen
+    asked_about = seen.machine(store.book)
     detail = "This replaces only the van's stock, and the load, counts and return day of "
       + "{store.book.route.here().name}. Fill levels, other machines, records and limits stay."
     if await dialog.confirm("Reset the sample?", detail, accept: "Reset", is_destructive: true) {
-      // Another tab may have chosen a different machine meanwhile.
-      if store.book.route.chosen != asked_at { return }
+      if not asked_about.is_still_so(store.book) { return }
       store.reset_sample()
       guide.go_to(:count)
       await on.close()

@@ -8,8 +8,8 @@ import ./logbook { DueDayRefusal, Logbook }
 import ./prep { Prep }
 import ./refill { Day }
 import ./route { MachineId, NameRefusal }
+import ./seen { Seen }
 import ./shelves { Spiral }
-import ./steps { Plan }
 import ./van { Batch }
 import ./visit { Visit, VisitEvent }
 
@@ -55,13 +55,15 @@ fn change<R: Owned>(make_change: pure fn(edit Logbook, Moment, Day) -> R) -> R {
   })
 }
 
-// Another tab may have chosen a machine that this one hasn't shown her, and her press isn't for
-// that.
-fn change_here(make_change: pure fn(edit Logbook, Moment, Day)) {
-  shown = @book.route.chosen
-  change((logbook, moment, day) => if logbook.route.chosen == shown {
+// A press that was meant for an older screen only brings this tab up to date.
+fn change_if_still(shown: Seen, make_change: pure fn(edit Logbook, Moment, Day)) {
+  change((logbook, moment, day) => if shown.is_still_so(logbook) {
     make_change(edit logbook, moment, day)
   })
+}
+
+fn change_here(make_change: pure fn(edit Logbook, Moment, Day)) {
+  change_if_still(seen.machine(@book), make_change)
 }
 
 pub fn prepare(make_change: pure fn(edit Prep)) {
@@ -71,10 +73,8 @@ pub fn prepare(make_change: pure fn(edit Prep)) {
 // An edit to batches that another tab has changed since is dropped, as it could bring back packs
 // that have been loaded.
 pub fn change_van(spiral: Spiral, make_change: pure fn(edit List<Batch>)) {
-  shown = @book.prep.stock(spiral).van
-  change((logbook, _, _) => {
+  change_if_still(seen.batches(@book, spiral), (logbook, _, _) => {
     var van = copy logbook.prep.stock(spiral).van
-    if van != shown { return }
     make_change(edit van)
     logbook.set_van(spiral, van)
   })
@@ -82,8 +82,8 @@ pub fn change_van(spiral: Spiral, make_change: pure fn(edit List<Batch>)) {
 
 // She vouches only for the batches that this tab has shown her.
 pub fn confirm_van() {
-  shown = @book.prep.stocks.map(stock => stock.van)
-  prepare(prep => if prep.stocks.map(stock => stock.van) == shown { prep.confirm_van() })
+  shown = seen.whole_van(@book)
+  change_if_still(shown, (logbook, _, _) => logbook.prepare(prep => prep.confirm_van()))
 }
 
 pub fn unconfirm_van() { change((logbook, _, _) => logbook.unconfirm_van()) }
@@ -94,14 +94,8 @@ pub fn apply(event: VisitEvent) {
 
 // Her word is for the step that this tab has shown her, which another tab may have gone past.
 pub fn apply_to_step(event: VisitEvent) {
-  shown = next_step_of(@book)
-  change_here((logbook, moment, day) => if next_step_of(logbook) == shown {
-    logbook.apply(event, moment, day)
-  })
-}
-
-fn next_step_of(logbook: Logbook) -> (Plan, Int)? {
-  logbook.visit.map(visit => (visit.plan, visit.done))
+  shown = seen.next_step(@book)
+  change_if_still(shown, (logbook, moment, day) => logbook.apply(event, moment, day))
 }
 
 pub fn start_visit() {
