@@ -1,6 +1,7 @@
 // Takes the real contents of a spiral that doesn't match its record.
 import time
 import widgets/dialog
+import ./clock
 import ./cutaway { Cutaway }
 import ./labels
 import ./parts { LongLifeWarning }
@@ -31,7 +32,7 @@ pub view CorrectionDialog(spiral: Spiral, found: Row, on.close) {
         for coil in 0..coils {
           <div>
             <label>"Coil {coil + 1}" <input type="date" value={edit @dates[coil]}/></label>
-            if @row[coil] is some(use_by) { <LongLifeWarning days={use_by - store.today}/> }
+            if @row[coil] is some(use_by) { <LongLifeWarning days={use_by - clock.today}/> }
           </div>
         }
       </div>

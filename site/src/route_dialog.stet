@@ -1,6 +1,7 @@
 import icons { Icon }
 import time
 import widgets/dialog
+import ./clock
 import ./guide
 import ./labels
 import ./logbook { DueDayRefusal }
@@ -27,7 +28,7 @@ fn why_not_that_day(refusal: DueDayRefusal) -> Text {
   match refusal {
     :visit_under_way => visit_under_way
     :no_due_day => "This machine no longer has a due day to move."
-    :past_day => "That day has passed. Today is {labels.day_with_year(store.today)}."
+    :past_day => "That day has passed. Today is {labels.day_with_year(clock.today)}."
     :food_expires(use_by) =>
       "This machine holds food with a use-by date of {labels.full_day(use_by)}, so its visit can't "
         + "be put off beyond that day."
@@ -107,7 +108,7 @@ view MachineRow(id: MachineId, machine: Machine, on.choose) {
     <div class="about">
       <b class="machine-name">{machine.name}</b>
       <StandingBadge standing={machine.standing}/>
-      if store.book.expiring_food(id, store.today) is some(use_by) { <Expiry use_by={use_by}/> }
+      if store.book.expiring_food(id, clock.today) is some(use_by) { <Expiry use_by={use_by}/> }
     </div>
     if @is_renaming {
       <NameForm
@@ -161,16 +162,16 @@ view StandingBadge(standing: Standing) {
   match standing {
     :unsigned(_) => <span class="badge danger">"Not signed off"</span>
     :unvisited => <span class="badge">"Never visited"</span>
-    :due(day) if day < store.today => <span class="badge danger">
+    :due(day) if day < clock.today => <span class="badge danger">
       "Overdue, was due {labels.full_day(day)}"
     </span>
-    :due(day) if day == store.today => <span class="badge warning">"Due today"</span>
+    :due(day) if day == clock.today => <span class="badge warning">"Due today"</span>
     :due(day) => <span class="badge success">"Due {labels.full_day(day)}"</span>
   }
 }
 
 view Expiry(use_by: Day) {
-  live has_passed = use_by < store.today
+  live has_passed = use_by < clock.today
 
   <p class="expiry" class.danger={@has_passed} class.warning={not @has_passed}>
     <Icon name={icons.triangle_alert}/>

@@ -1,6 +1,7 @@
 // The two ways in which a visit ends.
 import icons { Icon }
 import widgets/dialog
+import ./clock
 import ./door_screens { CheckScreen, StepQuestion }
 import ./labels
 import ./limits { Celsius }
@@ -38,7 +39,7 @@ pub view AbandonButton(visit: Visit) {
   <p><button class="link" on.click={@shows_dialog = true}>"Can't finish this visit?"</button></p>
   if @shows_dialog {
     <dialog.Dialog aria-label="End without signing off" on.close={@shows_dialog = false}>
-      if visit.is_asking(store.today) {
+      if visit.is_asking(clock.today) {
         <div class="stack">
           <h2>"Before you end the visit"</h2>
           <StepQuestion visit={visit}/>

@@ -1,8 +1,6 @@
-// Keeps the logbook in the browser, and tells it the time.
-import locale
+// Keeps the logbook in the browser, and passes on what she presses.
 import storage
-import time
-import ./device_clock { DeviceClock }
+import ./clock
 import ./limits { Limits }
 import ./logbook { DueDayRefusal, Logbook }
 import ./prep { Prep }
@@ -13,24 +11,22 @@ import ./shelves { Spiral }
 import ./van { Batch }
 import ./visit { Visit, VisitEvent }
 
-var now = DeviceClock.now()
-var steady_ms = DeviceClock.steady_ms()
-pub live today: Day = (locale.local_date(@now) else time.date(@now)).day_number()
+part store/timer
 
 // A tab that saves has dealt with any change to the clock, so the others only have to read it.
 live saved =
-  storage.slot("logbook", Logbook(@today), area: :unsent, on.outside_change: read_clock())
+  storage.slot("logbook", Logbook(clock.today), area: :unsent, on.outside_change: _ = clock.read())
 
 live is_lost = @saved.is_unreadable and @saved.found is none
 
 pub live book = if @is_lost {
-  Logbook.replacing_lost(@today)
+  Logbook.replacing_lost(clock.today)
 } else {
-  caught_up(@saved.value, @today)
+  caught_up(@saved.value, clock.today)
 }
 
 // The saved timer only moves when she does something, so this one is brought up to the present.
-pub live current_visit = @book.visit.map(saved_visit => saved_visit.after(:tick, @now))
+pub live current_visit = @book.visit.map(saved_visit => saved_visit.after(:tick, clock.now))
 
 fn caught_up(take logbook: Logbook, day: Day) -> Logbook {
   logbook.catch_up_and_repair(day)
@@ -48,7 +44,7 @@ fn save<R: Owned>(make_change: pure fn(edit Logbook) -> R) -> R {
 // This is private, so that a screen can only change the logbook through its proved methods.
 fn change<R: Owned>(make_change: pure fn(edit Logbook, Moment, Day) -> R) -> R {
   follow_clock()
-  (day, moment) = (@today, @now)
+  (day, moment) = (clock.today, clock.now)
   save(logbook => {
     logbook.catch_up_and_repair(day)
     make_change(edit logbook, moment, day)
@@ -127,44 +123,3 @@ pub fn move_due_day(id: MachineId, due: Day) -> DueDayRefusal? {
 pub fn choose_machine(id: MachineId) { change((logbook, _, _) => logbook.choose_machine(id)) }
 
 pub fn remove_machine(id: MachineId) { change((logbook, _, _) => logbook.remove_machine(id)) }
-
-fn read_clock() {
-  (@now, @steady_ms) = (DeviceClock.now(), DeviceClock.steady_ms())
-}
-
-// A browser rounds its two clocks, so they can differ by a little when neither has been set.
-const clock_slack = 250ms
-
-// If the device's clock has been set back, the door time up to then is saved, so that it isn't
-// lost.
-fn follow_clock() {
-  (before, steady_before) = (@now, @steady_ms)
-  read_clock()
-  door_clock = @book.visit?.door.clock else return
-  (old_time, new_time) = (before + Duration.from_ms(@steady_ms - steady_before), @now)
-
-  // The door's clock shows up a change that was made while the page was closed.
-  was_set_back = new_time < before or new_time < old_time - clock_slack or new_time < door_clock
-  if was_set_back and @book.has_running_visit() {
-    save(logbook => logbook.set_clock_back(door_clock, old_time, new_time))
-  }
-}
-
-task keep_time {
-  loop {
-    follow_clock()
-    await sleep(250ms)
-  }
-}
-
-// Otherwise a clock that's set back while the page is closed would take off time that she has seen.
-task save_timer_on_leaving {
-  run while @book.has_running_visit()
-
-  loop {
-    await Window.wait_for(["visibilitychange", "pagehide"])
-    door_clock = @book.visit?.door.clock else continue
-    seen = @now
-    save(logbook => logbook.keep_time_seen(door_clock, seen))
-  }
-}

@@ -1,5 +1,6 @@
 import icons { Icon }
 import time
+import ./clock
 import ./double_tap { unless_double_tap }
 import ./guide
 import ./labels
@@ -80,7 +81,7 @@ view Crate(spiral: Spiral, refill: Refill?, edit unread: Slips) {
   live stock = store.book.prep.stock(spiral)
 
   fn add_batch() {
-    batch = Batch { count: 0, use_by: refill?.return_day else store.today }
+    batch = Batch { count: 0, use_by: refill?.return_day else clock.today }
     store.change_van(spiral, van => van.push(batch))
   }
 
@@ -200,8 +201,8 @@ view BatchFields(spiral: Spiral, index: Int, batch: Batch, edit unread: Slips, o
       <Icon name={icons.x}/>
     </button>
   </form>
-  if batch.use_by < store.today {
+  if batch.use_by < clock.today {
     <small class="danger expired">"Expired on {labels.full_day(batch.use_by)}"</small>
   }
-  <LongLifeWarning days={batch.use_by - store.today}/>
+  <LongLifeWarning days={batch.use_by - clock.today}/>
 }

@@ -1,5 +1,6 @@
 // Chooses what she sees during a visit. The door comes first, whichever step she's on.
 import ./alarm { Alarm }
+import ./clock
 import ./door_bar { DoorBar }
 import ./door_screens { CheckScreen, ShutScreen, StepQuestion, WaitScreen }
 import ./guide
@@ -15,7 +16,7 @@ import ./visit { Visit }
 pub view VisitScreen(visit: Visit) {
   if visit.ending is not none {
     <Ended/>
-  } else if visit.has_lapsed(store.today) {
+  } else if visit.has_lapsed(clock.today) {
     <Lapsed visit={visit}/>
   } else {
     <UnderWay visit={visit}/>
@@ -31,13 +32,13 @@ view UnderWay(visit: Visit) {
 
   <DoorBar door={visit.door} offers_pause={@phase == :open and @is_on_a_step}/>
   <Alarm door={visit.door}/>
-  if store.today >= visit.return_day { <StaleWarning visit={visit}/> }
+  if clock.today >= visit.return_day { <StaleWarning visit={visit}/> }
   if @unsigned_door is not none {
     <p class="alert warning unsigned">
       "The last visit wasn't signed off, so the door stays shut until the temperature is checked."
     </p>
   }
-  if visit.is_asking(store.today) { <StepQuestion visit={visit}/> }
+  if visit.is_asking(clock.today) { <StepQuestion visit={visit}/> }
   match @phase {
     :ready | :open if @is_on_a_step => {
       if visit.door.openings() == 0 { <Briefing visit={visit}/> }

@@ -1,9 +1,9 @@
 import test_tabs { BrowserTab, open_tab, wait }
-import ./device_clock { DeviceClock }
-import ./driver {
+import ../device_clock { DeviceClock }
+import ../driver {
   at_closing, at_door, door_bar, end_unsigned, heading, press, record, sign, step_number, wait_left,
 }
-import ./saves { fall_behind, tab_beside }
+import ../saves { fall_behind, tab_beside }
 
 with test_tabs, DeviceClock = HandClock {}
 
