@@ -1,7 +1,6 @@
 import icons { Icon }
 import widgets/dialog
 import ./count_screen { CountScreen }
-import ./date_fields { DateGuard }
 import ./date_screen { DateScreen }
 import ./device_clock { DeviceClock, BrowserClock }
 import ./double_tap { DoubleTapGuard }
@@ -71,7 +70,6 @@ view Page() {
     if @shows_history { <HistoryDialog on.close={@shows_history = false}/> }
     if guide.shows_route { <RouteDialog on.close={guide.show_route(false)}/> }
     <dialog.ConfirmDialog/>
-    <DateGuard/>
   </DoubleTapGuard>
 }
 

@@ -3,6 +3,7 @@ import time
 import widgets/dialog
 import ./clock
 import ./cutaway { Cutaway }
+import ./date_field { DateField }
 import ./labels
 import ./parts { LongLifeWarning }
 import ./refill { Row, coils }
@@ -31,7 +32,7 @@ pub view CorrectionDialog(spiral: Spiral, found: Row, on.close) {
       <div class="coils">
         for coil in 0..coils {
           <div>
-            <label>"Coil {coil + 1}" <input type="date" value={edit @dates[coil]}/></label>
+            <label>"Coil {coil + 1}" <DateField value={edit @dates[coil]}/></label>
             if @row[coil] is some(use_by) { <LongLifeWarning days={use_by - clock.today}/> }
           </div>
         }

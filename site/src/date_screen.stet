@@ -1,4 +1,5 @@
 import time
+import ./date_field { DateField }
 import ./guide
 import ./labels
 import ./parts { Actions, Figure, Figures, Heading, MainButton }
@@ -9,18 +10,8 @@ const days_offered = 8
 
 pub view DateScreen() {
   live prep = store.book.prep
-  var typed: time.Date? = store.book.prep.return_day.map(day => labels.date_of(day))
-
-  // A field that she's typing in keeps its text, so it's replaced when another tab changes the day.
-  var outside_changes = 0
-
-  task follow_saved_day {
-    restart on @prep.return_day
-
-    if @prep.as_return_day(@typed?.day_number()) == @prep.return_day { return }
-    @typed = @prep.return_day.map(day => labels.date_of(day))
-    @outside_changes += 1
-  }
+  live saved_date = @prep.return_day.map(day => labels.date_of(day))
+  var typed: time.Date? = @saved_date
 
   fn save() {
     day = @typed.map(date => date.day_number())
@@ -42,7 +33,12 @@ pub view DateScreen() {
   </div>
   <label>
     "Next visit date"
-    <input type="date" key={@outside_changes} value={edit @typed} on.input={save()}/>
+    <DateField
+      value={edit @typed}
+      is_outdated={@prep.as_return_day(@typed?.day_number()) != @prep.return_day}
+      on.input={save()}
+      on.replace={@typed = @saved_date}
+    />
   </label>
   if @prep.return_day is some(day) {
     <Forecast day={day}/>

@@ -16,12 +16,12 @@ ul { display: grid; grid-template-columns: minmax(0, 1fr); gap: 0.5rem; margin: 
 
 .entry { display: flex; flex-flow: row wrap; align-items: end; gap: 0.4rem; width: 100%; max-width: none }
 .entry label { flex: 1 1 7rem; min-width: 0 }
-.entry input { min-height: 2.75rem }
+.entry :global(input) { min-height: 2.75rem }
 .entry button { align-self: end }
 .refusal { width: 100%; margin: 0 }
 
 /* A phone has no room for four buttons in a row, or for a whole date beside two. */
 @media (max-width: 26rem) {
   .buttons:has(> :nth-child(4)) { flex: 1 1 100%; grid-auto-flow: row; grid-template-columns: 1fr 1fr }
-  .entry label:has([type="date"]) { flex-basis: 100% }
+  .entry label:has(:global([type="date"])) { flex-basis: 100% }
 }

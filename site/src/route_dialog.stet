@@ -2,6 +2,7 @@ import icons { Icon }
 import time
 import widgets/dialog
 import ./clock
+import ./date_field { DateField }
 import ./guide
 import ./labels
 import ./logbook { DueDayRefusal }
@@ -244,8 +245,7 @@ view DueDayForm(id: MachineId, first_day: Day, on.done) {
   <form class="entry" novalidate on.submit={save()}>
     <label>
       "New due day"
-      <input
-        type="date"
+      <DateField
         autofocus
         aria-invalid={@problem is not none}
         disabled={store.book.is_under_way()}

@@ -1,6 +1,7 @@
 import icons { Icon }
 import time
 import ./clock
+import ./date_field { DateField }
 import ./double_tap { unless_double_tap }
 import ./guide
 import ./labels
@@ -145,16 +146,6 @@ view BatchFields(spiral: Spiral, index: Int, batch: Batch, edit unread: Slips, o
   // The date is saved at each key, so the one that she's typing over is kept until she leaves.
   var typing: Typing? = none
 
-  // A field that she's typing in keeps its text, so it's replaced when another tab changes the day.
-  var outside_changes = 0
-
-  task follow_saved_day {
-    run while @typing is some(ours) and ours.saved != batch.use_by
-
-    @typing = none
-    @outside_changes += 1
-  }
-
   fn enter_date(text: Str) {
     earlier = @typing?.earlier else batch.use_by
     day = time.Date.parse(text)?.day_number()
@@ -178,10 +169,10 @@ view BatchFields(spiral: Spiral, index: Int, batch: Batch, edit unread: Slips, o
       <small class="slip" role="alert">"Enter from 0 to 99 packs."</small>
     }
     "×"
-    <input
+    <DateField
       id={id_of(@date_field)}
-      key={@outside_changes}
-      type="date"
+      is_outdated={@typing is some(ours) and ours.saved != batch.use_by}
+      on.replace={@typing = none}
       aria-label="Use-by date of {@name}"
       aria-invalid={@unread.has(@date_field)}
       value={@unread.get(@date_field) else "{labels.date_of(batch.use_by)}"}
