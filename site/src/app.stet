@@ -3,7 +3,7 @@ import widgets/dialog
 import ./count_screen { CountScreen }
 import ./date_screen { DateScreen }
 import ./device_clock { DeviceClock, BrowserClock }
-import ./double_tap { DoubleTapGuard }
+import ./double_tap { TapThroughGuard }
 import ./guide
 import ./history_dialog { HistoryDialog }
 import ./labels
@@ -33,7 +33,7 @@ view Page() {
     Window.scroll_to("top")
   }
 
-  <DoubleTapGuard>
+  <TapThroughGuard>
     <header id="top" class="top dark">
       <h1><Icon name={icons.snowflake}/>"Coldstep"</h1>
       <p class="wide-only">"Restock a chilled machine, and do the thinking with its door shut."</p>
@@ -70,7 +70,7 @@ view Page() {
     if @shows_history { <HistoryDialog on.close={@shows_history = false}/> }
     if guide.shows_route { <RouteDialog on.close={guide.show_route(false)}/> }
     <dialog.ConfirmDialog/>
-  </DoubleTapGuard>
+  </TapThroughGuard>
 }
 
 view ChosenMachine() {

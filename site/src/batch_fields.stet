@@ -3,7 +3,7 @@ import icons { Icon }
 import time
 import ./clock
 import ./date_field { DateField }
-import ./double_tap { unless_double_tap }
+import ./double_tap { OnceButton }
 import ./labels
 import ./parts { LongLifeWarning }
 import ./refill { Day }
@@ -71,14 +71,9 @@ pub view BatchFields(spiral: Spiral, index: Int, batch: Batch, slips: slip_keepe
       slips={slips}
       on.save={set_batch(spiral, index, Batch { ..batch, use_by: value })}
     />
-    <button
-      type="button"
-      class="icon ghost"
-      aria-label="Remove {@name}"
-      on.click={unless_double_tap(event, () => remove())}
-    >
+    <OnceButton type="button" class="icon ghost" aria-label="Remove {@name}" on.press={remove()}>
       <Icon name={icons.x}/>
-    </button>
+    </OnceButton>
   </form>
   if batch.use_by < clock.today {
     <small class="danger expired">"Expired on {labels.full_day(batch.use_by)}"</small>

@@ -16,4 +16,4 @@ input { height: auto; font-size: 1.5rem; font-weight: 700 }
 .question { display: grid; gap: 0.6rem; padding: 0.75rem; border: 2px solid var(--primary) }
 .question h2 { margin: 0; font-size: 1.15rem }
 .answers { display: grid; grid-template-columns: 1fr 1fr; gap: 0.5rem }
-.answers button { min-height: 3.25rem; padding-inline: 0.5rem; border: 1px solid #7d9aa888; font-weight: 700; white-space: normal }
+.answers :global(button) { min-height: 3.25rem; padding-inline: 0.5rem; border: 1px solid #7d9aa888; font-weight: 700; white-space: normal }

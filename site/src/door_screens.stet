@@ -1,7 +1,7 @@
 // What she sees between the steps: shutting the door, waiting, and taking a temperature.
 import icons { Icon }
 import ./door { Door, minutes_a_reading_lasts }
-import ./double_tap { unless_double_tap }
+import ./double_tap { OnceButton }
 import ./instructions
 import ./labels
 import ./limits { Celsius }
@@ -29,9 +29,7 @@ pub view ShutScreen(is_all_done: Bool) {
 }
 
 pub view StepQuestion(visit: Visit) {
-  fn answer(press: PointerEvent, is_finished: Bool) {
-    unless_double_tap(press, () => store.apply_to_step(:answer(is_finished)))
-  }
+  fn answer(is_finished: Bool) { store.apply_to_step(:answer(is_finished)) }
 
   step = visit.steps().get(visit.done) else return
   title = instructions.title(step, visit.plan[Int(step.spiral)])
@@ -39,8 +37,8 @@ pub view StepQuestion(visit: Visit) {
   <section class="panel question" role="alert">
     <h2>"Did you finish step {visit.done + 1}, “{title}”?"</h2>
     <div class="answers">
-      <button on.click={answer(event, true)}>"Yes, I finished it"</button>
-      <button on.click={answer(event, false)}>"No, it's still to do"</button>
+      <OnceButton on.press={answer(true)}>"Yes, I finished it"</OnceButton>
+      <OnceButton on.press={answer(false)}>"No, it's still to do"</OnceButton>
     </div>
   </section>
 }

@@ -1,5 +1,9 @@
 // The rest of a double tap would confirm or remove something that she hasn't seen, so it's dropped.
 // That goes by when each tap was made, since a slow phone may deal with it seconds later.
+//
+// A new button has one choice to make. If a press leaves it, or another like it, standing for the
+// next thing, as Done is left for the next step, make it a OnceButton. Any other is a plain button,
+// which TapThroughGuard covers already.
 import browser
 
 const double_tap_ms = 350.0
@@ -7,11 +11,15 @@ const double_tap_ms = 350.0
 // When the page had drawn what the last press did. A tap before that was for an old screen.
 var drawn_at: F64? = none
 
-// This is for a button that stands for something else once it's pressed.
-pub fn unless_double_tap(press: PointerEvent, act: fn()) {
-  if @drawn_at is some(drawn) and press.time_stamp < drawn + double_tap_ms { return }
-  act()
-  note_drawing()
+// It takes no tap or key until she has had time to see what the last such press did.
+pub view OnceButton(on.press, children: view(), ...button) {
+  fn press(at: F64) {
+    if @drawn_at is some(drawn) and at < drawn + double_tap_ms { return }
+    on.press()
+    note_drawing()
+  }
+
+  <button on.click={press(event.time_stamp)} ...>children()</button>
 }
 
 action note_drawing() {
@@ -22,9 +30,10 @@ action note_drawing() {
   @drawn_at = window.performance.now()
 }
 
-// Any other button may give its place to another. Stet drops a second tap there only if the page
-// gets to it within half a second.
-pub view DoubleTapGuard(children: view()) {
+// This goes around the whole page, once. It drops a second tap that falls through to another
+// control, as when the first closed a dialog. Stet does that only if the page gets to the tap
+// within half a second.
+pub view TapThroughGuard(children: view()) {
   var last: Tap? = none
   var is_dropping = false
 

@@ -1,7 +1,7 @@
 // Small views that several screens share.
 import icons { Icon }
 import widgets/tabs
-import ./double_tap { unless_double_tap }
+import ./double_tap { OnceButton }
 import ./shelves { Shelf, Spiral }
 
 pub view Heading(title: Str, children: view()) {
@@ -62,7 +62,5 @@ pub view Actions(children: view()) {
 }
 
 pub view MainButton(on.press, children: view(), disabled: Bool = false) {
-  <button class="primary" disabled={disabled} on.click={unless_double_tap(event, () => on.press())}>
-    children()
-  </button>
+  <OnceButton class="primary" disabled={disabled} on.press={on.press()}>children()</OnceButton>
 }
