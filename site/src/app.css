@@ -30,19 +30,11 @@ dl div { display: block }
 dt { color: var(--muted-foreground); font-size: 0.85rem }
 dd { margin: 0; font-size: 1.15rem; font-weight: 700 }
 
+/* step_screen.css tightens this frame on a phone while the door is open. */
 @media (max-width: 62rem), print {
   .workspace { grid-template: "work" "machine" / minmax(0, 1fr); padding: 0.75rem 0.5rem }
   main { min-height: calc(100svh - 4rem) }
   aside { position: static; width: min(100%, 18rem); margin-inline: auto }
-}
-
-/* With the door open, a phone gives its screen to the step. The rest comes after it. */
-@media screen and (max-width: 62rem) and (max-height: 52rem) {
-  .top:has(+ * :global(.door-open)) { min-height: 2.5rem }
-  .top:has(+ * :global(.door-open)) p { display: none }
-  .workspace:has(:global(.door-open)) { padding-top: 0.4rem }
-  main:has(:global(.door-open)) { gap: 0.4rem }
-  main:has(:global(.door-open)) > :is(.here, :global(nav)) { order: 1 }
 }
 
 @media print { .top, .here, aside { display: none } }
