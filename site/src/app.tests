@@ -1,5 +1,8 @@
 import test_tabs { css, open_blank_tab, open_tab }
-import ./driver { at_closing, at_door, at_van, confirm_counts, days_later, lay_out, press }
+import ./driver {
+  at_closing, at_door, at_van, confirm_counts, days_later, figures, lay_out, load_and_sign, press,
+  step_number,
+}
 
 with test_tabs
 
@@ -19,6 +22,20 @@ test "today is the driver's own day" {
   tab.visit("/")
   confirm_counts(tab)
   expect tab.texts(css(".day b"))[0] == "Mon 1 Mar"
+}
+
+// The last start has its return day in the next year.
+test "the visit in README.md goes as it says, on any day" {
+  set_time_limit(120s)
+  tab = days_later(open_tab("/"), each(0, 5, 303))
+  confirm_counts(tab)
+  press(tab, css(".day", showing: "in 3 days"))
+  expect figures(tab)[..3] == ["To pull 10", "To keep 29", "To load 41"]
+  press(tab, "Check the van")
+  lay_out(tab)
+  expect step_number(tab) == "1 of 19" and tab.is_visible("Pull 2 from A1, and move 2")
+  load_and_sign(tab)
+  expect tab.is_visible("Signed off by Ada") and figures(tab)[3..] == ["Pulled 10", "Loaded 41"]
 }
 
 test "a plan that was left overnight has to be confirmed again" {
